@@ -1,0 +1,14 @@
+// The document tree, and the ways that its elements can appear in the text.
+
+// A document is a list of nodes. `Tag` is the caller's own type, and holds all that there is to say
+// about an element apart from its children, such as its name and attributes.
+pub type Node<Tag: Owned> = text(Text) | element(Tag, List<Node<Tag>>)
+
+// How an element appears in the text. The children of the last three cases are never looked at.
+// - `:inline`: its children flow with the text around it, as with bold text or a link.
+// - `:block`: a newline sets its children apart from the text around it, as with a paragraph.
+// - `:preformatted`: a block in which whitespace isn't collapsed, at any depth.
+// - `:line_break`: a newline that doesn't end the block.
+// - `:stand_in(text)`: exactly this text, as for an image. With an empty text, it's hidden.
+// - `:hidden`: nothing, as with a script or a comment.
+pub type Display = inline | block | preformatted | line_break | stand_in(Text) | hidden
