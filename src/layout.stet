@@ -1,20 +1,31 @@
-// Flattens a tree into the text that a reader sees.
+// Flattens a tree into the text that a reader sees, and records where each part of it came from.
 
+import ./places { Places }
+import ./runs { Kind, Range, Run, Runs }
 import ./tree { Display, Node }
 
-pub type Layout { pub readonly text: Text }
+pub type Layout { pub readonly text: Text, pub readonly runs: Runs, pub readonly places: Places }
 
 pub fn Layout.new<Tag: Owned>(nodes: [Node<Tag>], display_of: fn(Tag) -> Display) -> Layout {
   var writer = Writer {}
   writer.add_nodes(nodes, false, display_of)
-  Layout { text: writer.bytes.into_text() else panic("only ASCII is dropped from the nodes' text") }
+  Writer { bytes, runs, places, .. } = take writer
+  text = bytes.into_text() else panic("only ASCII is dropped from the nodes' text")
+  Layout { text, runs, places }
 }
 
 // What lies between the last visible thing and the next. A space or a boundary isn't written until
 // something visible follows it, which is how they collapse, and why the text never ends with one.
-type Gap = text_start | line_start | nothing | space | boundary
+// A space holds the position where its whitespace began.
+type Gap = text_start | line_start | nothing | space(Int) | boundary
 
-type Writer { bytes: List<u8> = [], gap: Gap = :text_start }
+type Writer {
+  bytes: List<u8> = [],
+  gap: Gap = :text_start,
+  position: Int = 0,
+  runs: Runs = Runs.new(),
+  places: Places = Places.new(),
+}
 
 fn Writer.add_nodes<Tag: Owned>(
   edit self,
@@ -22,7 +33,11 @@ fn Writer.add_nodes<Tag: Owned>(
   is_preformatted: Bool,
   display_of: fn(Tag) -> Display,
 ) {
-  for node in nodes { @add_node(node, is_preformatted, display_of) }
+  for index, node in nodes {
+    @places.enter(index, @position)
+    @add_node(node, is_preformatted, display_of)
+    @places.leave()
+  }
 }
 
 fn Writer.add_node<Tag: Owned>(
@@ -44,7 +59,7 @@ fn Writer.add_node<Tag: Owned>(
         }
         :line_break => @add_line_break()
         :stand_in(text) if not text.is_empty() => @add_stand_in(text)
-        :stand_in(_) | :hidden => {}
+        :stand_in(_) | :hidden => @position += 1
       }
     }
   }
@@ -61,34 +76,45 @@ fn is_collapsible(byte: u8) -> Bool { byte is ' ' | '\t' | '\n' | '\r' | 0x0c }
 
 fn Writer.add_byte(edit self, byte: u8) {
   @close_gap()
-  @bytes.push(byte)
+  @write([byte], :characters, @position)
+  @position += 1
 }
 
 fn Writer.add_space(edit self) {
-  if @gap is :nothing { @gap = :space }
+  if @gap is :nothing { @gap = :space(@position) }
+  @position += 1
 }
 
 fn Writer.add_block_edge(edit self) {
   if @gap is not :text_start { @gap = :boundary }
+  @position += 1
 }
 
 fn Writer.add_line_break(edit self) {
-  if @gap is not :space { @close_gap() }
-  @bytes.push('\n')
+  if @gap is not :space(_) { @close_gap() }
+  @write("\n", :element, @position)
   @gap = :line_start
+  @position += 1
 }
 
 fn Writer.add_stand_in(edit self, text: Str) {
   @close_gap()
-  @bytes.extend(text)
+  @write(text, :element, @position)
+  @position += 1
 }
 
 fn Writer.close_gap(edit self) {
   match @gap {
     :text_start | :line_start | :nothing => {}
-    :space => @bytes.push(' ')
-    :boundary => @bytes.push('\n')
+    :space(start) => @write(" ", :characters, start)
+    :boundary => @write("\n", :boundary, @position)
   }
 
   @gap = :nothing
+}
+
+fn Writer.write(edit self, text: [u8], kind: Kind, position: Int) {
+  range = Range { start: @bytes.size, end: @bytes.size + text.size }
+  @runs.add(Run { kind, range, position })
+  @bytes.extend(text)
 }

@@ -12,3 +12,11 @@ pub type Node<Tag: Owned> = text(Text) | element(Tag, List<Node<Tag>>)
 // - `:stand_in(text)`: exactly this text, as for an image. With an empty text, it's hidden.
 // - `:hidden`: nothing, as with a script or a comment.
 pub type Display = inline | block | preformatted | line_break | stand_in(Text) | hidden
+
+// The positions from `start` up to but not including `end`.
+//
+// Positions count through the tree in document order. There's one for each byte of a text node, for
+// each of a block's two edges, and for each line break, stand-in or hidden element. An inline
+// element has none of its own. "Offset" and "range" always refer to bytes of a text, and not to
+// positions.
+pub data Span { start: Int, end: Int }

@@ -1,7 +1,7 @@
 // Lets tests write their trees as HTML, with an element's name as its tag.
 
 import html
-import plaintext { Display, Node, View }
+import plaintext { Display, Node, Range, View }
 
 pub fn display_of(name: Text) -> Display {
   match name {
@@ -16,6 +16,12 @@ pub fn display_of(name: Text) -> Display {
 }
 
 pub fn view_of(markup: Str) -> View<Text> { View<Text>.new(parse(markup), display_of) }
+
+// The range of the first place that a phrase appears.
+pub fn range_of(view: View<Text>, phrase: Str) -> Range {
+  start = view.text().find_bytes(phrase) else panic("the phrase is in the text")
+  Range { start, end: start + phrase.size }
+}
 
 pub fn parse(markup: Str) -> List<Node<Text>> {
   var tokens = html.tokenizer(markup)

@@ -1,0 +1,31 @@
+// The rules for which ranges a caller may use. Each function returns the reason to refuse a range,
+// or none if there isn't one.
+
+import ./layout { Layout }
+import ./runs { Range }
+
+pub table Reason   | explanation: Str {
+  out_of_bounds    | "isn't inside the text"
+  empty            | "has no characters"
+  splits_character | "begins or ends inside a character"
+}
+
+// A range that the caller gave, and why it can't be used.
+pub data Refusal { range: Range, reason: Reason }
+
+Refusal is Shown {
+  fn text(self) -> Text {
+    "the range {@range.start}..{@range.end} {@reason.explanation}"
+  }
+}
+
+pub fn to_read(layout: Layout, range: Range) -> Reason? {
+  text = layout.text
+  if not (0 <= range.start <= text.size and 0 <= range.end <= text.size) { return :out_of_bounds }
+  if range.start >= range.end { return :empty }
+  if not (text.is_boundary(range.start) and text.is_boundary(range.end)) {
+    return :splits_character
+  }
+
+  none
+}
