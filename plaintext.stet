@@ -6,6 +6,7 @@ import ./src/layout { Layout }
 import ./src/origins
 import ./src/refusals
 import ./src/runs
+import ./src/splicing { Splice }
 import ./src/tree
 
 pub type Node<Tag: Owned> = tree.Node<Tag>
@@ -14,6 +15,9 @@ pub type Range = runs.Range
 pub type Origin = origins.Origin
 pub type Refusal = refusals.Refusal
 pub type Reason = refusals.Reason
+
+// Asks for a range to be replaced with a text. An empty text deletes it.
+pub data Replacement { range: Range, text: Text }
 
 // A document and its visible text. A view never changes, so a range that's found in its text can't
 // go stale.
@@ -42,3 +46,32 @@ pub fn View.origins(self, range: Range) -> List<Origin> fails Refusal {
 // The tags of the elements along an origin's path, outermost first. Returns none if the path leads
 // to no node of this view.
 pub fn View.tags_along(self, path: [Int]) -> List<Tag>? { origins.tags_along(@nodes, path) }
+
+// Why `replace` would refuse this range on its own, or none if it wouldn't. Use it to pass over the
+// matches that cross a block boundary.
+pub fn View.refusal_to_replace(self, range: Range) -> Reason? {
+  refusals.to_replace(@layout, range)
+}
+
+// Returns the document with each range replaced. The ranges may come in any order, and may touch
+// but not overlap. If one is refused, nothing is returned.
+//
+// The new text goes where the range's first character was, inside the same elements. An inline
+// element that's left with no children is removed. Hidden elements are always kept.
+pub fn View.replace(self, replacements: [Replacement]) -> List<Node<Tag>> fails Refusal {
+  splicing.apply(@nodes, splices_for(@layout, replacements), @display_of)
+}
+
+fn splices_for(layout: Layout, replacements: [Replacement]) -> List<Splice> fails Refusal {
+  var splices = List<Splice>(), previous_end = 0
+  for replacement in replacements.sorted_by(each => each.range.start) {
+    range = replacement.range
+    if refusals.to_replace(layout, range) is some(reason) { fail Refusal { range, reason } }
+    if range.start < previous_end { fail Refusal { range, reason: :overlaps } }
+    previous_end = range.end
+    at = layout.runs.span_of(range).start
+    splices.push(Splice { span: layout.runs.extent_of(range), at, text: replacement.text })
+  }
+
+  splices
+}

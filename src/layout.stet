@@ -2,7 +2,7 @@
 
 import ./places { Places }
 import ./runs { Kind, Range, Run, Runs }
-import ./tree { Display, Node }
+import ./tree { Display, Node, Span }
 
 pub type Layout { pub readonly text: Text, pub readonly runs: Runs, pub readonly places: Places }
 
@@ -76,7 +76,7 @@ fn is_collapsible(byte: u8) -> Bool { byte is ' ' | '\t' | '\n' | '\r' | 0x0c }
 
 fn Writer.add_byte(edit self, byte: u8) {
   @close_gap()
-  @write([byte], :characters, @position)
+  @write([byte], :characters, @position, @here())
   @position += 1
 }
 
@@ -91,30 +91,34 @@ fn Writer.add_block_edge(edit self) {
 }
 
 fn Writer.add_line_break(edit self) {
-  if @gap is not :space(_) { @close_gap() }
-  @write("\n", :element, @position)
+  var extent = @here()
+  if @gap is :space(start) { extent.start = start } else { @close_gap() }
+  @write("\n", :element, @position, extent)
   @gap = :line_start
   @position += 1
 }
 
 fn Writer.add_stand_in(edit self, text: Str) {
   @close_gap()
-  @write(text, :element, @position)
+  @write(text, :element, @position, @here())
   @position += 1
 }
 
 fn Writer.close_gap(edit self) {
   match @gap {
-    :text_start | :line_start | :nothing => {}
-    :space(start) => @write(" ", :characters, start)
-    :boundary => @write("\n", :boundary, @position)
+    :text_start | :nothing => {}
+    :line_start => @runs.extend_last(@position)
+    :space(start) => @write(" ", :characters, start, Span { start, end: @position })
+    :boundary => @write("\n", :boundary, @position, Span { start: @position, end: @position })
   }
 
   @gap = :nothing
 }
 
-fn Writer.write(edit self, text: [u8], kind: Kind, position: Int) {
+fn Writer.here(self) -> Span { Span { start: @position, end: @position + 1 } }
+
+fn Writer.write(edit self, text: [u8], kind: Kind, position: Int, extent: Span) {
   range = Range { start: @bytes.size, end: @bytes.size + text.size }
-  @runs.add(Run { kind, range, position })
+  @runs.add(Run { kind, range, position, extent })
   @bytes.extend(text)
 }

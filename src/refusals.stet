@@ -8,6 +8,9 @@ pub table Reason   | explanation: Str {
   out_of_bounds    | "isn't inside the text"
   empty            | "has no characters"
   splits_character | "begins or ends inside a character"
+  splits_stand_in  | "begins or ends inside a stand-in"
+  crosses_block    | "crosses a block boundary"
+  overlaps         | "overlaps another range"
 }
 
 // A range that the caller gave, and why it can't be used.
@@ -28,4 +31,21 @@ pub fn to_read(layout: Layout, range: Range) -> Reason? {
   }
 
   none
+}
+
+fn to_edit(layout: Layout, range: Range) -> Reason? {
+  if to_read(layout, range) is some(reason) { return reason }
+  splits_stand_in = layout.runs.overlapping(range).any(
+    run => run.kind is :element and (run.range.start < range.start or run.range.end > range.end)
+  )
+  if splits_stand_in { :splits_stand_in } else { none }
+}
+
+pub fn to_replace(layout: Layout, range: Range) -> Reason? {
+  if to_edit(layout, range) is some(reason) { return reason }
+  if layout.runs.overlapping(range).any(run => run.kind is :boundary) {
+    :crosses_block
+  } else {
+    none
+  }
 }

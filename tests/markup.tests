@@ -42,3 +42,13 @@ fn parse_children(edit tokens: html.Tokenizer) -> List<Node<Text>> {
 
   nodes
 }
+
+pub fn markup_of(nodes: [Node<Text>]) -> Text {
+  nodes
+    .map(node => match node {
+      :text(text) => text
+      :element(name, []) if html.is_void(name) => "<{name}>"
+      :element(name, children) => "<{name}>{markup_of(children)}</{name}>"
+    })
+    .join("")
+}
