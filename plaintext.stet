@@ -3,11 +3,13 @@
 pub module
 
 import ./src/layout { Layout }
+import ./src/marks { Mark }
 import ./src/origins
 import ./src/refusals
 import ./src/runs
 import ./src/splicing { Splice }
 import ./src/tree
+import ./src/wrapping
 
 pub type Node<Tag: Owned> = tree.Node<Tag>
 pub type Display = tree.Display
@@ -18,6 +20,9 @@ pub type Reason = refusals.Reason
 
 // Asks for a range to be replaced with a text. An empty text deletes it.
 pub data Replacement { range: Range, text: Text }
+
+// Asks for a range to be put inside an element with this tag, which has to be inline.
+pub data Wrapping<Tag: Owned> { range: Range, tag: Tag }
 
 // A document and its visible text. A view never changes, so a range that's found in its text can't
 // go stale.
@@ -74,4 +79,28 @@ fn splices_for(layout: Layout, replacements: [Replacement]) -> List<Splice> fail
   }
 
   splices
+}
+
+// Why `wrap` would refuse this wrapping, or none if it wouldn't.
+pub fn View.refusal_to_wrap(self, request: Wrapping<Tag>) -> Reason? {
+  // Any other kind of element would add to the text or hide some of it.
+  if @display_of(request.tag) is not :inline { return :wrapper_not_inline }
+  refusals.to_edit(@layout, request.range)
+}
+
+// Returns the document with each range wrapped. The ranges may come in any order, overlap and cross
+// blocks. If one is refused, nothing is returned.
+//
+// No element of the document is split, so a range that enters or leaves one gets a wrapper on each
+// side of its edge. Where wrappers nest, the range that starts first is outermost, then the longer
+// one, then the one that's listed first.
+pub fn View.wrap(self, requests: [Wrapping<Tag>]) -> List<Node<Tag>> fails Refusal {
+  var marks = List<Mark<Tag>>()
+  for request in requests {
+    if @refusal_to_wrap(request) is some(reason) { fail Refusal { range: request.range, reason } }
+    marks.push(Mark { span: @layout.runs.span_of(request.range), tag: request.tag })
+  }
+
+  marks.sort_by(mark => (mark.span.start, -mark.span.end))
+  wrapping.apply(@nodes, marks, @layout.runs, @display_of)
 }

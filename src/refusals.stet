@@ -4,13 +4,14 @@
 import ./layout { Layout }
 import ./runs { Range }
 
-pub table Reason   | explanation: Str {
-  out_of_bounds    | "isn't inside the text"
-  empty            | "has no characters"
-  splits_character | "begins or ends inside a character"
-  splits_stand_in  | "begins or ends inside a stand-in"
-  crosses_block    | "crosses a block boundary"
-  overlaps         | "overlaps another range"
+pub table Reason     | explanation: Str {
+  out_of_bounds      | "isn't inside the text"
+  empty              | "has no characters"
+  splits_character   | "begins or ends inside a character"
+  splits_stand_in    | "begins or ends inside a stand-in"
+  crosses_block      | "crosses a block boundary"
+  overlaps           | "overlaps another range"
+  wrapper_not_inline | "can't be wrapped in an element that isn't inline"
 }
 
 // A range that the caller gave, and why it can't be used.
@@ -33,7 +34,7 @@ pub fn to_read(layout: Layout, range: Range) -> Reason? {
   none
 }
 
-fn to_edit(layout: Layout, range: Range) -> Reason? {
+pub fn to_edit(layout: Layout, range: Range) -> Reason? {
   if to_read(layout, range) is some(reason) { return reason }
   splits_stand_in = layout.runs.overlapping(range).any(
     run => run.kind is :element and (run.range.start < range.start or run.range.end > range.end)

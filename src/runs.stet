@@ -17,6 +17,11 @@ pub fn Run.position_of(self, offset: Int) -> Int {
   if @kind is :characters { @position + (offset - @range.start) } else { @position }
 }
 
+// The position after the run's last visible one. A boundary has none of its own.
+fn Run.end_position(self) -> Int {
+  if @kind is :boundary { @position } else { @position_of(@range.end - 1) + 1 }
+}
+
 // The runs cover the text, in order. Prose with single spaces needs just one for each block.
 pub type Runs { all: List<Run> }
 
@@ -64,4 +69,10 @@ pub fn Runs.extent_of(self, range: Range) -> Span {
   if range.start > first.range.start { extent.start = first.position_of(range.start) }
   if range.end < last.range.end { extent.end = last.position_of(range.end) }
   extent
+}
+
+// Whether any of a span's positions can be seen in the text.
+pub fn Runs.shows_any(self, span: Span) -> Bool {
+  next = @all.get(@all.partition_point(run => run.end_position() <= span.start)) else return false
+  max(next.position, span.start) < span.end
 }

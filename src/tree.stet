@@ -20,3 +20,8 @@ pub type Display = inline | block | preformatted | line_break | stand_in(Text) |
 // element has none of its own. "Offset" and "range" always refer to bytes of a text, and not to
 // positions.
 pub data Span { start: Int, end: Int }
+
+// Whether this span has all of the other, and more.
+pub fn Span.surrounds(self, other: Span) -> Bool {
+  @start <= other.start and other.end <= @end and self != other
+}

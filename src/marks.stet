@@ -1,0 +1,35 @@
+// The spans that are to be wrapped, and a sweep that knows which of them cover each position.
+
+import ./tree { Span }
+
+// Marks are kept in the order that they nest in, outermost first: by start, and then longest first.
+pub data Mark<Tag: Owned> { span: Span, tag: Tag }
+
+// `started` counts the marks that begin at or before the position, and `covering` has the indexes
+// of those that haven't ended, in order.
+pub type Sweep { pub readonly position: Int, pub readonly covering: List<Int>, started: Int }
+
+pub fn Sweep.new<Tag: Owned>(marks: [Mark<Tag>]) -> Sweep {
+  var sweep = Sweep { position: 0, covering: [], started: 0 }
+  sweep.advance(0, marks)
+  sweep
+}
+
+pub fn Sweep.advance<Tag: Owned>(edit self, count: Int, marks: [Mark<Tag>]) {
+  position = @position + count
+  while marks.get(@started) is some(mark) and mark.span.start <= position {
+    @covering.push(@started)
+    @started += 1
+  }
+
+  @covering.retain(index => marks[index].span.end > position)
+  @position = position
+}
+
+// How many of the next `limit` positions come before a mark begins or ends.
+pub fn Sweep.steady_count<Tag: Owned>(self, limit: Int, marks: [Mark<Tag>]) -> Int {
+  var end = @position + limit
+  if marks.get(@started) is some(next) { end = min(end, next.span.start) }
+  for index in @covering { end = min(end, marks[index].span.end) }
+  end - @position
+}

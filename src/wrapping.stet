@@ -1,0 +1,174 @@
+// Rebuilds a tree with some spans of it inside new elements.
+//
+// Each list of siblings is cut into pieces, so that a mark takes in all of a piece or none of it.
+// Neighbors that have the same mark then share a wrapper. Only text is ever cut, since cutting an
+// element would repeat its id.
+
+import ./marks { Mark, Sweep }
+import ./runs { Runs }
+import ./tree { Display, Node, Span }
+
+pub fn apply<Tag: Owned + Copy>(
+  nodes: [Node<Tag>],
+  marks: [Mark<Tag>],
+  runs: Runs,
+  display_of: fn(Tag) -> Display,
+) -> List<Node<Tag>> {
+  var sweep = Sweep.new(marks)
+  assemble(cut_nodes(nodes, marks, runs, edit sweep, display_of), marks)
+}
+
+// A piece that is or holds a block is never wrapped, since a wrapper is inline.
+type Presence = seen | unseen | block
+
+// `wrappers` has the indexes of the marks that go around the node, outermost first.
+type Piece<Tag: Owned> { node: Node<Tag>, presence: Presence, wrappers: List<Int> = [] }
+
+fn cut_nodes<Tag: Owned + Copy>(
+  nodes: [Node<Tag>],
+  marks: [Mark<Tag>],
+  runs: Runs,
+  edit sweep: Sweep,
+  display_of: fn(Tag) -> Display,
+) -> List<Piece<Tag>> {
+  var pieces = List<Piece<Tag>>()
+  for node in nodes {
+    match node {
+      :text(text) => pieces.append(cut_text(text, marks, runs, edit sweep))
+      :element(tag, children) =>
+        pieces.push(element_piece(tag, children, marks, runs, edit sweep, display_of))
+    }
+  }
+
+  pieces
+}
+
+fn cut_text<Tag: Owned>(
+  text: Str,
+  marks: [Mark<Tag>],
+  runs: Runs,
+  edit sweep: Sweep,
+) -> List<Piece<Tag>> {
+  var pieces = List<Piece<Tag>>(), done = 0
+  loop {
+    size = sweep.steady_count(text.size - done, marks)
+    node = Node<Tag>.text(text[done..done + size])
+    if runs.shows_any(Span { start: sweep.position, end: sweep.position + size }) {
+      pieces.push(Piece { node, presence: :seen, wrappers: sweep.covering })
+    } else {
+      pieces.push(Piece { node, presence: :unseen })
+    }
+
+    sweep.advance(size, marks)
+    done += size
+    if done == text.size { return pieces }
+  }
+}
+
+fn element_piece<Tag: Owned + Copy>(
+  tag: Tag,
+  children: [Node<Tag>],
+  marks: [Mark<Tag>],
+  runs: Runs,
+  edit sweep: Sweep,
+  display_of: fn(Tag) -> Display,
+) -> Piece<Tag> {
+  match display_of(tag) {
+    :inline => {
+      start = sweep.position
+      inner = cut_nodes(children, marks, runs, edit sweep, display_of)
+      inline_piece(tag, inner, Span { start, end: sweep.position }, marks)
+    }
+    :block | :preformatted => {
+      sweep.advance(1, marks)
+      inner = cut_nodes(children, marks, runs, edit sweep, display_of)
+      sweep.advance(1, marks)
+      Piece { node: :element(tag, assemble(inner, marks)), presence: :block }
+    }
+    :hidden | :stand_in("") => {
+      sweep.advance(1, marks)
+      Piece { node: :element(tag, children), presence: :unseen }
+    }
+    :line_break | :stand_in(_) => {
+      piece = Piece { node: :element(tag, children), presence: :seen, wrappers: sweep.covering }
+      sweep.advance(1, marks)
+      piece
+    }
+  }
+}
+
+// A mark that takes in all of an inline element and more goes around it, so that it can share a
+// wrapper with its neighbors. The other marks stay inside.
+fn inline_piece<Tag: Owned + Copy>(
+  tag: Tag,
+  take inner: List<Piece<Tag>>,
+  span: Span,
+  marks: [Mark<Tag>],
+) -> Piece<Tag> {
+  var presence = Presence.unseen, wrappers = List<Int>()
+  if inner.any(piece => piece.presence is :block) {
+    presence = :block
+  } else if inner.first_where(piece => piece.presence is :seen) is some(seen) {
+    presence = :seen
+    wrappers = seen.wrappers.filter(index => marks[index].span.surrounds(span))
+    for edit piece in inner {
+      piece.wrappers.retain(index => not marks[index].span.surrounds(span))
+    }
+  }
+
+  Piece { node: :element(tag, assemble(inner, marks)), presence, wrappers }
+}
+
+fn assemble<Tag: Owned + Copy>(
+  take pieces: List<Piece<Tag>>,
+  marks: [Mark<Tag>],
+) -> List<Node<Tag>> {
+  bridge_unseen(edit pieces)
+  nest(pieces, 0, marks)
+}
+
+// Gives unseen pieces the wrappers that are open on both sides of them. That way they neither cut a
+// wrapper in two nor get one with nothing to show.
+fn bridge_unseen<Tag: Owned>(edit pieces: [Piece<Tag>]) {
+  var previous: Int? = none
+  for at in 0..pieces.size {
+    if pieces[at].presence is :unseen { continue }
+    if previous is some(before) {
+      for between in before + 1..at {
+        pieces[between].wrappers = common_prefix(pieces[before].wrappers, pieces[at].wrappers)
+      }
+    }
+
+    previous = at
+  }
+}
+
+fn common_prefix(left: [Int], right: [Int]) -> List<Int> {
+  var size = 0
+  while size < left.size and size < right.size and left[size] == right[size] { size += 1 }
+  left[..size]
+}
+
+// Puts the pieces in their wrappers, apart from the first `depth`, which they all share.
+fn nest<Tag: Owned + Copy>(
+  take pieces: List<Piece<Tag>>,
+  depth: Int,
+  marks: [Mark<Tag>],
+) -> List<Node<Tag>> {
+  var nodes = List<Node<Tag>>(), group = List<Piece<Tag>>(), open: Int? = none
+  for piece in take pieces {
+    wrapper: Int? = piece.wrappers.get(depth)
+    if open is some(index) and wrapper != open {
+      nodes.push(:element(marks[index].tag, nest(replace(edit group, []), depth + 1, marks)))
+    }
+
+    open = wrapper
+    if open is none { nodes.push(take piece.node) } else { group.push(piece) }
+  }
+
+  if open is some(index) {
+    nodes.push(:element(marks[index].tag, nest(group, depth + 1, marks)))
+  }
+
+  nodes
+}
