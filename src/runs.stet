@@ -50,13 +50,13 @@ pub fn Runs.overlapping(self, range: Range) -> [Run] {
   rest[..rest.partition_point(run => run.range.start < range.end)]
 }
 
-// The positions from a range's first character through its last.
+// The positions from a range's first character through its last. A boundary has none, so the span
+// of just a boundary is empty.
 pub fn Runs.span_of(self, range: Range) -> Span {
   runs = @overlapping(range)
-  Span {
-    start: runs[0].position_of(range.start),
-    end: runs[runs.size - 1].position_of(range.end - 1) + 1,
-  }
+  start = runs[0].position_of(range.start)
+  last = runs.last_where(run => run.kind is not :boundary) else return Span { start, end: start }
+  Span { start, end: last.position_of(min(range.end, last.range.end) - 1) + 1 }
 }
 
 // All that a range stands for. The whitespace that collapsed into its spaces and line breaks is

@@ -35,6 +35,12 @@ test "a range that crosses blocks is wrapped inside each, and not between them" 
   expect wrapped("a<a><p>b</p></a>c", "a\nb\nc") == "<m>a</m><a><p><m>b</m></p></a><m>c</m>"
 }
 
+test "a boundary at either end of a range takes in nothing beyond it" {
+  expect wrapped("<p>a </p><p>b</p>", "a\n") == "<p><m>a</m> </p><p>b</p>"
+  expect wrapped("<p>a</p><p> b</p>", "\nb") == "<p>a</p><p> <m>b</m></p>"
+  expect wrapped("<p>a</p><p>b</p>", "\n") == "<p>a</p><p>b</p>"
+}
+
 test "what can't be seen doesn't cut a wrapper in two" {
   expect wrapped("a <b> </b><note>n</note><i></i> c", "a c")
     == "<m>a <b> </b><note>n</note><i></i> c</m>"

@@ -1,0 +1,170 @@
+// Compares the package with the model, on random documents.
+
+import plaintext { Node, Origin, Range, Refusal, Replacement, View, Wrapping }
+import random
+import ./model { Cell, Content, Glyph, Kind, Tag, cells_of, display_of, glyphs_of, text_of }
+
+const texts: List<Text> = ["", "a", "bé", " ", " \n", " c", "d  e ", "\nf g"]
+const kinds: List<Kind> = [:bold, :bold, :bold, :bold] + Kind.all
+
+fn random_nodes(edit rng: random.Rng, edit next_id: Int, depth: Int) -> List<Node<Tag>> {
+  var nodes = List<Node<Tag>>()
+  for _ in 0..rng.below(depth + 3) {
+    if depth == 0 or rng.below(2) == 0 {
+      nodes.push(:text(texts[rng.below(texts.size)]))
+    } else {
+      next_id += 1
+      tag = Tag { kind: kinds[rng.below(kinds.size)], id: next_id }
+      nodes.push(:element(tag, random_nodes(edit rng, edit next_id, depth - 1)))
+    }
+  }
+
+  nodes
+}
+
+data Sample { view: View<Tag>, cells: List<Cell>, glyphs: List<Glyph>, picks: List<Pick> }
+
+// The glyphs from `first` up to `end`, and their range in the text.
+data Pick { first: Int, end: Int, range: Range }
+
+fn each_sample<E>(examine: fn(Sample) fails E) fails E {
+  for seed in 0..3000 {
+    var rng = random.new(seed), next_id = 0, picks = List<Pick>()
+    nodes = random_nodes(edit rng, edit next_id, 3)
+    cells = cells_of(nodes)
+    glyphs = glyphs_of(cells)
+    for _ in 0..min(glyphs.size, 1 + rng.below(3)) {
+      first = rng.below(glyphs.size)
+      end = first + 1 + rng.below(min(glyphs.size - first, 8))
+      range = Range { start: text_of(glyphs[..first]).size, end: text_of(glyphs[..end]).size }
+      picks.push(Pick { first, end, range })
+    }
+
+    examine(Sample { view: View<Tag>.new(nodes, display_of), cells, glyphs, picks })
+  }
+}
+
+fn Sample.glyphs_in(self, pick: Pick) -> [Glyph] { @glyphs[pick.first..pick.end] }
+
+fn formatted(cells: [Cell]) -> List<(Content, List<Tag>)> {
+  cells.map(cell => (cell.content, cell.enclosing))
+}
+
+test "the text is what a reader sees" {
+  each_sample(sample => { expect sample.view.text() == text_of(sample.glyphs) })
+}
+
+test "each byte leads back to where it came from" {
+  each_sample(sample => {
+    for pick in sample.picks {
+      var expected = List<(Int, List<Int>, Int?)>(), at = pick.range.start
+      for glyph in sample.glyphs_in(pick) {
+        for step in 0..glyph.text.size {
+          cell = sample.cells[glyph.cell else continue]
+          expected.push((at + step, cell.path, cell.offset.map(offset => offset + step)))
+        }
+
+        at += glyph.text.size
+      }
+
+      var found = List<(Int, List<Int>, Int?)>()
+      for origin in sample.view.origins(pick.range) {
+        for step in 0..origin.range.end - origin.range.start {
+          found.push(
+            (origin.range.start + step, origin.path, origin.offset.map(offset => offset + step))
+          )
+        }
+      }
+
+      expect found == expected
+    }
+  })
+}
+
+fn Sample.cells_after_replacing(self, new_texts: [Text]) -> List<Cell> {
+  var slots: List<List<Cell>> = @cells.map(cell => [cell].list())
+  for index, pick in @picks {
+    for glyph in @glyphs_in(pick) {
+      for at in glyph.swallowed { slots[at] = [] }
+      slots[glyph.cell else panic("no boundary is replaced")] = []
+    }
+
+    first = @glyphs[pick.first].cell else panic("no boundary is replaced")
+    slots[first] =
+      new_texts[index].char_list().map(letter => Cell { ..@cells[first], content: :letter(letter) })
+  }
+
+  slots.flat_map(cells => cells)
+}
+
+test "a replacement changes only its range, or is refused for a reason that's true" {
+  new_texts: List<Text> = each(["Xü", "", "Y"], ["", " Z", ""])
+  each_sample(sample => {
+    picks = sample.picks
+    replacements =
+      List.filled_by(picks.size, at => Replacement { range: picks[at].range, text: new_texts[at] })
+    crosses = picks.any(pick => sample.glyphs_in(pick).any(glyph => glyph.cell is none))
+    overlaps = picks.any(pick => picks.count(other => other.first <= pick.first < other.end) > 1)
+    nodes = sample.view.replace(replacements) catch refusal {
+      expect (refusal.reason is :crosses_block and crosses)
+        or (refusal.reason is :overlaps and overlaps)
+      return
+    }
+
+    expect not crosses and not overlaps
+    expect formatted(cells_of(nodes)) == formatted(sample.cells_after_replacing(new_texts))
+  })
+}
+
+fn wrapper(pick_index: Int) -> Tag { Tag { kind: :bold, id: -1 - pick_index } }
+
+fn Sample.wrapped(self) -> List<Node<Tag>> {
+  @view.wrap(List.filled_by(@picks.size, at => Wrapping {
+    range: @picks[at].range,
+    tag: wrapper(at),
+  }))
+}
+
+test "wrapping never changes the visible text" {
+  each_sample(sample => {
+    expect text_of(glyphs_of(cells_of(sample.wrapped()))) == text_of(sample.glyphs)
+  })
+}
+
+test "a wrapper goes around all that's seen of its range, and nothing else changes" {
+  each_sample(sample => {
+    var cells = cells_of(sample.wrapped())
+    for index, pick in sample.picks {
+      seen = sample.glyphs_in(pick).filter_map(glyph => glyph.cell)
+      for at, cell in cells {
+        count = cell.enclosing.count(tag => tag == wrapper(index))
+        is_between = seen.any(each => each < at) and seen.any(each => each > at)
+        if seen.has(at) {
+          expect count == 1
+        } else {
+          expect count <= if is_between { 1 } else { 0 }
+        }
+      }
+    }
+
+    for edit cell in cells { cell.enclosing.retain(tag => tag.id > 0) }
+    expect formatted(cells) == formatted(sample.cells)
+  })
+}
+
+fn elements_of(nodes: [Node<Tag>]) -> List<Tag> {
+  nodes.flat_map(node => match node {
+    :text(_) => List<Tag>()
+    :element(tag, children) => [tag] + elements_of(children)
+  })
+}
+
+test "wrapping neither splits nor drops an element, and puts no block in a wrapper" {
+  each_sample(sample => {
+    nodes = sample.wrapped()
+    expect elements_of(nodes).filter(tag => tag.id > 0) == elements_of(sample.view.nodes)
+    for cell in cells_of(nodes) {
+      if cell.content is :edge { expect cell.enclosing.all(tag => tag.id > 0) }
+    }
+  })
+}
