@@ -1,0 +1,83 @@
+// Runs each call on documents that are long, wide or deep, with an edit in every part of them. Work
+// that grew with the square of the size wouldn't finish.
+
+import plaintext { Display, Node, Range, Replacement, View, Wrapping }
+
+type Tag = paragraph | bold
+
+data WrongAnswer { document: Text, call: Text }
+
+fn display_of(tag: Tag) -> Display {
+  if tag is :paragraph { :block } else { :inline }
+}
+
+const sentence = "The quick brown fox jumps over the lazy dog."
+const sentence_count = 200_000
+const deepest = 2000
+
+fn scattered_sentence() -> List<Node<Tag>> {
+  [
+    :text("\n  The qu"),
+    :element(:bold, [:text("ick  br")]),
+    :text("own fox jumps over the lazy dog."),
+  ]
+}
+
+// The document's text has to be `count` sentences, with one byte between each and the next.
+fn exercise(document: Str, take nodes: List<Node<Tag>>, count: Int) {
+  ranges = List.filled_by(count, index => {
+    start = index * (sentence.size + 1) + "The ".size
+    Range { start, end: start + "quick brown".size }
+  })
+
+  view = timed("{document}: view", () => View<Tag>.new(nodes, display_of))
+  found = timed("{document}: origins", () => ranges.flat_map(range => view.origins(range)))
+  if found.sum(origin => origin.range.end - origin.range.start) != count * "quick brown".size {
+    fail WrongAnswer { document, call: "origins" }
+  }
+
+  replaced = timed("{document}: replace", () => view.replace(ranges.map(range => Replacement {
+    range,
+    text: "red",
+  })))
+
+  if View<Tag>.new(replaced, display_of).text() != view.text().replace("quick brown", "red") {
+    fail WrongAnswer { document, call: "replace" }
+  }
+
+  wrapped = timed("{document}: wrap", () => view.wrap(ranges.map(range => Wrapping {
+    range,
+    tag: Tag.bold,
+  })))
+
+  if View<Tag>.new(wrapped, display_of).text() != view.text() {
+    fail WrongAnswer { document, call: "wrap" }
+  }
+}
+
+fn timed<T: Owned, E>(name: Str, work: fn() -> T fails E) -> T fails E {
+  started = Clock.monotonic()
+  answer = work()
+  Console.print("{name} took {(Clock.monotonic() - started).ms()} ms")
+  answer
+}
+
+fn main() {
+  sentences = List.filled(sentence_count, scattered_sentence())
+  exercise(
+    "many blocks",
+    sentences.map(nodes => Node<Tag>.element(:paragraph, nodes)),
+    sentence_count,
+  )
+  exercise("one block", sentences.flat_map(nodes => nodes), sentence_count)
+  exercise("one node", [:text("{sentence}  ".repeat(sentence_count))], sentence_count)
+
+  var nested = List<Node<Tag>>()
+  for _ in 0..deepest {
+    var outer = scattered_sentence()
+    outer.push(:element(:bold, nested))
+    nested = outer
+  }
+
+  exercise("deep", nested, deepest)
+}
