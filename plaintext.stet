@@ -5,10 +5,11 @@ pub module
 import ./src/layout { Layout }
 import ./src/marks { Mark }
 import ./src/origins
+import ./src/reading { visible_text }
 import ./src/refusals
 import ./src/runs
 import ./src/splicing { Splice }
-import ./src/tree
+import ./src/tree { Styles }
 import ./src/wrapping
 
 pub type Node<Tag: Owned> = tree.Node<Tag>
@@ -28,14 +29,16 @@ pub data Wrapping<Tag: Owned> { range: Range, tag: Tag }
 // go stale.
 pub type View<Tag: Owned + Copy> {
   pub readonly nodes: List<Node<Tag>>,
-  display_of: fn(Tag) -> Display,
+  styles: Styles<Tag>,
   layout: Layout,
 }
+  claim @layout.text == visible_text(@nodes, @styles)
 
 // Flattens a document. `display_of` says how an element with a given tag appears in the text.
 pub fn View.new(take nodes: List<Node<Tag>>, take display_of: fn(Tag) -> Display) -> View<Tag> {
-  layout = Layout.new(nodes, display_of)
-  View { nodes, display_of, layout }
+  styles = Styles { display_of }
+  layout = Layout.new(nodes, styles)
+  View { nodes, styles, layout }
 }
 
 // The text that a reader sees.
@@ -64,7 +67,7 @@ pub fn View.refusal_to_replace(self, range: Range) -> Reason? {
 // The new text goes where the range's first character was, inside the same elements. An inline
 // element that's left with no children is removed. Hidden elements are always kept.
 pub fn View.replace(self, replacements: [Replacement]) -> List<Node<Tag>> fails Refusal {
-  splicing.apply(@nodes, splices_for(@layout, replacements), @display_of)
+  splicing.apply(@nodes, splices_for(@layout, replacements), @styles)
 }
 
 fn splices_for(layout: Layout, replacements: [Replacement]) -> List<Splice> fails Refusal {
@@ -84,7 +87,7 @@ fn splices_for(layout: Layout, replacements: [Replacement]) -> List<Splice> fail
 // Why `wrap` would refuse this wrapping, or none if it wouldn't.
 pub fn View.refusal_to_wrap(self, request: Wrapping<Tag>) -> Reason? {
   // Any other kind of element would add to the text or hide some of it.
-  if @display_of(request.tag) is not :inline { return :wrapper_not_inline }
+  if @styles.display_of(request.tag) is not :inline { return :wrapper_not_inline }
   refusals.to_edit(@layout, request.range)
 }
 
@@ -102,5 +105,5 @@ pub fn View.wrap(self, requests: [Wrapping<Tag>]) -> List<Node<Tag>> fails Refus
   }
 
   marks.sort_by(mark => (mark.span.start, -mark.span.end))
-  wrapping.apply(@nodes, marks, @layout.runs, @display_of)
+  wrapping.apply(@nodes, marks, @layout.runs, @styles)
 }

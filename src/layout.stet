@@ -1,14 +1,20 @@
 // Flattens a tree into the text that a reader sees, and records where each part of it came from.
 
 import ./places { Places }
+import ./reading {
+  Pause, Reading, Sign, after_sign, after_signs, read_in_two_parts, signs, signs_of, text_signs,
+  visible_text,
+}
 import ./runs { Kind, Range, Run, Runs }
-import ./tree { Display, Node, Span }
+import ./tree { Node, Span, Styles }
 
 pub type Layout { pub readonly text: Text, pub readonly runs: Runs, pub readonly places: Places }
 
-pub fn Layout.new<Tag: Owned>(nodes: [Node<Tag>], display_of: fn(Tag) -> Display) -> Layout {
+pub fn Layout.new<Tag: Owned>(nodes: [Node<Tag>], styles: Styles<Tag>) -> Layout {
+  claim result.text == visible_text(nodes, styles)
+
   var writer = Writer {}
-  writer.add_nodes(nodes, false, display_of)
+  writer.add_nodes(nodes, false, styles)
   Writer { bytes, runs, places, .. } = take writer
   text = bytes.into_text() else panic("only ASCII is dropped from the nodes' text")
   Layout { text, runs, places }
@@ -27,15 +33,38 @@ type Writer {
   places: Places = Places.new(),
 }
 
+spec fn Writer.reading(self) -> Reading {
+  pause: Pause = match @gap {
+    :text_start => :not_begun
+    :line_start => :new_line
+    :nothing => :nothing
+    :space(_) => :space
+    :boundary => :new_block
+  }
+
+  Reading { text: @bytes, pause }
+}
+
 fn Writer.add_nodes<Tag: Owned>(
   edit self,
   nodes: [Node<Tag>],
   is_preformatted: Bool,
-  display_of: fn(Tag) -> Display,
+  styles: Styles<Tag>,
 ) {
+  claim @reading() == after_signs((old self).reading(), signs(nodes, is_preformatted, styles))
+
   for index, node in nodes {
+    invariant @reading()
+      == after_signs((old self).reading(), signs(nodes[..index], is_preformatted, styles))
+
+    proof read_in_two_parts(
+      (old self).reading(),
+      signs(nodes[..index], is_preformatted, styles),
+      signs_of(node, is_preformatted, styles),
+    )
+
     @places.enter(index, @position)
-    @add_node(node, is_preformatted, display_of)
+    @add_node(node, is_preformatted, styles)
     @places.leave()
   }
 }
@@ -44,17 +73,22 @@ fn Writer.add_node<Tag: Owned>(
   edit self,
   node: Node<Tag>,
   is_preformatted: Bool,
-  display_of: fn(Tag) -> Display,
+  styles: Styles<Tag>,
 ) {
+  claim @reading() == after_signs((old self).reading(), signs_of(node, is_preformatted, styles))
+
   match node {
     :text(text) => @add_text(text, is_preformatted)
     :element(tag, children) => {
-      display = display_of(tag)
+      display = styles.display_of(tag)
       match display {
-        :inline => @add_nodes(children, is_preformatted, display_of)
+        :inline => @add_nodes(children, is_preformatted, styles)
         :block | :preformatted => {
+          spec inner = signs(children, is_preformatted or display is :preformatted, styles)
+          proof read_in_two_parts(@reading(), [Sign.block_edge], inner)
+          proof read_in_two_parts(@reading(), [Sign.block_edge] + inner, [Sign.block_edge])
           @add_block_edge()
-          @add_nodes(children, is_preformatted or display is :preformatted, display_of)
+          @add_nodes(children, is_preformatted or display is :preformatted, styles)
           @add_block_edge()
         }
         :line_break => @add_line_break()
@@ -66,7 +100,12 @@ fn Writer.add_node<Tag: Owned>(
 }
 
 fn Writer.add_text(edit self, text: [u8], is_preformatted: Bool) {
-  for byte in text {
+  claim @reading() == after_signs((old self).reading(), text_signs(text, is_preformatted))
+
+  for at, byte in text {
+    invariant @reading()
+      == after_signs((old self).reading(), text_signs(text[..at], is_preformatted))
+
     if not is_preformatted and is_collapsible(byte) { @add_space() } else { @add_byte(byte) }
   }
 }
@@ -75,22 +114,30 @@ fn Writer.add_text(edit self, text: [u8], is_preformatted: Bool) {
 fn is_collapsible(byte: u8) -> Bool { byte is ' ' | '\t' | '\n' | '\r' | 0x0c }
 
 fn Writer.add_byte(edit self, byte: u8) {
+  claim @reading() == after_sign((old self).reading(), :letter(byte))
+
   @close_gap()
   @write([byte], :characters, @position, @here())
   @position += 1
 }
 
 fn Writer.add_space(edit self) {
+  claim @reading() == after_sign((old self).reading(), :space)
+
   if @gap is :nothing { @gap = :space(@position) }
   @position += 1
 }
 
 fn Writer.add_block_edge(edit self) {
+  claim @reading() == after_sign((old self).reading(), :block_edge)
+
   if @gap is not :text_start { @gap = :boundary }
   @position += 1
 }
 
 fn Writer.add_line_break(edit self) {
+  claim @reading() == after_sign((old self).reading(), :line_break)
+
   var extent = @here()
   if @gap is :space(start) { extent.start = start } else { @close_gap() }
   @write("\n", :element, @position, extent)
@@ -99,6 +146,10 @@ fn Writer.add_line_break(edit self) {
 }
 
 fn Writer.add_stand_in(edit self, text: Str) {
+  require not text.is_empty()
+  claim @reading() == after_signs((old self).reading(), text_signs(text, true))
+
+  proof reading.letters_are_copied(@reading(), text)
   @close_gap()
   @write(text, :element, @position, @here())
   @position += 1

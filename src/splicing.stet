@@ -1,6 +1,6 @@
 // Rebuilds a tree with some spans of it replaced by text.
 
-import ./tree { Display, Node, Span }
+import ./tree { Node, Span, Styles }
 
 // Removes a span, and puts a text at the position `at` inside it. That's the span's first visible
 // position, which comes after its start if it begins with the whitespace before a line break.
@@ -10,10 +10,10 @@ pub data Splice { span: Span, at: Int, text: Text }
 pub fn apply<Tag: Owned + Copy>(
   nodes: [Node<Tag>],
   splices: [Splice],
-  display_of: fn(Tag) -> Display,
+  styles: Styles<Tag>,
 ) -> List<Node<Tag>> {
   var cursor = Cursor {}
-  splice_nodes(nodes, splices, edit cursor, display_of)
+  splice_nodes(nodes, splices, edit cursor, styles)
 }
 
 // What becomes of one position.
@@ -35,11 +35,11 @@ fn splice_nodes<Tag: Owned + Copy>(
   nodes: [Node<Tag>],
   splices: [Splice],
   edit cursor: Cursor,
-  display_of: fn(Tag) -> Display,
+  styles: Styles<Tag>,
 ) -> List<Node<Tag>> {
   var spliced = List<Node<Tag>>()
   for node in nodes {
-    if splice_node(node, splices, edit cursor, display_of) is some(left) { spliced.push(left) }
+    if splice_node(node, splices, edit cursor, styles) is some(left) { spliced.push(left) }
   }
 
   spliced
@@ -50,19 +50,19 @@ fn splice_node<Tag: Owned + Copy>(
   node: Node<Tag>,
   splices: [Splice],
   edit cursor: Cursor,
-  display_of: fn(Tag) -> Display,
+  styles: Styles<Tag>,
 ) -> Node<Tag>? {
   match node {
     :text("") => node
     :text(text) => text_node(splice_text(text, splices, edit cursor))
-    :element(tag, children) => match display_of(tag) {
+    :element(tag, children) => match styles.display_of(tag) {
       :inline => {
-        left = splice_nodes(children, splices, edit cursor, display_of)
+        left = splice_nodes(children, splices, edit cursor, styles)
         if left.is_empty() and not children.is_empty() { none } else { :element(tag, left) }
       }
       :block | :preformatted => {
         _ = cursor.advance(splices)
-        left = splice_nodes(children, splices, edit cursor, display_of)
+        left = splice_nodes(children, splices, edit cursor, styles)
         _ = cursor.advance(splices)
         :element(tag, left)
       }

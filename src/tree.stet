@@ -13,6 +13,9 @@ pub type Node<Tag: Owned> = text(Text) | element(Tag, List<Node<Tag>>)
 // - `:hidden`: nothing, as with a script or a comment.
 pub type Display = inline | block | preformatted | line_break | stand_in(Text) | hidden
 
+// Holds the caller's function as a value, which a proof can name as it can't a function parameter.
+pub data Styles<Tag: Owned> { display_of: fn(Tag) -> Display }
+
 // The positions from `start` up to but not including `end`.
 //
 // Positions count through the tree in document order. There's one for each byte of a text node, for

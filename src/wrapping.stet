@@ -6,16 +6,16 @@
 
 import ./marks { Mark, Sweep }
 import ./runs { Runs }
-import ./tree { Display, Node, Span }
+import ./tree { Node, Span, Styles }
 
 pub fn apply<Tag: Owned + Copy>(
   nodes: [Node<Tag>],
   marks: [Mark<Tag>],
   runs: Runs,
-  display_of: fn(Tag) -> Display,
+  styles: Styles<Tag>,
 ) -> List<Node<Tag>> {
   var sweep = Sweep.new(marks)
-  assemble(cut_nodes(nodes, marks, runs, edit sweep, display_of), marks)
+  assemble(cut_nodes(nodes, marks, runs, edit sweep, styles), marks)
 }
 
 // A piece that is or holds a block is never wrapped, since a wrapper is inline.
@@ -29,14 +29,14 @@ fn cut_nodes<Tag: Owned + Copy>(
   marks: [Mark<Tag>],
   runs: Runs,
   edit sweep: Sweep,
-  display_of: fn(Tag) -> Display,
+  styles: Styles<Tag>,
 ) -> List<Piece<Tag>> {
   var pieces = List<Piece<Tag>>()
   for node in nodes {
     match node {
       :text(text) => pieces.append(cut_text(text, marks, runs, edit sweep))
       :element(tag, children) =>
-        pieces.push(element_piece(tag, children, marks, runs, edit sweep, display_of))
+        pieces.push(element_piece(tag, children, marks, runs, edit sweep, styles))
     }
   }
 
@@ -71,17 +71,17 @@ fn element_piece<Tag: Owned + Copy>(
   marks: [Mark<Tag>],
   runs: Runs,
   edit sweep: Sweep,
-  display_of: fn(Tag) -> Display,
+  styles: Styles<Tag>,
 ) -> Piece<Tag> {
-  match display_of(tag) {
+  match styles.display_of(tag) {
     :inline => {
       start = sweep.position
-      inner = cut_nodes(children, marks, runs, edit sweep, display_of)
+      inner = cut_nodes(children, marks, runs, edit sweep, styles)
       inline_piece(tag, inner, Span { start, end: sweep.position }, marks)
     }
     :block | :preformatted => {
       sweep.advance(1, marks)
-      inner = cut_nodes(children, marks, runs, edit sweep, display_of)
+      inner = cut_nodes(children, marks, runs, edit sweep, styles)
       sweep.advance(1, marks)
       Piece { node: :element(tag, assemble(inner, marks)), presence: :block }
     }

@@ -1,0 +1,18 @@
+// This file is only here for its proofs. A generic function is proved for the types that it's used
+// with, so these calls use a tag that can have any identity and any display.
+
+import ./plaintext { Display, Node, View }
+import ./src/reading { visible_text }
+import ./src/tree { Styles }
+
+pub data AnyTag { id: Int, display: Display }
+
+fn display_of(tag: AnyTag) -> Display { tag.display }
+
+fn styles() -> Styles<AnyTag> { Styles { display_of } }
+
+pub fn text_of(nodes: [Node<AnyTag>]) -> Text {
+  claim result == visible_text(nodes, styles())
+
+  View<AnyTag>.new(nodes, display_of).text()
+}
