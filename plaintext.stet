@@ -98,12 +98,13 @@ pub fn View.refusal_to_wrap(self, request: Wrapping<Tag>) -> Reason? {
 // side of its edge. Where wrappers nest, the range that starts first is outermost, then the longer
 // one, then the one that's listed first.
 pub fn View.wrap(self, requests: [Wrapping<Tag>]) -> List<Node<Tag>> fails Refusal {
-  var marks = List<Mark<Tag>>()
-  for request in requests {
+  var marks = List<Mark>()
+  for tag_index, request in requests {
     if @refusal_to_wrap(request) is some(reason) { fail Refusal { range: request.range, reason } }
-    marks.push(Mark { span: @layout.runs.span_of(request.range), tag: request.tag })
+    marks.push(Mark { span: @layout.runs.span_of(request.range), tag_index })
   }
 
   marks.sort_by(mark => (mark.span.start, -mark.span.end))
-  wrapping.apply(@nodes, marks, @layout.runs, @styles)
+  tags = requests.map(request => request.tag)
+  wrapping.Plan { marks, tags, runs: @layout.runs, styles: @styles }.apply(@nodes)
 }

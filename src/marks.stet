@@ -3,19 +3,19 @@
 import ./tree { Span }
 
 // Marks are kept in the order that they nest in, outermost first: by start, and then longest first.
-pub data Mark<Tag: Owned> { span: Span, tag: Tag }
+pub data Mark { span: Span, tag_index: Int }
 
 // `started` counts the marks that begin at or before the position, and `covering` has the indexes
 // of those that haven't ended, in order.
 pub type Sweep { pub readonly position: Int, pub readonly covering: List<Int>, started: Int }
 
-pub fn Sweep.new<Tag: Owned>(marks: [Mark<Tag>]) -> Sweep {
+pub fn Sweep.new(marks: [Mark]) -> Sweep {
   var sweep = Sweep { position: 0, covering: [], started: 0 }
   sweep.advance(0, marks)
   sweep
 }
 
-pub fn Sweep.advance<Tag: Owned>(edit self, count: Int, marks: [Mark<Tag>]) {
+pub fn Sweep.advance(edit self, count: Int, marks: [Mark]) {
   position = @position + count
   while marks.get(@started) is some(mark) and mark.span.start <= position {
     @covering.push(@started)
@@ -27,7 +27,7 @@ pub fn Sweep.advance<Tag: Owned>(edit self, count: Int, marks: [Mark<Tag>]) {
 }
 
 // How many of the next `limit` positions come before a mark begins or ends.
-pub fn Sweep.steady_count<Tag: Owned>(self, limit: Int, marks: [Mark<Tag>]) -> Int {
+pub fn Sweep.steady_count(self, limit: Int, marks: [Mark]) -> Int {
   var end = @position + limit
   if marks.get(@started) is some(next) { end = min(end, next.span.start) }
   for index in @covering { end = min(end, marks[index].span.end) }

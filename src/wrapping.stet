@@ -8,14 +8,17 @@ import ./marks { Mark, Sweep }
 import ./runs { Runs }
 import ./tree { Node, Span, Styles }
 
-pub fn apply<Tag: Owned + Copy>(
-  nodes: [Node<Tag>],
-  marks: [Mark<Tag>],
-  runs: Runs,
-  styles: Styles<Tag>,
-) -> List<Node<Tag>> {
-  var sweep = Sweep.new(marks)
-  assemble(cut_nodes(nodes, marks, runs, edit sweep, styles), marks)
+// What to wrap in which tags, and what's known of the document.
+pub data Plan<Tag: Owned + Copy> {
+  marks: [Mark],
+  tags: [Tag],
+  runs: read Runs,
+  styles: read Styles<Tag>,
+}
+
+pub fn Plan.apply(self, nodes: [Node<Tag>]) -> List<Node<Tag>> {
+  var sweep = Sweep.new(@marks)
+  @assemble(@cut_nodes(nodes, edit sweep))
 }
 
 // A piece that is or holds a block is never wrapped, since a wrapper is inline.
@@ -24,74 +27,55 @@ type Presence = seen | unseen | block
 // `wrappers` has the indexes of the marks that go around the node, outermost first.
 type Piece<Tag: Owned> { node: Node<Tag>, presence: Presence, wrappers: List<Int> = [] }
 
-fn cut_nodes<Tag: Owned + Copy>(
-  nodes: [Node<Tag>],
-  marks: [Mark<Tag>],
-  runs: Runs,
-  edit sweep: Sweep,
-  styles: Styles<Tag>,
-) -> List<Piece<Tag>> {
+fn Plan.cut_nodes(self, nodes: [Node<Tag>], edit sweep: Sweep) -> List<Piece<Tag>> {
   var pieces = List<Piece<Tag>>()
   for node in nodes {
     match node {
-      :text(text) => pieces.append(cut_text(text, marks, runs, edit sweep))
-      :element(tag, children) =>
-        pieces.push(element_piece(tag, children, marks, runs, edit sweep, styles))
+      :text(text) => pieces.append(@cut_text(text, edit sweep))
+      :element(tag, children) => pieces.push(@element_piece(tag, children, edit sweep))
     }
   }
 
   pieces
 }
 
-fn cut_text<Tag: Owned>(
-  text: Str,
-  marks: [Mark<Tag>],
-  runs: Runs,
-  edit sweep: Sweep,
-) -> List<Piece<Tag>> {
+fn Plan.cut_text(self, text: Str, edit sweep: Sweep) -> List<Piece<Tag>> {
   var pieces = List<Piece<Tag>>(), done = 0
   loop {
-    size = sweep.steady_count(text.size - done, marks)
+    size = sweep.steady_count(text.size - done, @marks)
     node = Node<Tag>.text(text[done..done + size])
-    if runs.shows_any(Span { start: sweep.position, end: sweep.position + size }) {
+    if @runs.shows_any(Span { start: sweep.position, end: sweep.position + size }) {
       pieces.push(Piece { node, presence: :seen, wrappers: sweep.covering })
     } else {
       pieces.push(Piece { node, presence: :unseen })
     }
 
-    sweep.advance(size, marks)
+    sweep.advance(size, @marks)
     done += size
     if done == text.size { return pieces }
   }
 }
 
-fn element_piece<Tag: Owned + Copy>(
-  tag: Tag,
-  children: [Node<Tag>],
-  marks: [Mark<Tag>],
-  runs: Runs,
-  edit sweep: Sweep,
-  styles: Styles<Tag>,
-) -> Piece<Tag> {
-  match styles.display_of(tag) {
+fn Plan.element_piece(self, tag: Tag, children: [Node<Tag>], edit sweep: Sweep) -> Piece<Tag> {
+  match @styles.display_of(tag) {
     :inline => {
       start = sweep.position
-      inner = cut_nodes(children, marks, runs, edit sweep, styles)
-      inline_piece(tag, inner, Span { start, end: sweep.position }, marks)
+      inner = @cut_nodes(children, edit sweep)
+      @inline_piece(tag, inner, Span { start, end: sweep.position })
     }
     :block | :preformatted => {
-      sweep.advance(1, marks)
-      inner = cut_nodes(children, marks, runs, edit sweep, styles)
-      sweep.advance(1, marks)
-      Piece { node: :element(tag, assemble(inner, marks)), presence: :block }
+      sweep.advance(1, @marks)
+      inner = @cut_nodes(children, edit sweep)
+      sweep.advance(1, @marks)
+      Piece { node: :element(tag, @assemble(inner)), presence: :block }
     }
     :hidden | :stand_in("") => {
-      sweep.advance(1, marks)
+      sweep.advance(1, @marks)
       Piece { node: :element(tag, children), presence: :unseen }
     }
     :line_break | :stand_in(_) => {
       piece = Piece { node: :element(tag, children), presence: :seen, wrappers: sweep.covering }
-      sweep.advance(1, marks)
+      sweep.advance(1, @marks)
       piece
     }
   }
@@ -99,32 +83,24 @@ fn element_piece<Tag: Owned + Copy>(
 
 // A mark that takes in all of an inline element and more goes around it, so that it can share a
 // wrapper with its neighbors. The other marks stay inside.
-fn inline_piece<Tag: Owned + Copy>(
-  tag: Tag,
-  take inner: List<Piece<Tag>>,
-  span: Span,
-  marks: [Mark<Tag>],
-) -> Piece<Tag> {
+fn Plan.inline_piece(self, tag: Tag, take inner: List<Piece<Tag>>, span: Span) -> Piece<Tag> {
   var presence = Presence.unseen, wrappers = List<Int>()
   if inner.any(piece => piece.presence is :block) {
     presence = :block
   } else if inner.first_where(piece => piece.presence is :seen) is some(seen) {
     presence = :seen
-    wrappers = seen.wrappers.filter(index => marks[index].span.surrounds(span))
+    wrappers = seen.wrappers.filter(index => @marks[index].span.surrounds(span))
     for edit piece in inner {
-      piece.wrappers.retain(index => not marks[index].span.surrounds(span))
+      piece.wrappers.retain(index => not @marks[index].span.surrounds(span))
     }
   }
 
-  Piece { node: :element(tag, assemble(inner, marks)), presence, wrappers }
+  Piece { node: :element(tag, @assemble(inner)), presence, wrappers }
 }
 
-fn assemble<Tag: Owned + Copy>(
-  take pieces: List<Piece<Tag>>,
-  marks: [Mark<Tag>],
-) -> List<Node<Tag>> {
+fn Plan.assemble(self, take pieces: List<Piece<Tag>>) -> List<Node<Tag>> {
   bridge_unseen(edit pieces)
-  nest(pieces, 0, marks)
+  @nest(pieces, 0)
 }
 
 // Gives unseen pieces the wrappers that are open on both sides of them. That way they neither cut a
@@ -150,25 +126,24 @@ fn common_prefix(left: [Int], right: [Int]) -> List<Int> {
 }
 
 // Puts the pieces in their wrappers, apart from the first `depth`, which they all share.
-fn nest<Tag: Owned + Copy>(
-  take pieces: List<Piece<Tag>>,
-  depth: Int,
-  marks: [Mark<Tag>],
-) -> List<Node<Tag>> {
+fn Plan.nest(self, take pieces: List<Piece<Tag>>, depth: Int) -> List<Node<Tag>> {
   var nodes = List<Node<Tag>>(), group = List<Piece<Tag>>(), open: Int? = none
   for piece in take pieces {
-    wrapper: Int? = piece.wrappers.get(depth)
-    if open is some(index) and wrapper != open {
-      nodes.push(:element(marks[index].tag, nest(replace(edit group, []), depth + 1, marks)))
+    wanted: Int? = piece.wrappers.get(depth)
+    if open is some(index) and wanted != open {
+      // allow(may-not-terminate): each call is one wrapper deeper, and a piece has only so many.
+      nodes.push(@wrapper(index, @nest(replace(edit group, []), depth + 1)))
     }
 
-    open = wrapper
+    open = wanted
     if open is none { nodes.push(take piece.node) } else { group.push(piece) }
   }
 
-  if open is some(index) {
-    nodes.push(:element(marks[index].tag, nest(group, depth + 1, marks)))
-  }
+  if open is some(index) { nodes.push(@wrapper(index, @nest(group, depth + 1))) }
 
   nodes
+}
+
+fn Plan.wrapper(self, mark_index: Int, take children: List<Node<Tag>>) -> Node<Tag> {
+  :element(@tags[@marks[mark_index].tag_index], children)
 }
