@@ -2,6 +2,7 @@
 
 pub module
 
+import ./src/items { items, same_items_read_the_same }
 import ./src/layout { Layout }
 import ./src/marks { Mark }
 import ./src/origins
@@ -98,6 +99,17 @@ pub fn View.refusal_to_wrap(self, request: Wrapping<Tag>) -> Reason? {
 // side of its edge. Where wrappers nest, the range that starts first is outermost, then the longer
 // one, then the one that's listed first.
 pub fn View.wrap(self, requests: [Wrapping<Tag>]) -> List<Node<Tag>> fails Refusal {
+  // The visible text never changes, and apart from the wrappers, nor does what encloses anything.
+  claim if succeeds { visible_text(result, @styles) == @text() }
+  claim if succeeds {
+    identical(
+      items(result, @styles, requests.map(request => request.tag)),
+      items(@nodes, @styles, requests.map(request => request.tag)),
+    )
+  }
+
+  claim fails == requests.any(request => @refusal_to_wrap(request) is not none)
+
   var marks = List<Mark>()
   for tag_index, request in requests {
     if @refusal_to_wrap(request) is some(reason) { fail Refusal { range: request.range, reason } }
@@ -106,5 +118,7 @@ pub fn View.wrap(self, requests: [Wrapping<Tag>]) -> List<Node<Tag>> fails Refus
 
   marks.sort_by(mark => (mark.span.start, -mark.span.end))
   tags = requests.map(request => request.tag)
-  wrapping.Plan { marks, tags, runs: @layout.runs, styles: @styles }.apply(@nodes)
+  wrapped = wrapping.Plan { marks, tags, runs: @layout.runs, styles: @styles }.apply(@nodes)
+  proof same_items_read_the_same(wrapped, @nodes, @styles, tags)
+  wrapped
 }

@@ -1,7 +1,7 @@
 // This file is only here for its proofs. A generic function is proved for the types that it's used
 // with, so these calls use a tag that can have any identity and any display.
 
-import ./plaintext { Display, Node, View }
+import ./plaintext { Display, Node, View, Wrapping }
 import ./src/reading { visible_text }
 import ./src/tree { Styles }
 
@@ -15,4 +15,12 @@ pub fn text_of(nodes: [Node<AnyTag>]) -> Text {
   claim result == visible_text(nodes, styles())
 
   View<AnyTag>.new(nodes, display_of).text()
+}
+
+pub fn wrap(nodes: [Node<AnyTag>], requests: [Wrapping<AnyTag>]) -> List<Node<AnyTag>> {
+  claim if succeeds {
+    visible_text(result, styles()) == visible_text(nodes, styles())
+  }
+
+  View<AnyTag>.new(nodes, display_of).wrap(requests)
 }

@@ -4,6 +4,7 @@
 // Neighbors that have the same mark then share a wrapper. Only text is ever cut, since cutting an
 // element would repeat its id.
 
+import ./items { Item, inside, items, items_of, text_items }
 import ./marks { Mark, Sweep }
 import ./runs { Runs }
 import ./tree { Node, Span, Styles }
@@ -17,6 +18,9 @@ pub data Plan<Tag: Owned + Copy> {
 }
 
 pub fn Plan.apply(self, nodes: [Node<Tag>]) -> List<Node<Tag>> {
+  proved require @has_inline_tags()
+  claim identical(@in_nodes(result), @in_nodes(nodes))
+
   var sweep = Sweep.new(@marks)
   @assemble(@cut_nodes(nodes, edit sweep))
 }
@@ -27,9 +31,26 @@ type Presence = seen | unseen | block
 // `wrappers` has the indexes of the marks that go around the node, outermost first.
 type Piece<Tag: Owned> { node: Node<Tag>, presence: Presence, wrappers: List<Int> = [] }
 
+spec fn Plan.has_inline_tags(self) -> Bool {
+  every tag in @tags { @styles.display_of(tag) is :inline }
+}
+
+// What nodes or pieces hold, apart from wrappers.
+spec fn Plan.in_nodes(self, nodes: [Node<Tag>]) -> [Item<Tag>] { items(nodes, @styles, @tags) }
+spec fn Plan.in_node(self, node: Node<Tag>) -> [Item<Tag>] { items_of(node, @styles, @tags) }
+
+spec fn Plan.in_pieces(self, pieces: [Piece<Tag>]) -> [Item<Tag>] {
+  pieces.flat_map(piece => @in_node(piece.node))
+}
+
 fn Plan.cut_nodes(self, nodes: [Node<Tag>], edit sweep: Sweep) -> List<Piece<Tag>> {
+  proved require @has_inline_tags()
+  claim identical(@in_pieces(result), @in_nodes(nodes))
+
   var pieces = List<Piece<Tag>>()
-  for node in nodes {
+  for at, node in nodes {
+    invariant identical(@in_pieces(pieces), @in_nodes(nodes[..at]))
+
     match node {
       :text(text) => pieces.append(@cut_text(text, edit sweep))
       :element(tag, children) => pieces.push(@element_piece(tag, children, edit sweep))
@@ -40,8 +61,13 @@ fn Plan.cut_nodes(self, nodes: [Node<Tag>], edit sweep: Sweep) -> List<Piece<Tag
 }
 
 fn Plan.cut_text(self, text: Str, edit sweep: Sweep) -> List<Piece<Tag>> {
+  claim identical(@in_pieces(result), text_items<Tag>(text))
+
   var pieces = List<Piece<Tag>>(), done = 0
   loop {
+    invariant 0 <= done <= text.size
+      and identical(@in_pieces(pieces), text_items<Tag>(text.bytes[..done]))
+
     size = sweep.steady_count(text.size - done, @marks)
     node = Node<Tag>.text(text[done..done + size])
     if @runs.shows_any(Span { start: sweep.position, end: sweep.position + size }) {
@@ -57,6 +83,9 @@ fn Plan.cut_text(self, text: Str, edit sweep: Sweep) -> List<Piece<Tag>> {
 }
 
 fn Plan.element_piece(self, tag: Tag, children: [Node<Tag>], edit sweep: Sweep) -> Piece<Tag> {
+  proved require @has_inline_tags()
+  claim identical(@in_node(result.node), @in_node(:element(tag, children)))
+
   match @styles.display_of(tag) {
     :inline => {
       start = sweep.position
@@ -84,6 +113,11 @@ fn Plan.element_piece(self, tag: Tag, children: [Node<Tag>], edit sweep: Sweep) 
 // A mark that takes in all of an inline element and more goes around it, so that it can share a
 // wrapper with its neighbors. The other marks stay inside.
 fn Plan.inline_piece(self, tag: Tag, take inner: List<Piece<Tag>>, span: Span) -> Piece<Tag> {
+  proved require @has_inline_tags()
+  claim result.node is :element(same_tag, children)
+    and identical(same_tag, tag)
+    and identical(@in_nodes(children), @in_pieces(old inner))
+
   var presence = Presence.unseen, wrappers = List<Int>()
   if inner.any(piece => piece.presence is :block) {
     presence = :block
@@ -99,6 +133,9 @@ fn Plan.inline_piece(self, tag: Tag, take inner: List<Piece<Tag>>, span: Span) -
 }
 
 fn Plan.assemble(self, take pieces: List<Piece<Tag>>) -> List<Node<Tag>> {
+  proved require @has_inline_tags()
+  claim identical(@in_nodes(result), @in_pieces(old pieces))
+
   bridge_unseen(edit pieces)
   @nest(pieces, 0)
 }
@@ -106,6 +143,8 @@ fn Plan.assemble(self, take pieces: List<Piece<Tag>>) -> List<Node<Tag>> {
 // Gives unseen pieces the wrappers that are open on both sides of them. That way they neither cut a
 // wrapper in two nor get one with nothing to show.
 fn bridge_unseen<Tag: Owned>(edit pieces: [Piece<Tag>]) {
+  claim every at, piece in pieces { identical(piece.node, (old pieces)[at].node) }
+
   var previous: Int? = none
   for at in 0..pieces.size {
     if pieces[at].presence is :unseen { continue }
@@ -127,8 +166,14 @@ fn common_prefix(left: [Int], right: [Int]) -> List<Int> {
 
 // Puts the pieces in their wrappers, apart from the first `depth`, which they all share.
 fn Plan.nest(self, take pieces: List<Piece<Tag>>, depth: Int) -> List<Node<Tag>> {
+  proved require @has_inline_tags()
+  claim identical(@in_nodes(result), @in_pieces(old pieces))
+
   var nodes = List<Node<Tag>>(), group = List<Piece<Tag>>(), open: Int? = none
-  for piece in take pieces {
+  for at, piece in take pieces {
+    invariant identical(@in_nodes(nodes) + @in_pieces(group), @in_pieces((old pieces)[..at]))
+    invariant open is not none or group.is_empty()
+
     wanted: Int? = piece.wrappers.get(depth)
     if open is some(index) and wanted != open {
       // allow(may-not-terminate): each call is one wrapper deeper, and a piece has only so many.
@@ -145,5 +190,8 @@ fn Plan.nest(self, take pieces: List<Piece<Tag>>, depth: Int) -> List<Node<Tag>>
 }
 
 fn Plan.wrapper(self, mark_index: Int, take children: List<Node<Tag>>) -> Node<Tag> {
+  proved require @has_inline_tags()
+  claim identical(@in_node(result), @in_nodes(old children))
+
   :element(@tags[@marks[mark_index].tag_index], children)
 }

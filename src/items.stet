@@ -1,0 +1,162 @@
+// Defines a document as a flat list of what it holds and what encloses each part, for claims to
+// refer to. None of this is compiled.
+
+import ./reading { Sign, signs, signs_of, text_signs, visible_text }
+import ./tree { Node, Styles }
+
+// There's one item for each position. `enclosing` is innermost first, and a block encloses its
+// edges.
+pub spec data Item<Tag: Owned> { content: Content<Tag>, enclosing: List<Tag> }
+pub spec type Content<Tag: Owned> = byte(u8) | block_edge | shown(Node<Tag>) | hidden(Node<Tag>)
+
+// An inline element whose tag is in `ignored` doesn't count as enclosing anything.
+pub spec fn items<Tag: Owned>(
+  nodes: [Node<Tag>],
+  styles: Styles<Tag>,
+  ignored: [Tag],
+) -> [Item<Tag>] {
+  nodes.flat_map(node => items_of(node, styles, ignored))
+}
+
+pub spec fn items_of<Tag: Owned>(
+  node: Node<Tag>,
+  styles: Styles<Tag>,
+  ignored: [Tag],
+) -> [Item<Tag>] {
+  match node {
+    :text(text) => text_items<Tag>(text)
+    :element(tag, children) => match styles.display_of(tag) {
+      :inline if ignored.any(each => identical(each, tag)) => items(children, styles, ignored)
+      :inline => inside(tag, items(children, styles, ignored))
+      :block | :preformatted => inside(tag, between_edges(items(children, styles, ignored)))
+      :hidden | :stand_in("") => [bare<Tag>(:hidden(node))]
+      :line_break | :stand_in(_) => [bare<Tag>(:shown(node))]
+    }
+  }
+}
+
+pub spec fn text_items<Tag: Owned>(text: [u8]) -> [Item<Tag>] {
+  text.map(byte => bare<Tag>(:byte(byte)))
+}
+
+pub spec fn bare<Tag: Owned>(content: Content<Tag>) -> Item<Tag> { Item { content, enclosing: [] } }
+
+pub spec fn between_edges<Tag: Owned>(inner: [Item<Tag>]) -> [Item<Tag>] {
+  [bare<Tag>(:block_edge)] + inner + [bare<Tag>(:block_edge)]
+}
+
+pub spec fn inside<Tag: Owned>(tag: Tag, inner: [Item<Tag>]) -> [Item<Tag>] {
+  inner.map(item => Item { content: item.content, enclosing: item.enclosing + [tag] })
+}
+
+// Inline elements have no say in the visible text.
+pub proof fn same_items_read_the_same<Tag: Owned>(
+  left: [Node<Tag>],
+  right: [Node<Tag>],
+  styles: Styles<Tag>,
+  ignored: [Tag],
+) {
+  require identical(items(left, styles, ignored), items(right, styles, ignored))
+  claim visible_text(left, styles) == visible_text(right, styles)
+
+  items_decide_signs(left, false, styles, ignored)
+  items_decide_signs(right, false, styles, ignored)
+}
+
+spec fn signs_from<Tag: Owned>(
+  all: [Item<Tag>],
+  is_preformatted: Bool,
+  styles: Styles<Tag>,
+) -> [Sign] {
+  all.flat_map(item => item_signs(item, is_preformatted, styles))
+}
+
+spec fn item_signs<Tag: Owned>(
+  item: Item<Tag>,
+  is_preformatted: Bool,
+  styles: Styles<Tag>,
+) -> [Sign] {
+  match item.content {
+    :byte(byte) => text_signs(
+      [byte],
+      is_preformatted or item.enclosing.any(tag => styles.display_of(tag) is :preformatted),
+    )
+    :block_edge => [Sign.block_edge]
+    :shown(node) => signs_of(node, false, styles)
+    :hidden(_) => []
+  }
+}
+
+proof fn items_decide_signs<Tag: Owned>(
+  nodes: [Node<Tag>],
+  is_preformatted: Bool,
+  styles: Styles<Tag>,
+  ignored: [Tag],
+) {
+  claim signs(nodes, is_preformatted, styles)
+    == signs_from(items(nodes, styles, ignored), is_preformatted, styles)
+
+  prove every node in nodes {
+    signs_of(node, is_preformatted, styles)
+      == signs_from(items_of(node, styles, ignored), is_preformatted, styles)
+  } by {
+    items_decide_signs_of(node, is_preformatted, styles, ignored)
+  }
+
+  prove every count in 0..=nodes.size {
+    signs(nodes[..count], is_preformatted, styles)
+      == signs_from(items(nodes[..count], styles, ignored), is_preformatted, styles)
+  }
+}
+
+proof fn items_decide_signs_of<Tag: Owned>(
+  node: Node<Tag>,
+  is_preformatted: Bool,
+  styles: Styles<Tag>,
+  ignored: [Tag],
+) {
+  claim signs_of(node, is_preformatted, styles)
+    == signs_from(items_of(node, styles, ignored), is_preformatted, styles)
+
+  match node {
+    :text(text) => signs_from_text(text, is_preformatted, styles)
+    :element(tag, children) => match styles.display_of(tag) {
+      :inline => {
+        items_decide_signs(children, is_preformatted, styles, ignored)
+        signs_from_inside(tag, items(children, styles, ignored), is_preformatted, styles)
+      }
+      :block | :preformatted => {
+        keeps_spaces = is_preformatted or styles.display_of(tag) is :preformatted
+        inner = items(children, styles, ignored)
+        items_decide_signs(children, keeps_spaces, styles, ignored)
+        signs_from_edges(inner, keeps_spaces, styles)
+        signs_from_inside(tag, between_edges(inner), is_preformatted, styles)
+      }
+      :line_break | :stand_in(_) | :hidden => {}
+    }
+  }
+}
+
+proof fn signs_from_edges<Tag: Owned>(
+  inner: [Item<Tag>],
+  is_preformatted: Bool,
+  styles: Styles<Tag>,
+) {
+  claim signs_from(between_edges(inner), is_preformatted, styles)
+    == [Sign.block_edge] + signs_from(inner, is_preformatted, styles) + [Sign.block_edge]
+}
+
+proof fn signs_from_text<Tag: Owned>(text: [u8], is_preformatted: Bool, styles: Styles<Tag>) {
+  claim signs_from(text_items<Tag>(text), is_preformatted, styles)
+    == text_signs(text, is_preformatted)
+}
+
+proof fn signs_from_inside<Tag: Owned>(
+  tag: Tag,
+  inner: [Item<Tag>],
+  is_preformatted: Bool,
+  styles: Styles<Tag>,
+) {
+  claim signs_from(inside(tag, inner), is_preformatted, styles)
+    == signs_from(inner, is_preformatted or styles.display_of(tag) is :preformatted, styles)
+}
