@@ -9,7 +9,7 @@ import ./src/origins
 import ./src/reading { visible_text }
 import ./src/refusals
 import ./src/runs
-import ./src/splicing { Splice }
+import ./src/splicing { Splice, skeleton, spliced }
 import ./src/tree { Styles }
 import ./src/wrapping
 
@@ -68,6 +68,19 @@ pub fn View.refusal_to_replace(self, range: Range) -> Reason? {
 // The new text goes where the range's first character was, inside the same elements. An inline
 // element that's left with no children is removed. Hidden elements are always kept.
 pub fn View.replace(self, replacements: [Replacement]) -> List<Node<Tag>> fails Refusal {
+  claim if succeeds and splices_for(@layout, replacements) returns splices {
+    identical(items(result, @styles, []), spliced(items(@nodes, @styles, []), 0, splices))
+  }
+
+  // No block is merged, lost or moved, and nor is a hidden element.
+  claim if succeeds {
+    identical(skeleton(items(result, @styles, [])), skeleton(items(@nodes, @styles, [])))
+  }
+
+  claim if succeeds {
+    every replacement in replacements { @refusal_to_replace(replacement.range) is none }
+  }
+
   splicing.apply(@nodes, splices_for(@layout, replacements), @styles)
 }
 

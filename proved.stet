@@ -1,7 +1,7 @@
 // This file is only here for its proofs. A generic function is proved for the types that it's used
 // with, so these calls use a tag that can have any identity and any display.
 
-import ./plaintext { Display, Node, View, Wrapping }
+import ./plaintext { Display, Node, Replacement, View, Wrapping }
 import ./src/reading { visible_text }
 import ./src/tree { Styles }
 
@@ -23,4 +23,8 @@ pub fn wrap(nodes: [Node<AnyTag>], requests: [Wrapping<AnyTag>]) -> List<Node<An
   }
 
   View<AnyTag>.new(nodes, display_of).wrap(requests)
+}
+
+pub fn replace(nodes: [Node<AnyTag>], replacements: [Replacement]) -> List<Node<AnyTag>> {
+  View<AnyTag>.new(nodes, display_of).replace(replacements)
 }
