@@ -8,8 +8,9 @@ import ./src/marks { Mark }
 import ./src/origins
 import ./src/reading { visible_text }
 import ./src/refusals
+import ./src/replacing { splices_for }
 import ./src/runs
-import ./src/splicing { Splice, skeleton, spliced }
+import ./src/splicing { skeleton, spliced }
 import ./src/tree { Styles }
 import ./src/wrapping
 
@@ -17,11 +18,9 @@ pub type Node<Tag: Owned> = tree.Node<Tag>
 pub type Display = tree.Display
 pub type Range = runs.Range
 pub type Origin = origins.Origin
+pub type Replacement = replacing.Replacement
 pub type Refusal = refusals.Refusal
 pub type Reason = refusals.Reason
-
-// Asks for a range to be replaced with a text. An empty text deletes it.
-pub data Replacement { range: Range, text: Text }
 
 // Asks for a range to be put inside an element with this tag, which has to be inline.
 pub data Wrapping<Tag: Owned> { range: Range, tag: Tag }
@@ -82,20 +81,6 @@ pub fn View.replace(self, replacements: [Replacement]) -> List<Node<Tag>> fails 
   }
 
   splicing.apply(@nodes, splices_for(@layout, replacements), @styles)
-}
-
-fn splices_for(layout: Layout, replacements: [Replacement]) -> List<Splice> fails Refusal {
-  var splices = List<Splice>(), previous_end = 0
-  for replacement in replacements.sorted_by(each => each.range.start) {
-    range = replacement.range
-    if refusals.to_replace(layout, range) is some(reason) { fail Refusal { range, reason } }
-    if range.start < previous_end { fail Refusal { range, reason: :overlaps } }
-    previous_end = range.end
-    at = layout.runs.span_of(range).start
-    splices.push(Splice { span: layout.runs.extent_of(range), at, text: replacement.text })
-  }
-
-  splices
 }
 
 // Why `wrap` would refuse this wrapping, or none if it wouldn't.

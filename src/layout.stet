@@ -9,6 +9,7 @@ import ./runs { Kind, Range, Run, Runs }
 import ./tree { Node, Span, Styles }
 
 pub type Layout { pub readonly text: Text, pub readonly runs: Runs, pub readonly places: Places }
+  claim @runs.sources.size == @text.size
 
 pub fn Layout.new<Tag: Owned>(nodes: [Node<Tag>], styles: Styles<Tag>) -> Layout {
   claim result.text == visible_text(nodes, styles)
@@ -45,15 +46,24 @@ spec fn Writer.reading(self) -> Reading {
   Reading { text: @bytes, pause }
 }
 
+spec fn Writer.is_sound(self) -> Bool {
+  @runs.sources.size == @bytes.size
+    and @runs.reach() <= @position
+    and if @gap is :space(start) { @runs.reach() <= start < @position }
+}
+
 fn Writer.add_nodes<Tag: Owned>(
   edit self,
   nodes: [Node<Tag>],
   is_preformatted: Bool,
   styles: Styles<Tag>,
 ) {
+  proved require @is_sound()
+  claim @is_sound()
   claim @reading() == after_signs((old self).reading(), signs(nodes, is_preformatted, styles))
 
   for index, node in nodes {
+    invariant @is_sound()
     invariant @reading()
       == after_signs((old self).reading(), signs(nodes[..index], is_preformatted, styles))
 
@@ -75,6 +85,8 @@ fn Writer.add_node<Tag: Owned>(
   is_preformatted: Bool,
   styles: Styles<Tag>,
 ) {
+  proved require @is_sound()
+  claim @is_sound()
   claim @reading() == after_signs((old self).reading(), signs_of(node, is_preformatted, styles))
 
   match node {
@@ -100,9 +112,12 @@ fn Writer.add_node<Tag: Owned>(
 }
 
 fn Writer.add_text(edit self, text: [u8], is_preformatted: Bool) {
+  proved require @is_sound()
+  claim @is_sound()
   claim @reading() == after_signs((old self).reading(), text_signs(text, is_preformatted))
 
   for at, byte in text {
+    invariant @is_sound()
     invariant @reading()
       == after_signs((old self).reading(), text_signs(text[..at], is_preformatted))
 
@@ -114,6 +129,8 @@ fn Writer.add_text(edit self, text: [u8], is_preformatted: Bool) {
 fn is_collapsible(byte: u8) -> Bool { byte is ' ' | '\t' | '\n' | '\r' | 0x0c }
 
 fn Writer.add_byte(edit self, byte: u8) {
+  proved require @is_sound()
+  claim @is_sound()
   claim @reading() == after_sign((old self).reading(), :letter(byte))
 
   @close_gap()
@@ -122,6 +139,8 @@ fn Writer.add_byte(edit self, byte: u8) {
 }
 
 fn Writer.add_space(edit self) {
+  proved require @is_sound()
+  claim @is_sound()
   claim @reading() == after_sign((old self).reading(), :space)
 
   if @gap is :nothing { @gap = :space(@position) }
@@ -129,6 +148,8 @@ fn Writer.add_space(edit self) {
 }
 
 fn Writer.add_block_edge(edit self) {
+  proved require @is_sound()
+  claim @is_sound()
   claim @reading() == after_sign((old self).reading(), :block_edge)
 
   if @gap is not :text_start { @gap = :boundary }
@@ -136,6 +157,8 @@ fn Writer.add_block_edge(edit self) {
 }
 
 fn Writer.add_line_break(edit self) {
+  proved require @is_sound()
+  claim @is_sound()
   claim @reading() == after_sign((old self).reading(), :line_break)
 
   var extent = @here()
@@ -146,7 +169,9 @@ fn Writer.add_line_break(edit self) {
 }
 
 fn Writer.add_stand_in(edit self, text: Str) {
+  proved require @is_sound()
   require not text.is_empty()
+  claim @is_sound()
   claim @reading() == after_signs((old self).reading(), text_signs(text, true))
 
   proof reading.letters_are_copied(@reading(), text)
@@ -156,6 +181,9 @@ fn Writer.add_stand_in(edit self, text: Str) {
 }
 
 fn Writer.close_gap(edit self) {
+  proved require @is_sound()
+  claim @is_sound()
+
   match @gap {
     :text_start | :nothing => {}
     :line_start => @runs.extend_last(@position)
@@ -168,7 +196,7 @@ fn Writer.close_gap(edit self) {
 
 fn Writer.here(self) -> Span { Span { start: @position, end: @position + 1 } }
 
-fn Writer.write(edit self, text: [u8], kind: Kind, position: Int, extent: Span) {
+inline fn Writer.write(edit self, text: [u8], kind: Kind, position: Int, extent: Span) {
   range = Range { start: @bytes.size, end: @bytes.size + text.size }
   @runs.add(Run { kind, range, position, extent })
   @bytes.extend(text)

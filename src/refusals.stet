@@ -36,17 +36,10 @@ pub fn to_read(layout: Layout, range: Range) -> Reason? {
 
 pub fn to_edit(layout: Layout, range: Range) -> Reason? {
   if to_read(layout, range) is some(reason) { return reason }
-  splits_stand_in = layout.runs.overlapping(range).any(
-    run => run.kind is :element and (run.range.start < range.start or run.range.end > range.end)
-  )
-  if splits_stand_in { :splits_stand_in } else { none }
+  if layout.runs.splits_element(range) { :splits_stand_in } else { none }
 }
 
 pub fn to_replace(layout: Layout, range: Range) -> Reason? {
   if to_edit(layout, range) is some(reason) { return reason }
-  if layout.runs.overlapping(range).any(run => run.kind is :boundary) {
-    :crosses_block
-  } else {
-    none
-  }
+  if layout.runs.has_boundary(range) { :crosses_block } else { none }
 }

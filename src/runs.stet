@@ -22,13 +22,62 @@ fn Run.end_position(self) -> Int {
   if @kind is :boundary { @position } else { @position_of(@range.end - 1) + 1 }
 }
 
-// The runs cover the text, in order. Prose with single spaces needs just one for each block.
-pub type Runs { all: List<Run> }
+// Where one byte of the text came from.
+pub spec data Source { kind: Kind, position: Int }
 
-pub fn Runs.new() -> Runs { Runs { all: [] } }
+pub spec fn Run.source_of(self, offset: Int) -> Source {
+  Source {
+    kind: @kind,
+    position: @position + if @kind is :characters { offset - @range.start } else { 0 },
+  }
+}
+
+// A run has some bytes, and its extent takes in all of their positions.
+pub spec fn Run.is_sound(self) -> Bool {
+  0 <= @range.start < @range.end
+    and @extent.start <= @position <= @extent.end
+    and (@kind is :boundary or @source_of(@range.end - 1).position < @extent.end)
+}
+
+// The runs cover the text, in order. Prose with single spaces needs just one for each block.
+// They stand for `sources`, which has an entry for each byte, and which only proofs see.
+pub type Runs { all: List<Run>, pub readonly sources: ProofOnly<List<Source>> }
+  claim @sources.size == if @all.size == 0 { 0 } else { @all[@all.size - 1].range.end }
+  claim every at, run in @all {
+    run.is_sound()
+      and run.range.end <= @sources.size
+      and run.range.start == if at == 0 { 0 } else { @all[at - 1].range.end }
+  }
+  claim every later, run in @all {
+    every earlier in 0..later {
+      @all[earlier].range.end <= run.range.start and @all[earlier].extent.end <= run.extent.start
+    }
+  }
+  claim every run in @all {
+    every offset in run.range.start..run.range.end { @sources[offset] == run.source_of(offset) }
+  }
+
+// The first position that the next run may stand for.
+pub spec fn Runs.reach(self) -> Int {
+  if @all.size == 0 { 0 } else { @all[@all.size - 1].extent.end }
+}
+
+pub fn Runs.new() -> Runs { Runs { all: [], sources: proof_only([]) } }
 
 // Adds the run that comes next in the text, as part of the last one if it carries on from that.
 pub fn Runs.add(edit self, run: Run) {
+  proved require run.is_sound()
+    and run.range.start == @sources.size
+    and @reach() <= run.extent.start
+  claim @sources.size == run.range.end and @reach() == run.extent.end
+  claim every offset, source in @sources {
+    source == if offset < run.range.start { (old @sources)[offset] } else { run.source_of(offset) }
+  }
+
+  @sources = proof_only(
+    @sources + range_list(run.range.start, run.range.end).map(offset => run.source_of(offset))
+  )
+
   if edit @all.last() is some(last) and last.is_continued_by(run) {
     last.range.end = run.range.end
     last.extent.end = run.extent.end
@@ -42,17 +91,77 @@ fn Run.is_continued_by(self, next: Run) -> Bool {
 }
 
 // Has the last run stand for all the positions up to `end` as well.
-pub fn Runs.extend_last(edit self, end: Int) { @all[@all.size - 1].extent.end = end }
+pub fn Runs.extend_last(edit self, end: Int) {
+  proved require @reach() <= end
+  claim @sources == old @sources and @reach() == end
+
+  @all[@all.size - 1].extent.end = end
+}
+
+pub spec fn Runs.covers(self, range: Range) -> Bool {
+  0 <= range.start < range.end <= @sources.size
+}
+
+// The index of the run that has a byte, if it's among the first `count`.
+spec fn Runs.index_of(self, offset: Int, count: Int) -> Int {
+  require 0 < count <= @all.size and 0 <= offset < @all[count - 1].range.end
+  claim 0 <= result < count and @all[result].range.start <= offset < @all[result].range.end
+  decreases count
+
+  if offset >= @all[count - 1].range.start { count - 1 } else { @index_of(offset, count - 1) }
+}
 
 // The runs that share a byte with the range.
 pub fn Runs.overlapping(self, range: Range) -> [Run] {
+  claim if @covers(range) {
+    @index_of(range.start, @all.size) <= @index_of(range.end - 1, @all.size)
+      and result == @all[@index_of(range.start, @all.size)..@index_of(range.end - 1, @all.size) + 1]
+  }
+
   rest = @all[@all.partition_point(run => run.range.end <= range.start)..]
   rest[..rest.partition_point(run => run.range.start < range.end)]
+}
+
+pub spec fn Runs.is_in_one_block(self, range: Range) -> Bool {
+  @covers(range)
+    and every offset in range.start..range.end { @sources[offset].kind is not :boundary }
+}
+
+pub fn Runs.has_boundary(self, range: Range) -> Bool {
+  claim if @covers(range) { result == not @is_in_one_block(range) }
+
+  runs = @overlapping(range)
+  prove if @covers(range) {
+    every offset in range.start..range.end {
+      @sources[offset].kind
+        == runs[@index_of(offset, @all.size) - @index_of(range.start, @all.size)].kind
+    }
+  }
+
+  prove if @covers(range) {
+    every run in runs {
+      max(range.start, run.range.start) < range.end
+        and @sources[max(range.start, run.range.start)].kind == run.kind
+    }
+  }
+
+  runs.any(run => run.kind is :boundary)
+}
+
+// Whether a range has some of an element's bytes, but not all.
+pub fn Runs.splits_element(self, range: Range) -> Bool {
+  runs = @overlapping(range)
+  first = runs[0]
+  last = runs[runs.size - 1]
+  (first.kind is :element and first.range.start < range.start)
+    or (last.kind is :element and last.range.end > range.end)
 }
 
 // The positions from a range's first character through its last. A boundary has none, so the span
 // of just a boundary is empty.
 pub fn Runs.span_of(self, range: Range) -> Span {
+  claim if @covers(range) { result.start == @sources[range.start].position }
+
   runs = @overlapping(range)
   start = runs[0].position_of(range.start)
   last = runs.last_where(run => run.kind is not :boundary) else return Span { start, end: start }
@@ -62,12 +171,24 @@ pub fn Runs.span_of(self, range: Range) -> Span {
 // All that a range stands for. The whitespace that collapsed into its spaces and line breaks is
 // part of that, since it would come into view if they were replaced without it.
 pub fn Runs.extent_of(self, range: Range) -> Span {
+  proved require @is_in_one_block(range) and not @splits_element(range)
+
+  // It has each visible character that's in the range, and no other.
+  claim every offset, source in @sources {
+    source.kind is :boundary
+      or (result.start <= source.position < result.end) == (range.start <= offset < range.end)
+  }
+
   runs = @overlapping(range)
   first = runs[0]
   last = runs[runs.size - 1]
   var extent = Span { start: first.extent.start, end: last.extent.end }
   if range.start > first.range.start { extent.start = first.position_of(range.start) }
   if range.end < last.range.end { extent.end = last.position_of(range.end) }
+  prove every offset, source in @sources {
+    source == @all[@index_of(offset, @all.size)].source_of(offset)
+  }
+
   extent
 }
 

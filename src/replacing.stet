@@ -1,0 +1,53 @@
+// Turns replacements, which refer to the text, into splices, which refer to the tree.
+
+import ./layout { Layout }
+import ./refusals { Refusal }
+import ./runs { Range }
+import ./splicing { Splice }
+
+// Asks for a range to be replaced with a text. An empty text deletes it.
+pub data Replacement { range: Range, text: Text }
+
+pub fn splices_for(layout: Layout, replacements: [Replacement]) -> List<Splice> fails Refusal {
+  claim if succeeds { carry_out(result, in_order(replacements), layout) }
+
+  var splices = List<Splice>(), previous_end = 0
+  ordered = in_order(replacements)
+  for done, replacement in ordered {
+    invariant carry_out(splices, ordered[..done], layout)
+
+    range = replacement.range
+    if refusals.to_replace(layout, range) is some(reason) { fail Refusal { range, reason } }
+    if range.start < previous_end { fail Refusal { range, reason: :overlaps } }
+    previous_end = range.end
+    at = layout.runs.span_of(range).start
+    splices.push(Splice { span: layout.runs.extent_of(range), at, text: replacement.text })
+  }
+
+  splices
+}
+
+fn in_order(replacements: [Replacement]) -> List<Replacement> {
+  claim is_permutation(result, replacements)
+
+  replacements.sorted_by(replacement => replacement.range.start)
+}
+
+// Each splice puts its replacement's text at the range's first character, and removes the visible
+// characters that are in the range and no others.
+spec fn carry_out(splices: [Splice], replacements: [Replacement], layout: Layout) -> Bool {
+  splices.size == replacements.size
+    and every index, splice in splices { carries_out(splice, replacements[index], layout) }
+}
+
+spec fn carries_out(splice: Splice, replacement: Replacement, layout: Layout) -> Bool {
+  range = replacement.range
+  layout.runs.is_in_one_block(range)
+    and splice.text == replacement.text
+    and splice.at == layout.runs.sources[range.start].position
+    and every offset, source in layout.runs.sources {
+      source.kind is :boundary
+        or (splice.span.start <= source.position < splice.span.end)
+          == (range.start <= offset < range.end)
+    }
+}
