@@ -11,6 +11,7 @@ import ./src/refusals
 import ./src/replacing { splices_for }
 import ./src/runs
 import ./src/splicing { skeleton, spliced }
+import ./src/tracing { has_edge, is_traced, stays_in_block, things }
 import ./src/tree { Styles }
 import ./src/wrapping
 
@@ -33,6 +34,7 @@ pub type View<Tag: Owned + Copy> {
   layout: Layout,
 }
   claim @layout.text == visible_text(@nodes, @styles)
+  claim is_traced(@layout.text, @layout.runs.sources, things(items(@nodes, @styles, [])))
 
 // Flattens a document. `display_of` says how an element with a given tag appears in the text.
 pub fn View.new(take nodes: List<Node<Tag>>, take display_of: fn(Tag) -> Display) -> View<Tag> {
@@ -58,7 +60,29 @@ pub fn View.tags_along(self, path: [Int]) -> List<Tag>? { origins.tags_along(@no
 // Why `replace` would refuse this range on its own, or none if it wouldn't. Use it to pass over the
 // matches that cross a block boundary.
 pub fn View.refusal_to_replace(self, range: Range) -> Reason? {
+  claim if result is none { @is_in_one_block(range) } by {
+    stays_in_block(
+      @layout.text,
+      @layout.runs.sources,
+      things(items(@nodes, @styles, [])),
+      range.start,
+      range.end - 1,
+    )
+  }
+
   refusals.to_replace(@layout, range)
+}
+
+// The range has no boundary, and in the tree, no block begins or ends between its first character
+// and its last.
+spec fn View.is_in_one_block(self, range: Range) -> Bool {
+  sources = @layout.runs.sources
+  @layout.runs.is_in_one_block(range)
+    and not has_edge(
+      things(items(@nodes, @styles, [])),
+      sources[range.start].position,
+      sources[range.end - 1].position,
+    )
 }
 
 // Returns the document with each range replaced. The ranges may come in any order, and may touch

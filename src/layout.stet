@@ -1,11 +1,13 @@
 // Flattens a tree into the text that a reader sees, and records where each part of it came from.
 
+import ./items { items, items_of, text_items }
 import ./places { Places }
 import ./reading {
   Pause, Reading, Sign, after_sign, after_signs, read_in_two_parts, signs, signs_of, text_signs,
   visible_text,
 }
 import ./runs { Kind, Range, Run, Runs }
+import ./tracing { Thing, has_edge, is_traced, is_whitespace, things }
 import ./tree { Node, Span, Styles }
 
 pub type Layout { pub readonly text: Text, pub readonly runs: Runs, pub readonly places: Places }
@@ -13,6 +15,7 @@ pub type Layout { pub readonly text: Text, pub readonly runs: Runs, pub readonly
 
 pub fn Layout.new<Tag: Owned>(nodes: [Node<Tag>], styles: Styles<Tag>) -> Layout {
   claim result.text == visible_text(nodes, styles)
+  claim is_traced(result.text, result.runs.sources, things(items(nodes, styles, [])))
 
   var writer = Writer {}
   writer.add_nodes(nodes, false, styles)
@@ -32,6 +35,7 @@ type Writer {
   position: Int = 0,
   runs: Runs = Runs.new(),
   places: Places = Places.new(),
+  passed: ProofOnly<List<Thing>> = proof_only([]),
 }
 
 spec fn Writer.reading(self) -> Reading {
@@ -47,9 +51,21 @@ spec fn Writer.reading(self) -> Reading {
 }
 
 spec fn Writer.is_sound(self) -> Bool {
-  @runs.sources.size == @bytes.size
+  is_traced(@bytes, @runs.sources, @passed)
     and @runs.reach() <= @position
-    and if @gap is :space(start) { @runs.reach() <= start < @position }
+    and @position == @passed.size
+    and @has_true_gap()
+}
+
+spec fn Writer.has_true_gap(self) -> Bool {
+  last = @runs.sources.last() else return @gap is :text_start
+  @gap is not :text_start
+    and (@gap is :boundary) == has_edge(@passed, last.position, @position)
+    and if @gap is :space(start) {
+      0 <= last.position <= start
+        and @runs.reach() <= start < @passed.size
+        and is_whitespace(@passed[start])
+    }
 }
 
 fn Writer.add_nodes<Tag: Owned>(
@@ -59,11 +75,11 @@ fn Writer.add_nodes<Tag: Owned>(
   styles: Styles<Tag>,
 ) {
   proved require @is_sound()
-  claim @is_sound()
+  claim @is_sound() and @passed == old @passed + things(items(nodes, styles, []))
   claim @reading() == after_signs((old self).reading(), signs(nodes, is_preformatted, styles))
 
   for index, node in nodes {
-    invariant @is_sound()
+    invariant @is_sound() and @passed == old @passed + things(items(nodes[..index], styles, []))
     invariant @reading()
       == after_signs((old self).reading(), signs(nodes[..index], is_preformatted, styles))
 
@@ -86,7 +102,7 @@ fn Writer.add_node<Tag: Owned>(
   styles: Styles<Tag>,
 ) {
   proved require @is_sound()
-  claim @is_sound()
+  claim @is_sound() and @passed == old @passed + things(items_of(node, styles, []))
   claim @reading() == after_signs((old self).reading(), signs_of(node, is_preformatted, styles))
 
   match node {
@@ -105,7 +121,7 @@ fn Writer.add_node<Tag: Owned>(
         }
         :line_break => @add_line_break()
         :stand_in(text) if not text.is_empty() => @add_stand_in(text)
-        :stand_in(_) | :hidden => @position += 1
+        :stand_in(_) | :hidden => @pass(:hidden)
       }
     }
   }
@@ -113,15 +129,15 @@ fn Writer.add_node<Tag: Owned>(
 
 fn Writer.add_text(edit self, text: [u8], is_preformatted: Bool) {
   proved require @is_sound()
-  claim @is_sound()
+  claim @is_sound() and @passed == old @passed + text.map(byte => Thing.byte(byte))
   claim @reading() == after_signs((old self).reading(), text_signs(text, is_preformatted))
 
   for at, byte in text {
-    invariant @is_sound()
+    invariant @is_sound() and @passed == old @passed + text[..at].map(each => Thing.byte(each))
     invariant @reading()
       == after_signs((old self).reading(), text_signs(text[..at], is_preformatted))
 
-    if not is_preformatted and is_collapsible(byte) { @add_space() } else { @add_byte(byte) }
+    if not is_preformatted and is_collapsible(byte) { @add_space(byte) } else { @add_byte(byte) }
   }
 }
 
@@ -130,59 +146,58 @@ fn is_collapsible(byte: u8) -> Bool { byte is ' ' | '\t' | '\n' | '\r' | 0x0c }
 
 fn Writer.add_byte(edit self, byte: u8) {
   proved require @is_sound()
-  claim @is_sound()
+  claim @is_sound() and @passed == old @passed + [Thing.byte(byte)]
   claim @reading() == after_sign((old self).reading(), :letter(byte))
 
   @close_gap()
   @write([byte], :characters, @position, @here())
-  @position += 1
+  @pass(:byte(byte))
 }
 
-fn Writer.add_space(edit self) {
-  proved require @is_sound()
-  claim @is_sound()
+fn Writer.add_space(edit self, byte: u8) {
+  proved require @is_sound() and is_collapsible(byte)
+  claim @is_sound() and @passed == old @passed + [Thing.byte(byte)]
   claim @reading() == after_sign((old self).reading(), :space)
 
   if @gap is :nothing { @gap = :space(@position) }
-  @position += 1
+  @pass(:byte(byte))
 }
 
 fn Writer.add_block_edge(edit self) {
   proved require @is_sound()
-  claim @is_sound()
+  claim @is_sound() and @passed == old @passed + [Thing.block_edge]
   claim @reading() == after_sign((old self).reading(), :block_edge)
 
   if @gap is not :text_start { @gap = :boundary }
-  @position += 1
+  @pass(:block_edge)
 }
 
 fn Writer.add_line_break(edit self) {
   proved require @is_sound()
-  claim @is_sound()
+  claim @is_sound() and @passed == old @passed + [Thing.shown]
   claim @reading() == after_sign((old self).reading(), :line_break)
 
   var extent = @here()
   if @gap is :space(start) { extent.start = start } else { @close_gap() }
   @write("\n", :element, @position, extent)
   @gap = :line_start
-  @position += 1
+  @pass(:shown)
 }
 
 fn Writer.add_stand_in(edit self, text: Str) {
   proved require @is_sound()
   require not text.is_empty()
-  claim @is_sound()
+  claim @is_sound() and @passed == old @passed + [Thing.shown]
   claim @reading() == after_signs((old self).reading(), text_signs(text, true))
 
   proof reading.letters_are_copied(@reading(), text)
   @close_gap()
   @write(text, :element, @position, @here())
-  @position += 1
+  @pass(:shown)
 }
 
 fn Writer.close_gap(edit self) {
   proved require @is_sound()
-  claim @is_sound()
 
   match @gap {
     :text_start | :nothing => {}
@@ -192,6 +207,12 @@ fn Writer.close_gap(edit self) {
   }
 
   @gap = :nothing
+}
+
+// Moves on by one position. Only proofs keep what was there.
+fn Writer.pass(edit self, thing: Thing) {
+  @position += 1
+  @passed = proof_only(@passed + [thing])
 }
 
 fn Writer.here(self) -> Span { Span { start: @position, end: @position + 1 } }

@@ -10,11 +10,15 @@ pub data Replacement { range: Range, text: Text }
 
 pub fn splices_for(layout: Layout, replacements: [Replacement]) -> List<Splice> fails Refusal {
   claim if succeeds { carry_out(result, in_order(replacements), layout) }
+  claim if succeeds {
+    every each in replacements { refusals.to_replace(layout, each.range) is none }
+  }
 
   var splices = List<Splice>(), previous_end = 0
   ordered = in_order(replacements)
   for done, replacement in ordered {
     invariant carry_out(splices, ordered[..done], layout)
+    invariant every each in ordered[..done] { refusals.to_replace(layout, each.range) is none }
 
     range = replacement.range
     if refusals.to_replace(layout, range) is some(reason) { fail Refusal { range, reason } }
