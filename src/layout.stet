@@ -133,7 +133,6 @@ fn Writer.add_text(edit self, text: [u8], is_preformatted: Bool) {
   claim @reading() == after_signs((old self).reading(), text_signs(text, is_preformatted))
 
   for at, byte in text {
-    invariant @is_sound() and @passed == old @passed + text[..at].map(each => Thing.byte(each))
     invariant @reading()
       == after_signs((old self).reading(), text_signs(text[..at], is_preformatted))
 

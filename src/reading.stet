@@ -78,7 +78,5 @@ pub proof fn letters_are_copied(before: Reading, text: [u8]) {
   claim after_signs(before, text_signs(text, true))
     == Reading { text: after_sign(before, :letter(text[0])).text + text[1..], pause: :nothing }
 
-  prove text_signs(text, true)[..text.size - 1] == text_signs(text[..text.size - 1], true)
-
   if text.size > 1 { letters_are_copied(before, text[..text.size - 1]) }
 }

@@ -18,7 +18,6 @@ pub fn splices_for(layout: Layout, replacements: [Replacement]) -> List<Splice> 
   ordered = in_order(replacements)
   for done, replacement in ordered {
     invariant carry_out(splices, ordered[..done], layout)
-    invariant every each in ordered[..done] { refusals.to_replace(layout, each.range) is none }
 
     range = replacement.range
     if refusals.to_replace(layout, range) is some(reason) { fail Refusal { range, reason } }

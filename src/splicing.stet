@@ -46,7 +46,6 @@ pub fn apply<Tag: Owned + Copy>(
   claim identical(items(result, styles, []), spliced(items(nodes, styles, []), 0, splices))
   claim identical(skeleton(items(result, styles, [])), skeleton(items(nodes, styles, [])))
 
-  proof neighbors_decide_order(splices)
   proof skeleton_survives(items(nodes, styles, []), splices)
 
   var cursor = Cursor {}
@@ -107,6 +106,8 @@ fn splice_nodes<Tag: Owned + Copy>(
   for at, node in nodes {
     invariant cursor.follows(splices)
       and cursor.position == (old cursor).position + items(nodes[..at], styles, []).size
+
+    // The nodes that are rebuilt so far are what the splices should make of those that were read.
     invariant identical(
       items(rebuilt, styles, []),
       spliced(items(nodes[..at], styles, []), (old cursor).position, splices),
@@ -193,8 +194,6 @@ fn splice_text<Tag: Owned>(text: [u8], splices: [Splice], edit cursor: Cursor) -
       text_items<Tag>(bytes),
       spliced(text_items<Tag>(text[..at]), (old cursor).position, splices),
     )
-
-    prove identical(text_items<Tag>(text[..at + 1])[..at], text_items<Tag>(text[..at]))
 
     match cursor.advance(splices) {
       :kept => bytes.push(byte)

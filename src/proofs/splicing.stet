@@ -2,24 +2,10 @@
 
 part of splicing
 
-proof fn neighbors_decide_order(splices: [Splice]) {
-  require every splice in splices { splice.span.start < splice.span.end }
-  require every index in 1..splices.size {
-    splices[index - 1].span.end <= splices[index].span.start
-  }
-
-  claim is_ordered(splices)
-
-  if splices.size > 1 { neighbors_decide_order(splices[..splices.size - 1]) }
-}
-
 proof fn skeleton_survives<Tag: Owned>(all: [Item<Tag>], splices: [Splice]) {
   claim identical(skeleton(spliced(all, 0, splices)), skeleton(all))
 
-  if all.last() is some(last) {
-    skeleton_survives(all[..all.size - 1], splices)
-    prove identical(skeleton(outcome(last, all.size - 1, splices)), skeleton([last]))
-  }
+  if all.last() is some(last) { skeleton_survives(all[..all.size - 1], splices) }
 }
 
 proof fn splice_in_two_parts<Tag: Owned>(
@@ -48,10 +34,6 @@ proof fn splice_inside<Tag: Owned>(tag: Tag, inner: [Item<Tag>], start: Int, spl
     last = inner.size - 1
     splice_inside(tag, inner[..last], start, splices)
     prove identical(inside(tag, inner)[..last], inside(tag, inner[..last]))
-    prove identical(
-      outcome(inside(tag, inner)[last], start + last, splices),
-      inside(tag, outcome(inner[last], start + last, splices)),
-    )
   }
 }
 
@@ -69,5 +51,4 @@ proof fn splice_inside_block<Tag: Owned>(
   edge = [bare<Tag>(:block_edge)]
   splice_inside(tag, between_edges(inner), start, splices)
   splice_in_two_parts(edge, inner, start, splices)
-  splice_in_two_parts(edge + inner, edge, start, splices)
 }
