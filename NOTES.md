@@ -14,3 +14,18 @@
 4. Wrapping never changes the visible text.
 5. A replacement takes the formatting at its first character.
 6. A replacement that crosses a block boundary is refused, so my blocks are never merged or lost.
+
+## Other rules
+- A collapsed space comes from its first whitespace character, and has that one's formatting.
+- Replacing a space or a line break also removes the whitespace that collapsed into it.
+- New text goes into the tree as it's given, so a later view collapses its whitespace like any other.
+- A text node or an inline element that a replacement empties is removed. One that was already empty
+  stays, and so does an emptied block.
+- Replacing a stand-in or a line break removes its element, with its children.
+- An element with an empty stand-in is hidden, so a replacement never removes it.
+- Wrapping splits only text. A range that enters or leaves an element gets a wrapper on each side of
+  its edge, and one that's just an element's text is wrapped inside that element.
+- A node that can't be seen gets no wrapper of its own, and doesn't cut its neighbors' one in two.
+  Wrapping just the newline between two blocks adds nothing.
+- Where wrappers nest, the range that starts first is outermost, then the longer one, then the one
+  that's listed first.
