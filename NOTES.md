@@ -29,3 +29,5 @@
   Wrapping just the newline between two blocks adds nothing.
 - Where wrappers nest, the range that starts first is outermost, then the longer one, then the one
   that's listed first.
+- If several ranges are bad, `replace` names the one that starts first, and `wrap` the one that's
+  listed first. Of two that overlap, the bad one is the one that starts later, or else is listed later.

@@ -1,50 +1,8 @@
 // Compares the package with the model, on random documents.
 
 import plaintext { Node, Origin, Range, Refusal, Replacement, View, Wrapping }
-import random
 import ./model { Cell, Content, Glyph, Kind, Tag, cells_of, display_of, glyphs_of, text_of }
-
-const texts: List<Text> = ["", "a", "bé", " ", " \n", " c", "d  e ", "\nf g"]
-const kinds: List<Kind> = [:bold, :bold, :bold, :bold] + Kind.all
-
-fn random_nodes(edit rng: random.Rng, edit next_id: Int, depth: Int) -> List<Node<Tag>> {
-  var nodes = List<Node<Tag>>()
-  for _ in 0..rng.below(depth + 3) {
-    if depth == 0 or rng.below(2) == 0 {
-      nodes.push(:text(texts[rng.below(texts.size)]))
-    } else {
-      next_id += 1
-      tag = Tag { kind: kinds[rng.below(kinds.size)], id: next_id }
-      nodes.push(:element(tag, random_nodes(edit rng, edit next_id, depth - 1)))
-    }
-  }
-
-  nodes
-}
-
-data Sample { view: View<Tag>, cells: List<Cell>, glyphs: List<Glyph>, picks: List<Pick> }
-
-// The glyphs from `first` up to `end`, and their range in the text.
-data Pick { first: Int, end: Int, range: Range }
-
-fn each_sample<E>(examine: fn(Sample) fails E) fails E {
-  for seed in 0..3000 {
-    var rng = random.new(seed), next_id = 0, picks = List<Pick>()
-    nodes = random_nodes(edit rng, edit next_id, 3)
-    cells = cells_of(nodes)
-    glyphs = glyphs_of(cells)
-    for _ in 0..min(glyphs.size, 1 + rng.below(3)) {
-      first = rng.below(glyphs.size)
-      end = first + 1 + rng.below(min(glyphs.size - first, 8))
-      range = Range { start: text_of(glyphs[..first]).size, end: text_of(glyphs[..end]).size }
-      picks.push(Pick { first, end, range })
-    }
-
-    examine(Sample { view: View<Tag>.new(nodes, display_of), cells, glyphs, picks })
-  }
-}
-
-fn Sample.glyphs_in(self, pick: Pick) -> [Glyph] { @glyphs[pick.first..pick.end] }
+import ./samples { Sample, each_sample }
 
 fn formatted(cells: [Cell]) -> List<(Content, List<Tag>)> {
   cells.map(cell => (cell.content, cell.enclosing))
