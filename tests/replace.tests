@@ -1,5 +1,5 @@
-import plaintext { Node, Range, Refusal, Replacement }
-import ./markup { markup_of, range_of, view_of }
+import plaintext { Node, Range, Refusal, Replacement, View }
+import ./markup { display_of, markup_of, range_of, view_of }
 
 fn replaced(markup: Str, phrase: Str, text: Str) -> Text {
   view = view_of(markup)
@@ -19,6 +19,13 @@ test "a collapsed space has the formatting of its first whitespace character" {
 test "only the inline elements that a replacement empties are removed" {
   expect replaced("a<a><b>b</b></a><i></i>cd", "abc", "x") == "x<i></i>d"
   expect replaced("<p><b>a</b></p>", "a", "") == "<p></p>"
+}
+
+test "an empty text node stays, and so does the element that holds it" {
+  empty = Node<Text>.text("")
+  view =
+    View<Text>.new([:text("a"), empty, :element("b", [:text("b"), empty]), :text("c")], display_of)
+  expect view.replace([replacement(0, 3, "")]) == [empty, :element("b", [empty])]
 }
 
 test "whitespace outside the range stays as it was written" {
