@@ -28,6 +28,7 @@
 - A node that can't be seen gets no wrapper of its own, and doesn't cut its neighbors' one in two.
   Wrapping just the newline between two blocks adds nothing.
 - Where wrappers nest, the range that starts first is outermost, then the longer one, then the one
-  that's listed first.
+  that's listed first. That holds at every character, so a wrapper goes inside an element that it
+  covers if it has to nest in one that's there. A newline between blocks counts as part of its range.
 - If several ranges are bad, `replace` names the one that starts first, and `wrap` the one that's
   listed first. Of two that overlap, the bad one is the one that starts later, or else is listed later.

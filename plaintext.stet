@@ -4,7 +4,7 @@ pub module
 
 import ./src/items { items, same_items_read_the_same }
 import ./src/layout { Layout }
-import ./src/marks { Mark }
+import ./src/marks { marks_for }
 import ./src/origins
 import ./src/reading { visible_text }
 import ./src/refusals
@@ -132,15 +132,14 @@ pub fn View.wrap(self, requests: [Wrapping<Tag>]) -> List<Node<Tag>> fails Refus
 
   claim fails == requests.any(request => @refusal_to_wrap(request) is not none)
 
-  var marks = List<Mark>()
-  for tag_index, request in requests {
+  for request in requests {
     if @refusal_to_wrap(request) is some(reason) { fail Refusal { range: request.range, reason } }
-    marks.push(Mark { span: @layout.runs.span_of(request.range), tag_index })
   }
 
-  marks.sort_by(mark => (mark.span.start, -mark.span.end))
+  to_wrap = marks_for(requests.map(request => request.range), @layout.runs)
   tags = requests.map(request => request.tag)
-  wrapped = wrapping.Plan { marks, tags, runs: @layout.runs, styles: @styles }.apply(@nodes)
+  wrapped =
+    wrapping.Plan { marks: to_wrap, tags, runs: @layout.runs, styles: @styles }.apply(@nodes)
   proof same_items_read_the_same(wrapped, @nodes, @styles, tags)
   wrapped
 }

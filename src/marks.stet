@@ -1,9 +1,22 @@
 // The spans that are to be wrapped, and a sweep that knows which of them cover each position.
 
+import ./runs { Range, Runs }
 import ./tree { Span }
 
-// Marks are kept in the order that they nest in, outermost first: by start, and then longest first.
+// Marks are kept in the order that they nest in, outermost first.
 pub data Mark { span: Span, tag_index: Int }
+
+pub fn marks_for(ranges: [Range], runs: Runs) -> List<Mark> {
+  nesting_order(ranges).map(index => Mark { span: runs.span_of(ranges[index]), tag_index: index })
+}
+
+// The ranges' indexes, outermost first. Their spans can't decide this, since a span leaves out a
+// boundary at either end of its range.
+fn nesting_order(ranges: [Range]) -> List<Int> {
+  var order = List<Int>.filled_by(ranges.size, index => index)
+  order.sort_by(index => (ranges[index].start, -ranges[index].end))
+  order
+}
 
 // `started` counts the marks that begin at or before the position, and `covering` has the indexes
 // of those that haven't ended, in order.

@@ -22,7 +22,7 @@ pub fn Plan.apply(self, nodes: [Node<Tag>]) -> List<Node<Tag>> {
   claim identical(@in_nodes(result), @in_nodes(nodes))
 
   var sweep = Sweep.new(@marks)
-  @assemble(@cut_nodes(nodes, edit sweep))
+  @assemble(@cut_nodes(nodes, edit sweep), 0)
 }
 
 // A piece that is or holds a block is never wrapped, since a wrapper is inline.
@@ -96,7 +96,7 @@ fn Plan.element_piece(self, tag: Tag, children: [Node<Tag>], edit sweep: Sweep) 
       sweep.advance(1, @marks)
       inner = @cut_nodes(children, edit sweep)
       sweep.advance(1, @marks)
-      Piece { node: :element(tag, @assemble(inner)), presence: :block }
+      Piece { node: :element(tag, @assemble(inner, 0)), presence: :block }
     }
     :hidden | :stand_in("") => {
       sweep.advance(1, @marks)
@@ -111,7 +111,7 @@ fn Plan.element_piece(self, tag: Tag, children: [Node<Tag>], edit sweep: Sweep) 
 }
 
 // A mark that takes in all of an inline element and more goes around it, so that it can share a
-// wrapper with its neighbors. The other marks stay inside.
+// wrapper with its neighbors. The other marks stay inside, and so do those that nest in them.
 fn Plan.inline_piece(self, tag: Tag, take inner: List<Piece<Tag>>, span: Span) -> Piece<Tag> {
   proved require @has_inline_tags()
   claim result.node is :element(same_tag, children)
@@ -123,21 +123,31 @@ fn Plan.inline_piece(self, tag: Tag, take inner: List<Piece<Tag>>, span: Span) -
     presence = :block
   } else if inner.first_where(piece => piece.presence is :seen) is some(seen) {
     presence = :seen
-    wrappers = seen.wrappers.filter(index => @marks[index].span.surrounds(span))
-    for edit piece in inner {
-      piece.wrappers.retain(index => not @marks[index].span.surrounds(span))
-    }
+    wrappers = @outer_wrappers(seen.wrappers, inner, span)
   }
 
-  Piece { node: :element(tag, @assemble(inner)), presence, wrappers }
+  Piece { node: :element(tag, @assemble(inner, wrappers.size)), presence, wrappers }
 }
 
-fn Plan.assemble(self, take pieces: List<Piece<Tag>>) -> List<Node<Tag>> {
+// As many of the first candidates as surround a span, and are outermost on each piece that's seen.
+fn Plan.outer_wrappers(self, candidates: [Int], pieces: [Piece<Tag>], span: Span) -> List<Int> {
+  count =
+    candidates.find_where(index => not @marks[index].span.surrounds(span)) else candidates.size
+  var outer = candidates[..count]
+  for piece in pieces {
+    if piece.presence is :seen { outer = common_prefix(outer, piece.wrappers) }
+  }
+
+  outer
+}
+
+// Makes nodes of the pieces. Their first `depth` wrappers are left to the caller.
+fn Plan.assemble(self, take pieces: List<Piece<Tag>>, depth: Int) -> List<Node<Tag>> {
   proved require @has_inline_tags()
   claim identical(@in_nodes(result), @in_pieces(old pieces))
 
   bridge_unseen(edit pieces)
-  @nest(pieces, 0)
+  @nest(pieces, depth)
 }
 
 // Gives unseen pieces the wrappers that are open on both sides of them. That way they neither cut a
@@ -158,7 +168,7 @@ fn bridge_unseen<Tag: Owned>(edit pieces: [Piece<Tag>]) {
   }
 }
 
-fn common_prefix(left: [Int], right: [Int]) -> List<Int> {
+fn common_prefix(left: [Int], right: [Int]) -> [Int] {
   var size = 0
   while size < left.size and size < right.size and left[size] == right[size] { size += 1 }
   left[..size]

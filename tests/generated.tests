@@ -164,3 +164,17 @@ test "wrapping neither splits nor drops an element, and puts no block in a wrapp
     }
   })
 }
+
+test "wrappers nest by their ranges' starts, then their lengths, then their order in the list" {
+  each_sample(sample => {
+    picks = sample.picks
+    outermost_first = List
+      .filled_by(picks.size, at => at)
+      .sorted_by(at => (picks[at].first, -picks[at].end, at))
+      .map(wrapper)
+    for cell in cells_of(sample.wrapped()) {
+      found = cell.enclosing.filter(tag => tag.id < 0)
+      expect found == outermost_first.filter(tag => found.has(tag))
+    }
+  })
+}

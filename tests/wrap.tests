@@ -61,6 +61,20 @@ test "ranges may nest, overlap and touch" {
   expect wrapped_in("ab", [("a", "m"), ("b", "m")]) == "<m>a</m><m>b</m>"
 }
 
+test "the range that starts first is outermost, even inside an element that a later one covers" {
+  expect wrapped_in("a<b>bc</b>d", [("ab", "x"), ("bcd", "y")])
+    == "<x>a</x><b><x><y>b</y></x><y>c</y></b><y>d</y>"
+  expect wrapped_in("a<b>bc</b>d", [("cd", "y"), ("abc", "x")])
+    == "<x>a<b>b<y>c</y></b></x><y>d</y>"
+}
+
+test "a boundary counts toward where a range starts, and how long it is" {
+  expect wrapped_in("<p>a</p><p>bc</p>", [("bc", "y"), ("\nb", "x")])
+    == "<p>a</p><p><x><y>b</y></x><y>c</y></p>"
+  expect wrapped_in("<p>a</p><p>b</p>", [("a", "y"), ("a\n", "x")])
+    == "<p><x><y>a</y></x></p><p>b</p>"
+}
+
 test "a wrapper that would change the text is refused" {
   expect wrapped_in("abc", [("b", each("p", "pre", "br", "img", "spacer", "note"))]) fails Refusal {
     reason: :wrapper_not_inline,
