@@ -39,6 +39,15 @@ test "each byte leads back to where it came from" {
   })
 }
 
+test "the tags along a path are those of the elements that it goes through" {
+  each_sample(sample => {
+    for cell in sample.cells {
+      own: List<Tag> = if cell.content is :whole(tag, _) { [tag] } else { [] }
+      expect sample.view.tags_along(cell.path) == cell.enclosing + own
+    }
+  })
+}
+
 fn Sample.replacements(self, new_texts: [Text]) -> List<Replacement> {
   List.filled_by(@picks.size, at => Replacement { range: @picks[at].range, text: new_texts[at] })
 }
@@ -176,5 +185,38 @@ test "wrappers nest by their ranges' starts, then their lengths, then their orde
       found = cell.enclosing.filter(tag => tag.id < 0)
       expect found == outermost_first.filter(tag => found.has(tag))
     }
+  })
+}
+
+// `seen` and `edges` have the paths of what's visible, and of the blocks.
+fn expect_tight_wrappers(nodes: [Node<Tag>], parent: [Int], seen: [List<Int>], edges: [List<Int>]) {
+  var previous: Tag? = none
+  for index, node in nodes {
+    path = parent + [index]
+    var this: Tag? = none
+    if node is :element(tag, children) {
+      expect_tight_wrappers(children, path, seen, edges)
+      if tag.id < 0 {
+        expect leads_to_any(path + [0], seen) and leads_to_any(path + [children.size - 1], seen)
+        expect previous != tag
+        this = tag
+      }
+    }
+
+    if leads_to_any(path, seen) or leads_to_any(path, edges) { previous = this }
+  }
+}
+
+fn leads_to_any(start: [Int], paths: [List<Int>]) -> Bool {
+  paths.any(path => path.first_items(start.size) == start)
+}
+
+test "a wrapper begins and ends with something seen, and what's unseen doesn't cut it in two" {
+  each_sample(sample => {
+    nodes = sample.wrapped()
+    cells = cells_of(nodes)
+    seen = sample.glyphs.filter_map(glyph => glyph.cell).map(at => cells[at].path)
+    edges = cells.filter(cell => cell.content is :edge).map(cell => cell.path)
+    expect_tight_wrappers(nodes, [], seen, edges)
   })
 }
