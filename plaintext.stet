@@ -49,6 +49,9 @@ pub fn View.text(self) -> Str { @layout.text }
 // Says where the characters in a range came from, in order. The newline between two blocks comes
 // from no node, and is left out.
 pub fn View.origins(self, range: Range) -> List<Origin> fails Refusal {
+  claim succeeds == refusals.is_readable(@layout, range)
+  claim if fails refusal { refusal.range == range }
+
   if refusals.to_read(@layout, range) is some(reason) { fail Refusal { range, reason } }
   origins.of_range(@layout, range)
 }
@@ -60,6 +63,7 @@ pub fn View.tags_along(self, path: [Int]) -> List<Tag>? { origins.tags_along(@no
 // Why `replace` would refuse this range on its own, or none if it wouldn't. Use it to pass over the
 // matches that cross a block boundary.
 pub fn View.refusal_to_replace(self, range: Range) -> Reason? {
+  claim (result is none) == refusals.is_replaceable(@layout, range)
   claim if result is none { @is_in_one_block(range) } by {
     stays_in_block(
       @layout.text,
@@ -104,11 +108,21 @@ pub fn View.replace(self, replacements: [Replacement]) -> List<Node<Tag>> fails 
     every replacement in replacements { @refusal_to_replace(replacement.range) is none }
   }
 
+  // A good batch is accepted, and a refusal names a range that's at fault.
+  claim succeeds == replacing.is_good_batch(@layout, replacements)
+  claim if fails refusal { replacing.is_fair(refusal, @layout, replacements) }
+  claim if fails refusal {
+    refusal.reason is :overlaps or refusal.reason == @refusal_to_replace(refusal.range)
+  }
+
   splicing.apply(@nodes, splices_for(@layout, replacements), @styles)
 }
 
 // Why `wrap` would refuse this wrapping, or none if it wouldn't.
 pub fn View.refusal_to_wrap(self, request: Wrapping<Tag>) -> Reason? {
+  claim (result is none)
+    == (@styles.display_of(request.tag) is :inline and refusals.is_editable(@layout, request.range))
+
   // Any other kind of element would add to the text or hide some of it.
   if @styles.display_of(request.tag) is not :inline { return :wrapper_not_inline }
   refusals.to_edit(@layout, request.range)
@@ -131,6 +145,11 @@ pub fn View.wrap(self, requests: [Wrapping<Tag>]) -> List<Node<Tag>> fails Refus
   }
 
   claim fails == requests.any(request => @refusal_to_wrap(request) is not none)
+  claim if fails refusal {
+    requests.first_where(request => @refusal_to_wrap(request) is not none) is some(first)
+      and refusal.range == first.range
+      and refusal.reason == @refusal_to_wrap(first)
+  }
 
   for request in requests {
     if @refusal_to_wrap(request) is some(reason) { fail Refusal { range: request.range, reason } }

@@ -23,7 +23,26 @@ Refusal is Shown {
   }
 }
 
+// The range is one or more whole characters of the text.
+pub spec fn is_readable(layout: Layout, range: Range) -> Bool {
+  0 <= range.start < range.end <= layout.text.size
+    and layout.text.is_boundary(range.start)
+    and layout.text.is_boundary(range.end)
+}
+
+pub spec fn is_editable(layout: Layout, range: Range) -> Bool {
+  is_readable(layout, range)
+    and not layout.runs.is_inside_element(range.start)
+    and not layout.runs.is_inside_element(range.end)
+}
+
+pub spec fn is_replaceable(layout: Layout, range: Range) -> Bool {
+  is_editable(layout, range) and layout.runs.is_in_one_block(range)
+}
+
 pub fn to_read(layout: Layout, range: Range) -> Reason? {
+  claim (result is none) == is_readable(layout, range)
+
   text = layout.text
   if not (0 <= range.start <= text.size and 0 <= range.end <= text.size) { return :out_of_bounds }
   if range.start >= range.end { return :empty }
@@ -35,11 +54,15 @@ pub fn to_read(layout: Layout, range: Range) -> Reason? {
 }
 
 pub fn to_edit(layout: Layout, range: Range) -> Reason? {
+  claim (result is none) == is_editable(layout, range)
+
   if to_read(layout, range) is some(reason) { return reason }
   if layout.runs.splits_element(range) { :splits_stand_in } else { none }
 }
 
 pub fn to_replace(layout: Layout, range: Range) -> Reason? {
+  claim (result is none) == is_replaceable(layout, range)
+
   if to_edit(layout, range) is some(reason) { return reason }
   if layout.runs.has_boundary(range) { :crosses_block } else { none }
 }

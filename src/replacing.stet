@@ -8,19 +8,54 @@ import ./splicing { Splice }
 // Asks for a range to be replaced with a text. An empty text deletes it.
 pub data Replacement { range: Range, text: Text }
 
+// Each range can be replaced, and no two share a byte.
+pub spec fn is_good_batch(layout: Layout, replacements: [Replacement]) -> Bool {
+  every each in replacements {
+    refusals.is_replaceable(layout, each.range) and not starts_in_another(each.range, replacements)
+  }
+}
+
+// A range of the batch has its first byte in another one too.
+pub spec fn starts_in_another(range: Range, replacements: [Replacement]) -> Bool {
+  replacements.count(each => each.range.start <= range.start < each.range.end) > 1
+}
+
+// The refusal names a range of the batch that's at fault.
+pub spec fn is_fair(refusal: Refusal, layout: Layout, replacements: [Replacement]) -> Bool {
+  replacements.any(each => each.range == refusal.range)
+    and if refusal.reason is :overlaps {
+      starts_in_another(refusal.range, replacements)
+    } else {
+      not refusals.is_replaceable(layout, refusal.range)
+    }
+}
+
 pub fn splices_for(layout: Layout, replacements: [Replacement]) -> List<Splice> fails Refusal {
   claim if succeeds { carry_out(result, in_order(replacements), layout) }
   claim if succeeds {
     every each in replacements { refusals.to_replace(layout, each.range) is none }
   }
 
+  claim succeeds == is_good_batch(layout, replacements)
+  claim if fails refusal { is_fair(refusal, layout, replacements) }
+
   var splices = List<Splice>(), previous_end = 0
   ordered = in_order(replacements)
   for done, replacement in ordered {
     invariant carry_out(splices, ordered[..done], layout)
+    invariant previous_end == if done == 0 { 0 } else { ordered[done - 1].range.end }
+    invariant every each in ordered[..done] {
+      refusals.is_replaceable(layout, each.range) and each.range.end <= previous_end
+    }
+
+    invariant every offset: Int {
+      ordered[..done].count(each => each.range.start <= offset < each.range.end)
+        <= if offset < previous_end { 1 } else { 0 }
+    }
 
     range = replacement.range
     if refusals.to_replace(layout, range) is some(reason) { fail Refusal { range, reason } }
+    prove if range.start < previous_end { starts_in_another(range, ordered) }
     if range.start < previous_end { fail Refusal { range, reason: :overlaps } }
     previous_end = range.end
     at = layout.runs.span_of(range).start
@@ -32,6 +67,7 @@ pub fn splices_for(layout: Layout, replacements: [Replacement]) -> List<Splice> 
 
 fn in_order(replacements: [Replacement]) -> List<Replacement> {
   claim is_permutation(result, replacements)
+  claim every at in 1..result.size { result[at - 1].range.start <= result[at].range.start }
 
   replacements.sorted_by(replacement => replacement.range.start)
 }

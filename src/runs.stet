@@ -148,8 +148,37 @@ pub fn Runs.has_boundary(self, range: Range) -> Bool {
   runs.any(run => run.kind is :boundary)
 }
 
+// The bytes on both sides of an offset come from the same element.
+pub spec fn Runs.is_inside_element(self, offset: Int) -> Bool {
+  0 < offset < @sources.size
+    and @sources[offset].kind is :element
+    and @sources[offset - 1] == @sources[offset]
+}
+
+proof fn Runs.elements_are_whole_runs(self, index: Int, offset: Int) {
+  require 0 <= index < @all.size and @all[index].range.start <= offset <= @all[index].range.end
+  claim @is_inside_element(offset)
+    == (@all[index].kind is :element and @all[index].range.start < offset < @all[index].range.end)
+
+  if index > 0 {
+    prove @sources[@all[index].range.start - 1]
+      == @all[index - 1].source_of(@all[index].range.start - 1)
+  }
+
+  if index + 1 < @all.size {
+    prove @sources[@all[index].range.end] == @all[index + 1].source_of(@all[index].range.end)
+  }
+}
+
 // Whether a range has some of an element's bytes, but not all.
 pub fn Runs.splits_element(self, range: Range) -> Bool {
+  claim if @covers(range) {
+    result == (@is_inside_element(range.start) or @is_inside_element(range.end))
+  } by {
+    @elements_are_whole_runs(@index_of(range.start, @all.size), range.start)
+    @elements_are_whole_runs(@index_of(range.end - 1, @all.size), range.end)
+  }
+
   runs = @overlapping(range)
   first = runs[0]
   last = runs[runs.size - 1]
