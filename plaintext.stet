@@ -3,7 +3,7 @@
 pub module
 
 import ./src/items { items, same_items_read_the_same }
-import ./src/layout { Layout }
+import ./src/layout { Layout, has_addresses }
 import ./src/marks { marks_for }
 import ./src/origins
 import ./src/reading { visible_text }
@@ -14,6 +14,9 @@ import ./src/splicing { skeleton, spliced }
 import ./src/tracing { has_edge, is_traced, stays_in_block, things }
 import ./src/tree { Styles }
 import ./src/wrapping
+import ./src/paths
+
+pub type Address = paths.Address
 
 pub type Node<Tag: Owned> = tree.Node<Tag>
 pub type Display = tree.Display
@@ -35,6 +38,7 @@ pub type View<Tag: Owned + Copy> {
 }
   claim @layout.text == visible_text(@nodes, @styles)
   claim is_traced(@layout.text, @layout.runs.sources, things(items(@nodes, @styles, [])))
+  claim has_addresses(@layout.places, [], 0, @nodes, @styles)
 
 // Flattens a document. `display_of` says how an element with a given tag appears in the text.
 pub fn View.new(take nodes: List<Node<Tag>>, take display_of: fn(Tag) -> Display) -> View<Tag> {
@@ -51,9 +55,18 @@ pub fn View.text(self) -> Str { @layout.text }
 pub fn View.origins(self, range: Range) -> List<Origin> fails Refusal {
   claim succeeds == refusals.is_readable(@layout, range)
   claim if fails refusal { refusal.range == range }
+  claim if succeeds { origins.cover(result, range.start, range.end, @layout) }
+  claim if succeeds {
+    every origin in result { origins.leads_back(origin, @layout, @nodes, @styles) }
+  }
 
   if refusals.to_read(@layout, range) is some(reason) { fail Refusal { range, reason } }
-  origins.of_range(@layout, range)
+  found = origins.of_range(@layout, range)
+  prove every origin in found { origins.leads_back(origin, @layout, @nodes, @styles) } by {
+    origins.agreeing_origin_leads_back(origin, @layout, @nodes, @styles)
+  }
+
+  found
 }
 
 // The tags of the elements along an origin's path, outermost first. Returns none if the path leads

@@ -1,7 +1,7 @@
 // This file is only here for its proofs. A generic function is proved for the types that it's used
 // with, so these calls use a tag that can have any identity and any display.
 
-import ./plaintext { Display, Node, Replacement, View, Wrapping }
+import ./plaintext { Display, Node, Origin, Range, Replacement, View, Wrapping }
 import ./src/reading { visible_text }
 import ./src/tree { Styles }
 
@@ -15,6 +15,10 @@ pub fn text_of(nodes: [Node<AnyTag>]) -> Text {
   claim result == visible_text(nodes, styles())
 
   View<AnyTag>.new(nodes, display_of).text()
+}
+
+pub fn origins(nodes: [Node<AnyTag>], range: Range) -> List<Origin> {
+  View<AnyTag>.new(nodes, display_of).origins(range)
 }
 
 pub fn wrap(nodes: [Node<AnyTag>], requests: [Wrapping<AnyTag>]) -> List<Node<AnyTag>> {

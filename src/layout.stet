@@ -1,6 +1,7 @@
 // Flattens a tree into the text that a reader sees, and records where each part of it came from.
 
 import ./items { items, items_of, text_items }
+import ./paths { Address, leads_into, leads_to }
 import ./places { Places }
 import ./reading {
   Pause, Reading, Sign, after_sign, after_signs, read_in_two_parts, signs, signs_of, text_signs,
@@ -16,12 +17,43 @@ pub type Layout { pub readonly text: Text, pub readonly runs: Runs, pub readonly
 pub fn Layout.new<Tag: Owned>(nodes: [Node<Tag>], styles: Styles<Tag>) -> Layout {
   claim result.text == visible_text(nodes, styles)
   claim is_traced(result.text, result.runs.sources, things(items(nodes, styles, [])))
+  claim has_addresses(result.places, [], 0, nodes, styles)
 
   var writer = Writer {}
   writer.add_nodes(nodes, false, styles)
   Writer { bytes, runs, places, .. } = take writer
   text = bytes.into_text() else panic("only ASCII is dropped from the nodes' text")
   Layout { text, runs, places }
+}
+
+// The places give the true address of each position in some nodes, apart from the blocks' edges.
+// The nodes begin at `start`, and are the children of the node at `parent`.
+pub spec fn has_addresses<Tag: Owned>(
+  places: Places,
+  parent: [Int],
+  start: Int,
+  nodes: [Node<Tag>],
+  styles: Styles<Tag>,
+) -> Bool {
+  every position in start..start + items(nodes, styles, []).size {
+    items(nodes, styles, [])[position - start].content is :block_edge
+      or (parent.is_prefix_of(places.address_of(position).path)
+        and leads_to(places.address_of(position), parent.size, nodes, position - start, styles))
+  }
+}
+
+spec fn has_addresses_in<Tag: Owned>(
+  places: Places,
+  path: [Int],
+  start: Int,
+  node: Node<Tag>,
+  styles: Styles<Tag>,
+) -> Bool {
+  every position in start..start + items_of(node, styles, []).size {
+    items_of(node, styles, [])[position - start].content is :block_edge
+      or (path.is_prefix_of(places.address_of(position).path)
+        and leads_into(places.address_of(position), path.size, node, position - start, styles))
+  }
 }
 
 // What lies between the last visible thing and the next. A space or a boundary isn't written until
@@ -68,18 +100,32 @@ spec fn Writer.has_true_gap(self) -> Bool {
     }
 }
 
+// The walk is in the same node as it was, and the positions that it had passed keep their
+// addresses.
+spec fn Writer.keeps_places(self, before: Writer) -> Bool {
+  @places.ends_by(@position)
+    and @places.open_path() == before.places.open_path()
+    and every position in 0..before.position {
+      @places.address_of(position) == before.places.address_of(position)
+    }
+}
+
 fn Writer.add_nodes<Tag: Owned>(
   edit self,
   nodes: [Node<Tag>],
   is_preformatted: Bool,
   styles: Styles<Tag>,
 ) {
-  proved require @is_sound()
+  proved require @is_sound() and @places.ends_by(@position)
   claim @is_sound() and @passed == old @passed + things(items(nodes, styles, []))
+  claim @keeps_places(old self)
+  claim has_addresses(@places, @places.open_path(), old @position, nodes, styles)
   claim @reading() == after_signs((old self).reading(), signs(nodes, is_preformatted, styles))
 
   for index, node in nodes {
     invariant @is_sound() and @passed == old @passed + things(items(nodes[..index], styles, []))
+    invariant @keeps_places(old self)
+    invariant has_addresses(@places, @places.open_path(), old @position, nodes[..index], styles)
     invariant @reading()
       == after_signs((old self).reading(), signs(nodes[..index], is_preformatted, styles))
 
@@ -101,8 +147,16 @@ fn Writer.add_node<Tag: Owned>(
   is_preformatted: Bool,
   styles: Styles<Tag>,
 ) {
-  proved require @is_sound()
+  proved require @is_sound() and @places.ends_by(@position)
+  proved require every later: Int {
+    if later >= @position {
+      @places.address_of(later) == Address { path: @places.open_path(), offset: later - @position }
+    }
+  }
+
   claim @is_sound() and @passed == old @passed + things(items_of(node, styles, []))
+  claim @keeps_places(old self)
+  claim has_addresses_in(@places, @places.open_path(), old @position, node, styles)
   claim @reading() == after_signs((old self).reading(), signs_of(node, is_preformatted, styles))
 
   match node {
