@@ -186,12 +186,42 @@ pub fn Runs.splits_element(self, range: Range) -> Bool {
     or (last.kind is :element and last.range.end > range.end)
 }
 
+pub spec fn Runs.is_whole(self, range: Range) -> Bool {
+  @covers(range) and not @is_inside_element(range.start) and not @is_inside_element(range.end)
+}
+
+// The span has each visible character that's in the range, and no other.
+pub spec fn Runs.is_span_of(self, span: Span, range: Range) -> Bool {
+  every offset, source in @sources {
+    source.kind is :boundary or span.has(source.position) == (range.start <= offset < range.end)
+  }
+}
+
+pub proof fn Runs.keep_document_order(self, earlier: Int, later: Int) {
+  require 0 <= earlier <= later < @sources.size
+  claim @sources[earlier].position <= @sources[later].position
+
+  prove @index_of(earlier, @all.size) <= @index_of(later, @all.size)
+}
+
 // The positions from a range's first character through its last. A boundary has none, so the span
 // of just a boundary is empty.
 pub fn Runs.span_of(self, range: Range) -> Span {
   claim if @covers(range) { result.start == @sources[range.start].position }
+  claim if @is_whole(range) { @is_span_of(result, range) }
 
   runs = @overlapping(range)
+  prove every offset, source in @sources {
+    source == @all[@index_of(offset, @all.size)].source_of(offset)
+  }
+
+  prove if @covers(range) {
+    every offset in range.start..range.end {
+      @all[@index_of(offset, @all.size)]
+        == runs[@index_of(offset, @all.size) - @index_of(range.start, @all.size)]
+    }
+  }
+
   start = runs[0].position_of(range.start)
   last = runs.last_where(run => run.kind is not :boundary) else return Span { start, end: start }
   Span { start, end: last.position_of(min(range.end, last.range.end) - 1) + 1 }
@@ -221,8 +251,18 @@ pub fn Runs.extent_of(self, range: Range) -> Span {
   extent
 }
 
+pub spec fn Runs.shows(self, position: Int) -> Bool {
+  any source in @sources { source.kind is not :boundary and source.position == position }
+}
+
 // Whether any of a span's positions can be seen in the text.
 pub fn Runs.shows_any(self, span: Span) -> Bool {
+  claim result or every position in span.start..span.end { not @shows(position) }
+
+  prove every offset, source in @sources {
+    source == @all[@index_of(offset, @all.size)].source_of(offset)
+  }
+
   next = @all.get(@all.partition_point(run => run.end_position() <= span.start)) else return false
   max(next.position, span.start) < span.end
 }

@@ -24,6 +24,8 @@ pub data Styles<Tag: Owned> { display_of: fn(Tag) -> Display }
 // positions.
 pub data Span { start: Int, end: Int }
 
+pub spec fn Span.has(self, position: Int) -> Bool { @start <= position < @end }
+
 // Whether this span has all of the other, and more.
 pub fn Span.surrounds(self, other: Span) -> Bool {
   @start <= other.start and other.end <= @end and self != other

@@ -5,7 +5,7 @@
 // element would repeat its id.
 
 import ./items { Item, inside, items, items_of, text_items }
-import ./marks { Mark, Sweep }
+import ./marks { Mark, Sweep, are_in_order }
 import ./runs { Runs }
 import ./tree { Node, Span, Styles }
 
@@ -18,7 +18,7 @@ pub data Plan<Tag: Owned + Copy> {
 }
 
 pub fn Plan.apply(self, nodes: [Node<Tag>]) -> List<Node<Tag>> {
-  proved require @has_inline_tags()
+  proved require @has_inline_tags() and are_in_order(@marks)
   claim identical(@in_nodes(result), @in_nodes(nodes))
 
   var sweep = Sweep.new(@marks)
@@ -44,11 +44,13 @@ spec fn Plan.in_pieces(self, pieces: [Piece<Tag>]) -> [Item<Tag>] {
 }
 
 fn Plan.cut_nodes(self, nodes: [Node<Tag>], edit sweep: Sweep) -> List<Piece<Tag>> {
-  proved require @has_inline_tags()
+  proved require @has_inline_tags() and sweep.follows(@marks)
+  claim sweep.follows(@marks)
   claim identical(@in_pieces(result), @in_nodes(nodes))
 
   var pieces = List<Piece<Tag>>()
   for at, node in nodes {
+    invariant sweep.follows(@marks)
     invariant identical(@in_pieces(pieces), @in_nodes(nodes[..at]))
 
     match node {
@@ -61,10 +63,13 @@ fn Plan.cut_nodes(self, nodes: [Node<Tag>], edit sweep: Sweep) -> List<Piece<Tag
 }
 
 fn Plan.cut_text(self, text: Str, edit sweep: Sweep) -> List<Piece<Tag>> {
+  proved require sweep.follows(@marks)
+  claim sweep.follows(@marks)
   claim identical(@in_pieces(result), text_items<Tag>(text))
 
   var pieces = List<Piece<Tag>>(), done = 0
   loop {
+    invariant sweep.follows(@marks)
     invariant 0 <= done <= text.size
       and identical(@in_pieces(pieces), text_items<Tag>(text.bytes[..done]))
 
@@ -83,7 +88,8 @@ fn Plan.cut_text(self, text: Str, edit sweep: Sweep) -> List<Piece<Tag>> {
 }
 
 fn Plan.element_piece(self, tag: Tag, children: [Node<Tag>], edit sweep: Sweep) -> Piece<Tag> {
-  proved require @has_inline_tags()
+  proved require @has_inline_tags() and sweep.follows(@marks)
+  claim sweep.follows(@marks)
   claim identical(@in_node(result.node), @in_node(:element(tag, children)))
 
   match @styles.display_of(tag) {
