@@ -17,6 +17,10 @@ pub spec fn marks_at(position: Int, marks: [Mark], count: Int) -> [Int] {
   range_list(0, count).filter(index => marks.get(index) is some(mark) and mark.span.has(position))
 }
 
+pub spec fn tag_indexes(mark_indexes: [Int], marks: [Mark]) -> [Int] {
+  mark_indexes.map(index => if marks.get(index) is some(mark) { mark.tag_index } else { -1 })
+}
+
 // There's a mark for each index in the order, which has just the characters of that range.
 pub spec fn stand_for(marks: [Mark], order: [Int], ranges: [Range], runs: Runs) -> Bool {
   marks.size == order.size and every at, mark in marks {

@@ -4,10 +4,13 @@
 // Neighbors that have the same mark then share a wrapper. Only text is ever cut, since cutting an
 // element would repeat its id.
 
-import ./items { Item, inside, items, items_of, text_items }
-import ./marks { Mark, Sweep, are_in_order }
+part proofs/wrapping
+
+import ./items { Item, bare, between_edges, inside, items, items_of, text_items }
+import ./marks { Mark, Sweep, are_in_order, marks_at, tag_indexes }
 import ./runs { Runs }
 import ./tree { Node, Span, Styles }
+import ./weaving { is_woven, weave_own, weave_wrapper }
 
 // What to wrap in which tags, and what's known of the document.
 pub data Plan<Tag: Owned + Copy> {
@@ -20,6 +23,7 @@ pub data Plan<Tag: Owned + Copy> {
 pub fn Plan.apply(self, nodes: [Node<Tag>]) -> List<Node<Tag>> {
   proved require @has_inline_tags() and are_in_order(@marks)
   claim identical(@in_nodes(result), @in_nodes(nodes))
+  claim @meet(@all_in(result), @goals(@all_in(nodes), 0), 0)
 
   var sweep = Sweep.new(@marks)
   @assemble(@cut_nodes(nodes, edit sweep), 0)
@@ -29,7 +33,12 @@ pub fn Plan.apply(self, nodes: [Node<Tag>]) -> List<Node<Tag>> {
 type Presence = seen | unseen | block
 
 // `wrappers` has the indexes of the marks that go around the node, outermost first.
-type Piece<Tag: Owned> { node: Node<Tag>, presence: Presence, wrappers: List<Int> = [] }
+type Piece<Tag: Owned> {
+  node: Node<Tag>,
+  presence: Presence,
+  wrappers: List<Int> = [],
+  goals: ProofOnly<List<Goal<Tag>>>,
+}
 
 spec fn Plan.has_inline_tags(self) -> Bool {
   every tag in @tags { @styles.display_of(tag) is :inline }
@@ -45,14 +54,16 @@ spec fn Plan.in_pieces(self, pieces: [Piece<Tag>]) -> [Item<Tag>] {
 
 fn Plan.cut_nodes(self, nodes: [Node<Tag>], edit sweep: Sweep) -> List<Piece<Tag>> {
   proved require @has_inline_tags() and sweep.follows(@marks)
-  claim sweep.follows(@marks)
   claim identical(@in_pieces(result), @in_nodes(nodes))
+  claim @is_cut(result, @all_in(nodes), old sweep, sweep)
 
   var pieces = List<Piece<Tag>>()
   for at, node in nodes {
-    invariant sweep.follows(@marks)
     invariant identical(@in_pieces(pieces), @in_nodes(nodes[..at]))
+    invariant @is_cut(pieces, @all_in(nodes[..at]), old sweep, sweep)
 
+    proof @goals_in_two_parts(@all_in(nodes[..at]), @all_of(node), (old sweep).position)
+    prove identical(@all_in(nodes[..at + 1]), @all_in(nodes[..at]) + @all_of(node))
     match node {
       :text(text) => pieces.append(@cut_text(text, edit sweep))
       :element(tag, children) => pieces.push(@element_piece(tag, children, edit sweep))
@@ -64,52 +75,75 @@ fn Plan.cut_nodes(self, nodes: [Node<Tag>], edit sweep: Sweep) -> List<Piece<Tag
 
 fn Plan.cut_text(self, text: Str, edit sweep: Sweep) -> List<Piece<Tag>> {
   proved require sweep.follows(@marks)
-  claim sweep.follows(@marks)
   claim identical(@in_pieces(result), text_items<Tag>(text))
+  claim @is_cut(result, text_items<Tag>(text), old sweep, sweep)
 
   var pieces = List<Piece<Tag>>(), done = 0
   loop {
-    invariant sweep.follows(@marks)
     invariant 0 <= done <= text.size
       and identical(@in_pieces(pieces), text_items<Tag>(text.bytes[..done]))
+    invariant @is_cut(pieces, text_items<Tag>(text.bytes[..done]), old sweep, sweep)
 
     size = sweep.steady_count(text.size - done, @marks)
     node = Node<Tag>.text(text[done..done + size])
-    if @runs.shows_any(Span { start: sweep.position, end: sweep.position + size }) {
-      pieces.push(Piece { node, presence: :seen, wrappers: sweep.covering })
-    } else {
-      pieces.push(Piece { node, presence: :unseen })
-    }
-
+    spec passed = text_items<Tag>(text.bytes[..done])
+    prove identical(text_items<Tag>(text.bytes[..done + size]), passed + @all_of(node))
+    proof @goals_in_two_parts(passed, @all_of(node), (old sweep).position)
+    is_seen = @runs.shows_any(Span { start: sweep.position, end: sweep.position + size })
+    pieces.push(@leaf_piece(node, is_seen, sweep))
     sweep.advance(size, @marks)
     done += size
     if done == text.size { return pieces }
   }
 }
 
+// The piece for some text or an element that's kept whole, which begins at the sweep's position.
+fn Plan.leaf_piece(self, take node: Node<Tag>, is_seen: Bool, sweep: Sweep) -> Piece<Tag> {
+  proved require every goal in @goals(@all_of(node), sweep.position) {
+    if goal.is_seen { is_seen and goal.marks == sweep.covering }
+  }
+
+  proved require identical(@all_of(node), leaf_items(node, is_seen))
+  claim identical(result.node, old node) and @is_ready(result)
+  claim identical(result.goals, @goals(@all_of(old node), sweep.position))
+
+  spec goals = @goals(leaf_items(node, is_seen), sweep.position)
+  if is_seen {
+    proof @bare_items_meet(@all_of(node), sweep.position, sweep.covering)
+    Piece { node, presence: :seen, wrappers: sweep.covering, goals: proof_only(goals) }
+  } else {
+    Piece { node, presence: :unseen, goals: proof_only(goals) }
+  }
+}
+
 fn Plan.element_piece(self, tag: Tag, children: [Node<Tag>], edit sweep: Sweep) -> Piece<Tag> {
   proved require @has_inline_tags() and sweep.follows(@marks)
-  claim sweep.follows(@marks)
   claim identical(@in_node(result.node), @in_node(:element(tag, children)))
+  claim sweep.follows(@marks)
+    and sweep.position == (old sweep).position + @all_of(:element(tag, children)).size
+  claim @is_ready(result)
+  claim identical(result.goals, @goals(@all_of(:element(tag, children)), (old sweep).position))
 
-  match @styles.display_of(tag) {
+  start = sweep.position
+  display = @styles.display_of(tag)
+  match display {
     :inline => {
-      start = sweep.position
+      proof @goals_of_element(tag, @all_in(children), start)
       inner = @cut_nodes(children, edit sweep)
       @inline_piece(tag, inner, Span { start, end: sweep.position })
     }
     :block | :preformatted => {
       sweep.advance(1, @marks)
-      inner = @cut_nodes(children, edit sweep)
+      pieces = @cut_nodes(children, edit sweep)
+      spec goals = goals_inside(tag, @between_edge_goals(goals_of(pieces), start))
+      inner = @assemble(pieces, 0)
       sweep.advance(1, @marks)
-      Piece { node: :element(tag, @assemble(inner, 0)), presence: :block }
+      proof @meet_in_block(tag, @all_in(inner), @all_in(children), start)
+      Piece { node: :element(tag, inner), presence: :block, goals: proof_only(goals) }
     }
-    :hidden | :stand_in("") => {
-      sweep.advance(1, @marks)
-      Piece { node: :element(tag, children), presence: :unseen }
-    }
-    :line_break | :stand_in(_) => {
-      piece = Piece { node: :element(tag, children), presence: :seen, wrappers: sweep.covering }
+    :line_break | :stand_in(_) | :hidden => {
+      is_hidden = display is :hidden | :stand_in("")
+      piece = @leaf_piece(:element(tag, children), not is_hidden, sweep)
       sweep.advance(1, @marks)
       piece
     }
@@ -119,7 +153,8 @@ fn Plan.element_piece(self, tag: Tag, children: [Node<Tag>], edit sweep: Sweep) 
 // A mark that takes in all of an inline element and more goes around it, so that it can share a
 // wrapper with its neighbors. The other marks stay inside, and so do those that nest in them.
 fn Plan.inline_piece(self, tag: Tag, take inner: List<Piece<Tag>>, span: Span) -> Piece<Tag> {
-  proved require @has_inline_tags()
+  proved require @has_inline_tags() and @styles.display_of(tag) is :inline and @are_ready(inner, 0)
+  claim @is_ready(result) and identical(result.goals, goals_inside(tag, goals_of(old inner)))
   claim result.node is :element(same_tag, children)
     and identical(same_tag, tag)
     and identical(@in_nodes(children), @in_pieces(old inner))
@@ -132,15 +167,32 @@ fn Plan.inline_piece(self, tag: Tag, take inner: List<Piece<Tag>>, span: Span) -
     wrappers = @outer_wrappers(seen.wrappers, inner, span)
   }
 
-  Piece { node: :element(tag, @assemble(inner, wrappers.size)), presence, wrappers }
+  spec goals = goals_of(inner)
+  proof @pieces_begin_with(inner, wrappers)
+  children = @assemble(inner, wrappers.size)
+  proof @meet_inside(tag, @all_in(children), goals, wrappers.size)
+  Piece {
+    node: :element(tag, children),
+    presence,
+    wrappers,
+    goals: proof_only(goals_inside(tag, goals)),
+  }
 }
 
 // As many of the first candidates as surround a span, and are outermost on each piece that's seen.
 fn Plan.outer_wrappers(self, candidates: [Int], pieces: [Piece<Tag>], span: Span) -> List<Int> {
+  claim every piece in pieces {
+    if piece.presence is :seen { result.is_prefix_of(piece.wrappers) }
+  }
+
   count =
     candidates.find_where(index => not @marks[index].span.surrounds(span)) else candidates.size
   var outer = candidates[..count]
-  for piece in pieces {
+  for at, piece in pieces {
+    invariant every passed in pieces[..at] {
+      if passed.presence is :seen { outer.is_prefix_of(passed.wrappers) }
+    }
+
     if piece.presence is :seen { outer = common_prefix(outer, piece.wrappers) }
   }
 
@@ -149,23 +201,32 @@ fn Plan.outer_wrappers(self, candidates: [Int], pieces: [Piece<Tag>], span: Span
 
 // Makes nodes of the pieces. Their first `depth` wrappers are left to the caller.
 fn Plan.assemble(self, take pieces: List<Piece<Tag>>, depth: Int) -> List<Node<Tag>> {
-  proved require @has_inline_tags()
+  proved require @has_inline_tags() and @are_ready(pieces, depth)
   claim identical(@in_nodes(result), @in_pieces(old pieces))
+  claim @meet(@all_in(result), goals_of(old pieces), depth)
 
   bridge_unseen(edit pieces)
+  proof @bridged_pieces_are_ready(pieces, old pieces, depth)
   @nest(pieces, depth)
 }
 
 // Gives unseen pieces the wrappers that are open on both sides of them. That way they neither cut a
 // wrapper in two nor get one with nothing to show.
 fn bridge_unseen<Tag: Owned>(edit pieces: [Piece<Tag>]) {
-  claim every at, piece in pieces { identical(piece.node, (old pieces)[at].node) }
+  claim is_bridged(pieces, old pieces)
 
   var previous: Int? = none
   for at in 0..pieces.size {
+    invariant is_bridged(pieces, old pieces)
+    invariant if previous is some(last) {
+      0 <= last < at and every since in last + 1..at { (old pieces)[since].presence is :unseen }
+    }
+
     if pieces[at].presence is :unseen { continue }
     if previous is some(before) {
       for between in before + 1..at {
+        invariant is_bridged(pieces, old pieces)
+
         pieces[between].wrappers = common_prefix(pieces[before].wrappers, pieces[at].wrappers)
       }
     }
@@ -175,6 +236,8 @@ fn bridge_unseen<Tag: Owned>(edit pieces: [Piece<Tag>]) {
 }
 
 fn common_prefix(left: [Int], right: [Int]) -> [Int] {
+  claim result.is_prefix_of(left) and result.is_prefix_of(right)
+
   var size = 0
   while size < left.size and size < right.size and left[size] == right[size] { size += 1 }
   left[..size]
@@ -182,32 +245,58 @@ fn common_prefix(left: [Int], right: [Int]) -> [Int] {
 
 // Puts the pieces in their wrappers, apart from the first `depth`, which they all share.
 fn Plan.nest(self, take pieces: List<Piece<Tag>>, depth: Int) -> List<Node<Tag>> {
-  proved require @has_inline_tags()
+  proved require @has_inline_tags() and @are_ready(pieces, depth)
   claim identical(@in_nodes(result), @in_pieces(old pieces))
+  claim @meet(@all_in(result), goals_of(old pieces), depth)
 
   var nodes = List<Node<Tag>>(), group = List<Piece<Tag>>(), open: Int? = none
+  spec var met: [Goal<Tag>] = []
   for at, piece in take pieces {
     invariant identical(@in_nodes(nodes) + @in_pieces(group), @in_pieces((old pieces)[..at]))
-    invariant open is not none or group.is_empty()
+    invariant if open is some(index) { @is_group(group, depth, index) } else { group.is_empty() }
+    invariant @meet(@all_in(nodes), met, depth)
+    invariant identical(met + goals_of(group), goals_of((old pieces)[..at]))
 
+    prove @is_ready(piece)
     wanted: Int? = piece.wrappers.get(depth)
     if open is some(index) and wanted != open {
-      // allow(may-not-terminate): each call is one wrapper deeper, and a piece has only so many.
-      nodes.push(@wrapper(index, @nest(replace(edit group, []), depth + 1)))
+      spec goals = goals_of(group)
+      wrapper = @wrapper(index, replace(edit group, []), depth)
+      proof @meet_one_more(nodes, met, wrapper, goals, depth)
+      spec met = met + goals
+      nodes.push(wrapper)
     }
 
     open = wanted
-    if open is none { nodes.push(take piece.node) } else { group.push(piece) }
+    if open is none {
+      proof @meet_one_more(nodes, met, piece.node, piece.goals, depth)
+      spec met = met + piece.goals
+      nodes.push(take piece.node)
+    } else {
+      group.push(piece)
+    }
   }
 
-  if open is some(index) { nodes.push(@wrapper(index, @nest(group, depth + 1))) }
+  if open is some(index) {
+    spec goals = goals_of(group)
+    wrapper = @wrapper(index, group, depth)
+    proof @meet_one_more(nodes, met, wrapper, goals, depth)
+    nodes.push(wrapper)
+  }
 
   nodes
 }
 
-fn Plan.wrapper(self, mark_index: Int, take children: List<Node<Tag>>) -> Node<Tag> {
-  proved require @has_inline_tags()
-  claim identical(@in_node(result), @in_nodes(old children))
+// The wrapper for some pieces that all have this mark at this depth.
+fn Plan.wrapper(self, mark_index: Int, take group: List<Piece<Tag>>, depth: Int) -> Node<Tag> {
+  proved require @has_inline_tags() and @is_group(group, depth, mark_index)
+  claim identical(@in_node(result), @in_pieces(old group))
+  claim @meet(@all_of(result), goals_of(old group), depth)
 
-  :element(@tags[@marks[mark_index].tag_index], children)
+  tag = @tags[@marks[mark_index].tag_index]
+
+  // allow(may-not-terminate): each call is one wrapper deeper, and a piece has only so many.
+  children = @nest(group, depth + 1)
+  proof @meet_in_wrapper(mark_index, @all_in(children), goals_of(old group), depth)
+  :element(tag, children)
 }

@@ -1,0 +1,250 @@
+// The terms and lemmas for proving that each character gets just its wrappers, in order.
+
+part of wrapping
+
+// What should enclose one position: its own elements, and if it's seen, its marks' wrappers.
+spec data Goal<Tag: Owned> { own: List<Tag>, is_seen: Bool, marks: List<Int> }
+
+// The goals for some items, the first of which is at the position `start`.
+spec fn Plan.goals(self, all: [Item<Tag>], start: Int) -> [Goal<Tag>] {
+  claim result.size == all.size
+  claim every at in 0..all.size { identical(result[at], @goal(all[at], start + at)) }
+
+  last = all.last() else return []
+  @goals(all[..all.size - 1], start) + [@goal(last, start + all.size - 1)]
+}
+
+spec fn Plan.goal(self, item: Item<Tag>, position: Int) -> Goal<Tag> {
+  Goal {
+    own: item.enclosing,
+    is_seen: item.content is :byte(_) | :shown(_) and @runs.shows(position),
+    marks: marks_at(position, @marks, @marks.size),
+  }
+}
+
+spec fn goals_of<Tag: Owned>(pieces: [Piece<Tag>]) -> [Goal<Tag>] {
+  pieces.flat_map(piece => piece.goals)
+}
+
+spec fn goals_inside<Tag: Owned>(tag: Tag, goals: [Goal<Tag>]) -> [Goal<Tag>] {
+  goals.map(goal => Goal { own: goal.own + [tag], is_seen: goal.is_seen, marks: goal.marks })
+}
+
+spec fn Plan.between_edge_goals(self, inner: [Goal<Tag>], start: Int) -> [Goal<Tag>] {
+  edge = bare<Tag>(:block_edge)
+  [@goal(edge, start)] + inner + [@goal(edge, start + inner.size + 1)]
+}
+
+// A piece's goals can't be worked out from `items_of`, since the caller's `display_of` may panic.
+spec fn leaf_items<Tag: Owned>(node: Node<Tag>, is_seen: Bool) -> [Item<Tag>] {
+  if node is :text(text) { return text_items<Tag>(text) }
+  [bare<Tag>(if is_seen { :shown(node) } else { :hidden(node) })]
+}
+
+// What nodes hold, with their wrappers.
+spec fn Plan.all_in(self, nodes: [Node<Tag>]) -> [Item<Tag>] { items(nodes, @styles, []) }
+spec fn Plan.all_of(self, node: Node<Tag>) -> [Item<Tag>] { items_of(node, @styles, []) }
+
+// The items meet their goals, apart from the outermost `depth` wrappers.
+spec fn Plan.meet(self, all: [Item<Tag>], goals: [Goal<Tag>], depth: Int) -> Bool {
+  opaque
+
+  all.size == goals.size
+    and every at in 0..goals.size { @meets(all[at].enclosing, goals[at], depth) }
+}
+
+spec fn Plan.meets(self, enclosing: [Tag], goal: Goal<Tag>, depth: Int) -> Bool {
+  not goal.is_seen
+    or (0 <= depth <= goal.marks.size
+      and is_woven(enclosing, goal.own, tag_indexes(goal.marks[depth..], @marks), @tags))
+}
+
+spec fn begin_with<Tag: Owned>(goals: [Goal<Tag>], outer: [Int]) -> Bool {
+  every goal in goals { not goal.is_seen or outer.is_prefix_of(goal.marks) }
+}
+
+spec fn have_mark<Tag: Owned>(goals: [Goal<Tag>], depth: Int, mark_index: Int) -> Bool {
+  every goal in goals {
+    not goal.is_seen or (0 <= depth < goal.marks.size and goal.marks[depth] == mark_index)
+  }
+}
+
+spec fn are_unseen<Tag: Owned>(goals: [Goal<Tag>]) -> Bool {
+  every goal in goals { not goal.is_seen }
+}
+
+// A piece will meet its goals once it's in its wrappers.
+spec fn Plan.is_ready(self, piece: Piece<Tag>) -> Bool {
+  @meet(@all_of(piece.node), piece.goals, piece.wrappers.size)
+    and begin_with(piece.goals, piece.wrappers)
+    and (piece.presence is not :unseen or are_unseen(piece.goals))
+}
+
+spec fn Plan.are_ready(self, pieces: [Piece<Tag>], depth: Int) -> Bool {
+  depth >= 0 and every piece in pieces {
+    @is_ready(piece) and (piece.presence is :unseen or piece.wrappers.size >= depth)
+  }
+}
+
+// The pieces are ready, and stand for the items that a sweep passed.
+spec fn Plan.is_cut(
+  self,
+  pieces: [Piece<Tag>],
+  all: [Item<Tag>],
+  before: Sweep,
+  after: Sweep,
+) -> Bool {
+  after.follows(@marks)
+    and after.position == before.position + all.size
+    and @are_ready(pieces, 0)
+    and identical(goals_of(pieces), @goals(all, before.position))
+}
+
+spec fn Plan.is_group(self, pieces: [Piece<Tag>], depth: Int, mark_index: Int) -> Bool {
+  @are_ready(pieces, depth + 1) and have_mark(goals_of(pieces), depth, mark_index)
+}
+
+// Only the wrappers of unseen pieces differ.
+spec fn is_bridged<Tag: Owned>(after: [Piece<Tag>], before: [Piece<Tag>]) -> Bool {
+  after.size == before.size and every at, piece in after {
+    identical(piece.node, before[at].node)
+      and identical(piece.goals, before[at].goals)
+      and piece.presence == before[at].presence
+      and (piece.presence is :unseen or piece.wrappers == before[at].wrappers)
+  }
+}
+
+proof fn Plan.bridged_pieces_are_ready(
+  self,
+  after: [Piece<Tag>],
+  before: [Piece<Tag>],
+  depth: Int,
+) {
+  require is_bridged(after, before), @are_ready(before, depth)
+  claim @are_ready(after, depth) and identical(goals_of(after), goals_of(before))
+
+  prove every at in 0..after.size { @is_ready(after[at]) } by { prove @is_ready(before[at]) }
+}
+
+proof fn Plan.goals_in_two_parts(self, first: [Item<Tag>], second: [Item<Tag>], start: Int) {
+  claim identical(
+    @goals(first + second, start),
+    @goals(first, start) + @goals(second, start + first.size),
+  )
+}
+
+proof fn Plan.meet_in_two_parts(
+  self,
+  first: [Item<Tag>],
+  first_goals: [Goal<Tag>],
+  second: [Item<Tag>],
+  second_goals: [Goal<Tag>],
+  depth: Int,
+) {
+  require @meet(first, first_goals, depth), @meet(second, second_goals, depth)
+  claim @meet(first + second, first_goals + second_goals, depth)
+}
+
+proof fn Plan.meet_one_more(
+  self,
+  nodes: [Node<Tag>],
+  goals: [Goal<Tag>],
+  node: Node<Tag>,
+  more: [Goal<Tag>],
+  depth: Int,
+) {
+  require @meet(@all_in(nodes), goals, depth), @meet(@all_of(node), more, depth)
+  claim @meet(@all_in(nodes + [node]), goals + more, depth)
+
+  prove identical(@all_in(nodes + [node]), @all_in(nodes) + @all_of(node))
+
+  @meet_in_two_parts(@all_in(nodes), goals, @all_of(node), more, depth)
+}
+
+proof fn Plan.meet_inside(self, tag: Tag, all: [Item<Tag>], goals: [Goal<Tag>], depth: Int) {
+  require @meet(all, goals, depth)
+  claim @meet(inside(tag, all), goals_inside(tag, goals), depth)
+
+  prove every at in 0..goals.size {
+    @meets(inside(tag, all)[at].enclosing, goals_inside(tag, goals)[at], depth)
+  } by {
+    goal = goals[at]
+    prove @meets(all[at].enclosing, goal, depth)
+    if goal.is_seen {
+      weave_own(tag, all[at].enclosing, goal.own, tag_indexes(goal.marks[depth..], @marks), @tags)
+    }
+  }
+}
+
+proof fn Plan.meet_in_wrapper(
+  self,
+  mark_index: Int,
+  all: [Item<Tag>],
+  goals: [Goal<Tag>],
+  depth: Int,
+) {
+  require 0 <= mark_index < @marks.size and 0 <= @marks[mark_index].tag_index < @tags.size
+  require @meet(all, goals, depth + 1), have_mark(goals, depth, mark_index)
+  claim @meet(inside(@tags[@marks[mark_index].tag_index], all), goals, depth)
+
+  tag = @tags[@marks[mark_index].tag_index]
+  prove every at in 0..goals.size { @meets(inside(tag, all)[at].enclosing, goals[at], depth) } by {
+    goal = goals[at]
+    prove @meets(all[at].enclosing, goal, depth + 1)
+    if goal.is_seen {
+      added = tag_indexes(goal.marks[depth..], @marks)
+      prove added[1..] == tag_indexes(goal.marks[depth + 1..], @marks)
+      weave_wrapper(all[at].enclosing, goal.own, added, @tags)
+    }
+  }
+}
+
+proof fn Plan.meet_in_block(self, tag: Tag, after: [Item<Tag>], before: [Item<Tag>], start: Int) {
+  require @meet(after, @goals(before, start + 1), 0)
+  claim @meet(
+    inside(tag, between_edges(after)),
+    @goals(inside(tag, between_edges(before)), start),
+    0,
+  )
+
+  claim identical(
+    @goals(inside(tag, between_edges(before)), start),
+    goals_inside(tag, @between_edge_goals(@goals(before, start + 1), start)),
+  )
+
+  prove identical(
+    @goals(between_edges(before), start),
+    @between_edge_goals(@goals(before, start + 1), start),
+  )
+  prove @meet(between_edges(after), @goals(between_edges(before), start), 0)
+
+  @meet_inside(tag, between_edges(after), @goals(between_edges(before), start), 0)
+  @goals_of_element(tag, between_edges(before), start)
+}
+
+proof fn Plan.goals_of_element(self, tag: Tag, all: [Item<Tag>], start: Int) {
+  claim identical(@goals(inside(tag, all), start), goals_inside(tag, @goals(all, start)))
+}
+
+// Bare items that all have the same marks only need those marks' wrappers.
+proof fn Plan.bare_items_meet(self, all: [Item<Tag>], start: Int, covering: [Int]) {
+  require every item in all { item.enclosing.size == 0 }
+  require every goal in @goals(all, start) { not goal.is_seen or goal.marks == covering }
+  claim @meet(all, @goals(all, start), covering.size)
+}
+
+proof fn Plan.pieces_begin_with(self, pieces: [Piece<Tag>], outer: [Int]) {
+  require @are_ready(pieces, 0)
+  require every piece in pieces {
+    piece.presence is :unseen or outer.is_prefix_of(piece.wrappers)
+  }
+
+  claim begin_with(goals_of(pieces), outer)
+  claim if pieces.all(piece => piece.presence is :unseen) { are_unseen(goals_of(pieces)) }
+
+  if pieces.last() is some(last) {
+    @pieces_begin_with(pieces[..pieces.size - 1], outer)
+    prove begin_with(last.goals, outer)
+    prove identical(goals_of(pieces), goals_of(pieces[..pieces.size - 1]) + last.goals)
+  }
+}

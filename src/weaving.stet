@@ -1,0 +1,33 @@
+// Defines what encloses a character once it's wrapped, for claims to refer to. None of this is
+// compiled.
+
+// `all` is a character's `own` elements and its wrappers, shuffled together like two packs of
+// cards, so that each keeps its order. Both lists of tags are innermost first. `added` has the
+// wrappers' indexes in `tags`, outermost first.
+pub spec fn is_woven<Tag: Owned>(all: [Tag], own: [Tag], added: [Int], tags: [Tag]) -> Bool {
+  decreases all.size
+
+  outermost = all.last() else return own.size == 0 and added.size == 0
+  inner = all[..all.size - 1]
+  is_own = own.last() is some(tag) and identical(tag, outermost)
+  is_added = added.first() is some(index)
+    and tags.get(index) is some(wrapper)
+    and identical(wrapper, outermost)
+  (is_own and is_woven(inner, own[..own.size - 1], added, tags))
+    or (is_added and is_woven(inner, own, added[1..], tags))
+}
+
+pub proof fn weave_own<Tag: Owned>(tag: Tag, all: [Tag], own: [Tag], added: [Int], tags: [Tag]) {
+  require is_woven(all, own, added, tags)
+  claim is_woven(all + [tag], own + [tag], added, tags)
+
+  prove identical((all + [tag])[..all.size], all)
+  prove identical((own + [tag])[..own.size], own)
+}
+
+pub proof fn weave_wrapper<Tag: Owned>(all: [Tag], own: [Tag], added: [Int], tags: [Tag]) {
+  require added.size > 0 and 0 <= added[0] < tags.size, is_woven(all, own, added[1..], tags)
+  claim is_woven(all + [tags[added[0]]], own, added, tags)
+
+  prove identical((all + [tags[added[0]]])[..all.size], all)
+}
