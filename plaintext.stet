@@ -4,7 +4,7 @@ pub module
 
 import ./src/items { items, same_items_read_the_same }
 import ./src/layout { Layout, has_addresses }
-import ./src/marks { marks_for }
+import ./src/marks { marks_for, nesting_order }
 import ./src/origins
 import ./src/reading { visible_text }
 import ./src/refusals
@@ -13,6 +13,7 @@ import ./src/runs
 import ./src/splicing { skeleton, spliced }
 import ./src/tracing { has_edge, is_traced, stays_in_block, things }
 import ./src/tree { Styles }
+import ./src/weaving { is_wrapped }
 import ./src/wrapping
 import ./src/paths
 
@@ -157,6 +158,18 @@ pub fn View.wrap(self, requests: [Wrapping<Tag>]) -> List<Node<Tag>> fails Refus
     )
   }
 
+  // Each visible character gets a wrapper for each range that it's in, in order, and no other.
+  claim if succeeds {
+    is_wrapped(
+      items(result, @styles, []),
+      items(@nodes, @styles, []),
+      nesting_order(requests.map(request => request.range)),
+      requests.map(request => request.range),
+      requests.map(request => request.tag),
+      @layout.runs,
+    )
+  }
+
   claim fails == requests.any(request => @refusal_to_wrap(request) is not none)
   claim if fails refusal {
     requests.first_where(request => @refusal_to_wrap(request) is not none) is some(first)
@@ -168,10 +181,12 @@ pub fn View.wrap(self, requests: [Wrapping<Tag>]) -> List<Node<Tag>> fails Refus
     if @refusal_to_wrap(request) is some(reason) { fail Refusal { range: request.range, reason } }
   }
 
-  to_wrap = marks_for(requests.map(request => request.range), @layout.runs)
+  ranges = requests.map(request => request.range)
   tags = requests.map(request => request.tag)
-  wrapped =
-    wrapping.Plan { marks: to_wrap, tags, runs: @layout.runs, styles: @styles }.apply(@nodes)
+  to_wrap = marks_for(ranges, @layout.runs)
+  plan = wrapping.Plan { marks: to_wrap, tags, runs: @layout.runs, styles: @styles }
+  wrapped = plan.apply(@nodes)
+  proof plan.wraps_ranges(wrapped, @nodes, nesting_order(ranges), ranges, @layout.text)
   proof same_items_read_the_same(wrapped, @nodes, @styles, tags)
   wrapped
 }

@@ -30,6 +30,29 @@ pub spec fn stand_for(marks: [Mark], order: [Int], ranges: [Range], runs: Runs) 
   }
 }
 
+// The indexes in an order whose ranges have the byte at an offset.
+pub spec fn ranges_at(offset: Int, order: [Int], ranges: [Range]) -> [Int] {
+  order.filter(index => ranges.get(index) is some(range) and range.start <= offset < range.end)
+}
+
+pub proof fn marks_match_ranges(
+  offset: Int,
+  count: Int,
+  marks: [Mark],
+  order: [Int],
+  ranges: [Range],
+  runs: Runs,
+) {
+  require stand_for(marks, order, ranges, runs), 0 <= count <= marks.size
+  require 0 <= offset < runs.sources.size and runs.sources[offset].kind is not :boundary
+  claim tag_indexes(marks_at(runs.sources[offset].position, marks, count), marks)
+    == ranges_at(offset, order[..count], ranges)
+
+  if count > 0 {
+    marks_match_ranges(offset, count - 1, marks, order, ranges, runs)
+  }
+}
+
 pub fn marks_for(ranges: [Range], runs: Runs) -> List<Mark> {
   proved require every range in ranges { runs.is_whole(range) }
   claim are_in_order(result) and stand_for(result, nesting_order(ranges), ranges, runs)

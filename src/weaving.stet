@@ -1,9 +1,37 @@
 // Defines what encloses a character once it's wrapped, for claims to refer to. None of this is
 // compiled.
 
-// `all` is a character's `own` elements and its wrappers, shuffled together like two packs of
-// cards, so that each keeps its order. Both lists of tags are innermost first. `added` has the
-// wrappers' indexes in `tags`, outermost first.
+import ./items { Item }
+import ./marks { ranges_at }
+import ./runs { Range, Runs }
+
+// Each visible character has gained one wrapper for each range that it's in, and no other. They
+// nest as `order` says, which has the ranges' indexes, outermost first.
+pub spec fn is_wrapped<Tag: Owned>(
+  after: [Item<Tag>],
+  before: [Item<Tag>],
+  order: [Int],
+  ranges: [Range],
+  tags: [Tag],
+  runs: Runs,
+) -> Bool {
+  after.size == before.size and every offset, source in runs.sources {
+    if source.kind is not :boundary {
+      at = source.position
+      0 <= at < before.size
+        and is_woven(
+          after[at].enclosing,
+          before[at].enclosing,
+          ranges_at(offset, order, ranges),
+          tags,
+        )
+    }
+  }
+}
+
+// `all` interleaves a character's `own` elements with its wrappers, and keeps the order of each.
+// Both lists of tags are innermost first. `added` has the wrappers' indexes in `tags`, outermost
+// first.
 pub spec fn is_woven<Tag: Owned>(all: [Tag], own: [Tag], added: [Int], tags: [Tag]) -> Bool {
   decreases all.size
 

@@ -7,10 +7,13 @@
 part proofs/wrapping
 
 import ./items { Item, bare, between_edges, inside, items, items_of, text_items }
-import ./marks { Mark, Sweep, are_in_order, marks_at, tag_indexes }
-import ./runs { Runs }
+import ./marks {
+  Mark, Sweep, are_in_order, marks_at, marks_match_ranges, ranges_at, stand_for, tag_indexes,
+}
+import ./runs { Range, Runs }
+import ./tracing { is_traced, shows, things }
 import ./tree { Node, Span, Styles }
-import ./weaving { is_woven, weave_own, weave_wrapper }
+import ./weaving { is_woven, is_wrapped, weave_own, weave_wrapper }
 
 // What to wrap in which tags, and what's known of the document.
 pub data Plan<Tag: Owned + Copy> {
@@ -23,7 +26,7 @@ pub data Plan<Tag: Owned + Copy> {
 pub fn Plan.apply(self, nodes: [Node<Tag>]) -> List<Node<Tag>> {
   proved require @has_inline_tags() and are_in_order(@marks)
   claim identical(@in_nodes(result), @in_nodes(nodes))
-  claim @meet(@all_in(result), @goals(@all_in(nodes), 0), 0)
+  claim @is_carried_out(result, nodes)
 
   var sweep = Sweep.new(@marks)
   @assemble(@cut_nodes(nodes, edit sweep), 0)

@@ -45,6 +45,10 @@ spec fn leaf_items<Tag: Owned>(node: Node<Tag>, is_seen: Bool) -> [Item<Tag>] {
 spec fn Plan.all_in(self, nodes: [Node<Tag>]) -> [Item<Tag>] { items(nodes, @styles, []) }
 spec fn Plan.all_of(self, node: Node<Tag>) -> [Item<Tag>] { items_of(node, @styles, []) }
 
+pub spec fn Plan.is_carried_out(self, after: [Node<Tag>], before: [Node<Tag>]) -> Bool {
+  @meet(@all_in(after), @goals(@all_in(before), 0), 0)
+}
+
 // The items meet their goals, apart from the outermost `depth` wrappers.
 spec fn Plan.meet(self, all: [Item<Tag>], goals: [Goal<Tag>], depth: Int) -> Bool {
   opaque
@@ -246,5 +250,45 @@ proof fn Plan.pieces_begin_with(self, pieces: [Piece<Tag>], outer: [Int]) {
     @pieces_begin_with(pieces[..pieces.size - 1], outer)
     prove begin_with(last.goals, outer)
     prove identical(goals_of(pieces), goals_of(pieces[..pieces.size - 1]) + last.goals)
+  }
+}
+
+// Restates the goals, which are about positions and marks, in terms of offsets and ranges.
+pub proof fn Plan.wraps_ranges(
+  self,
+  after: [Node<Tag>],
+  before: [Node<Tag>],
+  order: [Int],
+  ranges: [Range],
+  text: [u8],
+) {
+  require @is_carried_out(after, before), stand_for(@marks, order, ranges, @runs)
+  require is_traced(text, @runs.sources, things(items(before, @styles, [])))
+  claim is_wrapped(
+    items(after, @styles, []),
+    items(before, @styles, []),
+    order,
+    ranges,
+    @tags,
+    @runs,
+  )
+
+  was = @all_in(before)
+  now = @all_in(after)
+  prove now.size == was.size
+  prove every offset, source in @runs.sources {
+    if source.kind is not :boundary {
+      at = source.position
+      0 <= at < was.size
+        and is_woven(now[at].enclosing, was[at].enclosing, ranges_at(offset, order, ranges), @tags)
+    }
+  } by {
+    position = source.position
+    prove shows(things(was), source, text[offset])
+    prove @goals(was, 0)[position].is_seen
+    prove @meets(now[position].enclosing, @goals(was, 0)[position], 0)
+    marks_match_ranges(offset, @marks.size, @marks, order, ranges, @runs)
+    prove tag_indexes(@goals(was, 0)[position].marks[0..], @marks)
+      == ranges_at(offset, order, ranges)
   }
 }
