@@ -79,6 +79,7 @@ pub fn View.tags_along(self, path: [Int]) -> List<Tag>? { origins.tags_along(@no
 pub fn View.refusal_to_replace(self, range: Range) -> Reason? {
   claim (result is none) == refusals.is_replaceable(@layout, range)
   claim if result is none { @is_in_one_block(range) } by {
+    // The text has a boundary wherever the tree has an edge, so a range with none passes no edge.
     stays_in_block(
       @layout.text,
       @layout.runs.sources,

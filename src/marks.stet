@@ -151,8 +151,6 @@ pub fn Sweep.steady_count(self, limit: Int, marks: [Mark]) -> Int {
   var end = @position + limit
   if marks.get(@started) is some(next) { end = min(end, next.span.start) }
   for done, index in @covering {
-    invariant @position <= end <= @position + limit
-    invariant if marks.get(@started) is some(next) { end <= next.span.start }
     invariant every passed in @covering[..done] { end <= marks[passed].span.end }
 
     end = min(end, marks[index].span.end)
@@ -160,10 +158,6 @@ pub fn Sweep.steady_count(self, limit: Int, marks: [Mark]) -> Int {
 
   prove every index, mark in marks {
     if mark.span.has(@position) { @covering.has(index) }
-  }
-
-  prove every mark in marks {
-    if mark.span.has(@position) { end <= mark.span.end }
   }
 
   prove every later in @position..end { marks_at(later, marks, marks.size) == @covering } by {

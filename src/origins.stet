@@ -4,7 +4,7 @@ import ./items { items }
 import ./layout { Layout, has_addresses }
 import ./paths { Address, address_finds_thing, is_shown_whole, leads_to, node_at }
 import ./runs { Range }
-import ./tracing { is_traced, is_whitespace, shows, things }
+import ./tracing { is_traced, is_whitespace, things }
 import ./tree { Node, Styles }
 
 // Says that a range of the view's text came from one node.
@@ -107,11 +107,7 @@ pub proof fn agreeing_origin_leads_back<Tag: Owned>(
   } by {
     source = layout.runs.sources[at]
     address = layout.places.address_of(source.position)
-    prove shows(things(items(nodes, styles, [])), source, layout.text.bytes[at])
     address_finds_thing(address, 0, nodes, source.position, styles)
-    prove address.path[0..] == origin.path
-    prove identical(node_at(nodes, address.path[0..]), node_at(nodes, origin.path))
-    prove address == origin.address_of(at)
   }
 }
 

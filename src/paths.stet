@@ -90,9 +90,6 @@ pub proof fn address_finds_thing<Tag: Owned>(
   index = address.path[depth]
   before = items(nodes[..index], styles, [])
   own = items_of(nodes[index], styles, [])
-  prove identical(nodes, nodes[..index] + [nodes[index]] + nodes[index + 1..])
-  prove identical(items(nodes, styles, []), before + own + items(nodes[index + 1..], styles, []))
-  prove address.path[depth..][1..] == address.path[depth + 1..]
   if nodes[index] is :element(tag, children) {
     match styles.display_of(tag) {
       :inline => address_finds_thing(address, depth + 1, children, position - before.size, styles)
@@ -102,7 +99,6 @@ pub proof fn address_finds_thing<Tag: Owned>(
     }
   }
 
-  prove 0 <= position - before.size < own.size
   prove node_at(nodes, address.path[depth..]) is some(found)
     and has_thing(found, address.offset, things(own)[position - before.size], styles)
 }

@@ -159,15 +159,6 @@ proof fn Runs.elements_are_whole_runs(self, index: Int, offset: Int) {
   require 0 <= index < @all.size and @all[index].range.start <= offset <= @all[index].range.end
   claim @is_inside_element(offset)
     == (@all[index].kind is :element and @all[index].range.start < offset < @all[index].range.end)
-
-  if index > 0 {
-    prove @sources[@all[index].range.start - 1]
-      == @all[index - 1].source_of(@all[index].range.start - 1)
-  }
-
-  if index + 1 < @all.size {
-    prove @sources[@all[index].range.end] == @all[index + 1].source_of(@all[index].range.end)
-  }
 }
 
 // Whether a range has some of an element's bytes, but not all.
@@ -175,6 +166,7 @@ pub fn Runs.splits_element(self, range: Range) -> Bool {
   claim if @covers(range) {
     result == (@is_inside_element(range.start) or @is_inside_element(range.end))
   } by {
+    // Each end of the range can only be inside the element whose run has that end.
     @elements_are_whole_runs(@index_of(range.start, @all.size), range.start)
     @elements_are_whole_runs(@index_of(range.end - 1, @all.size), range.end)
   }
@@ -213,13 +205,6 @@ pub fn Runs.span_of(self, range: Range) -> Span {
   runs = @overlapping(range)
   prove every offset, source in @sources {
     source == @all[@index_of(offset, @all.size)].source_of(offset)
-  }
-
-  prove if @covers(range) {
-    every offset in range.start..range.end {
-      @all[@index_of(offset, @all.size)]
-        == runs[@index_of(offset, @all.size) - @index_of(range.start, @all.size)]
-    }
   }
 
   start = runs[0].position_of(range.start)

@@ -26,7 +26,7 @@ pub spec fn is_traced(text: [u8], sources: [Source], document: [Thing]) -> Bool 
     and every offset in 1..sources.size { follows(document, sources[offset - 1], sources[offset]) }
 }
 
-pub spec fn shows(document: [Thing], source: Source, byte: u8) -> Bool {
+spec fn shows(document: [Thing], source: Source, byte: u8) -> Bool {
   if source.kind is :boundary {
     return byte == '\n' and 0 <= source.position <= document.size
   }

@@ -44,18 +44,3 @@ pub spec fn is_woven<Tag: Owned>(all: [Tag], own: [Tag], added: [Int], tags: [Ta
   (is_own and is_woven(inner, own[..own.size - 1], added, tags))
     or (is_added and is_woven(inner, own, added[1..], tags))
 }
-
-pub proof fn weave_own<Tag: Owned>(tag: Tag, all: [Tag], own: [Tag], added: [Int], tags: [Tag]) {
-  require is_woven(all, own, added, tags)
-  claim is_woven(all + [tag], own + [tag], added, tags)
-
-  prove identical((all + [tag])[..all.size], all)
-  prove identical((own + [tag])[..own.size], own)
-}
-
-pub proof fn weave_wrapper<Tag: Owned>(all: [Tag], own: [Tag], added: [Int], tags: [Tag]) {
-  require added.size > 0 and 0 <= added[0] < tags.size, is_woven(all, own, added[1..], tags)
-  claim is_woven(all + [tags[added[0]]], own, added, tags)
-
-  prove identical((all + [tags[added[0]]])[..all.size], all)
-}

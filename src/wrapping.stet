@@ -11,9 +11,9 @@ import ./marks {
   Mark, Sweep, are_in_order, marks_at, marks_match_ranges, ranges_at, stand_for, tag_indexes,
 }
 import ./runs { Range, Runs }
-import ./tracing { is_traced, shows, things }
+import ./tracing { is_traced, things }
 import ./tree { Node, Span, Styles }
-import ./weaving { is_woven, is_wrapped, weave_own, weave_wrapper }
+import ./weaving { is_woven, is_wrapped }
 
 // What to wrap in which tags, and what's known of the document.
 pub data Plan<Tag: Owned + Copy> {
@@ -35,7 +35,8 @@ pub fn Plan.apply(self, nodes: [Node<Tag>]) -> List<Node<Tag>> {
 // A piece that is or holds a block is never wrapped, since a wrapper is inline.
 type Presence = seen | unseen | block
 
-// `wrappers` has the indexes of the marks that go around the node, outermost first.
+// `wrappers` has the indexes of the marks that go around the node, outermost first. Only proofs
+// see `goals`, which says what should end up enclosing each of its positions.
 type Piece<Tag: Owned> {
   node: Node<Tag>,
   presence: Presence,
@@ -173,7 +174,6 @@ fn Plan.inline_piece(self, tag: Tag, take inner: List<Piece<Tag>>, span: Span) -
   spec goals = goals_of(inner)
   proof @pieces_begin_with(inner, wrappers)
   children = @assemble(inner, wrappers.size)
-  proof @meet_inside(tag, @all_in(children), goals, wrappers.size)
   Piece {
     node: :element(tag, children),
     presence,
@@ -191,11 +191,7 @@ fn Plan.outer_wrappers(self, candidates: [Int], pieces: [Piece<Tag>], span: Span
   count =
     candidates.find_where(index => not @marks[index].span.surrounds(span)) else candidates.size
   var outer = candidates[..count]
-  for at, piece in pieces {
-    invariant every passed in pieces[..at] {
-      if passed.presence is :seen { outer.is_prefix_of(passed.wrappers) }
-    }
-
+  for piece in pieces {
     if piece.presence is :seen { outer = common_prefix(outer, piece.wrappers) }
   }
 
@@ -209,7 +205,6 @@ fn Plan.assemble(self, take pieces: List<Piece<Tag>>, depth: Int) -> List<Node<T
   claim @meet(@all_in(result), goals_of(old pieces), depth)
 
   bridge_unseen(edit pieces)
-  proof @bridged_pieces_are_ready(pieces, old pieces, depth)
   @nest(pieces, depth)
 }
 
@@ -220,7 +215,6 @@ fn bridge_unseen<Tag: Owned>(edit pieces: [Piece<Tag>]) {
 
   var previous: Int? = none
   for at in 0..pieces.size {
-    invariant is_bridged(pieces, old pieces)
     invariant if previous is some(last) {
       0 <= last < at and every since in last + 1..at { (old pieces)[since].presence is :unseen }
     }
@@ -228,8 +222,6 @@ fn bridge_unseen<Tag: Owned>(edit pieces: [Piece<Tag>]) {
     if pieces[at].presence is :unseen { continue }
     if previous is some(before) {
       for between in before + 1..at {
-        invariant is_bridged(pieces, old pieces)
-
         pieces[between].wrappers = common_prefix(pieces[before].wrappers, pieces[at].wrappers)
       }
     }

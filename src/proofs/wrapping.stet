@@ -118,35 +118,11 @@ spec fn is_bridged<Tag: Owned>(after: [Piece<Tag>], before: [Piece<Tag>]) -> Boo
   }
 }
 
-proof fn Plan.bridged_pieces_are_ready(
-  self,
-  after: [Piece<Tag>],
-  before: [Piece<Tag>],
-  depth: Int,
-) {
-  require is_bridged(after, before), @are_ready(before, depth)
-  claim @are_ready(after, depth) and identical(goals_of(after), goals_of(before))
-
-  prove every at in 0..after.size { @is_ready(after[at]) } by { prove @is_ready(before[at]) }
-}
-
 proof fn Plan.goals_in_two_parts(self, first: [Item<Tag>], second: [Item<Tag>], start: Int) {
   claim identical(
     @goals(first + second, start),
     @goals(first, start) + @goals(second, start + first.size),
   )
-}
-
-proof fn Plan.meet_in_two_parts(
-  self,
-  first: [Item<Tag>],
-  first_goals: [Goal<Tag>],
-  second: [Item<Tag>],
-  second_goals: [Goal<Tag>],
-  depth: Int,
-) {
-  require @meet(first, first_goals, depth), @meet(second, second_goals, depth)
-  claim @meet(first + second, first_goals + second_goals, depth)
 }
 
 proof fn Plan.meet_one_more(
@@ -159,25 +135,11 @@ proof fn Plan.meet_one_more(
 ) {
   require @meet(@all_in(nodes), goals, depth), @meet(@all_of(node), more, depth)
   claim @meet(@all_in(nodes + [node]), goals + more, depth)
-
-  prove identical(@all_in(nodes + [node]), @all_in(nodes) + @all_of(node))
-
-  @meet_in_two_parts(@all_in(nodes), goals, @all_of(node), more, depth)
 }
 
 proof fn Plan.meet_inside(self, tag: Tag, all: [Item<Tag>], goals: [Goal<Tag>], depth: Int) {
   require @meet(all, goals, depth)
   claim @meet(inside(tag, all), goals_inside(tag, goals), depth)
-
-  prove every at in 0..goals.size {
-    @meets(inside(tag, all)[at].enclosing, goals_inside(tag, goals)[at], depth)
-  } by {
-    goal = goals[at]
-    prove @meets(all[at].enclosing, goal, depth)
-    if goal.is_seen {
-      weave_own(tag, all[at].enclosing, goal.own, tag_indexes(goal.marks[depth..], @marks), @tags)
-    }
-  }
 }
 
 proof fn Plan.meet_in_wrapper(
@@ -190,17 +152,6 @@ proof fn Plan.meet_in_wrapper(
   require 0 <= mark_index < @marks.size and 0 <= @marks[mark_index].tag_index < @tags.size
   require @meet(all, goals, depth + 1), have_mark(goals, depth, mark_index)
   claim @meet(inside(@tags[@marks[mark_index].tag_index], all), goals, depth)
-
-  tag = @tags[@marks[mark_index].tag_index]
-  prove every at in 0..goals.size { @meets(inside(tag, all)[at].enclosing, goals[at], depth) } by {
-    goal = goals[at]
-    prove @meets(all[at].enclosing, goal, depth + 1)
-    if goal.is_seen {
-      added = tag_indexes(goal.marks[depth..], @marks)
-      prove added[1..] == tag_indexes(goal.marks[depth + 1..], @marks)
-      weave_wrapper(all[at].enclosing, goal.own, added, @tags)
-    }
-  }
 }
 
 proof fn Plan.meet_in_block(self, tag: Tag, after: [Item<Tag>], before: [Item<Tag>], start: Int) {
@@ -220,7 +171,6 @@ proof fn Plan.meet_in_block(self, tag: Tag, after: [Item<Tag>], before: [Item<Ta
     @goals(between_edges(before), start),
     @between_edge_goals(@goals(before, start + 1), start),
   )
-  prove @meet(between_edges(after), @goals(between_edges(before), start), 0)
 
   @meet_inside(tag, between_edges(after), @goals(between_edges(before), start), 0)
   @goals_of_element(tag, between_edges(before), start)
@@ -249,7 +199,6 @@ proof fn Plan.pieces_begin_with(self, pieces: [Piece<Tag>], outer: [Int]) {
   if pieces.last() is some(last) {
     @pieces_begin_with(pieces[..pieces.size - 1], outer)
     prove begin_with(last.goals, outer)
-    prove identical(goals_of(pieces), goals_of(pieces[..pieces.size - 1]) + last.goals)
   }
 }
 
@@ -275,7 +224,6 @@ pub proof fn Plan.wraps_ranges(
 
   was = @all_in(before)
   now = @all_in(after)
-  prove now.size == was.size
   prove every offset, source in @runs.sources {
     if source.kind is not :boundary {
       at = source.position
@@ -283,12 +231,6 @@ pub proof fn Plan.wraps_ranges(
         and is_woven(now[at].enclosing, was[at].enclosing, ranges_at(offset, order, ranges), @tags)
     }
   } by {
-    position = source.position
-    prove shows(things(was), source, text[offset])
-    prove @goals(was, 0)[position].is_seen
-    prove @meets(now[position].enclosing, @goals(was, 0)[position], 0)
     marks_match_ranges(offset, @marks.size, @marks, order, ranges, @runs)
-    prove tag_indexes(@goals(was, 0)[position].marks[0..], @marks)
-      == ranges_at(offset, order, ranges)
   }
 }
