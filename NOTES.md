@@ -6,6 +6,8 @@
   from. To insert text, replace a neighboring character with itself and the new text.
 - **Does a space outside a range have to stay visible?** Here it only has to stay in the tree.
   Deleting "b" from "a b c" leaves both spaces in the node, and a new view collapses them to "a c".
+- **Which comes first, the order of wrappers or having few of them?** Here it's the order. In
+  `a<b>bc</b>d`, "bcd" gets one wrapper by itself, but three if "ab" is wrapped in the same call.
 
 ## Rules that must always hold
 1. The text is what a reader sees: spaces are collapsed, blocks are apart, and images have stand-ins.

@@ -83,21 +83,36 @@ elements. It's dropped beside a block's edge or a line break, and at each end of
 These hold for every call that returns. They're proved for a tag type that can have any display
 (proved.stet).
 - The view's text follows the rules above, as src/reading.stet defines them.
-- Wrapping never changes the visible text. Every character also keeps its enclosing elements, not
-  counting those whose tag equals a wrapper's.
+- `origins` covers each byte of its range once and in order, apart from the newlines between blocks.
+  Its path and offset lead to a text node that has that byte there, or whitespace if it's a space.
+  With no offset, the path leads to a line break or a stand-in. It's the place that an edit acts on.
+- Wrapping never changes the visible text, and every visible character keeps its enclosing elements.
+  So does what can't be seen, not counting elements whose tag equals a wrapper's.
+- Each visible character gets one wrapper for each range that it's in, and no other. The range that
+  starts first is outermost, then the longer one, then the one that's listed first.
 - Replacing removes the visible characters in its ranges. Every other visible character keeps its text
   and its enclosing elements, and every block and hidden element is kept.
 - The new text is inside just the elements that enclosed the range's first character.
 - A replacement is refused if a block begins or ends between its first character and its last.
+- Every call refuses a range that's empty, is outside the text or splits a character, and an edit
+  refuses one that splits a stand-in. `replace` also refuses ranges that overlap or have a newline
+  between blocks, and `wrap` a tag that isn't inline. Nothing else is refused.
+- A refusal names one of the ranges that are at fault. For `wrap`, that's the first in the list.
 
 ## What's only tested
 
 These are tested by examples, and most also against a plain model on 3,000 random documents.
-- Wrappers go around just their ranges, never hold a block, and never split an element.
+- A collapsed space comes from the first of its whitespace characters, and the text of a stand-in or a
+  line break is that of the very element that its origin leads to.
 - Collapsed whitespace is replaced along with its space or line break, and is otherwise kept.
-- Which empty inline elements are removed.
-- The answers of `origins` and `tags_along`.
-- The other refusals, that good ranges are accepted, and that calls end without a panic.
+- Which empty nodes a replacement removes, and that it neither splits nor joins nodes. The proofs see
+  what encloses each character, but not where one node ends and the next begins.
+- Wrappers never hold a block or split an element, neighbors share one, and what can't be seen gets
+  none of its own. Whether one goes inside or around an element that it covers has only examples.
+- Which reason a refusal gives, and which of several bad ranges `replace` names. On 200 of the
+  documents, each call is tried with every range in or just outside the text.
+- The answers of `tags_along`.
+- Calls end, and don't panic.
 
 That the spans to replace are in order and don't overlap in the tree is checked on every call.
 
