@@ -1,13 +1,14 @@
 // This file is only here for its proofs. A generic function is proved for the types that it's used
-// with, so these calls use a tag that can have any identity and any display.
+// with, so these calls use a tag that can have any identity and any display. It can also have none,
+// since an importer's `display_of` may panic, and their release has to prove the package with it.
 
 import ./plaintext { Display, Node, Origin, Range, Replacement, View, Wrapping }
 import ./src/reading { visible_text }
 import ./src/tree { Styles }
 
-pub data AnyTag { id: Int, display: Display }
+pub data AnyTag { id: Int, display: Display? }
 
-fn display_of(tag: AnyTag) -> Display { tag.display }
+fn display_of(tag: AnyTag) -> Display { tag.display else panic("the tag has a display") }
 
 fn styles() -> Styles<AnyTag> { Styles { display_of } }
 
