@@ -136,7 +136,7 @@ pub fn View.replace(self, replacements: [Replacement]) -> List<Node<Tag>> fails 
 // Why `wrap` would refuse this wrapping, or none if it wouldn't.
 pub fn View.refusal_to_wrap(self, request: Wrapping<Tag>) -> Reason? {
   claim (result is none)
-    == (@styles.display_of(request.tag) is :inline and refusals.is_editable(@layout, request.range))
+    == (@styles.display(request.tag) is :inline and refusals.is_editable(@layout, request.range))
 
   // Any other kind of element would add to the text or hide some of it.
   if @styles.display_of(request.tag) is not :inline { return :wrapper_not_inline }

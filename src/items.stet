@@ -25,7 +25,7 @@ pub spec fn items_of<Tag: Owned>(
 ) -> [Item<Tag>] {
   match node {
     :text(text) => text_items<Tag>(text)
-    :element(tag, children) => match styles.display_of(tag) {
+    :element(tag, children) => match styles.display(tag) {
       :inline if ignored.any(each => identical(each, tag)) => items(children, styles, ignored)
       :inline => inside(tag, items(children, styles, ignored))
       :block | :preformatted => inside(tag, between_edges(items(children, styles, ignored)))
@@ -79,7 +79,7 @@ spec fn item_signs<Tag: Owned>(
   match item.content {
     :byte(byte) => text_signs(
       [byte],
-      is_preformatted or item.enclosing.any(tag => styles.display_of(tag) is :preformatted),
+      is_preformatted or item.enclosing.any(tag => styles.display(tag) is :preformatted),
     )
     :block_edge => [Sign.block_edge]
     :shown(node) => signs_of(node, false, styles)
@@ -120,13 +120,13 @@ proof fn items_decide_signs_of<Tag: Owned>(
 
   match node {
     :text(text) => signs_from_text(text, is_preformatted, styles)
-    :element(tag, children) => match styles.display_of(tag) {
+    :element(tag, children) => match styles.display(tag) {
       :inline => {
         items_decide_signs(children, is_preformatted, styles, ignored)
         signs_from_inside(tag, items(children, styles, ignored), is_preformatted, styles)
       }
       :block | :preformatted => {
-        keeps_spaces = is_preformatted or styles.display_of(tag) is :preformatted
+        keeps_spaces = is_preformatted or styles.display(tag) is :preformatted
         inner = items(children, styles, ignored)
         items_decide_signs(children, keeps_spaces, styles, ignored)
         signs_from_edges(inner, keeps_spaces, styles)
@@ -158,5 +158,5 @@ proof fn signs_from_inside<Tag: Owned>(
   styles: Styles<Tag>,
 ) {
   claim signs_from(inside(tag, inner), is_preformatted, styles)
-    == signs_from(inner, is_preformatted or styles.display_of(tag) is :preformatted, styles)
+    == signs_from(inner, is_preformatted or styles.display(tag) is :preformatted, styles)
 }

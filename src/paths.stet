@@ -46,7 +46,7 @@ pub spec fn leads_into<Tag: Owned>(
   ends_here = depth == address.path.size and address.offset == position
   match node {
     :text(text) => ends_here and 0 <= position < text.size
-    :element(tag, children) => match styles.display_of(tag) {
+    :element(tag, children) => match styles.display(tag) {
       :inline => leads_to(address, depth, children, position, styles)
       :block | :preformatted => leads_to(address, depth, children, position - 1, styles)
       :line_break | :stand_in(_) | :hidden => ends_here and position == 0
@@ -91,7 +91,7 @@ pub proof fn address_finds_thing<Tag: Owned>(
   before = items(nodes[..index], styles, [])
   own = items_of(nodes[index], styles, [])
   if nodes[index] is :element(tag, children) {
-    match styles.display_of(tag) {
+    match styles.display(tag) {
       :inline => address_finds_thing(address, depth + 1, children, position - before.size, styles)
       :block | :preformatted =>
         address_finds_thing(address, depth + 1, children, position - before.size - 1, styles)

@@ -21,7 +21,7 @@ pub spec fn signs_of<Tag: Owned>(
 ) -> [Sign] {
   match node {
     :text(text) => text_signs(text, is_preformatted)
-    :element(tag, children) => match styles.display_of(tag) {
+    :element(tag, children) => match styles.display(tag) {
       :inline => signs(children, is_preformatted, styles)
       :block => [Sign.block_edge] + signs(children, is_preformatted, styles) + [Sign.block_edge]
       :preformatted => [Sign.block_edge] + signs(children, true, styles) + [Sign.block_edge]

@@ -16,6 +16,15 @@ pub type Display = inline | block | preformatted | line_break | stand_in(Text) |
 // Holds the caller's function as a value, which a proof can name as it can't a function parameter.
 pub data Styles<Tag: Owned> { display_of: fn(Tag) -> Display }
 
+// Claims use this in place of `display_of`, or an importer would have to prove that theirs can't
+// panic. If it does panic, so does the call that the claim is about, and any display would do.
+pub spec fn Styles.display(self, tag: Tag) -> Display {
+  if @ask(tag) returns _ { @ask(tag) } else { :hidden }
+}
+
+// `returns` can't be asked of a stored function.
+fn Styles.ask(self, tag: Tag) -> Display { @display_of(tag) }
+
 // The positions from `start` up to but not including `end`.
 //
 // Positions count through the tree in document order. There's one for each byte of a text node, for

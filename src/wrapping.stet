@@ -45,7 +45,7 @@ type Piece<Tag: Owned> {
 }
 
 spec fn Plan.has_inline_tags(self) -> Bool {
-  every tag in @tags { @styles.display_of(tag) is :inline }
+  every tag in @tags { @styles.display(tag) is :inline }
 }
 
 // What nodes or pieces hold, apart from wrappers.
@@ -157,7 +157,7 @@ fn Plan.element_piece(self, tag: Tag, children: [Node<Tag>], edit sweep: Sweep) 
 // A mark that takes in all of an inline element and more goes around it, so that it can share a
 // wrapper with its neighbors. The other marks stay inside, and so do those that nest in them.
 fn Plan.inline_piece(self, tag: Tag, take inner: List<Piece<Tag>>, span: Span) -> Piece<Tag> {
-  proved require @has_inline_tags() and @styles.display_of(tag) is :inline and @are_ready(inner, 0)
+  proved require @has_inline_tags() and @styles.display(tag) is :inline and @are_ready(inner, 0)
   claim @is_ready(result) and identical(result.goals, goals_inside(tag, goals_of(old inner)))
   claim result.node is :element(same_tag, children)
     and identical(same_tag, tag)
