@@ -41,6 +41,11 @@ test "a boundary at either end of a range takes in nothing beyond it" {
   expect wrapped("<p>a</p><p>b</p>", "\n") == "<p>a</p><p>b</p>"
 }
 
+test "wrapping just the newline between two blocks splits no text" {
+  view = view_of("<p>a</p><p> b</p>")
+  expect view.wrap([Wrapping<Text> { range: range_of(view, "\n"), tag: "m" }]) == view.nodes
+}
+
 test "what can't be seen doesn't cut a wrapper in two" {
   expect wrapped("a <b> </b><note>n</note><i></i> c", "a c")
     == "<m>a <b> </b><note>n</note><i></i> c</m>"
