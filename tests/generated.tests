@@ -157,6 +157,18 @@ test "a wrapper goes around all that's seen of its range, and nothing else chang
   })
 }
 
+test "wrapping splits text only where a wrapper begins or ends, and joins none" {
+  each_sample(sample => {
+    before = sample.cells
+    after = cells_of(sample.wrapped())
+    for at in 1..before.size {
+      was_one_node = before[at - 1].path == before[at].path
+      is_one_node = after[at - 1].path == after[at].path
+      expect is_one_node == (was_one_node and after[at - 1].enclosing == after[at].enclosing)
+    }
+  })
+}
+
 fn elements_of(nodes: [Node<Tag>]) -> List<Tag> {
   nodes.flat_map(node => match node {
     :text(_) => List<Tag>()
