@@ -21,13 +21,16 @@ pub spec fn tag_indexes(mark_indexes: [Int], marks: [Mark]) -> [Int] {
   mark_indexes.map(index => if marks.get(index) is some(mark) { mark.tag_index } else { -1 })
 }
 
-// There's a mark for each index in the order, which has just the characters of that range.
+// The marks that have a visible character are those of its ranges, in the same order.
 pub spec fn stand_for(marks: [Mark], order: [Int], ranges: [Range], runs: Runs) -> Bool {
-  marks.size == order.size and every at, mark in marks {
-    mark.tag_index == order[at]
-      and ranges.get(order[at]) is some(range)
-      and runs.is_span_of(mark.span, range)
+  every offset, source in runs.sources {
+    source.kind is :boundary
+      or tag_indexes_at(source.position, marks) == ranges_at(offset, order, ranges)
   }
+}
+
+spec fn tag_indexes_at(position: Int, marks: [Mark]) -> [Int] {
+  marks.filter(mark => mark.span.has(position)).map(mark => mark.tag_index)
 }
 
 // The indexes in an order whose ranges have the byte at an offset.
@@ -35,24 +38,15 @@ pub spec fn ranges_at(offset: Int, order: [Int], ranges: [Range]) -> [Int] {
   order.filter(index => ranges.get(index) is some(range) and range.start <= offset < range.end)
 }
 
-pub proof fn marks_match_ranges(
-  offset: Int,
-  count: Int,
-  marks: [Mark],
-  order: [Int],
-  ranges: [Range],
-  runs: Runs,
-) {
-  require stand_for(marks, order, ranges, runs), 0 <= count <= marks.size
-  require 0 <= offset < runs.sources.size and runs.sources[offset].kind is not :boundary
-  claim tag_indexes(marks_at(runs.sources[offset].position, marks, count), marks)
-    == ranges_at(offset, order[..count], ranges)
+pub proof fn indexes_match_marks(position: Int, marks: [Mark], count: Int) {
+  require 0 <= count <= marks.size
+  claim tag_indexes(marks_at(position, marks, count), marks)
+    == tag_indexes_at(position, marks[..count])
 
-  if count > 0 {
-    marks_match_ranges(offset, count - 1, marks, order, ranges, runs)
-  }
+  if count > 0 { indexes_match_marks(position, marks, count - 1) }
 }
 
+// A range that's just a boundary has nothing to wrap. It gets no mark, since text is cut at each.
 pub fn marks_for(ranges: [Range], runs: Runs) -> List<Mark> {
   proved require every range in ranges { runs.is_whole(range) }
   claim are_in_order(result) and stand_for(result, nesting_order(ranges), ranges, runs)
@@ -67,7 +61,19 @@ pub fn marks_for(ranges: [Range], runs: Runs) -> List<Mark> {
     runs.keep_document_order(first.start, second.start)
   }
 
-  nesting_order(ranges).map(index => Mark { span: runs.span_of(ranges[index]), tag_index: index })
+  order = nesting_order(ranges)
+  var marks = List<Mark>()
+  for done, index in order {
+    invariant are_in_order(marks) and stand_for(marks, order[..done], ranges, runs)
+    invariant every mark in marks {
+      done > 0 and mark.span.start <= runs.sources[ranges[order[done - 1]].start].position
+    }
+
+    span = runs.span_of(ranges[index])
+    if span.start < span.end { marks.push(Mark { span, tag_index: index }) }
+  }
+
+  marks
 }
 
 // The ranges' indexes, outermost first. Their spans can't decide this, since a span leaves out a

@@ -8,7 +8,7 @@ part proofs/wrapping
 
 import ./items { Item, bare, between_edges, inside, items, items_of, text_items }
 import ./marks {
-  Mark, Sweep, are_in_order, marks_at, marks_match_ranges, ranges_at, stand_for, tag_indexes,
+  Mark, Sweep, are_in_order, indexes_match_marks, marks_at, ranges_at, stand_for, tag_indexes,
 }
 import ./runs { Range, Runs }
 import ./tracing { is_traced, things }

@@ -231,6 +231,6 @@ pub proof fn Plan.wraps_ranges(
         and is_woven(now[at].enclosing, was[at].enclosing, ranges_at(offset, order, ranges), @tags)
     }
   } by {
-    marks_match_ranges(offset, @marks.size, @marks, order, ranges, @runs)
+    indexes_match_marks(source.position, @marks, @marks.size)
   }
 }
