@@ -1,7 +1,8 @@
 // Runs each call on documents that are long, wide or deep, with an edit in every part of them. Work
-// that grew with the square of the size wouldn't finish.
+// that grew with the square of the size wouldn't finish. Then wraps ranges that all overlap.
 
 import plaintext { Display, Node, Range, Replacement, View, Wrapping }
+import tasks
 
 type Tag = paragraph | bold
 
@@ -14,6 +15,7 @@ fn display_of(tag: Tag) -> Display {
 const sentence = "The quick brown fox jumps over the lazy dog."
 const sentence_count = 200_000
 const deepest = 2000
+const overlap_limits = tasks.Limits { memory: 500_000_000 }
 
 fn scattered_sentence() -> List<Node<Tag>> {
   [
@@ -55,6 +57,36 @@ fn exercise(document: Str, take nodes: List<Node<Tag>>, count: Int) {
   }
 }
 
+// Each range has to lie inside the one before it, so that each gets just one wrapper.
+fn wrap_nested(document: Str, take nodes: List<Node<Tag>>, ranges: [Range]) {
+  view = View<Tag>.new(nodes, display_of)
+  requests = ranges.map(range => Wrapping { range, tag: Tag.bold })
+  count = timed(
+    "{document}: wrap",
+    () => tasks.isolated(overlap_limits, () => element_count(view.wrap(requests))),
+  )
+
+  if count != ranges.size { fail WrongAnswer { document, call: "wrap" } }
+}
+
+// This doesn't recurse, since the tree is as deep as there are ranges.
+fn element_count(take nodes: List<Node<Tag>>) -> Int {
+  var count = 0
+  while nodes.pop() is some(node) {
+    if take node is :element(_, children) {
+      count += 1
+      nodes.append(children)
+    }
+  }
+
+  count
+}
+
+// Ranges of a text of this size. From one to the next, each end moves inward by its step.
+fn shrinking(count: Int, size: Int, start_step: Int, end_step: Int) -> List<Range> {
+  List.filled_by(count, at => Range { start: at * start_step, end: size - at * end_step })
+}
+
 fn timed<T: Owned, E>(name: Str, work: fn() -> T fails E) -> T fails E {
   started = Clock.monotonic()
   answer = work()
@@ -80,4 +112,7 @@ fn main() {
   }
 
   exercise("deep", nested, deepest)
+
+  letters: List<Node<Tag>> = [:text("a".repeat(10_000))]
+  wrap_nested("same middle", letters, shrinking(5000, 10_000, 1, 1))
 }
