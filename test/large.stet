@@ -115,4 +115,7 @@ fn main() {
 
   letters: List<Node<Tag>> = [:text("a".repeat(10_000))]
   wrap_nested("same middle", letters, shrinking(5000, 10_000, 1, 1))
+  wrap_nested("same start", letters, shrinking(5000, 10_000, 0, 1))
+  wrap_nested("same end", letters, shrinking(5000, 10_000, 1, 0))
+  wrap_nested("same range", letters, shrinking(1_000_000, 10_000, 0, 0))
 }
