@@ -238,60 +238,81 @@ fn common_prefix(left: [Int], right: [Int]) -> [Int] {
   left[..size]
 }
 
-// Puts the pieces in their wrappers, apart from the first `depth`, which they all share.
+// Some siblings that are being put in wrappers. `open` has the marks whose wrappers may take more
+// of them, outermost first. `levels` has the nodes outside those wrappers, and then each one's
+// children.
+type Nest<Tag: Owned> { open: List<Int>, levels: List<Level<Tag>> }
+
+type Level<Tag: Owned> {
+  nodes: List<Node<Tag>> = [],
+  goals: ProofOnly<List<Goal<Tag>>> = proof_only([]),
+}
+
+// Puts the pieces in their wrappers, apart from the first `depth`, which they all share. It doesn't
+// recurse, since wrappers nest as deep as the caller's ranges overlap.
 fn Plan.nest(self, take pieces: List<Piece<Tag>>, depth: Int) -> List<Node<Tag>> {
   proved require @has_inline_tags() and @are_ready(pieces, depth)
   claim identical(@in_nodes(result), @in_pieces(old pieces))
   claim @meet(@all_in(result), goals_of(old pieces), depth)
 
-  var nodes = List<Node<Tag>>(), group = List<Piece<Tag>>(), open: Int? = none
-  spec var met: [Goal<Tag>] = []
+  var nest = Nest<Tag> { open: [], levels: [Level<Tag> {}] }
   for at, piece in take pieces {
-    invariant identical(@in_nodes(nodes) + @in_pieces(group), @in_pieces((old pieces)[..at]))
-    invariant if open is some(index) { @is_group(group, depth, index) } else { group.is_empty() }
-    invariant @meet(@all_in(nodes), met, depth)
-    invariant identical(met + goals_of(group), goals_of((old pieces)[..at]))
+    invariant @is_nested(nest, depth)
+    invariant identical(@in_levels(nest.levels), @in_pieces((old pieces)[..at]))
+    invariant identical(goals_in(nest.levels), goals_of((old pieces)[..at]))
 
-    prove @is_ready(piece)
-    wanted: Int? = piece.wrappers.get(depth)
-    if open is some(index) and wanted != open {
-      spec goals = goals_of(group)
-      wrapper = @wrapper(index, replace(edit group, []), depth)
-      proof @meet_one_more(nodes, met, wrapper, goals, depth)
-      spec met = met + goals
-      nodes.push(wrapper)
-    }
-
-    open = wanted
-    if open is none {
-      proof @meet_one_more(nodes, met, piece.node, piece.goals, depth)
-      spec met = met + piece.goals
-      nodes.push(take piece.node)
-    } else {
-      group.push(piece)
-    }
+    wanted = piece.wrappers[min(depth, piece.wrappers.size)..]
+    @close_wrappers(edit nest, common_prefix(nest.open, wanted).size, depth)
+    @open_wrappers(edit nest, wanted, depth)
+    @add_innermost(edit nest, take piece.node, piece.goals, depth)
   }
 
-  if open is some(index) {
-    spec goals = goals_of(group)
-    wrapper = @wrapper(index, group, depth)
-    proof @meet_one_more(nodes, met, wrapper, goals, depth)
-    nodes.push(wrapper)
-  }
-
-  nodes
+  @close_wrappers(edit nest, 0, depth)
+  nest.levels.remove(0).nodes
 }
 
-// The wrapper for some pieces that all have this mark at this depth.
-fn Plan.wrapper(self, mark_index: Int, take group: List<Piece<Tag>>, depth: Int) -> Node<Tag> {
-  proved require @has_inline_tags() and @is_group(group, depth, mark_index)
-  claim identical(@in_node(result), @in_pieces(old group))
-  claim @meet(@all_of(result), goals_of(old group), depth)
+// Opens the wrappers that are wanted and aren't open yet.
+fn Plan.open_wrappers(self, edit nest: Nest<Tag>, wanted: [Int], depth: Int) {
+  proved require @is_nested(nest, depth) and nest.open.is_prefix_of(wanted)
+  claim @is_nested(nest, depth) and nest.open == wanted and @hold_the_same(nest, old nest)
 
-  tag = @tags[@marks[mark_index].tag_index]
+  nest.open.extend(wanted[nest.open.size..])
+  nest.levels.grow_to(wanted.size + 1, Level<Tag> {})
+}
 
-  // allow(may-not-terminate): each call is one wrapper deeper, and a piece has only so many.
-  children = @nest(group, depth + 1)
-  proof @meet_in_wrapper(mark_index, @all_in(children), goals_of(old group), depth)
-  :element(tag, children)
+// Closes all but the outermost `kept` wrappers.
+fn Plan.close_wrappers(self, edit nest: Nest<Tag>, kept: Int, depth: Int) {
+  proved require @has_inline_tags() and @is_nested(nest, depth) and 0 <= kept <= nest.open.size
+  claim @is_nested(nest, depth) and nest.open == (old nest).open[..kept]
+  claim @hold_the_same(nest, old nest)
+
+  while nest.open.size > kept {
+    invariant @is_nested(nest, depth) and @hold_the_same(nest, old nest)
+    invariant kept <= nest.open.size and nest.open.is_prefix_of((old nest).open)
+
+    mark_index = nest.open.remove(nest.open.size - 1)
+    Level { nodes, goals } = nest.levels.remove(nest.levels.size - 1)
+    tag = @tags[@marks[mark_index].tag_index]
+    proof @meet_in_wrapper(mark_index, @all_in(nodes), goals, depth + nest.open.size)
+    @add_innermost(edit nest, :element(tag, nodes), goals, depth)
+  }
+}
+
+// Adds a node inside all the wrappers that are open.
+fn Plan.add_innermost(
+  self,
+  edit nest: Nest<Tag>,
+  take node: Node<Tag>,
+  goals: ProofOnly<List<Goal<Tag>>>,
+  depth: Int,
+) {
+  proved require @is_nested(nest, depth) and @fits(@all_of(node), goals, nest.open, depth)
+  claim @is_nested(nest, depth) and nest.open == (old nest).open
+  claim identical(@in_levels(nest.levels), @in_levels((old nest).levels) + @in_node(old node))
+  claim identical(goals_in(nest.levels), goals_in((old nest).levels) + goals)
+
+  edit level = nest.levels[nest.open.size]
+  proof @meet_one_more(level.nodes, level.goals, node, goals, depth + nest.open.size)
+  level.nodes.push(node)
+  level.goals = proof_only(level.goals + goals)
 }

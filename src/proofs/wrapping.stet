@@ -104,8 +104,29 @@ spec fn Plan.is_cut(
     and identical(goals_of(pieces), @goals(all, before.position))
 }
 
-spec fn Plan.is_group(self, pieces: [Piece<Tag>], depth: Int, mark_index: Int) -> Bool {
-  @are_ready(pieces, depth + 1) and have_mark(goals_of(pieces), depth, mark_index)
+// The items will meet their goals once they're in these wrappers, and `depth` more around those.
+spec fn Plan.fits(self, all: [Item<Tag>], goals: [Goal<Tag>], open: [Int], depth: Int) -> Bool {
+  @meet(all, goals, depth + open.size)
+    and every at, mark_index in open { have_mark(goals, depth + at, mark_index) }
+}
+
+spec fn Plan.is_nested(self, nest: Nest<Tag>, depth: Int) -> Bool {
+  nest.levels.size == nest.open.size + 1 and every at, level in nest.levels {
+    @fits(@all_in(level.nodes), level.goals, nest.open[..at], depth)
+  }
+}
+
+spec fn Plan.hold_the_same(self, left: Nest<Tag>, right: Nest<Tag>) -> Bool {
+  identical(@in_levels(left.levels), @in_levels(right.levels))
+    and identical(goals_in(left.levels), goals_in(right.levels))
+}
+
+spec fn Plan.in_levels(self, levels: [Level<Tag>]) -> [Item<Tag>] {
+  levels.flat_map(level => @in_nodes(level.nodes))
+}
+
+spec fn goals_in<Tag: Owned>(levels: [Level<Tag>]) -> [Goal<Tag>] {
+  levels.flat_map(level => level.goals)
 }
 
 // Only the wrappers of unseen pieces differ.
