@@ -13,16 +13,20 @@ fn display_of(tag: AnyTag) -> Display { tag.display else panic("the tag has a di
 fn styles() -> Styles<AnyTag> { Styles { display_of } }
 
 pub fn text_of(nodes: [Node<AnyTag>]) -> Text {
+  claim terminates
   claim result == visible_text(nodes, styles())
 
   View<AnyTag>.new(nodes, display_of).text()
 }
 
 pub fn origins(nodes: [Node<AnyTag>], range: Range) -> List<Origin> {
+  claim terminates
+
   View<AnyTag>.new(nodes, display_of).origins(range)
 }
 
 pub fn wrap(nodes: [Node<AnyTag>], requests: [Wrapping<AnyTag>]) -> List<Node<AnyTag>> {
+  claim terminates
   claim if succeeds {
     visible_text(result, styles()) == visible_text(nodes, styles())
   }
@@ -31,5 +35,7 @@ pub fn wrap(nodes: [Node<AnyTag>], requests: [Wrapping<AnyTag>]) -> List<Node<An
 }
 
 pub fn replace(nodes: [Node<AnyTag>], replacements: [Replacement]) -> List<Node<AnyTag>> {
+  claim terminates
+
   View<AnyTag>.new(nodes, display_of).replace(replacements)
 }

@@ -149,7 +149,7 @@ pub fn Sweep.advance(edit self, count: Int, marks: [Mark]) {
 // How many of the next `limit` positions come before a mark begins or ends.
 pub fn Sweep.steady_count(self, limit: Int, marks: [Mark]) -> Int {
   proved require @follows(marks) and limit >= 0
-  claim 0 <= result <= limit
+  claim min(limit, 1) <= result <= limit
   claim every later in @position..@position + result {
     marks_at(later, marks, marks.size) == @covering
   }

@@ -80,6 +80,7 @@ pub fn Places.locate(self, position: Int) -> Located {
   next = @all.partition_point(place => place.position <= position)
   var path = List<Int>(), step: PlaceId? = PlaceId.at(@all, next - 1)
   while step is some(id) {
+    decreases if step is some(inner) { Int(inner) + 1 } else { 0 }
     invariant path_of(@all, step) + path.reversed() == @all[next - 1].path
 
     path.push(@all[id].child_index)

@@ -84,6 +84,7 @@ fn Plan.cut_text(self, text: Str, edit sweep: Sweep) -> List<Piece<Tag>> {
 
   var pieces = List<Piece<Tag>>(), done = 0
   loop {
+    decreases text.size - done
     invariant 0 <= done <= text.size
       and identical(@in_pieces(pieces), text_items<Tag>(text.bytes[..done]))
     invariant @is_cut(pieces, text_items<Tag>(text.bytes[..done]), old sweep, sweep)
