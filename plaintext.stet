@@ -71,7 +71,7 @@ pub fn View.origins(self, range: Range) -> List<Origin> fails Refusal {
 }
 
 // The tags of the elements along an origin's path, outermost first. Returns none if the path leads
-// to no node of this view.
+// to no node of this view. An empty path stands for the document itself, which has no tags.
 pub fn View.tags_along(self, path: [Int]) -> List<Tag>? { origins.tags_along(@nodes, path) }
 
 // Why `replace` would refuse this range on its own, or none if it wouldn't. Use it to pass over the

@@ -85,6 +85,20 @@ test "a replacement changes only its range, or is refused for a reason that's tr
   })
 }
 
+// The model shares the code's idea of which whitespace goes with a range. This test doesn't use it.
+test "after a replacement by words, a reader sees the old text with just those words changed" {
+  each_sample(sample => {
+    replacements = sample.replacements(["X", "Yü", "Z z"])
+    nodes = sample.view.replace(replacements) catch _ { return }
+    var expected: Text = sample.view.text()
+    for each in reverse replacements.sorted_by(replacement => replacement.range.start) {
+      expected = expected[..each.range.start] + each.text + expected[each.range.end..]
+    }
+
+    expect text_of(glyphs_of(cells_of(nodes))) == expected
+  })
+}
+
 // What's left of some nodes, once only these cells remain. Each cell still has its old path.
 fn nodes_left(nodes: [Node<Tag>], cells: [Cell], parent: [Int] = []) -> List<Node<Tag>> {
   var left = List<Node<Tag>>()
@@ -183,6 +197,21 @@ test "wrapping neither splits nor drops an element, and puts no block in a wrapp
     for cell in cells_of(nodes) {
       if cell.content is :edge { expect cell.enclosing.all(tag => tag.id > 0) }
     }
+  })
+}
+
+// The elements around each empty text node, apart from wrappers.
+fn empty_texts(nodes: [Node<Tag>], enclosing: [Tag] = []) -> List<List<Tag>> {
+  nodes.flat_map(node => match node {
+    :text("") => [enclosing.filter(tag => tag.id > 0)].list()
+    :text(_) => List<List<Tag>>()
+    :element(tag, children) => empty_texts(children, enclosing + [tag])
+  })
+}
+
+test "wrapping keeps each empty text node, in the same elements" {
+  each_sample(sample => {
+    expect empty_texts(sample.wrapped()) == empty_texts(sample.view.nodes)
   })
 }
 

@@ -31,6 +31,7 @@ test "the newline between blocks comes from no node" {
 
 test "a path gives the elements that enclose a node" {
   view = view_of("x<p><a>y<img></a></p>")
+  expect view.tags_along([]) == []
   expect view.tags_along([0]) == []
   expect view.tags_along([1, 0, 0]) == ["p", "a"]
   expect view.tags_along([1, 0, 1]) == ["p", "a", "img"]

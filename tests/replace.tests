@@ -1,5 +1,5 @@
 import plaintext { Node, Range, Refusal, Replacement, View }
-import ./markup { display_of, markup_of, range_of, view_of }
+import ./markup { display_of, markup_of, parse, range_of, view_of }
 
 fn replaced(markup: Str, phrase: Str, text: Str) -> Text {
   view = view_of(markup)
@@ -56,6 +56,12 @@ test "an image is replaced whole or not at all" {
 test "a hidden element inside the range is kept" {
   expect replaced("a<note>n</note>b<spacer></spacer>c", "abc", "x")
     == "x<note>n</note><spacer></spacer>"
+}
+
+test "a stand-in's children go with it, even blocks and hidden elements" {
+  image = Node<Text>.element("img", parse("<p>caption</p><note>n</note>"))
+  view = View<Text>.new([:text("a"), image], display_of)
+  expect view.replace([replacement(0, view.text().size, "x")]) == [Node<Text>.text("x")]
 }
 
 test "a replacement that crosses a block boundary is refused" {
