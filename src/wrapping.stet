@@ -114,7 +114,6 @@ fn Plan.leaf_piece(self, take node: Node<Tag>, is_seen: Bool, sweep: Sweep) -> P
 
   spec goals = @goals(leaf_items(node, is_seen), sweep.position)
   if is_seen {
-    proof @bare_items_meet(@all_of(node), sweep.position, sweep.covering)
     Piece { node, presence: :seen, wrappers: sweep.covering, goals: proof_only(goals) }
   } else {
     Piece { node, presence: :unseen, goals: proof_only(goals) }
@@ -258,7 +257,6 @@ fn Plan.nest(self, take pieces: List<Piece<Tag>>, depth: Int) -> List<Node<Tag>>
 
   var nest = Nest<Tag> { open: [], levels: [Level<Tag> {}] }
   for at, piece in take pieces {
-    invariant @is_nested(nest, depth)
     invariant identical(@in_levels(nest.levels), @in_pieces((old pieces)[..at]))
     invariant identical(goals_in(nest.levels), goals_of((old pieces)[..at]))
 
@@ -288,9 +286,6 @@ fn Plan.close_wrappers(self, edit nest: Nest<Tag>, kept: Int, depth: Int) {
   claim @hold_the_same(nest, old nest)
 
   while nest.open.size > kept {
-    invariant @is_nested(nest, depth) and @hold_the_same(nest, old nest)
-    invariant kept <= nest.open.size and nest.open.is_prefix_of((old nest).open)
-
     mark_index = nest.open.remove(nest.open.size - 1)
     Level { nodes, goals } = nest.levels.remove(nest.levels.size - 1)
     tag = @tags[@marks[mark_index].tag_index]

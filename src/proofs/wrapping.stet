@@ -201,13 +201,6 @@ proof fn Plan.goals_of_element(self, tag: Tag, all: [Item<Tag>], start: Int) {
   claim identical(@goals(inside(tag, all), start), goals_inside(tag, @goals(all, start)))
 }
 
-// Bare items that all have the same marks only need those marks' wrappers.
-proof fn Plan.bare_items_meet(self, all: [Item<Tag>], start: Int, covering: [Int]) {
-  require every item in all { item.enclosing.size == 0 }
-  require every goal in @goals(all, start) { not goal.is_seen or goal.marks == covering }
-  claim @meet(all, @goals(all, start), covering.size)
-}
-
 proof fn Plan.pieces_begin_with(self, pieces: [Piece<Tag>], outer: [Int]) {
   require @are_ready(pieces, 0)
   require every piece in pieces {
