@@ -3,11 +3,16 @@
 ## Open questions
 - **Is a line break a block boundary?** Here it isn't, so a replacement may cross one, and removes it.
 - **May a range be empty?** Here it's refused, since it has no first character to take formatting
-  from. To insert text, replace a neighboring character with itself and the new text.
+  from. To insert text, replace a neighboring letter with itself and the new text. That can't fill an
+  empty block, and doing it to a stand-in or a line break would remove that element.
 - **Does a space outside a range have to stay visible?** Here it only has to stay in the tree.
   Deleting "b" from "a b c" leaves both spaces in the node, and a new view collapses them to "a c".
 - **Which comes first, the order of wrappers or having few of them?** Here it's the order. In
   `a<b>bc</b>d`, "bcd" gets one wrapper by itself, but three if "ab" is wrapped in the same call.
+- **May a replacement remove a stand-in that holds blocks?** Here it may, since its children are never
+  looked at. So replacing a figure's stand-in also removes its caption. It could be refused instead.
+- **Should depth, or how many ranges overlap, have a limit?** Here neither does, so extreme input can
+  use up the stack or the memory (README.md has the sizes). A limit would refuse it instead.
 
 ## Rules that must always hold
 1. The text is what a reader sees: spaces are collapsed, blocks are apart, and images have stand-ins.
@@ -25,8 +30,8 @@
   stays, and so does an emptied block.
 - Replacing a stand-in or a line break removes its element, with its children.
 - An element with an empty stand-in is hidden, so a replacement never removes it.
-- Wrapping splits only text. A range that enters or leaves an element gets a wrapper on each side of
-  its edge, and one that's just an element's text is wrapped inside that element.
+- Wrapping splits only text, at a wrapper's edge. A range that enters or leaves an element gets a
+  wrapper on each side of its edge, and one that's just an element's text is wrapped inside that element.
 - A node that can't be seen gets no wrapper of its own, and doesn't cut its neighbors' one in two.
   Wrapping just the newline between two blocks adds nothing.
 - Where wrappers nest, the range that starts first is outermost, then the longer one, then the one

@@ -61,6 +61,9 @@ A range counts bytes of the view's text, and leaves out its end. It has to have 
 characters, and for an edit it can't split a stand-in. Ranges may come in any order. If one can't be
 used, the whole call fails with a `Refusal { range, reason }`.
 
+Don't make a view inside `display_of`, since Stet can't then release your program. If a stand-in needs
+a view's text, work that out first and keep it in the tag.
+
 ## The text
 
 | Display | In the text |
@@ -91,13 +94,21 @@ These hold for every call that returns. They're proved for a tag type that can h
 - Each visible character gets one wrapper for each range that it's in, and no other. The range that
   starts first is outermost, then the longer one, then the one that's listed first.
 - Replacing removes the visible characters in its ranges. Every other visible character keeps its text
-  and its enclosing elements, and every block and hidden element is kept.
+  and its enclosing elements. Every block and hidden element is kept, unless it's inside a stand-in or
+  a line break that's replaced.
 - The new text is inside just the elements that enclosed the range's first character.
 - A replacement is refused if a block begins or ends between its first character and its last.
 - Every call refuses a range that's empty, is outside the text or splits a character, and an edit
   refuses one that splits a stand-in. `replace` also refuses ranges that overlap or have a newline
   between blocks, and `wrap` a tag that isn't inline. Nothing else is refused.
 - A refusal names one of the ranges that are at fault. For `wrap`, that's the first in the list.
+
+`View.new`, `origins`, `replace` and `wrap` are also proved to end, as long as `display_of` does.
+
+The rules about ranges go by the view's own record of which bytes belong to each stand-in, line break
+and boundary. That record is proved to be in document order, to lead to the right kind of node, and to
+have every boundary. That each of those has just its own bytes, and not the space before it, say, is
+only tested.
 
 ## What's only tested
 
@@ -109,15 +120,21 @@ These are tested by examples, and most also against a plain model on 3,000 rando
   what encloses each character, but not where one node ends and the next begins.
 - Wrappers never hold a block or split an element, neighbors share one, and what can't be seen gets
   none of its own. Whether one goes inside or around an element that it covers has only examples.
+- Wrapping splits text only where a wrapper begins or ends, joins none, and keeps empty nodes.
 - Which reason a refusal gives, and which of several bad ranges `replace` names. On 200 of the
   documents, each call is tried with every range in or just outside the text.
 - The answers of `tags_along`.
-- Calls end, and don't panic.
+- Calls don't panic, within the sizes below.
+- A program that imports the package can be released, even if its `display_of` might panic.
 
 That the spans to replace are in order and don't overlap in the tree is checked on every call.
 
 ## Size
 
-On 9 MB of text in a million nodes, with 200,000 ranges, each call takes under half a second. Wrapping
-slows with the square of how many ranges overlap at one place. Nesting has no limit but the stack: a
-native program handled 200,000 levels, and panicked at a million.
+On 9 MB of text in a million nodes, with 200,000 ranges, each call takes under half a second. Two things
+cost far more, and the package limits neither. If they come from outside, limit them yourself.
+- **Ranges that overlap.** The time and memory of `wrap` grow with how many ranges overlap, times the
+  number of nodes and ends of ranges that they cover. 10,000 ranges take 0.8 GB if each is inside the
+  last, and 3 GB and 5 s if each crosses all the others. 1,000 over the same 200,000 nodes take 1.6 GB.
+- **Depth.** A native program handled 150,000 levels, and `replace` ran out of stack and panicked at
+  200,000. Each origin has its whole path, so `origins` takes 2 GB for text on each of 20,000 levels.

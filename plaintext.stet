@@ -108,7 +108,8 @@ spec fn View.is_in_one_block(self, range: Range) -> Bool {
 // but not overlap. If one is refused, nothing is returned.
 //
 // The new text goes where the range's first character was, inside the same elements. An inline
-// element that's left with no children is removed. Hidden elements are always kept.
+// element that's left with no children is removed. Hidden elements are kept, but a stand-in or a
+// line break is removed with all that it holds.
 pub fn View.replace(self, replacements: [Replacement]) -> List<Node<Tag>> fails Refusal {
   claim if succeeds and splices_for(@layout, replacements) returns splices {
     identical(items(result, @styles, []), spliced(items(@nodes, @styles, []), 0, splices))
