@@ -1,34 +1,33 @@
 # Notes
 
 ## Open questions
-- **Is a line break a block boundary?** Here it isn't, so a replacement may cross one, and removes it.
-- **May a range be empty?** Here it's refused, since it has no first character to take formatting
-  from. To insert text, replace a neighboring letter with itself and the new text. That can't fill an
-  empty block, and doing it to a stand-in or a line break would remove that element.
-- **Does a space outside a range have to stay visible?** Here it only has to stay in the tree.
-  Deleting "b" from "a b c" leaves both spaces in the node, and a new view collapses them to "a c".
-- **Which comes first, the order of wrappers or having few of them?** Here it's the order. In
-  `a<b>bc</b>d`, "bcd" gets one wrapper by itself, but three if "ab" is wrapped in the same call.
-- **May a replacement remove a stand-in that holds blocks?** Here it may, since its children are never
-  looked at. So replacing a figure's stand-in also removes its caption. It could be refused instead.
-- **Should depth, or how many ranges overlap, have a limit?** Here neither does, so extreme input can
-  use up the stack or the memory (README.md has the sizes). A limit would refuse it instead.
+None.
 
 ## Rules that must always hold
 1. The text is what a reader sees: spaces are collapsed, blocks are apart, and images have stand-ins.
 2. Each character of the text leads back to the node that it came from.
-3. Characters outside my ranges keep their text and their enclosing elements.
+3. Characters outside my ranges keep their text and their enclosing elements. The one exception can't
+   be seen: it's the collapsed whitespace that an insertion would bring into view.
 4. Wrapping never changes the visible text.
 5. A replacement takes the formatting at its first character.
 6. A replacement that crosses a block boundary is refused, so my blocks are never merged or lost.
+7. Inserting words that have no whitespace gives exactly the old text, with each word at its point.
+8. Content arrives whole and once, inside just the elements that enclosed its range's first character
+   or its point's neighbor.
+9. No edit adds, splits, merges or loses a block of the text.
 
 ## Other rules
+- A line break isn't a block boundary, so a replacement may cross one, and removes it.
+- An empty range is refused, since it has no first character to take formatting from. Insert at a point.
+- A space outside a range has to stay in the tree, but needn't stay visible. Deleting "b" from "a b c"
+  leaves both spaces in the node, and a new view collapses them to "a c".
+- There's no limit on depth, or on how many ranges overlap.
 - A collapsed space comes from its first whitespace character, and has that one's formatting.
 - Replacing a space or a line break also removes the whitespace that collapsed into it.
 - New text goes into the tree as it's given, so a later view collapses its whitespace like any other.
 - A text node or an inline element that a replacement empties is removed. One that was already empty
   stays, and so does an emptied block.
-- Replacing a stand-in or a line break removes its element, with its children.
+- Replacing a stand-in or a line break removes its element, with its children, even if they're blocks.
 - An element with an empty stand-in is hidden, so a replacement never removes it.
 - Wrapping splits only text, at a wrapper's edge. A range that enters or leaves an element gets a
   wrapper on each side of its edge, and one that's just an element's text is wrapped inside that element.
@@ -37,5 +36,25 @@
 - Where wrappers nest, the range that starts first is outermost, then the longer one, then the one
   that's listed first. That holds at every character, so a wrapper goes inside an element that it
   covers if it has to nest in one that's there. A newline between blocks counts as part of its range.
+- The order of wrappers comes before having few of them. In `a<b>bc</b>d`, "bcd" gets one wrapper by
+  itself, but three if "ab" is wrapped in the same call.
 - If several ranges are bad, `replace` names the one that starts first, and `wrap` the one that's
   listed first. Of two that overlap, the bad one is the one that starts later, or else is listed later.
+
+### Edits with content
+- Content's nodes arrive exactly as given, even empty ones, and aren't joined to their neighbors. A text
+  node is split only where content goes in, leaving no empty halves. No element is split.
+- A range removes what replacing it does. With no content, it gives the tree that an empty text does.
+- If a point's neighbor is a space or a line break, the whitespace that collapsed into it on the point's
+  side is removed, even if the content can't be seen. A node that this empties goes too.
+- An insertion removes no other whitespace. What's between two line breaks collapsed into the first, and
+  what's beside a block's edge or an end of the document collapsed into nothing.
+- A point with no content changes nothing, but is refused as any other would be.
+- A point may be at either end of a replaced range, and overlaps it if it's strictly inside. If its
+  neighbor is replaced, the content still goes where that stood, in its elements.
+- At one offset, the order is: the range that ends there, points that use the left, points that use the
+  right, the range that starts there. That's the side used, not the side asked for. Ties go as listed.
+- Content with a block or a preformatted element is refused, at any depth. The children of hidden
+  elements, stand-ins and line breaks aren't looked at.
+- If several edits are bad, the refusal names the one that starts first, then the one that's listed
+  first. Within one edit, a bad range or point comes first, then bad content, then an overlap.
