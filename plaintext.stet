@@ -2,6 +2,7 @@
 
 pub module
 
+import ./src/editing
 import ./src/items { items, same_items_read_the_same }
 import ./src/layout { Layout, has_addresses }
 import ./src/marks { marks_for, nesting_order }
@@ -24,6 +25,8 @@ pub type Display = tree.Display
 pub type Range = runs.Range
 pub type Origin = origins.Origin
 pub type Replacement = replacing.Replacement
+pub type Edit<Tag: Owned> = editing.Edit<Tag>
+pub type Target = editing.Target
 pub type Refusal = refusals.Refusal
 pub type Reason = refusals.Reason
 
@@ -111,8 +114,8 @@ spec fn View.is_in_one_block(self, range: Range) -> Bool {
 // element that's left with no children is removed. Hidden elements are kept, but a stand-in or a
 // line break is removed with all that it holds.
 pub fn View.replace(self, replacements: [Replacement]) -> List<Node<Tag>> fails Refusal {
-  claim if succeeds and splices_for(@layout, replacements) returns splices {
-    identical(items(result, @styles, []), spliced(items(@nodes, @styles, []), 0, splices))
+  claim if succeeds and splices_for<Tag>(@layout, replacements) returns splices {
+    identical(items(result, @styles, []), spliced(items(@nodes, @styles, []), 0, splices, @styles))
   }
 
   // No block is merged, lost or moved, and nor is a hidden element.
@@ -131,7 +134,21 @@ pub fn View.replace(self, replacements: [Replacement]) -> List<Node<Tag>> fails 
     refusal.reason is :overlaps or refusal.reason == @refusal_to_replace(refusal.range)
   }
 
-  splicing.apply(@nodes, splices_for(@layout, replacements), @styles)
+  splicing.apply(@nodes, splices_for<Tag>(@layout, replacements), @styles)
+}
+
+// Why `apply` would refuse this edit on its own, or none if it wouldn't.
+pub fn View.refusal_to_apply(self, request: Edit<Tag>) -> Reason? {
+  editing.own_fault(@layout, request, @styles)
+}
+
+// Returns the document with each edit's content put in, exactly as it's given. The edits may come
+// in any order. If one is refused, nothing is returned.
+//
+// A range is removed as `replace` would remove it, and its content goes where its first character
+// was, inside the same elements.
+pub fn View.apply(self, edits: [Edit<Tag>]) -> List<Node<Tag>> fails Refusal {
+  splicing.apply(@nodes, editing.splices_for(@layout, edits, @styles), @styles)
 }
 
 // Why `wrap` would refuse this wrapping, or none if it wouldn't.

@@ -1,8 +1,9 @@
-// The rules for which ranges a caller may use. Each function returns the reason to refuse a range,
-// or none if there isn't one.
+// The rules for which ranges and content a caller may use. Each `to_` function returns the reason
+// to refuse one, or none if there isn't any.
 
 import ./layout { Layout }
 import ./runs { Range }
+import ./tree { Node, Styles }
 
 pub table Reason     | explanation: Str {
   out_of_bounds      | "isn't inside the text"
@@ -12,6 +13,7 @@ pub table Reason     | explanation: Str {
   crosses_block      | "crosses a block boundary"
   overlaps           | "overlaps another range"
   wrapper_not_inline | "can't be wrapped in an element that isn't inline"
+  block_in_content   | "can't take content that has a block"
 }
 
 // A range that the caller gave, and why it can't be used.
@@ -65,4 +67,21 @@ pub fn to_replace(layout: Layout, range: Range) -> Reason? {
 
   if to_edit(layout, range) is some(reason) { return reason }
   if layout.runs.has_boundary(range) { :crosses_block } else { none }
+}
+
+pub fn to_put_in<Tag: Owned>(content: [Node<Tag>], styles: Styles<Tag>) -> Reason? {
+  if has_block(content, styles) { :block_in_content } else { none }
+}
+
+fn has_block<Tag: Owned>(nodes: [Node<Tag>], styles: Styles<Tag>) -> Bool {
+  for node in nodes {
+    :element(tag, children) = node else continue
+    match styles.display_of(tag) {
+      :block | :preformatted => return true
+      :inline => if has_block(children, styles) { return true }
+      :line_break | :stand_in(_) | :hidden => {}
+    }
+  }
+
+  false
 }

@@ -3,6 +3,7 @@
 import ./layout { Layout }
 import ./refusals { Refusal }
 import ./runs { Range }
+import ./siblings { Filling }
 import ./splicing { Splice }
 
 // Asks for a range to be replaced with a text. An empty text deletes it.
@@ -30,7 +31,8 @@ pub spec fn is_fair(refusal: Refusal, layout: Layout, replacements: [Replacement
     }
 }
 
-pub fn splices_for(layout: Layout, replacements: [Replacement]) -> List<Splice> fails Refusal {
+pub fn splices_for<Tag: Owned>(layout: Layout, replacements: [Replacement]) -> List<Splice<Tag>>
+    fails Refusal {
   claim if succeeds { carry_out(result, in_order(replacements), layout) }
   claim if succeeds {
     every each in replacements { refusals.to_replace(layout, each.range) is none }
@@ -39,7 +41,7 @@ pub fn splices_for(layout: Layout, replacements: [Replacement]) -> List<Splice> 
   claim succeeds == is_good_batch(layout, replacements)
   claim if fails refusal { is_fair(refusal, layout, replacements) }
 
-  var splices = List<Splice>(), previous_end = 0
+  var splices = List<Splice<Tag>>(), previous_end = 0
   ordered = in_order(replacements)
   for done, replacement in ordered {
     invariant carry_out(splices, ordered[..done], layout)
@@ -58,11 +60,21 @@ pub fn splices_for(layout: Layout, replacements: [Replacement]) -> List<Splice> 
     prove if range.start < previous_end { starts_in_another(range, ordered) }
     if range.start < previous_end { fail Refusal { range, reason: :overlaps } }
     previous_end = range.end
-    at = layout.runs.span_of(range).start
-    splices.push(Splice { span: layout.runs.extent_of(range), at, text: replacement.text })
+    splices.push(splice_over<Tag>(layout, range, :text(replacement.text)))
   }
 
   splices
+}
+
+// The splice that removes a range, and puts a filling where its first character stood.
+pub fn splice_over<Tag: Owned>(
+  layout: Layout,
+  range: Range,
+  take filling: Filling<Tag>,
+) -> Splice<Tag> {
+  proved require refusals.is_replaceable(layout, range)
+
+  Splice { span: layout.runs.extent_of(range), at: layout.runs.span_of(range).start, filling }
 }
 
 fn in_order(replacements: [Replacement]) -> List<Replacement> {
@@ -74,15 +86,24 @@ fn in_order(replacements: [Replacement]) -> List<Replacement> {
 
 // Each splice puts its replacement's text at the range's first character, and removes the visible
 // characters that are in the range and no others.
-spec fn carry_out(splices: [Splice], replacements: [Replacement], layout: Layout) -> Bool {
+spec fn carry_out<Tag: Owned>(
+  splices: [Splice<Tag>],
+  replacements: [Replacement],
+  layout: Layout,
+) -> Bool {
   splices.size == replacements.size
     and every index, splice in splices { carries_out(splice, replacements[index], layout) }
 }
 
-spec fn carries_out(splice: Splice, replacement: Replacement, layout: Layout) -> Bool {
+spec fn carries_out<Tag: Owned>(
+  splice: Splice<Tag>,
+  replacement: Replacement,
+  layout: Layout,
+) -> Bool {
   range = replacement.range
   layout.runs.is_in_one_block(range)
-    and splice.text == replacement.text
+    and splice.filling is :text(text)
+    and text == replacement.text
     and splice.at == layout.runs.sources[range.start].position
     and every offset, source in layout.runs.sources {
       source.kind is :boundary
