@@ -7,6 +7,7 @@ import ./src/items { items, same_items_read_the_same }
 import ./src/layout { Layout, has_addresses }
 import ./src/marks { marks_for, nesting_order }
 import ./src/origins
+import ./src/points
 import ./src/reading { visible_text }
 import ./src/refusals
 import ./src/replacing { splices_for }
@@ -27,6 +28,7 @@ pub type Origin = origins.Origin
 pub type Replacement = replacing.Replacement
 pub type Edit<Tag: Owned> = editing.Edit<Tag>
 pub type Target = editing.Target
+pub type Side = points.Side
 pub type Refusal = refusals.Refusal
 pub type Reason = refusals.Reason
 
@@ -146,7 +148,8 @@ pub fn View.refusal_to_apply(self, request: Edit<Tag>) -> Reason? {
 // in any order. If one is refused, nothing is returned.
 //
 // A range is removed as `replace` would remove it, and its content goes where its first character
-// was, inside the same elements.
+// was, inside the same elements. A point's content goes directly beside its neighbor, inside the
+// elements that enclose that. A point may be at either end of a range, but not inside one.
 pub fn View.apply(self, edits: [Edit<Tag>]) -> List<Node<Tag>> fails Refusal {
   splicing.apply(@nodes, editing.splices_for(@layout, edits, @styles), @styles)
 }

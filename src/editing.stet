@@ -1,14 +1,15 @@
 // Turns edits, which refer to the text, into splices, which refer to the tree.
 
 import ./layout { Layout }
+import ./points { Side }
 import ./refusals { Reason, Refusal }
 import ./replacing
 import ./runs { Range }
 import ./splicing { Splice }
 import ./tree { Node, Styles }
 
-// A range to replace.
-pub type Target = range(Range)
+// A range to replace, or an offset to insert at.
+pub type Target = range(Range) | point(Int, Side)
 
 // Asks for some nodes to be put in the document. They can't be or hold a block.
 pub data Edit<Tag: Owned> { target: Target, content: List<Node<Tag>> }
@@ -16,6 +17,7 @@ pub data Edit<Tag: Owned> { target: Target, content: List<Node<Tag>> }
 fn Target.as_range(self) -> Range {
   match self {
     :range(range) => range
+    :point(offset, _) => Range { start: offset, end: offset }
   }
 }
 
@@ -23,6 +25,7 @@ fn Target.as_range(self) -> Range {
 pub fn own_fault<Tag: Owned>(layout: Layout, request: Edit<Tag>, styles: Styles<Tag>) -> Reason? {
   reason = match request.target {
     :range(range) => refusals.to_replace(layout, range)
+    :point(offset, _) => refusals.to_insert_at(layout, offset)
   }
 
   reason else refusals.to_put_in(request.content, styles)
@@ -35,7 +38,9 @@ pub fn splices_for<Tag: Owned + Copy>(
 ) -> List<Splice<Tag>> fails Refusal {
   check_batch(layout, edits, styles)
   var splices = edits.map(each => splice_for(layout, each))
-  splices.sort_by(splice => splice.at)
+
+  // The sort is stable, so points that tie stay as they were listed.
+  splices.sort_by(splice => (splice.at, Int(splice.placement)))
   splices
 }
 
@@ -45,8 +50,10 @@ fn check_batch<Tag: Owned>(layout: Layout, edits: [Edit<Tag>], styles: Styles<Ta
   for index in checking_order(edits) {
     range = edits[index].target.as_range()
     if own_fault(layout, edits[index], styles) is some(reason) { fail Refusal { range, reason } }
+    is_point = edits[index].target is :point(_, _)
+    if is_point and range.start == replaced.start { continue }
     if range.start < replaced.end { fail Refusal { range, reason: :overlaps } }
-    replaced = range
+    if not is_point { replaced = range }
   }
 }
 
@@ -59,5 +66,6 @@ fn checking_order<Tag: Owned>(edits: [Edit<Tag>]) -> List<Int> {
 fn splice_for<Tag: Owned + Copy>(layout: Layout, request: Edit<Tag>) -> Splice<Tag> {
   match request.target {
     :range(range) => replacing.splice_over<Tag>(layout, range, :nodes(request.content))
+    :point(offset, side) => points.splice_at(layout.runs, offset, side, request.content)
   }
 }

@@ -1,5 +1,5 @@
-// The rules for which ranges and content a caller may use. Each `to_` function returns the reason
-// to refuse one, or none if there isn't any.
+// The rules for which ranges, points and content a caller may use. Each `to_` function returns the
+// reason to refuse one, or none if there isn't any.
 
 import ./layout { Layout }
 import ./runs { Range }
@@ -67,6 +67,15 @@ pub fn to_replace(layout: Layout, range: Range) -> Reason? {
 
   if to_edit(layout, range) is some(reason) { return reason }
   if layout.runs.has_boundary(range) { :crosses_block } else { none }
+}
+
+pub fn to_insert_at(layout: Layout, offset: Int) -> Reason? {
+  text = layout.text
+  if not 0 <= offset <= text.size { return :out_of_bounds }
+  if text.is_empty() { return :empty }
+  if not text.is_boundary(offset) { return :splits_character }
+  if offset < text.size and layout.runs.unit_at(offset).start < offset { return :splits_stand_in }
+  none
 }
 
 pub fn to_put_in<Tag: Owned>(content: [Node<Tag>], styles: Styles<Tag>) -> Reason? {

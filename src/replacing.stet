@@ -74,7 +74,8 @@ pub fn splice_over<Tag: Owned>(
 ) -> Splice<Tag> {
   proved require refusals.is_replaceable(layout, range)
 
-  Splice { span: layout.runs.extent_of(range), at: layout.runs.span_of(range).start, filling }
+  at = layout.runs.span_of(range).start
+  Splice { span: layout.runs.extent_of(range), at, placement: :instead, filling }
 }
 
 fn in_order(replacements: [Replacement]) -> List<Replacement> {

@@ -182,6 +182,13 @@ pub spec fn Runs.is_whole(self, range: Range) -> Bool {
   @covers(range) and not @is_inside_element(range.start) and not @is_inside_element(range.end)
 }
 
+// The bytes that share a position with this one: all of its element's, or else just itself.
+pub fn Runs.unit_at(self, offset: Int) -> Range {
+  byte = Range { start: offset, end: offset + 1 }
+  run = @overlapping(byte)[0]
+  if run.kind is :element { run.range } else { byte }
+}
+
 // The span has each visible character that's in the range, and no other.
 pub spec fn Runs.is_span_of(self, span: Span, range: Range) -> Bool {
   every offset, source in @sources {

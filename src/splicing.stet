@@ -1,4 +1,4 @@
-// Rebuilds a tree with some spans of it replaced by text or nodes.
+// Rebuilds a tree with some spans of it removed, and text or nodes put in.
 
 part proofs/splicing
 
@@ -6,10 +6,13 @@ import ./items { Item, bare, between_edges, inside, items, items_of, text_items 
 import ./siblings { Filling, Siblings }
 import ./tree { Node, Span, Styles }
 
-// Removes a span, and puts a filling at the position `at` inside it. That's the span's first
-// visible position, which comes after its start if it begins with the whitespace before a line
-// break.
-pub data Splice<Tag: Owned> { span: Span, at: Int, filling: Filling<Tag> }
+// Removes a span, which may be empty, and puts a filling before, after or instead of what's at the
+// position `at`, inside the same elements. A span may begin before `at`, if it has the whitespace
+// before a line break.
+pub data Splice<Tag: Owned> { span: Span, at: Int, placement: Placement, filling: Filling<Tag> }
+
+// At one position, fillings go in this order.
+pub type Placement = before | instead | after
 
 // What the splices should make of some items, the first of which is at the position `start`.
 pub spec fn spliced<Tag: Owned>(
@@ -23,8 +26,7 @@ pub spec fn spliced<Tag: Owned>(
     + outcome(last, start + all.size - 1, splices, styles)
 }
 
-// An item outside every span stays as it is. A filling is enclosed as the item that it replaces
-// was.
+// An item outside every span stays as it is. A filling is enclosed as the item at its position was.
 spec fn outcome<Tag: Owned>(
   item: Item<Tag>,
   position: Int,
@@ -32,11 +34,30 @@ spec fn outcome<Tag: Owned>(
   styles: Styles<Tag>,
 ) -> [Item<Tag>] {
   if is_permanent(item) { return [item] }
-  splice =
-    splices.first_where(each => each.span.start <= position < each.span.end) else return [item]
-  if position != splice.at { return [] }
-  splice.filling.all_items(styles)
-    .map(new => Item { content: new.content, enclosing: new.enclosing + item.enclosing })
+  kept: [Item<Tag>] = if is_removed(position, splices) { [] } else { [item] }
+  within(item.enclosing, fillings(placed_at(position, false, splices), styles))
+    + kept
+    + within(item.enclosing, fillings(placed_at(position, true, splices), styles))
+}
+
+spec fn is_removed<Tag: Owned>(position: Int, splices: [Splice<Tag>]) -> Bool {
+  any splice in splices { splice.span.has(position) }
+}
+
+spec fn placed_at<Tag: Owned>(
+  position: Int,
+  is_after: Bool,
+  splices: [Splice<Tag>],
+) -> [Splice<Tag>] {
+  splices.filter(splice => splice.at == position and (splice.placement is :after) == is_after)
+}
+
+spec fn fillings<Tag: Owned>(splices: [Splice<Tag>], styles: Styles<Tag>) -> [Item<Tag>] {
+  splices.flat_map(splice => splice.filling.all_items(styles))
+}
+
+spec fn within<Tag: Owned>(enclosing: [Tag], inner: [Item<Tag>]) -> [Item<Tag>] {
+  inner.map(item => Item { content: item.content, enclosing: item.enclosing + enclosing })
 }
 
 spec fn is_permanent<Tag: Owned>(item: Item<Tag>) -> Bool {
@@ -53,10 +74,8 @@ pub fn apply<Tag: Owned + Copy>(
   splices: [Splice<Tag>],
   styles: Styles<Tag>,
 ) -> List<Node<Tag>> {
-  require every splice in splices { 0 <= splice.span.start <= splice.at < splice.span.end }
-  require every index in 1..splices.size {
-    splices[index - 1].span.end <= splices[index].span.start
-  }
+  require every splice in splices { splice.is_sound() }
+  require every index in 1..splices.size { splices[index - 1].may_precede(splices[index]) }
 
   claim identical(items(result, styles, []), spliced(items(nodes, styles, []), 0, splices, styles))
   claim if splices.all(splice => splice.filling is :text(_)) {
@@ -69,42 +88,63 @@ pub fn apply<Tag: Owned + Copy>(
   splice_nodes(nodes, splices, edit cursor, styles)
 }
 
-// What becomes of one position. One that's replaced has the index of its splice.
-type Fate = kept | replaced(Int) | removed
-
-// `done` counts the splices that lie wholly before the position.
-type Cursor { position: Int = 0, done: Int = 0 }
-
-spec fn is_ordered<Tag: Owned>(splices: [Splice<Tag>]) -> Bool {
-  every later, splice in splices {
-    splice.span.start < splice.span.end
-      and every earlier in 0..later { splices[earlier].span.end <= splice.span.start }
-  }
+fn Splice.is_sound(self) -> Bool {
+  0 <= @at and (@placement is not :instead or 0 <= @span.start <= @at < @span.end)
 }
+
+// An insertion may remove whitespace that another splice does too. Replacements never overlap.
+fn Splice.may_precede(self, next: Splice<Tag>) -> Bool {
+  are_replacements = @placement is :instead and next.placement is :instead
+  @slot() <= next.slot()
+    and (if are_replacements { @span.end } else { @span.start }) <= next.span.start
+}
+
+// Each position has two slots for fillings, one on each side of what's there.
+fn Splice.slot(self) -> Int {
+  2 * @at + if @placement is :after { 1 } else { 0 }
+}
+
+// The first `filled` splices have had their slots passed, and the first `done` their spans.
+type Cursor { position: Int = 0, filled: Int = 0, done: Int = 0 }
 
 spec fn Cursor.follows<Tag: Owned>(self, splices: [Splice<Tag>]) -> Bool {
-  is_ordered(splices)
-    and 0 <= @done <= splices.size
-    and every index, splice in splices { (index < @done) == (splice.span.end <= @position) }
+  0 <= @done <= splices.size
 }
 
-fn Cursor.advance<Tag: Owned>(edit self, splices: [Splice<Tag>]) -> Fate {
-  proved require @follows(splices)
-  claim @follows(splices) and @position == old @position + 1
-  claim match splices.first_where(each => each.span.start <= old @position < each.span.end) {
-    none => result is :kept
-    some(found) if found.at == old @position =>
-      result is :replaced(index) and identical(splices.get(index), found)
-    some(_) => result is :removed
+// What becomes of one position, and the splices whose fillings go on each side of it.
+type Fate<Tag: Owned> { before: [Splice<Tag>], is_kept: Bool, after: [Splice<Tag>] }
+
+fn Cursor.advance<Tag: Owned>(edit self, splices: [Splice<Tag>]) -> Fate<Tag> {
+  while splices.get(@done) is some(splice) and splice.span.end <= @position { @done += 1 }
+  is_in_span = splices.get(@done) is some(next) and next.span.start <= @position
+  before = @pass_slot(false, splices)
+  after = @pass_slot(true, splices)
+  @position += 1
+  Fate { before, is_kept: not is_in_span, after }
+}
+
+fn Cursor.pass_slot<Tag: Owned>(
+  edit self,
+  is_after: Bool,
+  splices: [Splice<Tag>],
+) -> [Splice<Tag>] {
+  first = @filled
+  while splices.get(@filled) is some(splice)
+      and splice.at == @position
+      and (splice.placement is :after) == is_after {
+    @filled += 1
   }
 
-  position = @position
-  @position += 1
-  index = @done
-  splice = splices.get(index) else return :kept
-  if position < splice.span.start { return :kept }
-  if @position == splice.span.end { @done += 1 }
-  if position == splice.at { :replaced(index) } else { :removed }
+  splices[first..@filled]
+}
+
+// Passes up to `limit` positions that no splice touches, and returns how many.
+fn Cursor.skip<Tag: Owned>(edit self, limit: Int, splices: [Splice<Tag>]) -> Int {
+  var count = limit
+  if splices.get(@filled) is some(next) { count = min(count, next.at - @position) }
+  if splices.get(@done) is some(next) { count = min(count, max(next.span.start - @position, 0)) }
+  @position += count
+  count
 }
 
 fn splice_nodes<Tag: Owned + Copy>(
@@ -190,10 +230,12 @@ fn splice_node<Tag: Owned + Copy>(
         _ = cursor.advance(splices)
         rebuilt.nodes.push(node)
       }
-      :line_break | :stand_in(_) => match cursor.advance(splices) {
-        :kept => rebuilt.nodes.push(node)
-        :replaced(index) => rebuilt.add(splices[index].filling)
-        :removed => {}
+      :line_break | :stand_in(_) => {
+        fate = cursor.advance(splices)
+        add_fillings(edit rebuilt, fate.before)
+        rebuilt.end_text()
+        if fate.is_kept { rebuilt.nodes.push(node) }
+        add_fillings(edit rebuilt, fate.after)
       }
     }
   }
@@ -218,20 +260,20 @@ fn splice_text<Tag: Owned + Copy>(
   }
 
   rebuilt.bytes.reserve(text.size)
-  for at, byte in text {
-    invariant cursor.follows(splices) and cursor.position == (old cursor).position + at
-    invariant every styles: Styles<Tag> {
-      identical(
-        rebuilt.all_items(styles),
-        (old rebuilt).all_items(styles)
-          + spliced(text_items<Tag>(text[..at]), (old cursor).position, splices, styles),
-      )
-    }
-
-    match cursor.advance(splices) {
-      :kept => rebuilt.bytes.push(byte)
-      :replaced(index) => rebuilt.add(splices[index].filling)
-      :removed => {}
-    }
+  var done = 0
+  while done < text.size {
+    untouched = cursor.skip(text.size - done, splices)
+    rebuilt.bytes.extend(text[done..done + untouched])
+    done += untouched
+    if done == text.size { return }
+    fate = cursor.advance(splices)
+    add_fillings(edit rebuilt, fate.before)
+    if fate.is_kept { rebuilt.bytes.push(text[done]) }
+    add_fillings(edit rebuilt, fate.after)
+    done += 1
   }
+}
+
+fn add_fillings<Tag: Owned + Copy>(edit rebuilt: Siblings<Tag>, splices: [Splice<Tag>]) {
+  for splice in splices { rebuilt.add(splice.filling) }
 }

@@ -1,0 +1,38 @@
+// Finds where in the tree a point of the text is.
+
+import ./runs { Range, Runs }
+import ./splicing { Splice }
+import ./tree { Node, Span }
+
+// Picks a point's neighbor: the character, line break or stand-in just before it, or just after it.
+// If that side has an end of the text or the newline between blocks, the other side is used.
+pub type Side = left | right
+
+// The splice that puts content beside a point's neighbor. It removes the whitespace that collapsed
+// into the neighbor on that side, which the content would bring into view.
+pub fn splice_at<Tag: Owned>(
+  runs: Runs,
+  offset: Int,
+  side: Side,
+  take content: List<Node<Tag>>,
+) -> Splice<Tag> {
+  is_left = uses_left(runs, offset, side)
+  neighbor = runs.unit_at(if is_left { offset - 1 } else { offset })
+  at = runs.span_of(neighbor).start
+  var span = runs.extent_of(neighbor)
+  if is_left { span.start = at + 1 } else { span.end = at }
+  if content.is_empty() { span.end = span.start }
+  Splice { span, at, placement: if is_left { :after } else { :before }, filling: :nodes(content) }
+}
+
+fn uses_left(runs: Runs, offset: Int, side: Side) -> Bool {
+  match side {
+    :left => can_be_neighbor(runs, offset - 1)
+    :right => not can_be_neighbor(runs, offset)
+  }
+}
+
+// A byte that's outside the text is in no run.
+fn can_be_neighbor(runs: Runs, offset: Int) -> Bool {
+  runs.overlapping(Range { start: offset, end: offset + 1 }).any(run => run.kind is not :boundary)
+}
