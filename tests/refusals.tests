@@ -1,6 +1,6 @@
 // Which ranges each call refuses, why, and which range of a batch it names.
 
-import plaintext { Range, Reason, Refusal, Replacement, View, Wrapping }
+import plaintext { Edit, Node, Range, Reason, Refusal, Replacement, Side, Target, View, Wrapping }
 import random
 import ./markup { view_of }
 import ./model { Glyph, Tag }
@@ -169,5 +169,74 @@ test "wrap names the range of a random batch that the model does" {
     }
 
     expect faults.is_empty()
+  })
+}
+
+fn apply_refusal(view: View<Tag>, edits: [Edit<Tag>]) -> Refusal? {
+  _ = view.apply(edits) catch refusal { return refusal }
+  none
+}
+
+fn Offsets.target_reason(self, target: Target) -> Reason? {
+  match target {
+    :range(asked) => @reason(:replace, asked)
+    :point(offset, _) if offset < 0 or offset > @size => :out_of_bounds
+    :point(_, _) if @size == 0 => :empty
+    :point(offset, _) if not @characters.has(offset) => :splits_character
+    :point(offset, _) if not @glyphs.has(offset) => :splits_stand_in
+    :point(_, _) => none
+  }
+}
+
+test "every edit in or near a text is accepted or refused as the model says" {
+  first_samples(200, sample => {
+    offsets = offsets_of(sample.glyphs)
+    for start in -1..=offsets.size + 1 {
+      ranges = List.filled_by(offsets.size + 3, end => Target.range(range(start, end - 1)))
+      for target in ranges + Side.all.map(side => Target.point(start, side)) {
+        request = Edit<Tag> { target, content: [:text("x")] }
+        expect sample.view.refusal_to_apply(request) == offsets.target_reason(target)
+        expect apply_refusal(sample.view, [request])?.reason == offsets.target_reason(target)
+      }
+    }
+  })
+}
+
+test "apply names the edit of a random batch that the model does" {
+  var rng = random.new(3)
+  block = Node<Tag>.element(bold, [:element(Tag { kind: :paragraph, id: -2 }, [])])
+  each_sample(sample => {
+    offsets = offsets_of(sample.glyphs)
+    ranges = with_strays(sample.picks.map(pick => pick.range), offsets.size, edit rng)
+    var targets = ranges.map(asked => Target.range(asked))
+    for asked in ranges {
+      targets.push(:point(asked.start + rng.below(3), Side.all[rng.below(2)]))
+    }
+
+    rng.shuffle(edit targets)
+
+    var edits = List<Edit<Tag>>(), faults = List<Refusal>()
+    for index, target in targets {
+      has_block = rng.below(8) == 0
+      edits.push(Edit { target, content: if has_block { [block] } else { [] } })
+      asked = match target {
+        :range(replaced) => replaced
+        :point(offset, _) => range(offset, offset)
+      }
+
+      shares_start =
+        targets[..index].any(each => each is :range(other) and other.start == asked.start)
+      overlaps = ranges.any(other => other.start < asked.start < other.end)
+        or (target is :range(_) and shares_start)
+      if offsets.target_reason(target) is some(reason) {
+        faults.push(Refusal { range: asked, reason })
+      } else if has_block {
+        faults.push(Refusal { range: asked, reason: :block_in_content })
+      } else if overlaps {
+        faults.push(Refusal { range: asked, reason: :overlaps })
+      }
+    }
+
+    expect apply_refusal(sample.view, edits) == faults.min_by(fault => fault.range.start)
   })
 }
