@@ -115,8 +115,7 @@ spec fn Cursor.follows<Tag: Owned>(self, splices: [Splice<Tag>]) -> Bool {
 type Fate<Tag: Owned> { before: [Splice<Tag>], is_kept: Bool, after: [Splice<Tag>] }
 
 fn Cursor.advance<Tag: Owned>(edit self, splices: [Splice<Tag>]) -> Fate<Tag> {
-  while splices.get(@done) is some(splice) and splice.span.end <= @position { @done += 1 }
-  is_in_span = splices.get(@done) is some(next) and next.span.start <= @position
+  is_in_span = @next_span(splices) is some(span) and span.start <= @position
   before = @pass_slot(false, splices)
   after = @pass_slot(true, splices)
   @position += 1
@@ -138,13 +137,27 @@ fn Cursor.pass_slot<Tag: Owned>(
   splices[first..@filled]
 }
 
-// Passes up to `limit` positions that no splice touches, and returns how many.
-fn Cursor.skip<Tag: Owned>(edit self, limit: Int, splices: [Splice<Tag>]) -> Int {
-  var count = limit
-  if splices.get(@filled) is some(next) { count = min(count, next.at - @position) }
-  if splices.get(@done) is some(next) { count = min(count, max(next.span.start - @position, 0)) }
-  @position += count
-  count
+// The first span that doesn't lie wholly before the position.
+fn Cursor.next_span<Tag: Owned>(edit self, splices: [Splice<Tag>]) -> Span? {
+  while splices.get(@done) is some(splice) and splice.span.end <= @position { @done += 1 }
+  splices.get(@done)?.span
+}
+
+// Some positions that get no filling, and are all kept or all removed.
+type Stretch { size: Int, is_kept: Bool }
+
+// Passes a stretch of up to `limit` positions, which may be empty.
+fn Cursor.pass_stretch<Tag: Owned>(edit self, limit: Int, splices: [Splice<Tag>]) -> Stretch {
+  var size = limit, is_kept = true
+  if splices.get(@filled) is some(next) { size = min(size, next.at - @position) }
+  if @next_span(splices) is some(span) {
+    is_kept = @position < span.start
+    edge = if is_kept { span.start } else { span.end }
+    size = min(size, edge - @position)
+  }
+
+  @position += size
+  Stretch { size, is_kept }
 }
 
 fn splice_nodes<Tag: Owned + Copy>(
@@ -262,10 +275,11 @@ fn splice_text<Tag: Owned + Copy>(
   rebuilt.bytes.reserve(text.size)
   var done = 0
   while done < text.size {
-    untouched = cursor.skip(text.size - done, splices)
-    rebuilt.bytes.extend(text[done..done + untouched])
-    done += untouched
-    if done == text.size { return }
+    stretch = cursor.pass_stretch(text.size - done, splices)
+    if stretch.is_kept { rebuilt.bytes.extend(text[done..done + stretch.size]) }
+    done += stretch.size
+    if stretch.size > 0 { continue }
+
     fate = cursor.advance(splices)
     add_fillings(edit rebuilt, fate.before)
     if fate.is_kept { rebuilt.bytes.push(text[done]) }
