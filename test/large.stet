@@ -1,7 +1,7 @@
 // Runs each call on documents that are long, wide or deep, with an edit in every part of them. Work
 // that grew with the square of the size wouldn't finish. Then wraps ranges that all overlap.
 
-import plaintext { Display, Node, Range, Replacement, View, Wrapping }
+import plaintext { Display, Edit, Node, Range, Replacement, Side, View, Wrapping }
 import tasks
 
 type Tag = paragraph | bold
@@ -54,6 +54,33 @@ fn exercise(document: Str, take nodes: List<Node<Tag>>, count: Int) {
 
   if View<Tag>.new(wrapped, display_of).text() != view.text() {
     fail WrongAnswer { document, call: "wrap" }
+  }
+
+  edits = ranges.reversed().flat_map(
+    range => [
+      Edit<Tag> { target: :point(range.end + 1, :left), content: [:text("old ")] },
+      Edit<Tag> { target: :range(range), content: [:element(:bold, [:text("red")])] },
+    ].list()
+  )
+
+  applied = timed("{document}: apply", () => view.apply(edits))
+  if View<Tag>.new(applied, display_of).text() != view.text().replace("quick brown", "red old") {
+    fail WrongAnswer { document, call: "apply" }
+  }
+}
+
+// Every point on the left removes the same long run of whitespace.
+fn insert_at_one_point(count: Int) {
+  view = View<Tag>.new([:text("a{" ".repeat(count)}b")], display_of)
+  edits = List.filled_by(count, at => Edit<Tag> {
+    target: :point(2, Side.all[at % 2]),
+    content: [:text("{at % 2}")],
+  })
+
+  applied = timed("one point: apply", () => view.apply(edits))
+  expected = "a {"0".repeat(count / 2)}{"1".repeat(count / 2)}b"
+  if View<Tag>.new(applied, display_of).text() != expected {
+    fail WrongAnswer { document: "one point", call: "apply" }
   }
 }
 
@@ -112,6 +139,7 @@ fn main() {
   }
 
   exercise("deep", nested, deepest)
+  insert_at_one_point(200_000)
 
   letters: List<Node<Tag>> = [:text("a".repeat(10_000))]
   wrap_nested("same middle", letters, shrinking(5000, 10_000, 1, 1))
