@@ -21,8 +21,17 @@ fn Target.as_range(self) -> Range {
   }
 }
 
+spec fn is_usable(target: Target, layout: Layout) -> Bool {
+  match target {
+    :range(range) => refusals.is_replaceable(layout, range)
+    :point(offset, _) => refusals.is_point(layout, offset)
+  }
+}
+
 // Why the edit would be refused if it were the only one.
 pub fn own_fault<Tag: Owned>(layout: Layout, request: Edit<Tag>, styles: Styles<Tag>) -> Reason? {
+  claim if result is none { is_usable(request.target, layout) }
+
   reason = match request.target {
     :range(range) => refusals.to_replace(layout, range)
     :point(offset, _) => refusals.to_insert_at(layout, offset)
@@ -46,8 +55,15 @@ pub fn splices_for<Tag: Owned + Copy>(
 
 // Refuses the bad edit that starts first, and then the one that's listed first.
 fn check_batch<Tag: Owned>(layout: Layout, edits: [Edit<Tag>], styles: Styles<Tag>) fails Refusal {
+  claim if succeeds {
+    every each in edits { is_usable(each.target, layout) }
+  }
+
   var replaced = Range { start: 0, end: 0 }
-  for index in checking_order(edits) {
+  order = checking_order(edits)
+  for done, index in order {
+    invariant every passed in order[..done] { is_usable(edits[passed].target, layout) }
+
     range = edits[index].target.as_range()
     if own_fault(layout, edits[index], styles) is some(reason) { fail Refusal { range, reason } }
     is_point = edits[index].target is :point(_, _)
@@ -58,12 +74,18 @@ fn check_batch<Tag: Owned>(layout: Layout, edits: [Edit<Tag>], styles: Styles<Ta
 }
 
 fn checking_order<Tag: Owned>(edits: [Edit<Tag>]) -> List<Int> {
+  claim is_permutation(result, range_list(0, edits.size))
+  claim every index in result { 0 <= index < edits.size }
+  claim every index in 0..edits.size { result.has(index) }
+
   var order = List<Int>.filled_by(edits.size, index => index)
   order.sort_by(index => edits[index].target.as_range().start)
   order
 }
 
 fn splice_for<Tag: Owned + Copy>(layout: Layout, request: Edit<Tag>) -> Splice<Tag> {
+  proved require is_usable(request.target, layout)
+
   match request.target {
     :range(range) => replacing.splice_over<Tag>(layout, range, :nodes(request.content))
     :point(offset, side) => points.splice_at(layout.runs, offset, side, request.content)

@@ -13,6 +13,7 @@ import ./tree { Node, Span, Styles }
 
 pub type Layout { pub readonly text: Text, pub readonly runs: Runs, pub readonly places: Places }
   claim @runs.sources.size == @text.size
+  claim @runs.has_lone_boundaries()  // So each point has a neighbor on one side or the other.
 
 pub fn Layout.new<Tag: Owned>(nodes: [Node<Tag>], styles: Styles<Tag>) -> Layout {
   claim result.text == visible_text(nodes, styles)
@@ -86,6 +87,7 @@ spec fn Writer.is_sound(self) -> Bool {
   is_traced(@bytes, @runs.sources, @passed)
     and @runs.reach() <= @position
     and @position == @passed.size
+    and @runs.has_lone_boundaries()
     and @has_true_gap()
 }
 

@@ -16,6 +16,8 @@ pub fn splice_at<Tag: Owned>(
   side: Side,
   take content: List<Node<Tag>>,
 ) -> Splice<Tag> {
+  proved require runs.has_point(offset) and runs.has_lone_boundaries()
+
   is_left = uses_left(runs, offset, side)
   neighbor = runs.unit_at(if is_left { offset - 1 } else { offset })
   at = runs.span_of(neighbor).start
@@ -34,5 +36,7 @@ fn uses_left(runs: Runs, offset: Int, side: Side) -> Bool {
 
 // A byte that's outside the text is in no run.
 fn can_be_neighbor(runs: Runs, offset: Int) -> Bool {
+  claim result == runs.is_from_node(offset)
+
   runs.overlapping(Range { start: offset, end: offset + 1 }).any(run => run.kind is not :boundary)
 }

@@ -42,6 +42,10 @@ pub spec fn is_replaceable(layout: Layout, range: Range) -> Bool {
   is_editable(layout, range) and layout.runs.is_in_one_block(range)
 }
 
+pub spec fn is_point(layout: Layout, offset: Int) -> Bool {
+  layout.runs.has_point(offset) and layout.text.is_boundary(offset)
+}
+
 pub fn to_read(layout: Layout, range: Range) -> Reason? {
   claim (result is none) == is_readable(layout, range)
 
@@ -70,6 +74,8 @@ pub fn to_replace(layout: Layout, range: Range) -> Reason? {
 }
 
 pub fn to_insert_at(layout: Layout, offset: Int) -> Reason? {
+  claim (result is none) == is_point(layout, offset)
+
   text = layout.text
   if not 0 <= offset <= text.size { return :out_of_bounds }
   if text.is_empty() { return :empty }

@@ -127,6 +127,17 @@ pub spec fn Runs.is_in_one_block(self, range: Range) -> Bool {
     and every offset in range.start..range.end { @sources[offset].kind is not :boundary }
 }
 
+// The text has a byte at this offset, and it isn't a boundary.
+pub spec fn Runs.is_from_node(self, offset: Int) -> Bool {
+  0 <= offset < @sources.size and @sources[offset].kind is not :boundary
+}
+
+pub spec fn Runs.has_lone_boundaries(self) -> Bool {
+  every offset, source in @sources {
+    if source.kind is :boundary { @is_from_node(offset - 1) and @is_from_node(offset + 1) }
+  }
+}
+
 pub fn Runs.has_boundary(self, range: Range) -> Bool {
   claim if @covers(range) { result == not @is_in_one_block(range) }
 
@@ -182,8 +193,25 @@ pub spec fn Runs.is_whole(self, range: Range) -> Bool {
   @covers(range) and not @is_inside_element(range.start) and not @is_inside_element(range.end)
 }
 
+pub spec fn Runs.has_point(self, offset: Int) -> Bool {
+  @sources.size > 0 and 0 <= offset <= @sources.size and not @is_inside_element(offset)
+}
+
 // The bytes that share a position with this one: all of its element's, or else just itself.
 pub fn Runs.unit_at(self, offset: Int) -> Range {
+  proved require 0 <= offset < @sources.size
+  claim result.start <= offset < result.end and @is_whole(result)
+  claim (result.start < offset) == @is_inside_element(offset)
+  claim every other in result.start..result.end { @sources[other] == @sources[offset] }
+
+  spec index = @index_of(offset, @all.size)
+  prove every edge in @all[index].range.start..=@all[index].range.end {
+    @is_inside_element(edge)
+      == (@all[index].kind is :element and @all[index].range.start < edge < @all[index].range.end)
+  } by {
+    @elements_are_whole_runs(index, edge)
+  }
+
   byte = Range { start: offset, end: offset + 1 }
   run = @overlapping(byte)[0]
   if run.kind is :element { run.range } else { byte }

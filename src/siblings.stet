@@ -21,6 +21,10 @@ pub spec fn Siblings.all_items(self, styles: Styles<Tag>) -> [Item<Tag>] {
 }
 
 pub fn Siblings.add(edit self, filling: Filling<Tag>) {
+  claim every styles: Styles<Tag> {
+    identical(@all_items(styles), (old self).all_items(styles) + filling.all_items(styles))
+  }
+
   match filling {
     :text(text) => @bytes.extend(text)
     :nodes([]) => {}  // Text is only split where something goes in.
@@ -33,6 +37,9 @@ pub fn Siblings.add(edit self, filling: Filling<Tag>) {
 
 // Ends the text node that's being written, and drops it if it's empty.
 pub fn Siblings.end_text(edit self) {
+  claim @bytes.is_empty()
+  claim every styles: Styles<Tag> { identical(@all_items(styles), (old self).all_items(styles)) }
+
   if @bytes.is_empty() { return }
   text = replace(edit @bytes, []).into_text() else panic("a splice keeps characters whole")
   @nodes.push(:text(text))

@@ -49,7 +49,11 @@ spec fn placed_at<Tag: Owned>(
   is_after: Bool,
   splices: [Splice<Tag>],
 ) -> [Splice<Tag>] {
-  splices.filter(splice => splice.at == position and (splice.placement is :after) == is_after)
+  splices.filter(splice => splice.is_placed_at(position, is_after))
+}
+
+spec fn Splice.is_placed_at(self, position: Int, is_after: Bool) -> Bool {
+  @at == position and (@placement is :after) == is_after
 }
 
 spec fn fillings<Tag: Owned>(splices: [Splice<Tag>], styles: Styles<Tag>) -> [Item<Tag>] {
@@ -95,26 +99,42 @@ fn Splice.is_sound(self) -> Bool {
 // An insertion may remove whitespace that another splice does too. Replacements never overlap.
 fn Splice.may_precede(self, next: Splice<Tag>) -> Bool {
   are_replacements = @placement is :instead and next.placement is :instead
-  @slot() <= next.slot()
-    and (if are_replacements { @span.end } else { @span.start }) <= next.span.start
+  @is_in_order_with(next) and not (are_replacements and next.span.start < @span.end)
 }
 
-// Each position has two slots for fillings, one on each side of what's there.
-fn Splice.slot(self) -> Int {
-  2 * @at + if @placement is :after { 1 } else { 0 }
+// Neither its span nor its filling comes after the next one's.
+fn Splice.is_in_order_with(self, next: Splice<Tag>) -> Bool {
+  if @at == next.at and @placement is :after and next.placement is not :after { return false }
+  @at <= next.at and @span.start <= next.span.start
 }
 
-// The first `filled` splices have had their slots passed, and the first `done` their spans.
+// The first `filled` splices have had their fillings passed, and the first `done` their spans.
 type Cursor { position: Int = 0, filled: Int = 0, done: Int = 0 }
 
+spec fn is_ordered<Tag: Owned>(splices: [Splice<Tag>]) -> Bool {
+  every later, splice in splices {
+    every earlier in 0..later { splices[earlier].is_in_order_with(splice) }
+  }
+}
+
 spec fn Cursor.follows<Tag: Owned>(self, splices: [Splice<Tag>]) -> Bool {
-  0 <= @done <= splices.size
+  is_ordered(splices)
+    and 0 <= @done <= splices.size
+    and 0 <= @filled <= splices.size
+    and (every index in 0..@done { splices[index].span.end <= @position })
+    and every index, splice in splices { (index < @filled) == (splice.at < @position) }
 }
 
 // What becomes of one position, and the splices whose fillings go on each side of it.
 type Fate<Tag: Owned> { before: [Splice<Tag>], is_kept: Bool, after: [Splice<Tag>] }
 
 fn Cursor.advance<Tag: Owned>(edit self, splices: [Splice<Tag>]) -> Fate<Tag> {
+  proved require @follows(splices)
+  claim @follows(splices) and @position == old @position + 1
+  claim result.is_kept == not is_removed(old @position, splices)
+  claim identical(result.before, placed_at(old @position, false, splices))
+  claim identical(result.after, placed_at(old @position, true, splices))
+
   is_in_span = @next_span(splices) is some(span) and span.start <= @position
   before = @pass_slot(false, splices)
   after = @pass_slot(true, splices)
@@ -127,18 +147,43 @@ fn Cursor.pass_slot<Tag: Owned>(
   is_after: Bool,
   splices: [Splice<Tag>],
 ) -> [Splice<Tag>] {
+  proved require 0 <= @filled <= splices.size and is_ordered(splices)
+  proved require every index, splice in splices {
+    (index < @filled)
+      == (splice.at < @position or (is_after and splice.is_placed_at(@position, false)))
+  }
+
+  claim 0 <= @filled <= splices.size
+  claim every index, splice in splices {
+    (index < @filled) == (index < old @filled or splice.is_placed_at(@position, is_after))
+  }
+
+  claim identical(result, placed_at(@position, is_after, splices))
+
   first = @filled
-  while splices.get(@filled) is some(splice)
-      and splice.at == @position
-      and (splice.placement is :after) == is_after {
+  while splices.get(@filled) is some(splice) and splice.at == @position {
+    invariant first <= @filled <= splices.size
+    invariant every index in first..@filled { splices[index].is_placed_at(@position, is_after) }
+
+    if (splice.placement is :after) != is_after { break }
     @filled += 1
   }
 
+  proof placed_together(@position, is_after, splices, first, @filled)
   splices[first..@filled]
 }
 
 // The first span that doesn't lie wholly before the position.
 fn Cursor.next_span<Tag: Owned>(edit self, splices: [Splice<Tag>]) -> Span? {
+  proved require @follows(splices)
+  claim @follows(splices)
+  claim if result is some(span) { @position < span.end }
+  claim every later: Int {
+    if @position <= later and (if result is some(span) { later < span.end }) {
+      is_removed(later, splices) == (result is some(next) and next.start <= later)
+    }
+  }
+
   while splices.get(@done) is some(splice) and splice.span.end <= @position { @done += 1 }
   splices.get(@done)?.span
 }
@@ -146,8 +191,22 @@ fn Cursor.next_span<Tag: Owned>(edit self, splices: [Splice<Tag>]) -> Span? {
 // Some positions that get no filling, and are all kept or all removed.
 type Stretch { size: Int, is_kept: Bool }
 
+spec fn is_stretch<Tag: Owned>(
+  start: Int,
+  end: Int,
+  is_kept: Bool,
+  splices: [Splice<Tag>],
+) -> Bool {
+  (every splice in splices { not start <= splice.at < end })
+    and every position in start..end { is_removed(position, splices) != is_kept }
+}
+
 // Passes a stretch of up to `limit` positions, which may be empty.
 fn Cursor.pass_stretch<Tag: Owned>(edit self, limit: Int, splices: [Splice<Tag>]) -> Stretch {
+  proved require @follows(splices) and limit >= 0
+  claim @follows(splices) and 0 <= result.size <= limit and @position == old @position + result.size
+  claim is_stretch(old @position, @position, result.is_kept, splices)
+
   var size = limit, is_kept = true
   if splices.get(@filled) is some(next) { size = min(size, next.at - @position) }
   if @next_span(splices) is some(span) {
@@ -178,6 +237,8 @@ fn splice_nodes<Tag: Owned + Copy>(
   for at, node in nodes {
     invariant cursor.follows(splices)
       and cursor.position == (old cursor).position + items(nodes[..at], styles, []).size
+
+    invariant rebuilt.bytes.is_empty()
 
     // The nodes that are rebuilt so far are what the splices should make of those that were read.
     invariant identical(
@@ -275,11 +336,31 @@ fn splice_text<Tag: Owned + Copy>(
   rebuilt.bytes.reserve(text.size)
   var done = 0
   while done < text.size {
+    decreases text.size - done
+    invariant 0 <= done <= text.size
+    invariant cursor.follows(splices) and cursor.position == (old cursor).position + done
+    invariant every styles: Styles<Tag> {
+      identical(
+        rebuilt.all_items(styles),
+        (old rebuilt).all_items(styles)
+          + spliced(text_items<Tag>(text[..done]), (old cursor).position, splices, styles),
+      )
+    }
+
     stretch = cursor.pass_stretch(text.size - done, splices)
     if stretch.is_kept { rebuilt.bytes.extend(text[done..done + stretch.size]) }
+    proof splice_stretch(
+      text,
+      (old cursor).position,
+      done,
+      done + stretch.size,
+      stretch.is_kept,
+      splices,
+    )
     done += stretch.size
     if stretch.size > 0 { continue }
 
+    proof splice_one_byte(text, (old cursor).position, done, splices)
     fate = cursor.advance(splices)
     add_fillings(edit rebuilt, fate.before)
     if fate.is_kept { rebuilt.bytes.push(text[done]) }
@@ -289,5 +370,21 @@ fn splice_text<Tag: Owned + Copy>(
 }
 
 fn add_fillings<Tag: Owned + Copy>(edit rebuilt: Siblings<Tag>, splices: [Splice<Tag>]) {
-  for splice in splices { rebuilt.add(splice.filling) }
+  claim every styles: Styles<Tag> {
+    identical(
+      rebuilt.all_items(styles),
+      (old rebuilt).all_items(styles) + fillings(splices, styles),
+    )
+  }
+
+  for at, splice in splices {
+    invariant every styles: Styles<Tag> {
+      identical(
+        rebuilt.all_items(styles),
+        (old rebuilt).all_items(styles) + fillings(splices[..at], styles),
+      )
+    }
+
+    rebuilt.add(splice.filling)
+  }
 }

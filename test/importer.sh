@@ -12,7 +12,7 @@ cd importer
 stet add "$package" markup/plaintext
 
 cat > src/main.stet <<'END'
-import markup/plaintext { Display, Node, Range, Replacement, View, Wrapping }
+import markup/plaintext { Display, Edit, Node, Range, Replacement, View, Wrapping }
 
 // A tag is an index into a style sheet, and nothing proves that it's in range.
 fn display_of(style: Int, sheet: List<Display>) -> Display { sheet[style] }
@@ -26,6 +26,7 @@ fn main() {
   Console.print("{view.origins(range).map(origin => origin.path)}")
   Console.print(show(view.replace([Replacement { range, text: "c" }])))
   Console.print(show(view.wrap([Wrapping { range, tag: 1 }])))
+  Console.print(show(view.apply([Edit { target: :point(2, :left), content: [:element(1, [])] }])))
 }
 
 fn show(nodes: [Node<Int>]) -> Text {
@@ -43,4 +44,5 @@ a b
 [[0, 0]]
 <0>a  c</0>
 <0>a  <1>b</1></0>
+<0>a <1></1>b</0>
 END
