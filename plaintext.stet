@@ -141,6 +141,8 @@ pub fn View.replace(self, replacements: [Replacement]) -> List<Node<Tag>> fails 
 
 // Why `apply` would refuse this edit on its own, or none if it wouldn't.
 pub fn View.refusal_to_apply(self, request: Edit<Tag>) -> Reason? {
+  claim (result is none) == editing.is_good_alone(request, @layout, @styles)
+
   editing.own_fault(@layout, request, @styles)
 }
 
@@ -151,6 +153,10 @@ pub fn View.refusal_to_apply(self, request: Edit<Tag>) -> Reason? {
 // was, inside the same elements. A point's content goes directly beside its neighbor, inside the
 // elements that enclose that. A point may be at either end of a range, but not inside one.
 pub fn View.apply(self, edits: [Edit<Tag>]) -> List<Node<Tag>> fails Refusal {
+  // A good batch is accepted, and a refusal names the first edit that's at fault.
+  claim succeeds == every index in 0..edits.size { editing.is_good(index, edits, @layout, @styles) }
+  claim if fails refusal { editing.is_fair(refusal, edits, @layout, @styles) }
+
   splicing.apply(@nodes, editing.splices_for(@layout, edits, @styles), @styles)
 }
 

@@ -2,7 +2,7 @@
 // with, so these calls use a tag that can have any identity and any display. It can also have none,
 // since an importer's `display_of` may panic, and their release has to prove the package with it.
 
-import ./plaintext { Display, Node, Origin, Range, Replacement, View, Wrapping }
+import ./plaintext { Display, Edit, Node, Origin, Range, Reason, Replacement, View, Wrapping }
 import ./src/reading { visible_text }
 import ./src/tree { Styles }
 
@@ -38,4 +38,16 @@ pub fn replace(nodes: [Node<AnyTag>], replacements: [Replacement]) -> List<Node<
   claim terminates
 
   View<AnyTag>.new(nodes, display_of).replace(replacements)
+}
+
+pub fn apply(nodes: [Node<AnyTag>], edits: [Edit<AnyTag>]) -> List<Node<AnyTag>> {
+  claim terminates
+
+  View<AnyTag>.new(nodes, display_of).apply(edits)
+}
+
+pub fn refusal_to_apply(nodes: [Node<AnyTag>], request: Edit<AnyTag>) -> Reason? {
+  claim terminates
+
+  View<AnyTag>.new(nodes, display_of).refusal_to_apply(request)
 }

@@ -49,6 +49,10 @@ pub spec fn inside<Tag: Owned>(tag: Tag, inner: [Item<Tag>]) -> [Item<Tag>] {
   inner.map(item => Item { content: item.content, enclosing: item.enclosing + [tag] })
 }
 
+pub spec fn has_no_block<Tag: Owned>(all: [Item<Tag>]) -> Bool {
+  every item in all { item.content is not :block_edge }
+}
+
 // Inline elements have no say in the visible text.
 pub proof fn same_items_read_the_same<Tag: Owned>(
   left: [Node<Tag>],

@@ -1,6 +1,7 @@
 // The rules for which ranges, points and content a caller may use. Each `to_` function returns the
 // reason to refuse one, or none if there isn't any.
 
+import ./items { has_no_block, items, items_of }
 import ./layout { Layout }
 import ./runs { Range }
 import ./tree { Node, Styles }
@@ -85,11 +86,23 @@ pub fn to_insert_at(layout: Layout, offset: Int) -> Reason? {
 }
 
 pub fn to_put_in<Tag: Owned>(content: [Node<Tag>], styles: Styles<Tag>) -> Reason? {
+  claim (result is none) == has_no_block(items(content, styles, []))
+
   if has_block(content, styles) { :block_in_content } else { none }
 }
 
 fn has_block<Tag: Owned>(nodes: [Node<Tag>], styles: Styles<Tag>) -> Bool {
-  for node in nodes {
+  claim result == not has_no_block(items(nodes, styles, []))
+
+  for at, node in nodes {
+    invariant has_no_block(items(nodes[..at], styles, []))
+
+    prove identical(
+      items(nodes, styles, []),
+      items(nodes[..at], styles, [])
+        + items_of(node, styles, [])
+        + items(nodes[at + 1..], styles, []),
+    )
     :element(tag, children) = node else continue
     match styles.display_of(tag) {
       :block | :preformatted => return true
