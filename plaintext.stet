@@ -12,7 +12,7 @@ import ./src/reading { visible_text }
 import ./src/refusals
 import ./src/replacing { splices_for }
 import ./src/runs
-import ./src/splicing { skeleton, spliced }
+import ./src/splicing { all_arrive, block_edges, in_order, skeleton, spliced }
 import ./src/tracing { has_edge, is_traced, stays_in_block, things }
 import ./src/tree { Styles }
 import ./src/weaving { is_wrapped }
@@ -153,11 +153,26 @@ pub fn View.refusal_to_apply(self, request: Edit<Tag>) -> Reason? {
 // was, inside the same elements. A point's content goes directly beside its neighbor, inside the
 // elements that enclose that. A point may be at either end of a range, but not inside one.
 pub fn View.apply(self, edits: [Edit<Tag>]) -> List<Node<Tag>> fails Refusal {
+  // Each edit's content arrives whole and once, where it was asked for.
+  claim if succeeds and editing.splices_for(@layout, edits, @styles) returns splices {
+    editing.carry_out(splices, edits, @layout)
+      and all_arrive(splices, items(@nodes, @styles, []))
+      and identical(
+        items(result, @styles, []),
+        spliced(items(@nodes, @styles, []), 0, in_order(splices), @styles),
+      )
+  }
+
+  // No block is added, split, merged or lost.
+  claim if succeeds {
+    identical(block_edges(items(result, @styles, [])), block_edges(items(@nodes, @styles, [])))
+  }
+
   // A good batch is accepted, and a refusal names the first edit that's at fault.
   claim succeeds == every index in 0..edits.size { editing.is_good(index, edits, @layout, @styles) }
   claim if fails refusal { editing.is_fair(refusal, edits, @layout, @styles) }
 
-  splicing.apply(@nodes, editing.splices_for(@layout, edits, @styles), @styles)
+  splicing.apply(@nodes, in_order(editing.splices_for(@layout, edits, @styles)), @styles)
 }
 
 // Why `wrap` would refuse this wrapping, or none if it wouldn't.

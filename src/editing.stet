@@ -103,12 +103,30 @@ pub fn splices_for<Tag: Owned + Copy>(
   edits: [Edit<Tag>],
   styles: Styles<Tag>,
 ) -> List<Splice<Tag>> fails Refusal {
-  check_batch(layout, edits, styles)
-  var splices = edits.map(each => splice_for(layout, each))
+  claim if succeeds { carry_out(result, edits, layout) }
+  claim succeeds == every index in 0..edits.size { is_good(index, edits, layout, styles) }
+  claim if fails refusal { is_fair(refusal, edits, layout, styles) }
 
-  // The sort is stable, so points that tie stay as they were listed.
-  splices.sort_by(splice => (splice.at, Int(splice.placement)))
-  splices
+  check_batch(layout, edits, styles)
+  edits.map(each => splice_for(layout, each))
+}
+
+// Each edit has one splice, which has its content, and removes no visible character but its
+// range's.
+pub spec fn carry_out<Tag: Owned>(
+  splices: [Splice<Tag>],
+  edits: [Edit<Tag>],
+  layout: Layout,
+) -> Bool {
+  splices.size == edits.size
+    and every index, splice in splices { carries_out(splice, edits[index], layout) }
+}
+
+spec fn carries_out<Tag: Owned>(splice: Splice<Tag>, request: Edit<Tag>, layout: Layout) -> Bool {
+  splice.filling is :nodes(nodes) and identical(nodes, request.content) and match request.target {
+    :range(range) => replacing.is_over(splice, range, layout)
+    :point(offset, side) => points.is_at(splice, offset, side, layout.runs)
+  }
 }
 
 // Refuses the bad edit that starts first, and then the one that's listed first.
@@ -156,6 +174,7 @@ fn checking_order<Tag: Owned>(edits: [Edit<Tag>]) -> List<Int> {
 
 fn splice_for<Tag: Owned + Copy>(layout: Layout, request: Edit<Tag>) -> Splice<Tag> {
   proved require is_usable(request.target, layout)
+  claim carries_out(result, request, layout)
 
   match request.target {
     :range(range) => replacing.splice_over<Tag>(layout, range, :nodes(request.content))

@@ -8,6 +8,18 @@ import ./tree { Node, Span }
 // If that side has an end of the text or the newline between blocks, the other side is used.
 pub type Side = left | right
 
+// The splice's filling goes on the point's side of its neighbor, and it removes nothing visible.
+pub spec fn is_at<Tag: Owned>(splice: Splice<Tag>, offset: Int, side: Side, runs: Runs) -> Bool {
+  is_left = not runs.is_from_node(offset) or (side is :left and runs.is_from_node(offset - 1))
+  neighbor = if is_left { offset - 1 } else { offset }
+  runs.is_from_node(neighbor)
+    and splice.at == runs.sources[neighbor].position
+    and (if is_left { splice.placement is :after } else { splice.placement is :before })
+    and every source in runs.sources {
+      source.kind is :boundary or not splice.span.has(source.position)
+    }
+}
+
 // The splice that puts content beside a point's neighbor. It removes the whitespace that collapsed
 // into the neighbor on that side, which the content would bring into view.
 pub fn splice_at<Tag: Owned>(
@@ -17,6 +29,8 @@ pub fn splice_at<Tag: Owned>(
   take content: List<Node<Tag>>,
 ) -> Splice<Tag> {
   proved require runs.has_point(offset) and runs.has_lone_boundaries()
+  claim is_at(result, offset, side, runs)
+  claim result.filling is :nodes(nodes) and identical(nodes, old content)
 
   is_left = uses_left(runs, offset, side)
   neighbor = runs.unit_at(if is_left { offset - 1 } else { offset })

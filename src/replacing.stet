@@ -101,10 +101,14 @@ spec fn carries_out<Tag: Owned>(
   replacement: Replacement,
   layout: Layout,
 ) -> Bool {
-  range = replacement.range
-  layout.runs.is_in_one_block(range)
-    and splice.filling is :text(text)
+  splice.filling is :text(text)
     and text == replacement.text
+    and is_over(splice, replacement.range, layout)
+}
+
+pub spec fn is_over<Tag: Owned>(splice: Splice<Tag>, range: Range, layout: Layout) -> Bool {
+  layout.runs.is_in_one_block(range)
+    and splice.placement is :instead
     and splice.at == layout.runs.sources[range.start].position
     and every offset, source in layout.runs.sources {
       source.kind is :boundary

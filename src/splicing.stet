@@ -2,7 +2,7 @@
 
 part proofs/splicing
 
-import ./items { Item, bare, between_edges, inside, items, items_of, text_items }
+import ./items { Item, bare, between_edges, has_no_block, inside, items, items_of, text_items }
 import ./siblings { Filling, Siblings }
 import ./tree { Node, Span, Styles }
 
@@ -73,6 +73,23 @@ pub spec fn skeleton<Tag: Owned>(all: [Item<Tag>]) -> [Item<Tag>] {
   all.filter(item => is_permanent(item))
 }
 
+pub spec fn block_edges<Tag: Owned>(all: [Item<Tag>]) -> [Item<Tag>] {
+  all.filter(item => item.content is :block_edge)
+}
+
+// Each splice is at an item that `spliced` gives fillings to, so none is dropped.
+pub spec fn all_arrive<Tag: Owned>(splices: [Splice<Tag>], all: [Item<Tag>]) -> Bool {
+  every splice in splices { all.get(splice.at) is some(item) and not is_permanent(item) }
+}
+
+// The order that fillings go in. The sort is stable, so those that tie stay as they were listed.
+pub fn in_order<Tag: Owned>(take splices: List<Splice<Tag>>) -> List<Splice<Tag>> {
+  claim is_permutation(result, old splices)
+
+  splices.sort_by(splice => (splice.at, Int(splice.placement)))
+  splices
+}
+
 pub fn apply<Tag: Owned + Copy>(
   nodes: [Node<Tag>],
   splices: [Splice<Tag>],
@@ -86,6 +103,12 @@ pub fn apply<Tag: Owned + Copy>(
     identical(skeleton(items(result, styles, [])), skeleton(items(nodes, styles, [])))
   } by {
     skeleton_survives(items(nodes, styles, []), splices, styles)
+  }
+
+  claim if splices.all(splice => has_no_block(splice.filling.all_items(styles))) {
+    identical(block_edges(items(result, styles, [])), block_edges(items(nodes, styles, [])))
+  } by {
+    blocks_survive(items(nodes, styles, []), splices, styles)
   }
 
   var cursor = Cursor {}

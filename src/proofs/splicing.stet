@@ -28,6 +28,28 @@ proof fn text_has_no_skeleton<Tag: Owned>(
   prove every item in fillings(splices, styles) { not is_permanent(item) }
 }
 
+proof fn blocks_survive<Tag: Owned>(all: [Item<Tag>], splices: [Splice<Tag>], styles: Styles<Tag>) {
+  require every splice in splices { has_no_block(splice.filling.all_items(styles)) }
+  claim identical(block_edges(spliced(all, 0, splices, styles)), block_edges(all))
+
+  if all.last() is some(last) {
+    blocks_survive(all[..all.size - 1], splices, styles)
+    fillings_have_no_edges(last.enclosing, placed_at(all.size - 1, false, splices), styles)
+    fillings_have_no_edges(last.enclosing, placed_at(all.size - 1, true, splices), styles)
+  }
+}
+
+proof fn fillings_have_no_edges<Tag: Owned>(
+  enclosing: [Tag],
+  splices: [Splice<Tag>],
+  styles: Styles<Tag>,
+) {
+  require every splice in splices { has_no_block(splice.filling.all_items(styles)) }
+  claim block_edges(within(enclosing, fillings(splices, styles))).size == 0
+
+  prove has_no_block(fillings(splices, styles))
+}
+
 proof fn splice_in_two_parts<Tag: Owned>(
   first: [Item<Tag>],
   second: [Item<Tag>],
