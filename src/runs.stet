@@ -204,14 +204,6 @@ pub fn Runs.unit_at(self, offset: Int) -> Range {
   claim (result.start < offset) == @is_inside_element(offset)
   claim every other in result.start..result.end { @sources[other] == @sources[offset] }
 
-  spec index = @index_of(offset, @all.size)
-  prove every edge in @all[index].range.start..=@all[index].range.end {
-    @is_inside_element(edge)
-      == (@all[index].kind is :element and @all[index].range.start < edge < @all[index].range.end)
-  } by {
-    @elements_are_whole_runs(index, edge)
-  }
-
   byte = Range { start: offset, end: offset + 1 }
   run = @overlapping(byte)[0]
   if run.kind is :element { run.range } else { byte }

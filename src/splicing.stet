@@ -185,9 +185,6 @@ fn Cursor.pass_slot<Tag: Owned>(
 
   first = @filled
   while splices.get(@filled) is some(splice) and splice.at == @position {
-    invariant first <= @filled <= splices.size
-    invariant every index in first..@filled { splices[index].is_placed_at(@position, is_after) }
-
     if (splice.placement is :after) != is_after { break }
     @filled += 1
   }
@@ -260,8 +257,6 @@ fn splice_nodes<Tag: Owned + Copy>(
   for at, node in nodes {
     invariant cursor.follows(splices)
       and cursor.position == (old cursor).position + items(nodes[..at], styles, []).size
-
-    invariant rebuilt.bytes.is_empty()
 
     // The nodes that are rebuilt so far are what the splices should make of those that were read.
     invariant identical(
@@ -400,14 +395,5 @@ fn add_fillings<Tag: Owned + Copy>(edit rebuilt: Siblings<Tag>, splices: [Splice
     )
   }
 
-  for at, splice in splices {
-    invariant every styles: Styles<Tag> {
-      identical(
-        rebuilt.all_items(styles),
-        (old rebuilt).all_items(styles) + fillings(splices[..at], styles),
-      )
-    }
-
-    rebuilt.add(splice.filling)
-  }
+  for splice in splices { rebuilt.add(splice.filling) }
 }

@@ -46,8 +46,6 @@ proof fn fillings_have_no_edges<Tag: Owned>(
 ) {
   require every splice in splices { has_no_block(splice.filling.all_items(styles)) }
   claim block_edges(within(enclosing, fillings(splices, styles))).size == 0
-
-  prove has_no_block(fillings(splices, styles))
 }
 
 proof fn splice_in_two_parts<Tag: Owned>(
