@@ -98,6 +98,7 @@ pub fn own_fault<Tag: Owned>(layout: Layout, request: Edit<Tag>, styles: Styles<
   reason else refusals.to_put_in(request.content, styles)
 }
 
+// The splices are in the order that the edits are listed.
 pub fn splices_for<Tag: Owned + Copy>(
   layout: Layout,
   edits: [Edit<Tag>],
@@ -134,6 +135,7 @@ fn check_batch<Tag: Owned>(layout: Layout, edits: [Edit<Tag>], styles: Styles<Ta
   claim succeeds == every index in 0..edits.size { is_good(index, edits, layout, styles) }
   claim if fails refusal { is_fair(refusal, edits, layout, styles) }
 
+  // Of the ranges so far, only the last can reach as far as the next edit.
   var replaced = Range { start: 0, end: 0 }
   order = checking_order(edits)
   for done, index in order {

@@ -159,13 +159,14 @@ fn Cursor.advance<Tag: Owned>(edit self, splices: [Splice<Tag>]) -> Fate<Tag> {
   claim identical(result.after, placed_at(old @position, true, splices))
 
   is_in_span = @next_span(splices) is some(span) and span.start <= @position
-  before = @pass_slot(false, splices)
-  after = @pass_slot(true, splices)
+  before = @pass_fillings(false, splices)
+  after = @pass_fillings(true, splices)
   @position += 1
   Fate { before, is_kept: not is_in_span, after }
 }
 
-fn Cursor.pass_slot<Tag: Owned>(
+// Passes the splices whose fillings go on one side of the position, and returns them.
+fn Cursor.pass_fillings<Tag: Owned>(
   edit self,
   is_after: Bool,
   splices: [Splice<Tag>],
