@@ -2,7 +2,7 @@
 
 A Stet package that gives a marked-up tree a plain text view, so that you can replace or wrap a phrase
 even if it's scattered across bold, link and plain nodes. You search the text however you like, hand
-back ranges, and get a new tree.
+back ranges, or points to insert at, and get a new tree.
 
 Add it with `stet add DIR markup/plaintext`, where DIR is this folder. It uses no ports.
 
@@ -55,14 +55,80 @@ phrase, passes over those that cross blocks, and prints HTML.
 | `tags_along(path)` | The tags on the way to a node, such as to pass over a match that's already in a link. |
 | `replace(replacements)` | The document with the ranges replaced. They can't overlap or cross blocks. |
 | `wrap(wrappings)` | The document with the ranges in inline elements. They may overlap and cross blocks. |
-| `refusal_to_replace(range)`, `refusal_to_wrap(wrapping)` | Why that one would be refused, or none. |
+| `apply(edits)` | The document with nodes put in place of ranges, or at points. |
+| `refusal_to_replace(range)`, `refusal_to_wrap(wrapping)`, `refusal_to_apply(edit)` | Why that one would be refused, or none. |
 
 A range counts bytes of the view's text, and leaves out its end. It has to have one or more whole
-characters, and for an edit it can't split a stand-in. Ranges may come in any order. If one can't be
+characters, and only `origins` lets it split a stand-in. Ranges may come in any order. If one can't be
 used, the whole call fails with a `Refusal { range, reason }`.
 
 Don't make a view inside `display_of`, since Stet can't then release your program. If a stand-in needs
 a view's text, work that out first and keep it in the tag.
+
+## Putting in markup
+
+Each edit has content, which is a list of nodes, and a target: `:range(range)` or `:point(offset, side)`.
+They all refer to the view's text, so one edit doesn't move the next.
+
+```stet
+import markup/plaintext { Display, Edit, Node, Range, View }
+
+type Tag = p | b | sup | br | img
+
+fn display_of(tag: Tag) -> Display {
+  match tag {
+    :p => :block
+    :b | :sup => :inline
+    :br => :line_break
+    :img => :stand_in("[pic]")
+  }
+}
+
+fn main() {
+  // <p>Write to ADDRESS by <b>May</b> :)</p>
+  document: List<Node<Tag>> = [
+    :element(:p, [:text("Write to ADDRESS by "), :element(:b, [:text("May")]), :text(" :)")]),
+  ]
+
+  view = View<Tag>.new(document, display_of)
+  address: List<Node<Tag>> = [:text("1 Elm St"), :element(:br, []), :text("Leeds")]
+  footnote: List<Node<Tag>> = [:element(:sup, [:text("1")])]
+  edited = view.apply([
+    Edit { target: :range(find(view, "ADDRESS")), content: address },
+    Edit { target: :range(find(view, ":)")), content: [:element(:img, [])] },
+    // With :left, the mark would go beside the "y", and be bold.
+    Edit { target: :point(find(view, "May").end, :right), content: footnote },
+  ])
+
+  Console.print(show(edited))  // <p>Write to 1 Elm St<br>Leeds by <b>May</b><sup>1</sup> <img></p>
+}
+
+fn find(view: View<Tag>, phrase: Str) -> Range {
+  start = view.text().find_bytes(phrase) else panic("the phrase is in the text")
+  Range { start, end: start + phrase.size }
+}
+
+fn show(nodes: [Node<Tag>]) -> Text {
+  nodes.map(node => match node {
+    :text(text) => text
+    :element(tag, []) => "<{tag.name}>"
+    :element(tag, children) => "<{tag.name}>{show(children)}</{tag.name}>"
+  }).join("")
+}
+```
+
+- **Content** arrives exactly as it's given, and isn't joined to the text beside it. If it has a block
+  or a preformatted element, it's refused as `:block_in_content`.
+- **A range** is removed or refused just as by `replace`. Its content goes where its first character
+  stood, inside the same elements.
+- **A point** is a byte offset, from 0 to the text's size. Its side picks its neighbor: the character,
+  line break or stand-in just before it (`:left`) or just after it (`:right`). The content goes directly
+  beside that, inside the same elements. If that side has an end of the text or the newline between
+  blocks, the other side is used. Collapsed whitespace that the content would bring into view is removed.
+- A point may be at either end of a replaced range, but not inside one, a character or a stand-in. A
+  refusal gives a point as the empty range there.
+- **An empty block can't be filled,** since it has nothing to be a neighbor. If the whole text is
+  empty, point 0 is refused as `:empty`.
 
 ## The text
 
@@ -97,13 +163,21 @@ These hold for every call that returns. They're proved for a tag type that can h
   and its enclosing elements. Every block and hidden element is kept, unless it's inside a stand-in or
   a line break that's replaced.
 - The new text is inside just the elements that enclosed the range's first character.
+- `apply` puts in each edit's content once, inside just the elements that enclosed its range's first
+  character, or its point's neighbor, and on the point's side of that neighbor. That covers all of the
+  content's characters, line breaks, stand-ins and hidden elements, and its own elements around them.
+- `apply` removes the visible characters in its ranges. Every other visible character keeps its text
+  and its enclosing elements, and no block of the text is added, split, merged or lost.
 - A replacement is refused if a block begins or ends between its first character and its last.
-- Every call refuses a range that's empty, is outside the text or splits a character, and an edit
-  refuses one that splits a stand-in. `replace` also refuses ranges that overlap or have a newline
-  between blocks, and `wrap` a tag that isn't inline. Nothing else is refused.
+- Every call refuses a range that's empty, is outside the text or splits a character, and all but
+  `origins` refuse one that splits a stand-in. `replace` and `apply` also refuse ranges that overlap or
+  have a newline between blocks, and `wrap` a tag that isn't inline. `apply` refuses the points and
+  content that are ruled out above. Nothing else is refused.
 - A refusal names one of the ranges that are at fault. For `wrap`, that's the first in the list.
+  For `apply`, it's the bad edit that starts first, then the one that's listed first, and the reason
+  is an overlap just if that's its only fault.
 
-`View.new`, `origins`, `replace` and `wrap` are also proved to end, as long as `display_of` does.
+`View.new`, `origins`, `replace`, `wrap` and `apply` are also proved to end, if `display_of` does.
 
 The rules about ranges go by the view's own record of which bytes belong to each stand-in, line break
 and boundary. That record is proved to be in document order, to lead to the right kind of node, and to
@@ -121,20 +195,27 @@ These are tested by examples, and most also against a plain model on 3,000 rando
 - Wrappers never hold a block or split an element, neighbors share one, and what can't be seen gets
   none of its own. Whether one goes inside or around an element that it covers has only examples.
 - Wrapping splits text only where a wrapper begins or ends, joins none, and keeps empty nodes.
+- Inserting words that have no whitespace gives exactly the old text, with each word at its point.
+- Which whitespace an insertion removes, and the order of content at one offset.
+- `apply` keeps content's empty nodes, splits text only where content goes in, and splits no element.
+  With no content, a range gives the tree that `replace` does, and a point changes nothing.
 - Which reason a refusal gives, and which of several bad ranges `replace` names. On 200 of the
-  documents, each call is tried with every range in or just outside the text.
+  documents, each call is tried with every range and point in or just outside the text.
 - The answers of `tags_along`.
 - Calls don't panic, within the sizes below.
 - A program that imports the package can be released, even if its `display_of` might panic.
 
-That the spans to replace are in order and don't overlap in the tree is checked on every call.
+That the spans to remove are in order in the tree is checked on every call, and for `replace`, so is
+that they don't overlap.
 
 ## Size
 
-On 9 MB of text in a million nodes, with 200,000 ranges, each call takes under half a second. Two things
-cost far more, and the package limits neither. If they come from outside, limit them yourself.
+On 9 MB of text in a million nodes, with 200,000 ranges, each call takes under half a second. So does
+`apply` with 200,000 points as well. Two things cost far more, and the package limits neither. If they
+come from outside, limit them yourself.
 - **Ranges that overlap.** The time and memory of `wrap` grow with how many ranges overlap, times the
   number of nodes and ends of ranges that they cover. 10,000 ranges take 0.8 GB if each is inside the
   last, and 3 GB and 5 s if each crosses all the others. 1,000 over the same 200,000 nodes take 1.6 GB.
-- **Depth.** A native program handled 150,000 levels, and `replace` ran out of stack and panicked at
-  200,000. Each origin has its whole path, so `origins` takes 2 GB for text on each of 20,000 levels.
+- **Depth.** A native program handled 150,000 levels, and `replace` and `apply` run out of stack and
+  panic at about 200,000. Each origin has its whole path, so `origins` takes 2 GB for text on each of
+  20,000 levels.
