@@ -118,8 +118,10 @@ pub fn Runs.overlapping(self, range: Range) -> [Run] {
       and result == @all[@index_of(range.start, @all.size)..@index_of(range.end - 1, @all.size) + 1]
   }
 
-  rest = @all[@all.partition_point(run => run.range.end <= range.start)..]
-  rest[..rest.partition_point(run => run.range.start < range.end)]
+  // Both searches are of all the runs, so that the second finds its steps in the cache.
+  first = @all.partition_point(run => run.range.end <= range.start)
+  end = @all.partition_point(run => run.range.start < range.end)
+  @all[first..max(first, end)]  // A range that's backward has no bytes to share.
 }
 
 pub spec fn Runs.is_in_one_block(self, range: Range) -> Bool {
