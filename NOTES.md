@@ -1,20 +1,31 @@
 # Notes
 
 ## Open questions
-None.
+- **What if a range to unwrap has only part of an element?** The ticket doesn't say. Taking it all off
+  would break rule 3, and leaving it would break rule 10. So here it's split, along with the inline
+  elements inside it, which repeats any id in their tags. It could be refused instead.
+- **May the tag move inside a block?** Rule 9 forbids splitting one, so here `<a><p>xy</p></a>` with `a`
+  off "y" gives `<p><a>x</a>y</p>`. The "x" has the same elements, but in another order.
+- **Is what can't be seen at the edge of an unwrapped range outside it?** Here it goes with the rest of
+  its node, so `<a> x </a>` with `a` off "x" gives ` x `. Holding it to rule 3 would leave two links
+  with nothing visible in them, which no later call could take off.
+- **Should tags that are unwrapped have to be keys?** Here they only need `==`, so they may hold a Map
+  or a float. The price is that many thousands of different tags over the same elements are slow
+  (README.md has the sizes).
 
 ## Rules that must always hold
 1. The text is what a reader sees: spaces are collapsed, blocks are apart, and images have stand-ins.
 2. Each character of the text leads back to the node that it came from.
 3. Characters outside my ranges keep their text and their enclosing elements. The one exception can't
    be seen: it's the collapsed whitespace that an insertion would bring into view.
-4. Wrapping never changes the visible text.
+4. Wrapping and unwrapping never change the visible text.
 5. A replacement takes the formatting at its first character.
 6. A replacement that crosses a block boundary is refused, so my blocks are never merged or lost.
 7. Inserting words that have no whitespace gives exactly the old text, with each word at its point.
 8. Content arrives whole and once, inside just the elements that enclosed its range's first character
    or its point's neighbor.
 9. No edit adds, splits, merges or loses a block of the text.
+10. No visible character in a range that's unwrapped is left inside an element with that tag.
 
 ## Other rules
 - A line break isn't a block boundary, so a replacement may cross one, and removes it.
@@ -38,8 +49,9 @@ None.
   covers if it has to nest in one that's there. A newline between blocks counts as part of its range.
 - The order of wrappers comes before having few of them. In `a<b>bc</b>d`, "bcd" gets one wrapper by
   itself, but three if "ab" is wrapped in the same call.
-- If several ranges are bad, `replace` names the one that starts first, and `wrap` the one that's
-  listed first. Of two that overlap, the bad one is the one that starts later, or else is listed later.
+- If several ranges are bad, `replace` names the one that starts first, and `wrap` and `unwrap` the one
+  that's listed first. Of two that overlap, the bad one is the one that starts later, or else is listed
+  later.
 
 ### Edits with content
 - Content's nodes arrive exactly as given, even empty ones, and aren't joined to their neighbors. A text
@@ -58,3 +70,14 @@ None.
   elements, stand-ins and line breaks aren't looked at.
 - If several edits are bad, the refusal names the one that starts first, then the one that's listed
   first. Within one edit, a bad range or point comes first, then bad content, then an overlap.
+
+### Unwrapping
+- An element that's taken off leaves its children in its place, in order. Text nodes aren't joined.
+- An element with nothing visible in it stays. Unwrapping just the newline between two blocks changes
+  nothing.
+- Ranges with the same tag act as one where they overlap or touch, and their order doesn't matter.
+- A node is split only if it has visible characters that lose the tag and others that keep it, and each
+  part has something visible. Neighbors that keep the tag share one copy of the element.
+- A block whose visible characters all keep the tag stays inside the element. If only some do, the block
+  comes out, and the tag goes around those inside it.
+- Where an element is split, what can't be seen stays in it if it's beside a sibling that does.
