@@ -10,11 +10,13 @@ import ./src/origins
 import ./src/points
 import ./src/reading { visible_text }
 import ./src/refusals
+import ./src/removals { Removals }
 import ./src/replacing { splices_for }
 import ./src/runs
 import ./src/splicing { all_arrive, block_edges, in_order, skeleton, spliced }
 import ./src/tracing { has_edge, is_traced, stays_in_block, things }
 import ./src/tree { Styles }
+import ./src/unwrapping
 import ./src/weaving { is_wrapped }
 import ./src/wrapping
 import ./src/paths
@@ -32,7 +34,7 @@ pub type Side = points.Side
 pub type Refusal = refusals.Refusal
 pub type Reason = refusals.Reason
 
-// Asks for a range to be put inside an element with this tag, which has to be inline.
+// A range, and the tag to put around it or take off it, which has to be inline.
 pub data Wrapping<Tag: Owned> { range: Range, tag: Tag }
 
 // A document and its visible text. A view never changes, so a range that's found in its text can't
@@ -175,7 +177,7 @@ pub fn View.apply(self, edits: [Edit<Tag>]) -> List<Node<Tag>> fails Refusal {
   splicing.apply(@nodes, in_order(editing.splices_for(@layout, edits, @styles)), @styles)
 }
 
-// Why `wrap` would refuse this wrapping, or none if it wouldn't.
+// Why `wrap` or `unwrap` would refuse this wrapping, or none if they wouldn't.
 pub fn View.refusal_to_wrap(self, request: Wrapping<Tag>) -> Reason? {
   claim (result is none)
     == (@styles.display(request.tag) is :inline and refusals.is_editable(@layout, request.range))
@@ -220,10 +222,7 @@ pub fn View.wrap(self, requests: [Wrapping<Tag>]) -> List<Node<Tag>> fails Refus
       and refusal.reason == @refusal_to_wrap(first)
   }
 
-  for request in requests {
-    if @refusal_to_wrap(request) is some(reason) { fail Refusal { range: request.range, reason } }
-  }
-
+  @check_wrappings(requests)
   ranges = requests.map(request => request.range)
   tags = requests.map(request => request.tag)
   to_wrap = marks_for(ranges, @layout.runs)
@@ -232,4 +231,30 @@ pub fn View.wrap(self, requests: [Wrapping<Tag>]) -> List<Node<Tag>> fails Refus
   proof plan.wraps_ranges(wrapped, @nodes, nesting_order(ranges), ranges, @layout.text)
   proof same_items_read_the_same(wrapped, @nodes, @styles, tags)
   wrapped
+}
+
+// Returns the document with each tag taken off its range, at every level. The ranges may come in
+// any order, overlap and cross blocks. If `wrap` would refuse one, nothing is returned.
+//
+// An element that's only partly in the ranges is split, so that the rest keeps its tag, and so are
+// the inline elements inside it. A block isn't split, and the tag goes inside it instead.
+pub fn View.unwrap<Tag: Owned + Copy + Equal>(self, requests: [Wrapping<Tag>]) -> List<Node<Tag>>
+    fails Refusal {
+  @check_wrappings(requests)
+  ranges = requests.map(request => request.range)
+  tags = requests.map(request => request.tag)
+  to_unwrap = marks_for(ranges, @layout.runs)
+  plan = unwrapping.Plan {
+    removals: Removals { marks: to_unwrap, tags },
+    runs: @layout.runs,
+    styles: @styles,
+  }
+
+  plan.apply(@nodes)
+}
+
+fn View.check_wrappings(self, requests: [Wrapping<Tag>]) fails Refusal {
+  for request in requests {
+    if @refusal_to_wrap(request) is some(reason) { fail Refusal { range: request.range, reason } }
+  }
 }

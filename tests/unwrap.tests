@@ -1,0 +1,101 @@
+import plaintext { Node, Range, Refusal, View, Wrapping }
+import ./markup { display_of, markup_of, parse, view_of }
+
+fn off(tag: Str, start: Int, end: Int) -> Wrapping<Text> {
+  Wrapping<Text> { range: Range { start, end }, tag }
+}
+
+fn unwrapped(markup: Str, requests: [Wrapping<Text>]) -> Text {
+  markup_of(view_of(markup).unwrap(requests))
+}
+
+test "an element that's taken off leaves its children, and text nodes aren't joined" {
+  view = view_of("<p>The <b>quick <mark>br</mark></b><mark>own</mark> fox</p>")
+  bold = Node<Text>.element("b", [:text("quick "), :text("br")])
+  expect view.unwrap([off("mark", 10, 15)])
+    == [Node<Text>.element("p", [:text("The "), bold, :text("own"), :text(" fox")])]
+}
+
+test "only elements in the range that have the tag are taken off" {
+  markup = "<mark>a</mark> <mark>b</mark>"
+  expect unwrapped(markup, [off("mark", 0, 2)]) == "a <mark>b</mark>"
+  expect view_of(markup).unwrap([off("i", 0, 3)]) == parse(markup)
+  expect view_of(markup).unwrap([]) == parse(markup)
+}
+
+test "a range to unwrap may cross blocks, but not split a stand-in" {
+  markup = "<p><mark>a</mark></p><p><mark>b<img></mark></p>"
+  expect unwrapped(markup, [off("mark", 0, 8)]) == "<p>a</p><p>b<img></p>"
+  expect unwrapped(markup, [off("mark", 0, 5)]) fails Refusal { reason: :splits_stand_in, .. }
+}
+
+test "a tag comes off at every level, however often it's listed" {
+  markup = "<mark><b>a<mark>b</mark></b></mark>"
+  mark = off("mark", 0, 2)
+  expect unwrapped(markup, [mark]) == "<b>ab</b>"
+  expect unwrapped(markup, [mark, mark]) == "<b>ab</b>"
+  expect view_of(markup).unwrap([mark, off("b", 0, 2)]) == parse("a") + parse("b")
+}
+
+test "an element with nothing visible stays, and so do the children that aren't looked at" {
+  expect unwrapped("<mark>a<note><mark>x</mark></note>b</mark><mark></mark>c", [off("mark", 0, 3)])
+    == "a<note><mark>x</mark></note>b<mark></mark>c"
+  expect unwrapped("a <m> <note>n</note></m>b", [off("m", 0, 3)]) == "a <m> <note>n</note></m>b"
+
+  nodes: List<Node<Text>> = [:element(each("img", "br"), parse("<m>x</m>"))]
+  view = View<Text>.new(nodes, display_of)
+  expect view.unwrap([off("m", 0, view.text().size)]) == nodes
+}
+
+test "unwrapping refuses a tag that isn't inline, and names the first bad item" {
+  expect unwrapped("<p>ab</p>", [off("p", 0, 2)]) fails Refusal { reason: :wrapper_not_inline, .. }
+  expect unwrapped("<p>ab</p>", [off("mark", 1, 3), off("mark", 0, 0)]) fails Refusal {
+    range: Range { start: 1, end: 3 },
+    reason: :out_of_bounds,
+  }
+}
+
+test "the part of an element that's outside the range keeps its tag" {
+  expect unwrapped("<m>aéc</m>", [off("m", 1, 3)]) == "<m>a</m>é<m>c</m>"
+  expect unwrapped("<m>a<b>b</b><img><br>c</m>", [off("m", 7, 8)])
+    == "<m>a<b>b</b><img></m><br><m>c</m>"
+  expect unwrapped("<m><m>ab</m>c</m>", [off("m", 0, 1)]) == "a<m><m>b</m>c</m>"
+}
+
+test "ranges that touch or overlap act as one, and split no text between them" {
+  expect view_of("<m>abcd</m>").unwrap([off("m", 2, 4), off("m", 0, 1), off("m", 1, 3)])
+    == parse("abcd")
+}
+
+test "an inline element is split only if the tag around it comes off part of it" {
+  expect unwrapped("<m>a<b>bc</b>d</m>", [off("m", 2, 4)]) == "<m>a<b>b</b></m><b>c</b>d"
+  expect unwrapped("<m>a<b>bc</b>d</m>", [off("m", 1, 3)]) == "<m>a</m><b>bc</b><m>d</m>"
+  expect unwrapped("<b><m>ab</m></b>", [off("m", 1, 2)]) == "<b><m>a</m>b</b>"
+  expect unwrapped("<m><b>ab</b></m>", [off("m", 1, 2), off("b", 0, 1)]) == "<m>a</m><b>b</b>"
+}
+
+test "a block is never split, so the tag goes inside one that partly keeps it" {
+  expect unwrapped("<m><p>abc</p></m>", [off("m", 1, 2)]) == "<p><m>a</m>b<m>c</m></p>"
+  expect unwrapped("<m><p>a</p><p>b</p></m>", [off("m", 2, 3)]) == "<m><p>a</p></m><p>b</p>"
+  expect unwrapped("<m><ul><li>a</li><li>b</li></ul></m>", [off("m", 2, 3)])
+    == "<ul><m><li>a</li></m><li>b</li></ul>"
+  expect unwrapped("<x><y><pre>a b</pre></y></x>", [off("x", 2, 3), off("y", 2, 3)])
+    == "<pre><x><y>a </y></x>b</pre>"
+}
+
+test "unwrapping just the newline between two blocks changes nothing" {
+  markup = "<m><p>a</p> <p>b</p></m>"
+  expect view_of(markup).unwrap([off("m", 1, 2)]) == parse(markup)
+}
+
+test "what can't be seen is never all that's left of an element" {
+  expect unwrapped("<m> a <note>n</note></m>", [off("m", 0, 1)]) == " a <note>n</note>"
+  expect unwrapped("<m>a <b> c</b></m>", [off("m", 2, 3)]) == "<m>a </m><b> c</b>"
+  expect unwrapped("<m> <b> <p>ab</p> </b></m>", [off("m", 1, 2)]) == " <b> <p><m>a</m>b</p> </b>"
+}
+
+test "what can't be seen stays in the element beside a sibling that does" {
+  expect unwrapped("<m>a<i></i>b<note>n</note>c<note>o</note>d</m>", [off("m", 1, 3)])
+    == "<m>a<i></i></m>b<note>n</note>c<m><note>o</note>d</m>"
+  expect unwrapped("<m>a   b</m>", [off("m", 1, 2)]) == "<m>a</m> <m>  b</m>"
+}
