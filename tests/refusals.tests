@@ -27,6 +27,11 @@ fn wrap_refusal<T: Owned + Copy>(view: View<T>, ranges: [Range], tag: T) -> Refu
   none
 }
 
+fn unwrap_refusal<T: Owned + Copy + Equal>(view: View<T>, requests: [Wrapping<T>]) -> Refusal? {
+  _ = view.unwrap(requests) catch refusal { return refusal }
+  none
+}
+
 test "no call takes a range that splits a character" {
   view = view_of(each("a😀b", "a<b>😀</b>b", "<pre>a😀b</pre>"))
   inside = each(2, 3, 4)
@@ -35,6 +40,7 @@ test "no call takes a range that splits a character" {
   expect origins_refusal(view, bad) == refusal
   expect replace_refusal(view, [bad]) == refusal
   expect wrap_refusal<Text>(view, [bad], "m") == refusal
+  expect unwrap_refusal(view, [Wrapping<Text> { range: bad, tag: "m" }]) == refusal
 }
 
 test "the largest and smallest offsets are refused without a panic" {
@@ -44,6 +50,7 @@ test "the largest and smallest offsets are refused without a panic" {
   refusal = Refusal { range: bad, reason: :out_of_bounds }
   expect replace_refusal(view, [range(0, 1), bad]) == refusal
   expect wrap_refusal<Text>(view, [range(0, 1), bad], "m") == refusal
+  expect unwrap_refusal(view, [Wrapping<Text> { range: bad, tag: "m" }]) == refusal
 }
 
 test "replace names the bad range that starts first, and wrap the one that's listed first" {
@@ -109,6 +116,8 @@ test "every range in or near a text is accepted or refused as the model says" {
         expect origins_refusal(view, asked) == offsets.refusal(:origins, asked)
         expect replace_refusal(view, [asked]) == offsets.refusal(:replace, asked)
         expect wrap_refusal(view, [asked], bold) == offsets.refusal(:wrap, asked)
+        expect unwrap_refusal(view, [Wrapping { range: asked, tag: bold }])
+          == offsets.refusal(:wrap, asked)
         expect view.refusal_to_replace(asked) == offsets.reason(:replace, asked)
         expect view.refusal_to_wrap(Wrapping { range: asked, tag: bold })
           == offsets.reason(:wrap, asked)
@@ -148,7 +157,7 @@ test "replace names the range of a random batch that the model does" {
   })
 }
 
-test "wrap names the range of a random batch that the model does" {
+test "wrap and unwrap name the range of a random batch that the model does" {
   var rng = random.new(2)
   each_sample(sample => {
     offsets = offsets_of(sample.glyphs)
@@ -163,6 +172,7 @@ test "wrap names the range of a random batch that the model does" {
       }
     }
 
+    expect unwrap_refusal(sample.view, requests) == faults.first()
     _ = sample.view.wrap(requests) catch refusal {
       expect refusal == faults.first()
       return

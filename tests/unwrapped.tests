@@ -1,0 +1,202 @@
+// Compares unwrapping with the model, on random documents.
+
+import plaintext { Node, Range, View, Wrapping }
+import random
+import ./model { Cell, Tag, cells_of, display_of, glyphs_of, text_of }
+import ./samples { Pick, Sample, each_sample }
+
+// A document, and the tags to take off its picks.
+data Trial { sample: Sample, asked: List<(Pick, Tag)> }
+
+// The inline elements share `id_count` tags. With a few, matching elements nest.
+fn retagged(nodes: [Node<Tag>], id_count: Int) -> List<Node<Tag>> {
+  nodes.map(node => match node {
+    :text(_) => node
+    :element(tag, children) => {
+      id = if tag.kind is :bold { tag.id % id_count } else { tag.id }
+      Node<Tag>.element(Tag { ..tag, id }, retagged(children, id_count))
+    }
+  })
+}
+
+const all_different = 1000
+
+// Each document goes inside one more inline element, so that every pick has a tag to lose.
+fn each_trial<E>(id_count: Int, examine: fn(Trial) fails E) fails E {
+  var rng = random.new(4)
+  outermost = Tag { kind: :bold, id: 0 }
+  each_sample(drawn => {
+    nodes: List<Node<Tag>> = [:element(outermost, retagged(drawn.view.nodes, id_count))]
+    sample = Sample { ..drawn, view: View<Tag>.new(nodes, display_of), cells: cells_of(nodes) }
+    var asked = List<(Pick, Tag)>()
+    for pick in sample.picks {
+      for tag in Set.of(sample.cells.flat_map(cell => cell.enclosing)) {
+        if tag.kind is :bold and rng.below(2) == 0 { asked.push((pick, tag)) }
+      }
+    }
+
+    examine(Trial { sample, asked })
+  })
+}
+
+fn Trial.unwrapped(self) -> List<Node<Tag>> {
+  @sample.view.unwrap(@asked.map(((pick, tag)) => Wrapping { range: pick.range, tag }))
+}
+
+// The visible cells that a tag is to come off.
+fn Trial.losing(self, tag: Tag) -> List<Int> {
+  @asked
+    .filter(request => request.1 == tag)
+    .flat_map(request => @sample.glyphs_in(request.0).filter_map(glyph => glyph.cell))
+}
+
+// A visible cell keeps its other tags in order, but each goes inside the blocks that it comes off.
+fn Trial.expected_tags(self, at: Int) -> List<Tag> {
+  var tags = List<Tag>()
+  for tag in reverse @sample.cells[at].enclosing {
+    losing = @losing(tag)
+    if losing.has(at) { continue }
+    block = tags.find_last_where(inner => {
+      inner.kind is not :bold and losing.any(other => @sample.cells[other].enclosing.has(inner))
+    })
+
+    tags.insert(if block is some(depth) { depth + 1 } else { 0 }, tag)
+  }
+
+  tags
+}
+
+test "each visible character loses the tags of its ranges, and keeps the others" {
+  var moved = 0
+  each_trial(each(2, all_different), trial => {
+    after = cells_of(trial.unwrapped())
+    expect text_of(glyphs_of(after)) == text_of(trial.sample.glyphs)
+    for at in trial.sample.glyphs.filter_map(glyph => glyph.cell) {
+      tags = after[at].enclosing
+      expect tags == trial.expected_tags(at)
+      if tags != trial.sample.cells[at].enclosing.filter(tag => tags.has(tag)) { moved += 1 }
+    }
+  })
+
+  expect moved > 300
+}
+
+test "whatever isn't in or beside a tag's ranges keeps it, even if it can't be seen" {
+  each_trial(each(2, all_different), trial => {
+    before = trial.sample.cells
+    after = cells_of(trial.unwrapped())
+    expect after.map(cell => cell.content) == before.map(cell => cell.content)
+
+    seen = trial.sample.glyphs.filter_map(glyph => glyph.cell)
+    for at, cell in before {
+      left = seen.last_where(other => other <= at) else 0
+      right = seen.first_where(other => other >= at) else before.size - 1
+      for tag in cell.enclosing {
+        // A block that partly loses a tag comes out of that element whole.
+        is_near = trial.losing(tag).any(
+          other => left <= other <= right
+            or before[left..=right].any(near => is_edge_around(near, before[other]))
+        )
+        if not is_near { expect count_of(tag, after[at]) == count_of(tag, cell) }
+      }
+
+      for tag in after[at].enclosing { expect count_of(tag, after[at]) <= count_of(tag, cell) }
+    }
+  })
+}
+
+fn count_of(tag: Tag, cell: Cell) -> Int { cell.enclosing.count(each => each == tag) }
+
+fn is_edge_around(edge: Cell, cell: Cell) -> Bool {
+  edge.content is :edge and cell.path.first_items(edge.path.size) == edge.path
+}
+
+test "unwrapping splits text only where what encloses it changes, and joins none" {
+  each_trial(each(2, all_different), trial => {
+    before = trial.sample.cells
+    after = cells_of(trial.unwrapped())
+    for at in 1..before.size {
+      was_one_node = before[at - 1].path == before[at].path
+      is_one_node = after[at - 1].path == after[at].path
+      expect is_one_node == (was_one_node and after[at - 1].enclosing == after[at].enclosing)
+    }
+  })
+}
+
+// The tags of the elements that have nothing visible, and none for each empty text node.
+fn blanks(nodes: [Node<Tag>], seen: [List<Int>], parent: [Int] = []) -> List<Tag?> {
+  var found = List<Tag?>()
+  for index, node in nodes {
+    path = parent + [index]
+    if node is :text("") { found.push(none) }
+    :element(tag, children) = node else continue
+    if not seen.any(each => each.first_items(path.size) == path) { found.push(tag) }
+    found.append(blanks(children, seen, path))
+  }
+
+  found
+}
+
+fn blanks_in(nodes: [Node<Tag>]) -> List<Tag?> {
+  cells = cells_of(nodes)
+  blanks(nodes, glyphs_of(cells).filter_map(glyph => glyph.cell).map(at => cells[at].path))
+}
+
+test "unwrapping neither makes nor drops an empty text, or an element with nothing visible" {
+  each_trial(each(2, all_different), trial => {
+    expect blanks_in(trial.unwrapped()) == blanks_in(trial.sample.view.nodes)
+  })
+}
+
+fn expect_no_twins(nodes: [Node<Tag>]) {
+  for index, node in nodes {
+    :element(tag, children) = node else continue
+    expect not (nodes.get(index + 1) is some(:element(next, _)) and next == tag)
+    expect_no_twins(children)
+  }
+}
+
+test "no element is split into parts that lie side by side" {
+  each_trial(all_different, trial => expect_no_twins(trial.unwrapped()))
+}
+
+test "the tree is the same if each character has a range of its own, and they're listed backward" {
+  each_trial(each(2, all_different), trial => {
+    var requests = List<Wrapping<Tag>>()
+    for (pick, tag) in trial.asked {
+      var start = pick.range.start
+      for glyph in trial.sample.glyphs_in(pick) {
+        requests.push(Wrapping { range: Range { start, end: start + glyph.text.size }, tag })
+        start += glyph.text.size
+      }
+    }
+
+    expect trial.sample.view.unwrap(requests.reversed()) == trial.unwrapped()
+  })
+}
+
+test "ranges that don't have their tags change nothing" {
+  each_trial(3, trial => {
+    nodes = trial.unwrapped()
+    again = Trial {
+      ..trial,
+      sample: Sample { ..trial.sample, view: View<Tag>.new(nodes, display_of) },
+    }
+
+    expect again.unwrapped() == nodes
+  })
+}
+
+test "unwrapping undoes wrapping, apart from where text was split" {
+  id_count = each(1, 3)
+  each_sample(sample => {
+    requests = List.filled_by(sample.picks.size, at => Wrapping {
+      range: sample.picks[at].range,
+      tag: Tag { kind: :bold, id: -1 - at % id_count },
+    })
+
+    nodes = View<Tag>.new(sample.view.wrap(requests), display_of).unwrap(requests)
+    expect cells_of(nodes).map(cell => (cell.content, cell.enclosing))
+      == sample.cells.map(cell => (cell.content, cell.enclosing))
+  })
+}
