@@ -1,10 +1,11 @@
 // Runs each call on documents that are long, wide or deep, with an edit in every part of them. Work
-// that grew with the square of the size wouldn't finish. Then wraps ranges that all overlap.
+// that grew with the square of the size wouldn't finish. Then wraps and unwraps ranges that all
+// overlap.
 
 import plaintext { Display, Edit, Node, Range, Replacement, Side, View, Wrapping }
 import tasks
 
-type Tag = paragraph | bold
+type Tag = paragraph | bold | link(Int)
 
 data WrongAnswer { document: Text, call: Text }
 
@@ -26,7 +27,7 @@ fn scattered_sentence() -> List<Node<Tag>> {
 }
 
 // The document's text has to be `count` sentences, with one byte between each and the next.
-fn exercise(document: Str, take nodes: List<Node<Tag>>, count: Int) {
+fn exercise(document: Str, take nodes: List<Node<Tag>>, count: Int, link_count: Int = 0) {
   ranges = List.filled_by(count, index => {
     start = index * (sentence.size + 1) + "The ".size
     Range { start, end: start + "quick brown".size }
@@ -55,6 +56,12 @@ fn exercise(document: Str, take nodes: List<Node<Tag>>, count: Int) {
   if View<Tag>.new(wrapped, display_of).text() != view.text() {
     fail WrongAnswer { document, call: "wrap" }
   }
+
+  // This takes off the wrappers, and the bold elements that were there before.
+  unwrap_leaving(link_count, document, wrapped, ranges.map(range => Wrapping {
+    range,
+    tag: Tag.bold,
+  }))
 
   edits = ranges.reversed().flat_map(
     range => [
@@ -90,18 +97,74 @@ fn wrap_nested(document: Str, take nodes: List<Node<Tag>>, ranges: [Range]) {
   requests = ranges.map(range => Wrapping { range, tag: Tag.bold })
   count = timed(
     "{document}: wrap",
-    () => tasks.isolated(overlap_limits, () => element_count(view.wrap(requests))),
+    () => tasks.isolated(overlap_limits, () => inline_count(view.wrap(requests))),
   )
 
   if count != ranges.size { fail WrongAnswer { document, call: "wrap" } }
 }
 
+// Unwrapping has to leave the same text, in this many inline elements.
+fn unwrap_leaving(
+  count: Int,
+  document: Str,
+  take nodes: List<Node<Tag>>,
+  requests: [Wrapping<Tag>],
+) {
+  view = View<Tag>.new(nodes, display_of)
+  unwrapped = timed("{document}: unwrap", () => view.unwrap(requests))
+  if View<Tag>.new(unwrapped, display_of).text() != view.text()
+      or inline_count(unwrapped) != count {
+    fail WrongAnswer { document, call: "unwrap" }
+  }
+}
+
+fn off(tag: Tag, start: Int, end: Int) -> Wrapping<Tag> {
+  Wrapping { range: Range { start, end }, tag }
+}
+
+fn unwrap_wide(count: Int) {
+  links = List.filled_by(count, at => Node<Tag>.element(:link(at), [:text("ab")]))
+  each_link = List.filled_by(count, at => off(:link(at), at * 2, at * 2 + 2))
+  unwrap_leaving(0, "different tags", links, each_link.reversed())
+
+  overlapping = List.filled_by(count, at => off(:link(at % 10), at / 10, count + at))
+  unwrap_leaving(count - 10, "ten tags that overlap", links, overlapping)
+  unwrap_leaving(
+    0,
+    "every tag at once",
+    [links[7]],
+    List.filled_by(count, at => off(:link(at), 0, 2)),
+  )
+
+  halves = List.filled_by(count, at => off(:bold, at * 2, at * 2 + 1))
+  unwrap_leaving(count * 3, "half of each link", [:element(:bold, links)], halves)
+  unwrap_leaving(count, "half of one node", [:element(:bold, [:text("ab".repeat(count))])], halves)
+}
+
+// Each level has a letter, and then the next level.
+fn unwrap_deep(depth: Int) {
+  var nested = List<Node<Tag>>()
+  for _ in 0..depth {
+    nested.insert(0, :text("a"))
+    nested = [:element(:bold, nested)]
+  }
+
+  unwrap_leaving(0, "every level", nested, [off(:bold, 0, depth)])
+  unwrap_leaving(depth, "part of every level", nested, [off(:bold, 0, depth - 1)])
+  unwrap_leaving(
+    depth * 2,
+    "through every level",
+    [:element(:link(0), nested)],
+    [off(:link(0), 0, depth - 1)],
+  )
+}
+
 // This doesn't recurse, since the tree is as deep as there are ranges.
-fn element_count(take nodes: List<Node<Tag>>) -> Int {
+fn inline_count(take nodes: List<Node<Tag>>) -> Int {
   var count = 0
   while nodes.pop() is some(node) {
-    if take node is :element(_, children) {
-      count += 1
+    if take node is :element(tag, children) {
+      if tag is not :paragraph { count += 1 }
       nodes.append(children)
     }
   }
@@ -134,12 +197,14 @@ fn main() {
   var nested = List<Node<Tag>>()
   for _ in 0..deepest {
     var outer = scattered_sentence()
-    outer.push(:element(:bold, nested))
+    outer.push(:element(:link(0), nested))
     nested = outer
   }
 
-  exercise("deep", nested, deepest)
+  exercise("deep", nested, deepest, link_count: deepest)
   insert_at_one_point(200_000)
+  unwrap_wide(200_000)
+  unwrap_deep(50_000)
 
   letters: List<Node<Tag>> = [:text("a".repeat(10_000))]
   wrap_nested("same middle", letters, shrinking(5000, 10_000, 1, 1))
