@@ -3,7 +3,9 @@
 pub module
 
 import ./src/editing
-import ./src/items { items, same_items_read_the_same }
+import ./src/items {
+  are_in_same_blocks, items, same_blocks_read_the_same, same_items_read_the_same,
+}
 import ./src/layout { Layout, has_addresses }
 import ./src/marks { marks_for, nesting_order }
 import ./src/origins
@@ -14,6 +16,7 @@ import ./src/removals { Removals }
 import ./src/replacing { splices_for }
 import ./src/runs
 import ./src/splicing { all_arrive, block_edges, in_order, skeleton, spliced }
+import ./src/stripping { is_free_of, is_unwrapped, unwrapping_frees }
 import ./src/tracing { has_edge, is_traced, stays_in_block, things }
 import ./src/tree { Styles }
 import ./src/unwrapping
@@ -240,6 +243,40 @@ pub fn View.wrap(self, requests: [Wrapping<Tag>]) -> List<Node<Tag>> fails Refus
 // the inline elements inside it. A block isn't split, and the tag goes inside it instead.
 pub fn View.unwrap<Tag: Owned + Copy + Equal>(self, requests: [Wrapping<Tag>]) -> List<Node<Tag>>
     fails Refusal {
+  spec before = items(@nodes, @styles, [])
+
+  // The visible text never changes, and nothing is lost or leaves its blocks.
+  claim if succeeds { visible_text(result, @styles) == @text() }
+  claim if succeeds {
+    are_in_same_blocks(items(result, @styles, []), before, @styles)
+  }
+
+  // No visible character in a range is left inside an element with that range's tag.
+  claim if succeeds {
+    every request in requests {
+      is_free_of(request.tag, request.range, items(result, @styles, []), @layout.runs, @styles)
+    }
+  }
+
+  // Each visible character keeps all its other elements, and gains none.
+  claim if succeeds {
+    is_unwrapped(
+      items(result, @styles, []),
+      before,
+      requests.map(request => request.range),
+      requests.map(request => request.tag),
+      @layout.runs,
+      @styles,
+    )
+  }
+
+  claim fails == requests.any(request => @refusal_to_wrap(request) is not none)
+  claim if fails refusal {
+    requests.first_where(request => @refusal_to_wrap(request) is not none) is some(first)
+      and refusal.range == first.range
+      and refusal.reason == @refusal_to_wrap(first)
+  }
+
   @check_wrappings(requests)
   ranges = requests.map(request => request.range)
   tags = requests.map(request => request.tag)
@@ -250,7 +287,17 @@ pub fn View.unwrap<Tag: Owned + Copy + Equal>(self, requests: [Wrapping<Tag>]) -
     styles: @styles,
   }
 
-  plan.apply(@nodes)
+  unwrapped = plan.apply(@nodes)
+  spec after = items(unwrapped, @styles, [])
+  proof plan.unwraps_ranges(after, before, nesting_order(ranges), ranges, @layout.text)
+  proof same_blocks_read_the_same(unwrapped, @nodes, @styles)
+  prove every index, request in requests {
+    is_free_of(request.tag, request.range, after, @layout.runs, @styles)
+  } by {
+    unwrapping_frees(index, after, before, ranges, tags, @layout.runs, @styles)
+  }
+
+  unwrapped
 }
 
 fn View.check_wrappings(self, requests: [Wrapping<Tag>]) fails Refusal {

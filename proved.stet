@@ -34,6 +34,15 @@ pub fn wrap(nodes: [Node<AnyTag>], requests: [Wrapping<AnyTag>]) -> List<Node<An
   View<AnyTag>.new(nodes, display_of).wrap(requests)
 }
 
+pub fn unwrap(nodes: [Node<AnyTag>], requests: [Wrapping<AnyTag>]) -> List<Node<AnyTag>> {
+  claim terminates
+  claim if succeeds {
+    visible_text(result, styles()) == visible_text(nodes, styles())
+  }
+
+  View<AnyTag>.new(nodes, display_of).unwrap(requests)
+}
+
 pub fn replace(nodes: [Node<AnyTag>], replacements: [Replacement]) -> List<Node<AnyTag>> {
   claim terminates
 

@@ -53,6 +53,29 @@ pub spec fn has_no_block<Tag: Owned>(all: [Item<Tag>]) -> Bool {
   every item in all { item.content is not :block_edge }
 }
 
+// The two differ only in the inline elements that enclose them.
+pub spec fn is_in_same_blocks<Tag: Owned>(
+  left: Item<Tag>,
+  right: Item<Tag>,
+  styles: Styles<Tag>,
+) -> Bool {
+  identical(left.content, right.content)
+    and identical(blocks(left.enclosing, styles), blocks(right.enclosing, styles))
+}
+
+pub spec fn are_in_same_blocks<Tag: Owned>(
+  left: [Item<Tag>],
+  right: [Item<Tag>],
+  styles: Styles<Tag>,
+) -> Bool {
+  left.size == right.size
+    and every at in 0..right.size { is_in_same_blocks(left[at], right[at], styles) }
+}
+
+spec fn blocks<Tag: Owned>(tags: [Tag], styles: Styles<Tag>) -> [Tag] {
+  tags.filter(tag => styles.display(tag) is not :inline)
+}
+
 // Inline elements have no say in the visible text.
 pub proof fn same_items_read_the_same<Tag: Owned>(
   left: [Node<Tag>],
@@ -65,6 +88,38 @@ pub proof fn same_items_read_the_same<Tag: Owned>(
 
   items_decide_signs(left, false, styles, ignored)
   items_decide_signs(right, false, styles, ignored)
+}
+
+pub proof fn same_blocks_read_the_same<Tag: Owned>(
+  left: [Node<Tag>],
+  right: [Node<Tag>],
+  styles: Styles<Tag>,
+) {
+  require are_in_same_blocks(items(left, styles, []), items(right, styles, []), styles)
+  claim visible_text(left, styles) == visible_text(right, styles)
+
+  items_decide_signs(left, false, styles, [])
+  items_decide_signs(right, false, styles, [])
+  blocks_decide_signs(items(left, styles, []), items(right, styles, []), styles)
+}
+
+proof fn blocks_decide_signs<Tag: Owned>(
+  left: [Item<Tag>],
+  right: [Item<Tag>],
+  styles: Styles<Tag>,
+) {
+  require are_in_same_blocks(left, right, styles)
+  claim signs_from(left, false, styles) == signs_from(right, false, styles)
+
+  if right.size > 0 {
+    last = right.size - 1
+    blocks_decide_signs(left[..last], right[..last], styles)
+    prove left[last].enclosing.any(tag => styles.display(tag) is :preformatted)
+      == blocks(left[last].enclosing, styles).any(tag => styles.display(tag) is :preformatted)
+    prove right[last].enclosing.any(tag => styles.display(tag) is :preformatted)
+      == blocks(right[last].enclosing, styles).any(tag => styles.display(tag) is :preformatted)
+    prove item_signs(left[last], false, styles) == item_signs(right[last], false, styles)
+  }
 }
 
 spec fn signs_from<Tag: Owned>(

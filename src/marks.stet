@@ -29,7 +29,7 @@ pub spec fn stand_for(marks: [Mark], order: [Int], ranges: [Range], runs: Runs) 
   }
 }
 
-spec fn tag_indexes_at(position: Int, marks: [Mark]) -> [Int] {
+pub spec fn tag_indexes_at(position: Int, marks: [Mark]) -> [Int] {
   marks.filter(mark => mark.span.has(position)).map(mark => mark.tag_index)
 }
 
@@ -50,6 +50,7 @@ pub proof fn indexes_match_marks(position: Int, marks: [Mark], count: Int) {
 pub fn marks_for(ranges: [Range], runs: Runs) -> List<Mark> {
   proved require every range in ranges { runs.is_whole(range) }
   claim are_in_order(result) and stand_for(result, nesting_order(ranges), ranges, runs)
+  claim every mark in result { mark.span.start < mark.span.end }
 
   prove every first in ranges {
     every second in ranges {
@@ -65,6 +66,7 @@ pub fn marks_for(ranges: [Range], runs: Runs) -> List<Mark> {
   var marks = List<Mark>()
   for done, index in order {
     invariant are_in_order(marks) and stand_for(marks, order[..done], ranges, runs)
+    invariant every mark in marks { mark.span.start < mark.span.end }
     invariant every mark in marks {
       done > 0 and mark.span.start <= runs.sources[ranges[order[done - 1]].start].position
     }

@@ -3,8 +3,8 @@
 // Tags can only be compared, and not hashed or sorted. So a sweep keeps the marks that reach each
 // element, and the element is compared with just those.
 
-import ./marks { Mark }
-import ./tree { Span }
+import ./marks { Mark, are_in_order }
+import ./tree { Span, any_has, are_apart }
 
 // Each mark takes its tag off its span. They're in order of their starts.
 pub data Removals<Tag: Owned + Equal> { marks: [Mark], tags: [Tag] }
@@ -12,39 +12,118 @@ pub data Removals<Tag: Owned + Equal> { marks: [Mark], tags: [Tag] }
 fn Removals.tag_of(self, index: Int) -> read Tag { @tags[@marks[index].tag_index] }
 fn Removals.end_of(self, index: Int) -> Int { @marks[index].span.end }
 
+pub spec fn Removals.are_sound(self) -> Bool {
+  are_in_order(@marks) and every mark in @marks { mark.span.start < mark.span.end }
+}
+
+pub spec fn Removals.take_off(self, tag: Tag, position: Int) -> Bool {
+  any index in 0..@marks.size { @mark_takes_off(index, tag, position) }
+}
+
+spec fn Removals.mark_takes_off(self, index: Int, tag: Tag, position: Int) -> Bool {
+  @outlasts(index, tag, position) and @marks[index].span.start <= position
+}
+
+// The mark has this tag, and ends after this position.
+spec fn Removals.outlasts(self, index: Int, tag: Tag, position: Int) -> Bool {
+  @marks.get(index) is some(mark)
+    and position < mark.span.end
+    and @tags.get(mark.tag_index) is some(asked)
+    and asked == tag
+}
+
+spec fn Removals.any_outlasts(self, indexes: [Int], tag: Tag, position: Int) -> Bool {
+  any index in indexes { @outlasts(index, tag, position) }
+}
+
 // `started` counts the marks that begin at or before the last element that was entered. `open` has
 // the indexes of those that hadn't ended, less some that a longer one with that tag stands for.
 pub data Progress { started: Int = 0, open: List<Int> = [] }
 
+// The sweep hasn't passed this position, and from here on the open marks do all that the started
+// ones do.
+pub spec fn Removals.can_go_on(self, progress: Progress, position: Int) -> Bool {
+  @are_sound()
+    and 0 <= progress.started <= @marks.size
+    and (every index in 0..progress.started { @marks[index].span.start <= position })
+    and (every index in progress.open { 0 <= index < progress.started })
+    and every index in 0..progress.started {
+      every tag: Tag {
+        every later: Int {
+          if position <= later and @outlasts(index, tag, later) {
+            @any_outlasts(progress.open, tag, later)
+          }
+        }
+      }
+    }
+}
+
 // What's known where an element begins. The first `started` marks take its tag off as far as
 // `reach`, and the others begin later.
-pub data Entry { started: Int, reach: Int }
+pub data Entry { position: Int, started: Int, reach: Int }
+
+pub spec fn Removals.is_entry(self, entry: Entry, tag: Tag) -> Bool {
+  position = entry.position
+  @are_sound()
+    and 0 <= entry.started <= @marks.size
+    and position <= entry.reach
+    and (every index in entry.started..@marks.size { position < @marks[index].span.start })
+    and (every index in 0..entry.started { not @outlasts(index, tag, entry.reach) })
+    and every later in position..entry.reach { @take_off(tag, later) }
+}
 
 // Elements have to be entered in document order.
 pub fn Removals.enter(self, tag: Tag, position: Int, edit progress: Progress) -> Entry {
+  proved require @can_go_on(progress, position)
+  claim @can_go_on(progress, position) and @is_entry(result, tag) and result.position == position
+
   while @marks.get(progress.started) is some(mark) and mark.span.start <= position {
+    invariant @can_go_on(progress, position)
+
     progress.open.push(progress.started)
     progress.started += 1
   }
 
   progress.open.retain(index => @end_of(index) > position)
+  prove @can_go_on(progress, position)
   @merge_oldest(edit progress.open)
 
   var reach = position
-  for index in progress.open {
+  prove @can_go_on(progress, position)
+  for done, index in progress.open {
+    invariant position <= reach and not @any_outlasts(progress.open[..done], tag, reach)
+    invariant every later in position..reach { @take_off(tag, later) }
+
     if @tag_of(index) == tag { reach = max(reach, @end_of(index)) }
   }
 
-  Entry { started: progress.started, reach }
+  Entry { position, started: progress.started, reach }
 }
 
 // Leaves just the longest of the marks that have the first one's tag, and puts it last. Merging one
 // tag for each element costs no more than that element's own search, where merging them all at
 // once would compare every tag with every other.
 fn Removals.merge_oldest(self, edit open: List<Int>) {
+  claim every index in open { (old open).has(index) }
+  claim every tag: Tag {
+    every position: Int {
+      if @any_outlasts(old open, tag, position) { @any_outlasts(open, tag, position) }
+    }
+  }
+
   if open.size < 2 { return }
   var longest = open[0], merged = List<Int>()
-  for index in open[1..] {
+  for at in 1..open.size {
+    invariant open.has(longest) and every other in merged { open.has(other) }
+    invariant every tag: Tag {
+      every position: Int {
+        if @any_outlasts(open[..at], tag, position) {
+          @outlasts(longest, tag, position) or @any_outlasts(merged, tag, position)
+        }
+      }
+    }
+
+    index = open[at]
     if @tag_of(index) != @tag_of(longest) {
       merged.push(index)
     } else if @end_of(index) > @end_of(longest) {
@@ -58,8 +137,20 @@ fn Removals.merge_oldest(self, edit open: List<Int>) {
 
 // The spans of an element that no mark takes its tag off, in order. It ends at `end`.
 pub fn Removals.kept_spans(self, tag: Tag, entry: Entry, end: Int) -> List<Span> {
+  proved require @is_entry(entry, tag)
+  claim are_apart(result)
+  claim every position in entry.position..end {
+    any_has(result, position) != @take_off(tag, position)
+  }
+
   var kept = List<Span>(), reach = entry.reach
   for index in entry.started..@marks.size {
+    invariant entry.reach <= reach and are_apart(kept) and every each in kept { each.end <= reach }
+    invariant every passed in 0..index { not @outlasts(passed, tag, reach) }
+    invariant every position in entry.position..reach {
+      any_has(kept, position) != @take_off(tag, position)
+    }
+
     span = @marks[index].span
     if span.start >= end { break }
     if @tag_of(index) != tag { continue }

@@ -35,6 +35,17 @@ pub data Span { start: Int, end: Int }
 
 pub spec fn Span.has(self, position: Int) -> Bool { @start <= position < @end }
 
+pub spec fn any_has(spans: [Span], position: Int) -> Bool {
+  any span in spans { span.has(position) }
+}
+
+// The spans are in order, and don't overlap.
+pub spec fn are_apart(spans: [Span]) -> Bool {
+  every later, span in spans {
+    span.start <= span.end and every earlier in 0..later { spans[earlier].end <= span.start }
+  }
+}
+
 // Whether this span has all of the other, and more.
 pub fn Span.surrounds(self, other: Span) -> Bool {
   @start <= other.start and other.end <= @end and self != other
