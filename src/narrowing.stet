@@ -28,7 +28,9 @@ pub fn Narrowing.apply(
     and @is_narrowed(shape_items(result, @styles), @in_parts(old children), span.start, kept)
 
   if kept == [span] or not @runs.shows_any(span) { return :inline(@tag, children) }
-  :loose(@enclose(children, span.start, kept))
+  seen = kept.filter(each => @runs.shows_any(each))
+  prove are_alike(seen, kept, span.start, span.end, @runs)
+  :loose(@enclose(children, span.start, seen))
 }
 
 // Puts the tag around what's in the `kept` spans of some parts, which begin at `start`.
@@ -162,7 +164,7 @@ fn Narrowing.divide(self, take part: Part<Tag>, span: Span, all_kept: [Span]) ->
     return [Group { parts: [part], is_inside: false }]
   }
 
-  if kept[0] == span {
+  if kept[0].within(span) == span {
     proof @narrow_all(@in_parts([part]), true, span.start, all_kept)
     return [Group { parts: [part], is_inside: true }]
   }
@@ -220,17 +222,19 @@ fn Narrowing.each_in(self, tag: Tag?, take groups: List<Group<Tag>>) -> List<Gro
   joined
 }
 
+// The first and last spans may reach beyond the text.
 fn Narrowing.divide_text(self, text: Str, start: Int, kept: [Span]) -> List<Group<Tag>> {
   proved require are_apart(kept)
   claim @are_groups_of(result, text_items<Tag>(text), start, kept)
 
   var groups = List<Group<Tag>>(), done = 0
   for at, span in kept {
-    invariant 0 <= done <= text.size and every passed in kept[..at] { passed.end <= start + done }
+    invariant 0 <= done <= text.size
+      and every passed in kept[..at] { min(passed.end - start, text.size) <= done }
     invariant @are_groups_of(groups, text_items<Tag>(text.bytes[..done]), start, kept)
 
-    first = span.start - start
-    end = span.end - start
+    first = max(span.start - start, 0)
+    end = min(span.end - start, text.size)
     skipped = text[done..first]
     taken = text[first..end]
     proof @pass_text(@in_groups(groups), text, done, first, false, start, kept)
@@ -258,21 +262,15 @@ fn Narrowing.add_text(self, edit groups: List<Group<Tag>>, text: Str, is_inside:
   }
 }
 
-// What each of some spans shares with `outer`, if any of that can be seen.
-fn seen_within(outer: Span, spans: [Span], runs: Runs) -> List<Span> {
-  proved require are_apart(spans) and outer.start <= outer.end
+// The spans that have something visible inside `outer`. Each has something visible somewhere, so
+// only those at the ends are in doubt.
+fn seen_within(outer: Span, spans: [Span], runs: Runs) -> [Span] {
+  proved require are_apart(spans)
   claim are_apart(result) and are_alike(result, spans, outer.start, outer.end, runs)
 
-  var seen = List<Span>()
-  for index in spans.partition_point(span => span.end <= outer.start)..spans.size {
-    invariant are_apart(seen) and are_alike(seen, spans[..index], outer.start, outer.end, runs)
-    invariant every each in seen { index > 0 and each.end <= spans[index - 1].end }
-
-    span = spans[index]
-    if span.start >= outer.end { break }
-    shared = Span { start: max(span.start, outer.start), end: min(span.end, outer.end) }
-    if runs.shows_any(shared) { seen.push(shared) }
-  }
-
-  seen
+  var first = spans.partition_point(span => span.end <= outer.start)
+  var end = spans.partition_point(span => span.start < outer.end)
+  if first < end and not runs.shows_any(spans[first].within(outer)) { first += 1 }
+  if first < end and not runs.shows_any(spans[end - 1].within(outer)) { end -= 1 }
+  spans[first..end]
 }

@@ -139,6 +139,10 @@ fn unwrap_wide(count: Int) {
   halves = List.filled_by(count, at => off(:bold, at * 2, at * 2 + 1))
   unwrap_leaving(count * 3, "half of each link", [:element(:bold, links)], halves)
   unwrap_leaving(count, "half of one node", [:element(:bold, [:text("ab".repeat(count))])], halves)
+
+  var blocks = links
+  for _ in 0..deepest { blocks = [:element(:paragraph, blocks)] }
+  unwrap_leaving(count * 3, "deep in blocks", [:element(:bold, blocks)], halves)
 }
 
 // Each level has a letter, and then the next level.
