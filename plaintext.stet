@@ -16,7 +16,7 @@ import ./src/removals { Removals }
 import ./src/replacing { splices_for }
 import ./src/runs
 import ./src/splicing { all_arrive, block_edges, in_order, skeleton, spliced }
-import ./src/stripping { is_free_of, is_unwrapped, unwrapping_frees }
+import ./src/stripping { compare_soundly, is_free_of, is_unwrapped, unwrapping_frees }
 import ./src/tracing { has_edge, is_traced, stays_in_block, things }
 import ./src/tree { Styles }
 import ./src/unwrapping
@@ -244,6 +244,7 @@ pub fn View.wrap(self, requests: [Wrapping<Tag>]) -> List<Node<Tag>> fails Refus
 pub fn View.unwrap<Tag: Owned + Copy + Equal>(self, requests: [Wrapping<Tag>]) -> List<Node<Tag>>
     fails Refusal {
   spec before = items(@nodes, @styles, [])
+  spec has_sound_tags = compare_soundly(requests.map(request => request.tag))
 
   // The visible text never changes, and nothing is lost or leaves its blocks.
   claim if succeeds { visible_text(result, @styles) == @text() }
@@ -252,14 +253,14 @@ pub fn View.unwrap<Tag: Owned + Copy + Equal>(self, requests: [Wrapping<Tag>]) -
   }
 
   // No visible character in a range is left inside an element with that range's tag.
-  claim if succeeds {
+  claim if succeeds and has_sound_tags {
     every request in requests {
       is_free_of(request.tag, request.range, items(result, @styles, []), @layout.runs, @styles)
     }
   }
 
   // Each visible character keeps all its other elements, and gains none.
-  claim if succeeds {
+  claim if succeeds and has_sound_tags {
     is_unwrapped(
       items(result, @styles, []),
       before,
@@ -292,8 +293,11 @@ pub fn View.unwrap<Tag: Owned + Copy + Equal>(self, requests: [Wrapping<Tag>]) -
   proof plan.unwraps_ranges(after, before, nesting_order(ranges), ranges, @layout.text)
   proof same_blocks_read_the_same(unwrapped, @nodes, @styles)
   prove every index, request in requests {
-    is_free_of(request.tag, request.range, after, @layout.runs, @styles)
+    if has_sound_tags {
+      is_free_of(request.tag, request.range, after, @layout.runs, @styles)
+    }
   } by {
+    prove identical(tags[index], request.tag) and ranges[index] == request.range
     unwrapping_frees(index, after, before, ranges, tags, @layout.runs, @styles)
   }
 

@@ -4,6 +4,7 @@
 
 import ./plaintext { Display, Edit, Node, Origin, Range, Reason, Replacement, View, Wrapping }
 import ./src/reading { visible_text }
+import ./src/stripping { compare_soundly }
 import ./src/tree { Styles }
 
 pub data AnyTag { id: Int, display: Display? }
@@ -42,6 +43,9 @@ pub fn unwrap(nodes: [Node<AnyTag>], requests: [Wrapping<AnyTag>]) -> List<Node<
 
   View<AnyTag>.new(nodes, display_of).unwrap(requests)
 }
+
+// So `unwrap`'s claims hold for every list of these tags.
+pub proof fn any_tags_compare_soundly(tags: [AnyTag]) { claim compare_soundly(tags) }
 
 pub fn replace(nodes: [Node<AnyTag>], replacements: [Replacement]) -> List<Node<AnyTag>> {
   claim terminates

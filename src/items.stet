@@ -49,6 +49,10 @@ pub spec fn inside<Tag: Owned>(tag: Tag, inner: [Item<Tag>]) -> [Item<Tag>] {
   inner.map(item => Item { content: item.content, enclosing: item.enclosing + [tag] })
 }
 
+pub spec fn tagged<Tag: Owned>(item: Item<Tag>, tag: Tag) -> Item<Tag> {
+  Item { content: item.content, enclosing: item.enclosing + [tag] }
+}
+
 pub spec fn has_no_block<Tag: Owned>(all: [Item<Tag>]) -> Bool {
   every item in all { item.content is not :block_edge }
 }

@@ -6,7 +6,7 @@
 
 part proofs/narrowing
 
-import ./items { Item, between_edges, inside, is_in_same_blocks, text_items }
+import ./items { Item, between_edges, inside, is_in_same_blocks, tagged, text_items }
 import ./parts { Part, Shape, are_sound, is_sound, items_in, part_of, shape_items }
 import ./runs { Runs }
 import ./tree { Span, Styles, any_has, are_apart }

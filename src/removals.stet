@@ -4,6 +4,7 @@
 // element, and the element is compared with just those.
 
 import ./marks { Mark, are_in_order }
+import ./stripping { compare_soundly }
 import ./tree { Span, any_has, are_apart }
 
 // Each mark takes its tag off its span. They're in order of their starts.
@@ -18,6 +19,13 @@ pub spec fn Removals.are_sound(self) -> Bool {
 
 pub spec fn Removals.take_off(self, tag: Tag, position: Int) -> Bool {
   any index in 0..@marks.size { @mark_takes_off(index, tag, position) }
+}
+
+// From `start` up to `end`, the tag is left in the kept spans and nowhere else.
+pub spec fn Removals.leave_just(self, kept: [Span], tag: Tag, start: Int, end: Int) -> Bool {
+  if compare_soundly(@tags) {
+    every position in start..end { any_has(kept, position) != @take_off(tag, position) }
+  }
 }
 
 spec fn Removals.mark_takes_off(self, index: Int, tag: Tag, position: Int) -> Bool {
@@ -36,6 +44,13 @@ spec fn Removals.any_outlasts(self, indexes: [Int], tag: Tag, position: Int) -> 
   any index in indexes { @outlasts(index, tag, position) }
 }
 
+// Of the first `count` marks, those that have this tag end by this position.
+spec fn Removals.end_by(self, count: Int, tag: Tag, position: Int) -> Bool {
+  if compare_soundly(@tags) {
+    every index in 0..count { not @outlasts(index, tag, position) }
+  }
+}
+
 // `started` counts the marks that begin at or before the last element that was entered. `open` has
 // the indexes of those that hadn't ended, less some that a longer one with that tag stands for.
 pub data Progress { started: Int = 0, open: List<Int> = [] }
@@ -50,7 +65,7 @@ pub spec fn Removals.can_go_on(self, progress: Progress, position: Int) -> Bool 
     and every index in 0..progress.started {
       every tag: Tag {
         every later: Int {
-          if position <= later and @outlasts(index, tag, later) {
+          if compare_soundly(@tags) and position <= later and @outlasts(index, tag, later) {
             @any_outlasts(progress.open, tag, later)
           }
         }
@@ -68,7 +83,7 @@ pub spec fn Removals.is_entry(self, entry: Entry, tag: Tag) -> Bool {
     and 0 <= entry.started <= @marks.size
     and position <= entry.reach
     and (every index in entry.started..@marks.size { position < @marks[index].span.start })
-    and (every index in 0..entry.started { not @outlasts(index, tag, entry.reach) })
+    and @end_by(entry.started, tag, entry.reach)
     and every later in position..entry.reach { @take_off(tag, later) }
 }
 
@@ -107,7 +122,9 @@ fn Removals.merge_oldest(self, edit open: List<Int>) {
   claim every index in open { (old open).has(index) }
   claim every tag: Tag {
     every position: Int {
-      if @any_outlasts(old open, tag, position) { @any_outlasts(open, tag, position) }
+      if compare_soundly(@tags) and @any_outlasts(old open, tag, position) {
+        @any_outlasts(open, tag, position)
+      }
     }
   }
 
@@ -117,7 +134,7 @@ fn Removals.merge_oldest(self, edit open: List<Int>) {
     invariant open.has(longest) and every other in merged { open.has(other) }
     invariant every tag: Tag {
       every position: Int {
-        if @any_outlasts(open[..at], tag, position) {
+        if compare_soundly(@tags) and @any_outlasts(open[..at], tag, position) {
           @outlasts(longest, tag, position) or @any_outlasts(merged, tag, position)
         }
       }
@@ -139,17 +156,13 @@ fn Removals.merge_oldest(self, edit open: List<Int>) {
 pub fn Removals.kept_spans(self, tag: Tag, entry: Entry, end: Int) -> List<Span> {
   proved require @is_entry(entry, tag)
   claim are_apart(result)
-  claim every position in entry.position..end {
-    any_has(result, position) != @take_off(tag, position)
-  }
+  claim @leave_just(result, tag, entry.position, end)
 
   var kept = List<Span>(), reach = entry.reach
   for index in entry.started..@marks.size {
     invariant entry.reach <= reach and are_apart(kept) and every each in kept { each.end <= reach }
-    invariant every passed in 0..index { not @outlasts(passed, tag, reach) }
-    invariant every position in entry.position..reach {
-      any_has(kept, position) != @take_off(tag, position)
-    }
+    invariant @end_by(index, tag, reach)
+    invariant @leave_just(kept, tag, entry.position, reach)
 
     span = @marks[index].span
     if span.start >= end { break }

@@ -5,6 +5,19 @@ import ./items { Item }
 import ./runs { Range, Runs }
 import ./tree { Styles }
 
+// Two of these tags that equal each other match the same elements. The claims that need this say
+// so, since an importer's release proves them again for its own tags, and can't show it for a type
+// that holds itself and a Map or a float.
+pub spec fn compare_soundly<Tag: Owned + Equal>(tags: [Tag]) -> Bool {
+  every first in tags {
+    every second in tags {
+      every own: Tag {
+        if first == second { (first == own) == (second == own) }
+      }
+    }
+  }
+}
+
 // Each visible character has lost the tags of the ranges that it's in, and has all its others.
 pub spec fn is_unwrapped<Tag: Owned + Equal>(
   after: [Item<Tag>],

@@ -3,7 +3,7 @@
 part proofs/unwrapping
 
 import ./items {
-  Item, are_in_same_blocks, between_edges, inside, is_in_same_blocks, items, items_of,
+  Item, are_in_same_blocks, between_edges, inside, is_in_same_blocks, items, items_of, tagged,
 }
 import ./marks { ranges_at, stand_for, tag_indexes_at }
 import ./narrowing { Narrowing }
@@ -12,7 +12,7 @@ import ./parts {
 }
 import ./removals { Progress, Removals }
 import ./runs { Range, Runs }
-import ./stripping { are_same_elements, is_asked_off, is_unwrapped, tags_left }
+import ./stripping { are_same_elements, compare_soundly, is_asked_off, is_unwrapped, tags_left }
 import ./tracing { is_traced, things }
 import ./tree { Node, Span, Styles, any_has, are_apart }
 
@@ -49,6 +49,11 @@ fn Plan.unwrap_nodes(
     invariant are_sound(parts, @styles)
       and @is_carried_out(items_in(parts, @styles), @in_nodes(nodes[..at]), start)
 
+    // An importer's release needs this step for some types of tag.
+    prove identical(
+      @in_nodes(nodes[..at + 1]),
+      @in_nodes(nodes[..at]) + items_of(node, @styles, []),
+    )
     next = part_of(@unwrap_node(node, position, edit progress))
     proof @carry_out_in_two_parts(
       items_in(parts, @styles),

@@ -27,6 +27,24 @@ fn main() {
   Console.print(show(view.replace([Replacement { range, text: "c" }])))
   Console.print(show(view.wrap([Wrapping { range, tag: 1 }])))
   Console.print(show(view.apply([Edit { target: :point(2, :left), content: [:element(1, [])] }])))
+  wrapped = View<Int>.new(view.wrap([Wrapping { range, tag: 1 }]), display_of(_, sheet))
+  Console.print(show(wrapped.unwrap([Wrapping { range, tag: 1 }])))
+  unwrap_equal_tag()
+}
+
+// This can't be a Map's key, and its `==` is hard to reason about.
+type Value = number(F64) | list(List<Value>) | object(Map<Text, Value>)
+
+fn value_display(_value: Value) -> Display { :inline }
+
+// The two tags are equal, but not identical.
+fn unwrap_equal_tag() {
+  fields: List<(Text, Value)> = [("size", :number(1.5)), ("classes", :list([]))]
+  own = Value.object(Map.of_pairs(fields))
+  equal = Value.object(Map.of_pairs(fields.reversed()))
+  view = View<Value>.new([:element(own, [:text("a")])], value_display)
+  unwrapped = view.unwrap([Wrapping { range: Range { start: 0, end: 1 }, tag: equal }])
+  Console.print("{unwrapped is [:text("a")]}")
 }
 
 fn show(nodes: [Node<Int>]) -> Text {
@@ -45,4 +63,6 @@ a b
 <0>a  c</0>
 <0>a  <1>b</1></0>
 <0>a <1></1>b</0>
+<0>a  b</0>
+true
 END

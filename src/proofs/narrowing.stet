@@ -11,16 +11,22 @@ pub spec fn Narrowing.is_narrowed(
   kept: [Span],
 ) -> Bool {
   after.size == before.size and every at, item in before {
-    is_in_same_blocks(after[at], item, @styles)
-      and if @is_seen(item, start + at) {
-        if not any_has(kept, start + at) {
-          identical(after[at].enclosing, item.enclosing)
-        } else {
-          identical(after[at].enclosing, item.enclosing + [@tag])
-            or @is_tagged_in_block(after[at].enclosing, item.enclosing)
-        }
-      }
+    @narrows(after[at], item, start + at, any_has(kept, start + at))
   }
+}
+
+pub spec fn Narrowing.narrows(
+  self,
+  after: Item<Tag>,
+  before: Item<Tag>,
+  position: Int,
+  is_kept: Bool,
+) -> Bool {
+  if not is_in_same_blocks(after, before, @styles) { return false }
+  if not @is_seen(before, position) { return true }
+  if not is_kept { return identical(after.enclosing, before.enclosing) }
+  identical(after.enclosing, before.enclosing + [@tag])
+    or @is_tagged_in_block(after.enclosing, before.enclosing)
 }
 
 spec fn Narrowing.is_seen(self, item: Item<Tag>, position: Int) -> Bool {
@@ -42,10 +48,6 @@ spec fn sorted<Tag: Owned>(all: [Item<Tag>], is_inside: Bool) -> [Sorted<Tag>] {
 spec fn sorted_inside<Tag: Owned>(tag: Tag?, all: [Sorted<Tag>]) -> [Sorted<Tag>] {
   own = tag else return all
   all.map(each => Sorted { item: tagged(each.item, own), is_inside: each.is_inside })
-}
-
-spec fn tagged<Tag: Owned>(item: Item<Tag>, tag: Tag) -> Item<Tag> {
-  Item { content: item.content, enclosing: item.enclosing + [tag] }
 }
 
 spec fn Narrowing.once_enclosed(self, all: [Sorted<Tag>]) -> [Item<Tag>] {

@@ -14,9 +14,14 @@ spec fn Plan.is_stripped(self, after: Item<Tag>, before: Item<Tag>, position: In
   opaque
 
   is_in_same_blocks(after, before, @styles)
-    and if before.content is not :block_edge and @runs.shows(position) {
+    and if @is_judged(before, position) {
       are_same_elements(after.enclosing, @tags_kept(before.enclosing, position), @styles)
     }
+}
+
+// Whether the claims say which inline elements enclose this item.
+spec fn Plan.is_judged(self, item: Item<Tag>, position: Int) -> Bool {
+  compare_soundly(@removals.tags) and item.content is not :block_edge and @runs.shows(position)
 }
 
 spec fn Plan.tags_kept(self, own: [Tag], position: Int) -> [Tag] {
@@ -67,9 +72,19 @@ proof fn Plan.carry_out_in_block(
   claim @is_carried_out(now, was, start)
 
   prove every at in 1..=before.size { @is_stripped(now[at], was[at], start + at) } by {
-    prove @is_stripped(after[at - 1], before[at - 1], start + at)
-    @add_outermost(after[at - 1].enclosing, @tags_kept(before[at - 1].enclosing, start + at), tag)
+    prove identical(now[at], tagged(after[at - 1], tag))
+      and identical(was[at], tagged(before[at - 1], tag))
+    @strip_in_block(tag, after[at - 1], before[at - 1], start + at)
   }
+}
+
+proof fn Plan.strip_in_block(self, tag: Tag, after: Item<Tag>, before: Item<Tag>, position: Int) {
+  require @is_stripped(after, before, position), @styles.display(tag) is not :inline
+  claim @is_stripped(tagged(after, tag), tagged(before, tag), position)
+
+  wanted = @tags_kept(before.enclosing, position)
+  prove identical(@tags_kept(before.enclosing + [tag], position), wanted + [tag])
+  @add_outermost(after.enclosing, wanted, tag)
 }
 
 // `inner` is the element's children once they're unwrapped, and `before` is what they were.
@@ -86,25 +101,45 @@ proof fn Plan.carry_out_inline(
 
   require @styles.display(tag) is :inline, @is_carried_out(inner, before, start)
   require narrowing.is_narrowed(after, inner, start, kept)
-  require every position in start..start + before.size {
-    any_has(kept, position) != @removals.take_off(tag, position)
-  }
+  require @removals.leave_just(kept, tag, start, start + before.size)
 
   claim @is_carried_out(after, inside(tag, before), start)
 
   prove every at, item in before {
     @is_stripped(after[at], inside(tag, before)[at], start + at)
   } by {
-    wanted = @tags_kept(item.enclosing, start + at)
-    prove @is_stripped(inner[at], item, start + at)
+    @strip_inline(tag, after[at], inner[at], item, start + at, any_has(kept, start + at))
+  }
+}
+
+proof fn Plan.strip_inline(
+  self,
+  tag: Tag,
+  after: Item<Tag>,
+  inner: Item<Tag>,
+  before: Item<Tag>,
+  position: Int,
+  is_kept: Bool,
+) {
+  spec narrowing = Narrowing { tag, runs: @runs, styles: @styles }
+
+  require @styles.display(tag) is :inline, @is_stripped(inner, before, position)
+  require narrowing.narrows(after, inner, position, is_kept)
+  require if compare_soundly(@removals.tags) { is_kept != @removals.take_off(tag, position) }
+
+  claim @is_stripped(after, tagged(before, tag), position)
+
+  prove is_in_same_blocks(after, tagged(before, tag), @styles)
+  if @is_judged(before, position) {
+    wanted = @tags_kept(before.enclosing, position)
     prove identical(
-      @tags_kept(item.enclosing + [tag], start + at),
-      if any_has(kept, start + at) { wanted + [tag] } else { wanted },
+      @tags_kept(before.enclosing + [tag], position),
+      if is_kept { wanted + [tag] } else { wanted },
     )
-    @add_outermost(inner[at].enclosing, wanted, tag)
-    if is_permutation(inner[at].enclosing, wanted)
-        and narrowing.is_tagged_in_block(after[at].enclosing, inner[at].enclosing) {
-      @add_in_block(after[at].enclosing, inner[at].enclosing, wanted, tag)
+    if is_kept and identical(after.enclosing, inner.enclosing + [tag]) {
+      @add_outermost(inner.enclosing, wanted, tag)
+    } else if is_kept {
+      @add_in_block(after.enclosing, inner.enclosing, wanted, tag)
     }
   }
 }
@@ -121,11 +156,14 @@ pub proof fn Plan.unwraps_ranges(
   require @is_carried_out(after, before, 0), is_traced(text, @runs.sources, things(before))
   require stand_for(@removals.marks, order, ranges, @runs),
     is_permutation(order, range_list(0, ranges.size))
-  claim is_unwrapped(after, before, ranges, @removals.tags, @runs, @styles)
+  claim if compare_soundly(@removals.tags) {
+    is_unwrapped(after, before, ranges, @removals.tags, @runs, @styles)
+  }
+
   claim are_in_same_blocks(after, before, @styles)
 
   prove every offset, source in @runs.sources {
-    if source.kind is not :boundary {
+    if compare_soundly(@removals.tags) and source.kind is not :boundary {
       at = source.position
       0 <= at < before.size
         and are_same_elements(
