@@ -45,6 +45,8 @@ fn Narrowing.enclose(
     and @is_narrowed(@in_parts(result), @in_parts(old parts), start, kept)
 
   var enclosed = List<Part<Tag>>()
+
+  // allow(may-not-terminate): it goes down the parts, and proved.stet proves that it ends.
   groups = @group(parts, start, kept)
   spec all = groups
   proof @enclosing_narrows(@in_groups(groups), @in_parts(old parts), start, kept)

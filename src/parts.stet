@@ -79,6 +79,8 @@ pub fn nodes_of<Tag: Owned>(take parts: List<Part<Tag>>) -> List<Node<Tag>> {
   }
 
   var nodes = List<Node<Tag>>()
+
+  // allow(may-not-terminate): it goes down the parts, and proved.stet proves that it ends.
   add_nodes(edit nodes, parts)
   nodes
 }
