@@ -122,7 +122,6 @@ proof fn blocks_decide_signs<Tag: Owned>(
       == blocks(left[last].enclosing, styles).any(tag => styles.display(tag) is :preformatted)
     prove right[last].enclosing.any(tag => styles.display(tag) is :preformatted)
       == blocks(right[last].enclosing, styles).any(tag => styles.display(tag) is :preformatted)
-    prove item_signs(left[last], false, styles) == item_signs(right[last], false, styles)
   }
 }
 

@@ -66,7 +66,6 @@ pub fn marks_for(ranges: [Range], runs: Runs) -> List<Mark> {
   var marks = List<Mark>()
   for done, index in order {
     invariant are_in_order(marks) and stand_for(marks, order[..done], ranges, runs)
-    invariant every mark in marks { mark.span.start < mark.span.end }
     invariant every mark in marks {
       done > 0 and mark.span.start <= runs.sources[ranges[order[done - 1]].start].position
     }

@@ -12,7 +12,7 @@ import ./parts {
 }
 import ./removals { Progress, Removals }
 import ./runs { Range, Runs }
-import ./stripping { are_same_elements, compare_soundly, is_asked_off, is_unwrapped, tags_left }
+import ./stripping { are_same_elements, compare_soundly, is_unwrapped, tags_left }
 import ./tracing { is_traced, things }
 import ./tree { Node, Span, Styles, any_has, are_apart }
 

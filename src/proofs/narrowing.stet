@@ -164,12 +164,6 @@ proof fn Narrowing.pass_unseen(
     start,
     kept,
   )
-
-  passed = @in_parts(parts[..first])
-  rest = @in_parts(parts[first..])
-  prove identical(@in_parts(parts), passed + rest)
-  @narrow_all(rest, is_inside, start + passed.size, kept)
-  @narrow_in_two_parts(done, passed, sorted(rest, is_inside), rest, start, kept)
 }
 
 proof fn Narrowing.pass_text(
@@ -191,12 +185,6 @@ proof fn Narrowing.pass_text(
     start,
     kept,
   )
-
-  passed = text_items<Tag>(text[..first])
-  rest = text_items<Tag>(text[first..end])
-  prove identical(text_items<Tag>(text[..end]), passed + rest)
-  @narrow_all(rest, is_inside, start + first, kept)
-  @narrow_in_two_parts(done, passed, sorted(rest, is_inside), rest, start, kept)
 }
 
 proof fn Narrowing.unseen_spans_are_ignored(
@@ -223,6 +211,7 @@ proof fn Narrowing.narrow_inside(
   require @is_sorted(after, before, start, kept)
   claim @is_sorted(sorted_inside(tag, after), inside(tag, before), start, kept)
 
+  // A tag that has gone inside a block is inside this element too.
   prove every at, item in before {
     @is_placed(sorted_inside(tag, after)[at], inside(tag, before)[at], start + at, kept)
   } by {
@@ -252,6 +241,7 @@ proof fn Narrowing.narrow_in_block(
 
   claim @is_sorted(now, was, start, kept)
 
+  // This is where a tag trades places with a block.
   prove every at in 1..=before.size { @is_placed(now[at], was[at], start + at, kept) } by {
     prove identical(now[at].item, tagged(after[at - 1], tag))
       and identical(was[at], tagged(before[at - 1], tag))

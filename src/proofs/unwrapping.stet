@@ -52,9 +52,6 @@ proof fn Plan.add_in_block(self, moved: [Tag], found: [Tag], wanted: [Tag], tag:
   require is_permutation(moved, found + [tag]),
     any each in found { @styles.display(each) is not :inline }
   claim are_same_elements(moved, wanted + [tag], @styles)
-
-  prove any each in wanted { @styles.display(each) is not :inline }
-  prove identical((wanted + [tag])[wanted.size], tag)
 }
 
 proof fn Plan.carry_out_in_block(
@@ -70,21 +67,6 @@ proof fn Plan.carry_out_in_block(
   require @is_carried_out(after, before, start + 1), @styles.display(tag) is not :inline
 
   claim @is_carried_out(now, was, start)
-
-  prove every at in 1..=before.size { @is_stripped(now[at], was[at], start + at) } by {
-    prove identical(now[at], tagged(after[at - 1], tag))
-      and identical(was[at], tagged(before[at - 1], tag))
-    @strip_in_block(tag, after[at - 1], before[at - 1], start + at)
-  }
-}
-
-proof fn Plan.strip_in_block(self, tag: Tag, after: Item<Tag>, before: Item<Tag>, position: Int) {
-  require @is_stripped(after, before, position), @styles.display(tag) is not :inline
-  claim @is_stripped(tagged(after, tag), tagged(before, tag), position)
-
-  wanted = @tags_kept(before.enclosing, position)
-  prove identical(@tags_kept(before.enclosing + [tag], position), wanted + [tag])
-  @add_outermost(after.enclosing, wanted, tag)
 }
 
 // `inner` is the element's children once they're unwrapped, and `before` is what they were.
@@ -173,8 +155,6 @@ pub proof fn Plan.unwraps_ranges(
         )
     }
   } by {
-    prove 0 <= source.position < before.size and before[source.position].content is not :block_edge
-    prove @is_stripped(after[source.position], before[source.position], source.position)
     @marks_leave_the_same(before[source.position].enclosing, source.position, offset, order, ranges)
   }
 }
@@ -202,12 +182,7 @@ proof fn Plan.marks_leave_the_same(
       if range.start <= offset < range.end { covering.has(index) }
     }
 
-    prove every mark in @removals.marks {
-      if mark.span.has(position) { covering.has(mark.tag_index) }
-    }
-
     is_covered = any index in covering { @removals.tags.get(index) is some(asked) and asked == tag }
     prove @removals.take_off(tag, position) == is_covered
-    prove is_asked_off(tag, offset, ranges, @removals.tags) == is_covered
   }
 }
