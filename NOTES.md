@@ -80,4 +80,5 @@
   part has something visible. Neighbors that keep the tag share one copy of the element.
 - A block whose visible characters all keep the tag stays inside the element. If only some do, the block
   comes out, and the tag goes around those inside it.
-- Where an element is split, what can't be seen stays in it if it's beside a sibling that does.
+- Where an element is split, what can't be seen stays in it if it's beside a sibling that does. Otherwise
+  it counts as part of the range.

@@ -1,8 +1,8 @@
 # plaintext
 
-A Stet package that gives a marked-up tree a plain text view, so that you can replace or wrap a phrase
-even if it's scattered across bold, link and plain nodes. You search the text however you like, hand
-back ranges, or points to insert at, and get a new tree.
+A Stet package that gives a marked-up tree a plain text view, so that you can replace, wrap or unwrap a
+phrase even if it's scattered across bold, link and plain nodes. You search the text however you like,
+hand back ranges, or points to insert at, and get a new tree.
 
 Add it with `stet add DIR markup/plaintext`, where DIR is this folder. It uses no ports.
 
@@ -55,6 +55,7 @@ phrase, passes over those that cross blocks, and prints HTML.
 | `tags_along(path)` | The tags on the way to a node, such as to pass over a match that's already in a link. |
 | `replace(replacements)` | The document with the ranges replaced. They can't overlap or cross blocks. |
 | `wrap(wrappings)` | The document with the ranges in inline elements. They may overlap and cross blocks. |
+| `unwrap(wrappings)` | The document with each tag taken off its range. It refuses just what `wrap` does. |
 | `apply(edits)` | The document with nodes put in place of ranges, or at points. |
 | `refusal_to_replace(range)`, `refusal_to_wrap(wrapping)`, `refusal_to_apply(edit)` | Why that one would be refused, or none. |
 
@@ -130,6 +131,47 @@ fn show(nodes: [Node<Tag>]) -> Text {
 - **An empty block can't be filled,** since it has nothing to be a neighbor. If the whole text is
   empty, point 0 is refused as `:empty`.
 
+## Taking a tag off
+
+`unwrap` takes the same list as `wrap`, and needs tags that can be compared with `==`. An element matches
+if its tag equals yours, at any level, whether or not it came from wrapping.
+
+```stet
+import markup/plaintext { Display, Node, Range, View, Wrapping }
+
+type Tag = p | b | mark
+
+fn display_of(tag: Tag) -> Display { if tag is :p { :block } else { :inline } }
+
+fn main() {
+  // <p><mark>one <b>two</b> three</mark></p>
+  document: List<Node<Tag>> = [
+    :element(:p, [:element(:mark, [:text("one "), :element(:b, [:text("two")]), :text(" three")])]),
+  ]
+
+  view = View<Tag>.new(document, display_of)
+  cleared = view.unwrap([Wrapping { range: Range { start: 0, end: 13 }, tag: Tag.mark }])
+  Console.print(show(cleared))  // <p>one <b>two</b> three</p>
+
+  parted = view.unwrap([Wrapping { range: Range { start: 4, end: 7 }, tag: Tag.mark }])
+  Console.print(show(parted))  // <p><mark>one </mark><b>two</b><mark> three</mark></p>
+}
+
+fn show(nodes: [Node<Tag>]) -> Text {
+  nodes.map(node => match node {
+    :text(text) => text
+    :element(tag, children) => "<{tag.name}>{show(children)}</{tag.name}>"
+  }).join("")
+}
+```
+
+- An element that's taken off leaves its children in its place, and text nodes aren't joined. One with
+  nothing visible in it stays. A range that doesn't have the tag changes nothing.
+- **An element that's only partly in your range is split,** so that the rest keeps its tag. So is an
+  inline element inside it that the range's edge falls in. Each part has the whole tag, with any id.
+- A block is never split. If it partly keeps a tag that was around it, the tag goes inside it:
+  `<a><p>xy</p></a>`, with `a` off "y", gives `<p><a>x</a>y</p>`.
+
 ## The text
 
 | Display | In the text |
@@ -159,6 +201,11 @@ These hold for every call that returns. They're proved for a tag type that can h
   So does what can't be seen, not counting elements whose tag equals a wrapper's.
 - Each visible character gets one wrapper for each range that it's in, and no other. The range that
   starts first is outermost, then the longer one, then the one that's listed first.
+- Unwrapping never changes the visible text. All text, blocks, line breaks, stand-ins and hidden elements
+  are kept, in order and in the same blocks, and no block is split.
+- After unwrapping, no visible character in a range is inside an element with that range's tag. Each
+  visible character keeps all its other elements, and gains none. They stay in order, unless one that
+  it keeps is an inline element around a block.
 - Replacing removes the visible characters in its ranges. Every other visible character keeps its text
   and its enclosing elements. Every block and hidden element is kept, unless it's inside a stand-in or
   a line break that's replaced.
@@ -171,13 +218,13 @@ These hold for every call that returns. They're proved for a tag type that can h
 - A replacement is refused if a block begins or ends between its first character and its last.
 - Every call refuses a range that's empty, is outside the text or splits a character, and all but
   `origins` refuse one that splits a stand-in. `replace` and `apply` also refuse ranges that overlap or
-  have a newline between blocks, and `wrap` a tag that isn't inline. `apply` refuses the points and
-  content that are ruled out above. Nothing else is refused.
-- A refusal names one of the ranges that are at fault. For `wrap`, that's the first in the list.
-  For `apply`, it's the bad edit that starts first, then the one that's listed first, and the reason
-  is an overlap just if that's its only fault.
+  have a newline between blocks, and `wrap` and `unwrap` a tag that isn't inline. `apply` refuses the
+  points and content that are ruled out above. Nothing else is refused.
+- A refusal names one of the ranges that are at fault. For `wrap` and `unwrap`, that's the first in the
+  list. For `apply`, it's the bad edit that starts first, then the one that's listed first, and the
+  reason is an overlap just if that's its only fault.
 
-`View.new`, `origins`, `replace`, `wrap` and `apply` are also proved to end, if `display_of` does.
+`View.new`, `origins`, `replace`, `wrap`, `unwrap` and `apply` are also proved to end, if `display_of` does.
 
 The rules about ranges go by the view's own record of which bytes belong to each stand-in, line break
 and boundary. That record is proved to be in document order, to lead to the right kind of node, and to
@@ -195,6 +242,10 @@ These are tested by examples, and most also against a plain model on 3,000 rando
 - Wrappers never hold a block or split an element, neighbors share one, and what can't be seen gets
   none of its own. Whether one goes inside or around an element that it covers has only examples.
 - Wrapping splits text only where a wrapper begins or ends, joins none, and keeps empty nodes.
+- Unwrapping splits a node only where it has to, joins none, and keeps empty nodes and elements with
+  nothing visible.
+- Where a tag goes among the blocks that it was around, and which inline elements are left around what
+  can't be seen.
 - Inserting words that have no whitespace gives exactly the old text, with each word at its point.
 - Which whitespace an insertion removes, and the order of content at one offset.
 - `apply` keeps content's empty nodes, splits text only where content goes in, and splits no element.
@@ -210,12 +261,17 @@ that they don't overlap.
 
 ## Size
 
-On 9 MB of text in a million nodes, with 200,000 ranges, each call takes under half a second. So does
-`apply` with 200,000 points as well. Two things cost far more, and the package limits neither. If they
-come from outside, limit them yourself.
+On 9 MB of text in a million nodes, with 200,000 ranges, each call takes about half a second or less. So
+does `apply` with 200,000 points as well. Three things cost far more, and the package limits none of them.
+If they come from outside, limit them yourself.
 - **Ranges that overlap.** The time and memory of `wrap` grow with how many ranges overlap, times the
   number of nodes and ends of ranges that they cover. 10,000 ranges take 0.8 GB if each is inside the
   last, and 3 GB and 5 s if each crosses all the others. 1,000 over the same 200,000 nodes take 1.6 GB.
+- **Many different tags to unwrap in one place.** Each inline element is compared with every different tag
+  whose range reaches it. 200,000 ranges over 200,000 elements take 0.3 s if they share 100 tags, and less
+  if each has just its own element. But 20,000 different tags, each over the same 20,000 elements, take
+  2 s, and ten times as many of both would take minutes.
 - **Depth.** A native program handled 150,000 levels, and `replace` and `apply` run out of stack and
   panic at about 200,000. Each origin has its whole path, so `origins` takes 2 GB for text on each of
-  20,000 levels.
+  20,000 levels. `unwrap` compares each inline element with the ranges inside it, so 200,000 ranges under
+  2,000 inline levels take 1.5 s. Splitting each of those levels in 2,000 places takes 4 s and 1 GB.
