@@ -191,30 +191,28 @@ elements. It's dropped beside a block's edge or a line break, and at each end of
 
 ## What's proved
 
-These hold for every call that returns. They're proved for a tag type that can have any display
-(proved.stet).
+These hold for every call that returns, so they don't rule out running out of stack or memory. They're
+proved for a tag type that can have any display (proved.stet).
 - The view's text follows the rules above, as src/reading.stet defines them.
 - `origins` covers each byte of its range once and in order, apart from the newlines between blocks.
-  Its path and offset lead to a text node that has that byte there, or whitespace if it's a space.
-  With no offset, the path leads to a line break or a stand-in. It's the place that an edit acts on.
+  An origin's path and offset lead to that byte in a text node, or to whitespace if it's a space. With no
+  offset, the path leads to a line break or a stand-in. Editing that byte changes that same place.
 - Wrapping never changes the visible text, and every visible character keeps its enclosing elements.
-  So does what can't be seen, not counting elements whose tag equals a wrapper's.
+  What can't be seen keeps its elements too, but the proof leaves out those with a wrapper's tag.
 - Each visible character gets one wrapper for each range that it's in, and no other. The range that
   starts first is outermost, then the longer one, then the one that's listed first.
 - Unwrapping never changes the visible text. All text, blocks, line breaks, stand-ins and hidden elements
   are kept, in order and in the same blocks, and no block is split.
 - After unwrapping, no visible character in a range is inside an element with that range's tag. Each
-  visible character keeps all its other elements, and gains none. They stay in order, unless one that
-  it keeps is an inline element around a block.
-- Replacing removes the visible characters in its ranges. Every other visible character keeps its text
-  and its enclosing elements. Every block and hidden element is kept, unless it's inside a stand-in or
-  a line break that's replaced.
-- The new text is inside just the elements that enclosed the range's first character.
+  visible character keeps all its other elements, and gains none. They nest in the same order, unless
+  one of them is an inline element around a block.
+- `replace` and `apply` remove the visible characters in their ranges. Every other visible character
+  stays in the tree, inside the same elements. Every block and hidden element is kept, unless it's inside
+  a stand-in or a line break that's replaced. No block of the text is added, split or merged.
+- A replacement's text is inside just the elements that enclosed its range's first character.
 - `apply` puts in each edit's content once, inside just the elements that enclosed its range's first
   character, or its point's neighbor, and on the point's side of that neighbor. That covers all of the
   content's characters, line breaks, stand-ins and hidden elements, and its own elements around them.
-- `apply` removes the visible characters in its ranges. Every other visible character keeps its text
-  and its enclosing elements, and no block of the text is added, split, merged or lost.
 - A replacement is refused if a block begins or ends between its first character and its last.
 - Every call refuses a range that's empty, is outside the text or splits a character, and all but
   `origins` refuse one that splits a stand-in. `replace` and `apply` also refuse ranges that overlap or
@@ -222,14 +220,18 @@ These hold for every call that returns. They're proved for a tag type that can h
   points and content that are ruled out above. Nothing else is refused.
 - A refusal names one of the ranges that are at fault. For `wrap` and `unwrap`, that's the first in the
   list. For `apply`, it's the bad edit that starts first, then the one that's listed first, and the
-  reason is an overlap just if that's its only fault.
+  reason is `:overlaps` only when nothing else is wrong with that edit.
 
 `View.new`, `origins`, `replace`, `wrap`, `unwrap` and `apply` are also proved to end, if `display_of` does.
 
-The rules about ranges go by the view's own record of which bytes belong to each stand-in, line break
-and boundary. That record is proved to be in document order, to lead to the right kind of node, and to
-have every boundary. That each of those has just its own bytes, and not the space before it, say, is
-only tested.
+The proofs leave out three things.
+- **How the text reads after `replace` or `apply`.** The new tree is proved, and its text is only tested.
+  A space that stays in the tree may collapse: deleting "b" from "a b c" reads "a c".
+- **Tags with a loose `==`.** Which tags `unwrap` takes off is proved only if tags that equal each other
+  match the same elements. If your own `equals` has a wildcard or a tolerance, a tag may be left on.
+- **Exactly which bytes of the text belong to a stand-in, a line break or a newline between blocks.** The
+  rules about ranges rely on the view's own record of that. It's only tested that a stand-in doesn't
+  take in the space before it, say.
 
 ## What's only tested
 
