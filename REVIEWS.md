@@ -56,3 +56,51 @@ README.md or NOTES.md names each of these gaps. They were tried, and could hurt 
 
 README.md doesn't say that `refusal_to_replace` is slower for a longer range. Asking about 200,000 ranges,
 each over at least half of a block of 200,000 double-spaced words, took 47 s.
+
+## 2027-01-08, at 6f39f3f
+
+The code hasn't changed since the review above, so its three bugs are still open.
+
+### What was tried
+All of it ran in programs that import the package.
+- The shape of the trees from `wrap` and `unwrap`, on 260,000 random documents: needless splits, shared
+  wrappers, nodes that can't be seen, and blocks that keep a tag. Also merging and reordering ranges, leaving
+  out those that lack the tag, unwrapping twice, and unwrapping what was wrapped. No answer broke a rule.
+- Each call's time on 12 kinds of large content, such as line breaks, images, whitespace and empty blocks,
+  both flat and under 500 levels of 8 kinds.
+- JavaScript and Wasm releases, a view that several tasks use at once, two types of tag in one program, a
+  `display_of` that recurses, and an importer with `must only panic explicitly`. All released and ran.
+
+### Bugs
+Both are in `unwrap`, and both need many nested elements with the tag that's taken off.
+
+1. **One range in a small document panics, if matching elements are nested around nested blocks.**
+   - Input: `<mark><p>`, nested n times, around "abc". Take `mark` off 1 to 2. A mail thread whose every
+     quote is in the same `font` has this shape.
+   - Right answer: the n blocks, around "a" in n `mark`s, a bare "b", and "c" in n `mark`s. That's just
+     3n + 3 nodes. README.md says that calls don't panic within its sizes, which include 150,000 levels, and
+     that splitting 2,000 levels in 2,000 places takes 4 s.
+   - What it did: it ended with "stopped: Depth", at **n = 40 in a Wasm release, n = 100 in a JavaScript
+     one, and n = 600 in a native one**. Below that it's slow: natively, n = 250 takes 0.3 s, and n = 500
+     takes 4 s. 100 `mark`s around 1,500 nested blocks panic too.
+   - On the same document, `wrap`, `replace`, `apply` and taking `mark` off all of it handle n = 750 in
+     Wasm and 2,000 in JavaScript. Natively they take 0.02 s at n = 20,000. The last review's bug 3 needs
+     70,000 levels, and a cure for that may not cure this.
+2. **Clearing a tag block by block takes over 20 times as long as README.md says.** This one is minor.
+   - Input: 2,000 nested `mark`s, around 200,000 copies of `<p>ab</p>`. Take `mark` off each paragraph's
+     text, with one range for each.
+   - Right answer: the bare paragraphs, in "seconds at most", as the ticket says. README.md gives 1.5 s for
+     200,000 ranges under 2,000 inline levels, and nothing is split here. One range over the whole text
+     gives the same tree in 0.06 s.
+   - What it did: it gave the right tree in 34 s, or 38 s if each range takes in its newline, so that they
+     all touch. Under 50 `mark`s it took 1 s.
+
+### For the owner to decide
+These follow README.md and NOTES.md, but could hurt a user, and aren't in the list above.
+- **Unwrapping can put an inline element where HTML allows none.** `<a><table><tr><td>x</td><td>y</td>…`,
+  with `a` off "y", puts the `a` between the `tr` and the first `td`. The same goes for a `ul` and its `li`.
+- **A "whole character" is a code point, which README.md doesn't say.** If the accent in "café" is a
+  combining one, replacing the match for "cafe" with "bar" isn't refused, and puts the accent on the "r".
+  Wrapping can likewise cut a joined emoji in two.
+- **Deleting a link's text can leave a link that no range reaches.** `<p><a> y </a></p>`, with "y" deleted,
+  keeps the `a` around two unseen spaces, and `unwrap` can't take that off. Without the spaces, the `a` goes.
