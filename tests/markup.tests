@@ -5,7 +5,7 @@ import plaintext { Display, Node, Range, View }
 
 pub fn display_of(name: Text) -> Display {
   match name {
-    "p" | "div" | "ul" | "li" | "hr" => :block
+    "p" | "div" | "ul" | "li" | "hr" | "table" | "tr" | "td" => :block
     "pre" => :preformatted
     "br" => :line_break
     "img" => :stand_in("[img]")

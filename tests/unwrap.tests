@@ -78,9 +78,33 @@ test "a block is never split, so the tag goes inside one that partly keeps it" {
   expect unwrapped("<m><p>abc</p></m>", [off("m", 1, 2)]) == "<p><m>a</m>b<m>c</m></p>"
   expect unwrapped("<m><p>a</p><p>b</p></m>", [off("m", 2, 3)]) == "<m><p>a</p></m><p>b</p>"
   expect unwrapped("<m><ul><li>a</li><li>b</li></ul></m>", [off("m", 2, 3)])
-    == "<ul><m><li>a</li></m><li>b</li></ul>"
+    == "<ul><li><m>a</m></li><li>b</li></ul>"
   expect unwrapped("<x><y><pre>a b</pre></y></x>", [off("x", 2, 3), off("y", 2, 3)])
     == "<pre><x><y>a </y></x>b</pre>"
+}
+
+test "an element that has moved inside a block goes on down into the blocks there" {
+  expect unwrapped("<a><table><tr><td>x</td><td>y</td></tr></table></a>", [off("a", 2, 3)])
+    == "<table><tr><td><a>x</a></td><td>y</td></tr></table>"
+  expect unwrapped("<a><ul> <li>x</li> <li>y</li> <li></li> </ul></a>", [off("a", 2, 3)])
+    == "<ul> <li><a>x</a></li> <li>y</li> <li></li> </ul>"
+}
+
+test "an element that has moved doesn't even hold a block that can't be seen" {
+  expect unwrapped("<a><div>w <hr> xy</div></a>", [off("a", 3, 4)])
+    == "<div><a>w </a><hr><a> x</a>y</div>"
+  expect unwrapped("<a><div>w<hr> <b><hr></b>xy</div></a>", [off("a", 3, 4)])
+    == "<div><a>w</a><hr> <b><hr></b><a>x</a>y</div>"
+  expect unwrapped("<a><div> <b> <hr>x<hr> </b> <p>y</p></div></a>", [off("a", 2, 3)])
+    == "<div>  <hr><a><b>x</b></a><hr>  <p>y</p></div>"
+  expect unwrapped("<a><div><b>x<hr>y<hr>z</b></div></a>", [off("a", 2, 3)])
+    == "<div><a><b>x</b></a><b><hr>y<hr></b><a><b>z</b></a></div>"
+}
+
+test "where an element first stood, it still holds the blocks that wholly keep it" {
+  expect unwrapped("<a><p>x</p><p>y</p></a>", [off("a", 2, 3)]) == "<a><p>x</p></a><p>y</p>"
+  expect unwrapped("<a><ul><li>x</li></ul><hr><p>y</p></a>", [off("a", 2, 3)])
+    == "<a><ul><li>x</li></ul><hr></a><p>y</p>"
 }
 
 test "unwrapping just the newline between two blocks changes nothing" {
