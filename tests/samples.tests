@@ -5,9 +5,10 @@ import random
 import ./model { Cell, Glyph, Kind, Tag, cells_of, display_of, glyphs_of, text_of }
 
 const texts: List<Text> = ["", "a", "bé", " ", " \n", " c", "d  e ", "\nf g"]
-const kinds: List<Kind> = [:bold, :bold, :bold, :bold] + Kind.all
+const all_kinds: List<Kind> = [:bold, :bold, :bold, :bold] + Kind.all
+const nesting_kinds: List<Kind> = [:bold, :bold, :bold, :paragraph, :paragraph, :note]
 
-fn random_nodes(edit rng: random.Rng, edit next_id: Int, depth: Int) -> List<Node<Tag>> {
+fn random_nodes(edit rng: random.Rng, edit next_id: Int, kinds: [Kind], depth: Int) -> List<Node<Tag>> {
   var nodes = List<Node<Tag>>()
   for _ in 0..rng.below(depth + 3) {
     if depth == 0 or rng.below(2) == 0 {
@@ -15,7 +16,7 @@ fn random_nodes(edit rng: random.Rng, edit next_id: Int, depth: Int) -> List<Nod
     } else {
       next_id += 1
       tag = Tag { kind: kinds[rng.below(kinds.size)], id: next_id }
-      nodes.push(:element(tag, random_nodes(edit rng, edit next_id, depth - 1)))
+      nodes.push(:element(tag, random_nodes(edit rng, edit next_id, kinds, depth - 1)))
     }
   }
 
@@ -30,9 +31,18 @@ pub data Pick { first: Int, end: Int, range: Range }
 pub fn each_sample<E>(examine: fn(Sample) fails E) fails E { first_samples(3000, examine) }
 
 pub fn first_samples<E>(count: Int, examine: fn(Sample) fails E) fails E {
+  draw_samples(count, all_kinds, 3, examine)
+}
+
+// These are deeper, and most have blocks inside inline elements that are inside blocks.
+pub fn each_nested_sample<E>(examine: fn(Sample) fails E) fails E {
+  draw_samples(1000, nesting_kinds, 4, examine)
+}
+
+fn draw_samples<E>(count: Int, kinds: [Kind], depth: Int, examine: fn(Sample) fails E) fails E {
   for seed in 0..count {
     var rng = random.new(seed), next_id = 0, picks = List<Pick>()
-    nodes = random_nodes(edit rng, edit next_id, 3)
+    nodes = random_nodes(edit rng, edit next_id, kinds, depth)
     cells = cells_of(nodes)
     glyphs = glyphs_of(cells)
     for _ in 0..min(glyphs.size, 1 + rng.below(3)) {

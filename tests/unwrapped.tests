@@ -3,7 +3,7 @@
 import plaintext { Node, Range, View, Wrapping }
 import random
 import ./model { Cell, Tag, cells_of, display_of, glyphs_of, text_of }
-import ./samples { Pick, Sample, each_sample }
+import ./samples { Pick, Sample, each_nested_sample, each_sample }
 
 // A document, and the tags to take off its picks.
 data Trial { sample: Sample, asked: List<(Pick, Tag)> }
@@ -21,22 +21,25 @@ fn retagged(nodes: [Node<Tag>], id_count: Int) -> List<Node<Tag>> {
 
 const all_different = 1000
 
-// Each document goes inside one more inline element, so that every pick has a tag to lose.
 fn each_trial<E>(id_count: Int, examine: fn(Trial) fails E) fails E {
   var rng = random.new(4)
-  outermost = Tag { kind: :bold, id: 0 }
-  each_sample(drawn => {
-    nodes: List<Node<Tag>> = [:element(outermost, retagged(drawn.view.nodes, id_count))]
-    sample = Sample { ..drawn, view: View<Tag>.new(nodes, display_of), cells: cells_of(nodes) }
-    var asked = List<(Pick, Tag)>()
-    for pick in sample.picks {
-      for tag in Set.of(sample.cells.flat_map(cell => cell.enclosing)) {
-        if tag.kind is :bold and rng.below(2) == 0 { asked.push((pick, tag)) }
-      }
-    }
+  each_sample(drawn => examine(Trial.new(drawn, id_count, edit rng)))
+  each_nested_sample(drawn => examine(Trial.new(drawn, id_count, edit rng)))
+}
 
-    examine(Trial { sample, asked })
-  })
+// The document goes inside one more inline element, so that every pick has a tag to lose.
+fn Trial.new(drawn: Sample, id_count: Int, edit rng: random.Rng) -> Trial {
+  outermost = Tag { kind: :bold, id: 0 }
+  nodes: List<Node<Tag>> = [:element(outermost, retagged(drawn.view.nodes, id_count))]
+  sample = Sample { ..drawn, view: View<Tag>.new(nodes, display_of), cells: cells_of(nodes) }
+  var asked = List<(Pick, Tag)>()
+  for pick in sample.picks {
+    for tag in Set.of(sample.cells.flat_map(cell => cell.enclosing)) {
+      if tag.kind is :bold and rng.below(2) == 0 { asked.push((pick, tag)) }
+    }
+  }
+
+  Trial { sample, asked }
 }
 
 fn Trial.unwrapped(self) -> List<Node<Tag>> {
@@ -79,6 +82,26 @@ test "each visible character loses the tags of its ranges, and keeps the others"
   })
 
   expect moved > 300
+}
+
+// The inline elements between the block that has this edge and the next block outside it.
+fn elements_between(edge: Cell) -> [Tag] {
+  outer = edge.enclosing[..edge.enclosing.size - 1]
+  outer[(outer.find_last_where(tag => tag.kind is not :bold) else -1) + 1..]
+}
+
+test "no element comes to be between two nested blocks" {
+  each_trial(each(2, all_different), trial => {
+    after = cells_of(trial.unwrapped())
+    for at, cell in trial.sample.cells {
+      if cell.content is not :edge { continue }
+      now = elements_between(after[at])
+      was = elements_between(cell)
+      for tag in now {
+        expect now.count(other => other == tag) <= was.count(other => other == tag)
+      }
+    }
+  })
 }
 
 test "whatever isn't in or beside a tag's ranges keeps it, even if it can't be seen" {
