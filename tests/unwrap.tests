@@ -107,6 +107,25 @@ test "where an element first stood, it still holds the blocks that wholly keep i
     == "<a><ul><li>x</li></ul><hr></a><p>y</p>"
 }
 
+test "the inline elements between a block and one that moves into it move too, in order" {
+  colors = "<red><blue><p>xy</p></blue></red>"
+  expect unwrapped(colors, [off("red", 1, 2)]) == "<p><red><blue>x</blue></red><blue>y</blue></p>"
+  expect unwrapped("<a><div>w<b><p>x</p></b><p>y</p></div></a>", [off("a", 4, 5)])
+    == "<div><a>w</a><p><a><b>x</b></a></p><p>y</p></div>"
+  expect unwrapped("<red><blue><p>w</p><ul><li>x</li><li>y</li></ul></blue></red>", [
+    off("red", 4, 5),
+  ])
+    == "<red><blue><p>w</p></blue></red><ul><li><red><blue>x</blue></red></li><li><blue>y</blue></li></ul>"
+}
+
+test "an element stays around a block unless one that's around it moves into that block" {
+  expect unwrapped("<red><blue><p>xy</p></blue></red>", [off("blue", 1, 2)])
+    == "<red><p><blue>x</blue>y</p></red>"
+  expect unwrapped("<a><div><b><p>x</p><p>y</p></b></div></a>", [off("a", 2, 3)])
+    == "<div><p><a><b>x</b></a></p><b><p>y</p></b></div>"
+  expect unwrapped("<a><b><p>xy</p></b></a>", [off("a", 0, 2)]) == "<b><p>xy</p></b>"
+}
+
 test "unwrapping just the newline between two blocks changes nothing" {
   markup = "<m><p>a</p> <p>b</p></m>"
   expect view_of(markup).unwrap([off("m", 1, 2)]) == parse(markup)
@@ -115,7 +134,8 @@ test "unwrapping just the newline between two blocks changes nothing" {
 test "what can't be seen is never all that's left of an element" {
   expect unwrapped("<m> a <note>n</note></m>", [off("m", 0, 1)]) == " a <note>n</note>"
   expect unwrapped("<m>a <b> c</b></m>", [off("m", 2, 3)]) == "<m>a </m><b> c</b>"
-  expect unwrapped("<m> <b> <p>ab</p> </b></m>", [off("m", 1, 2)]) == " <b> <p><m>a</m>b</p> </b>"
+  expect unwrapped("<m> <b> <p>ab</p> </b></m>", [off("m", 1, 2)])
+    == "  <p><m><b>a</b></m><b>b</b></p> "
 }
 
 test "what can't be seen stays in the element beside a sibling that does" {
