@@ -259,7 +259,7 @@ pub fn View.unwrap<Tag: Owned + Copy + Equal>(self, requests: [Wrapping<Tag>]) -
     }
   }
 
-  // Each visible character keeps all its other elements, and gains none.
+  // Each visible character keeps all its other elements, with the inline ones in order, and gains none.
   claim if succeeds and has_sound_tags {
     is_unwrapped(
       items(result, @styles, []),

@@ -63,15 +63,20 @@ pub spec fn is_asked_off<Tag: Owned + Equal>(
   }
 }
 
-// They're in the same order too, unless one of the wanted elements is inline and has a block inside
-// it. Both lists are innermost first.
+// The inline ones are in the same order too. So are all of them, unless one of the wanted elements is
+// inline and has a block inside it. Both lists are innermost first.
 pub spec fn are_same_elements<Tag: Owned>(
   found: [Tag],
   wanted: [Tag],
   styles: Styles<Tag>,
 ) -> Bool {
   is_permutation(found, wanted)
+    and identical(inlines(found, styles), inlines(wanted, styles))
     and if has_blocks_outermost(wanted, styles) { identical(found, wanted) }
+}
+
+spec fn inlines<Tag: Owned>(tags: [Tag], styles: Styles<Tag>) -> [Tag] {
+  tags.filter(tag => styles.display(tag) is :inline)
 }
 
 spec fn has_blocks_outermost<Tag: Owned>(tags: [Tag], styles: Styles<Tag>) -> Bool {

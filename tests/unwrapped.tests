@@ -53,20 +53,40 @@ fn Trial.losing(self, tag: Tag) -> List<Int> {
     .flat_map(request => @sample.glyphs_in(request.0).filter_map(glyph => glyph.cell))
 }
 
-// A visible cell keeps its other tags in order, but each goes inside the blocks that it comes off.
-fn Trial.expected_tags(self, at: Int) -> List<Tag> {
-  var tags = List<Tag>()
-  for tag in reverse @sample.cells[at].enclosing {
-    losing = @losing(tag)
-    if losing.has(at) { continue }
-    block = tags.find_last_where(inner => {
-      inner.kind is not :bold and losing.any(other => @sample.cells[other].enclosing.has(inner))
-    })
+// Whether each visible cell in a block keeps a tag.
+fn Trial.keeping(self, tag: Tag, block: Tag) -> List<Bool> {
+  losing = @losing(tag)
+  @sample.glyphs
+    .filter_map(glyph => glyph.cell)
+    .filter(at => @sample.cells[at].enclosing.has(block))
+    .map(at => not losing.has(at))
+}
 
-    tags.insert(if block is some(depth) { depth + 1 } else { 0 }, tag)
+// What encloses a visible cell afterward. An element moves inside a block that only partly keeps
+// it. It takes along those between it and the block, and they all go on down into the blocks there.
+fn Trial.expected_tags(self, at: Int) -> List<Tag> {
+  var settled = List<Tag>(), moved = List<Tag>(), standing = List<Tag>()
+  for tag in @sample.cells[at].enclosing {
+    if tag.kind is :bold {
+      standing.push(tag)
+      continue
+    }
+
+    moved.retain(outer => @keeping(outer, tag).has(true))
+    for outer in replace(edit standing, []) {
+      keeping = @keeping(outer, tag)
+      if not keeping.has(true) { continue }
+      if moved.is_empty() and not keeping.has(false) {
+        settled.push(outer)
+      } else {
+        moved.push(outer)
+      }
+    }
+
+    settled.push(tag)
   }
 
-  tags
+  settled + (moved + standing).filter(tag => not @losing(tag).has(at))
 }
 
 test "each visible character loses the tags of its ranges, and keeps the others" {
@@ -82,6 +102,16 @@ test "each visible character loses the tags of its ranges, and keeps the others"
   })
 
   expect moved > 300
+}
+
+test "each visible character's remaining inline elements nest in the same order" {
+  each_trial(each(2, all_different), trial => {
+    after = cells_of(trial.unwrapped())
+    for at in trial.sample.glyphs.filter_map(glyph => glyph.cell) {
+      now = after[at].enclosing.filter(tag => tag.kind is :bold)
+      expect now == trial.sample.cells[at].enclosing.filter(tag => now.has(tag))
+    }
+  })
 }
 
 // The inline elements between the block that has this edge and the next block outside it.
