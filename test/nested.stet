@@ -1,0 +1,131 @@
+// Takes tags off documents that are deeply nested, and checks each whole answer. Each call has a
+// limit on its time and memory.
+
+import html
+import plaintext { Display, Node, Range, View, Wrapping }
+import tasks
+
+type Tag = mark | b | p
+
+fn display_of(tag: Tag) -> Display {
+  if tag is :p { :block } else { :inline }
+}
+
+const limits = tasks.Limits { cpu: :total(30s), memory: 500_000_000 }
+
+fn off(tag: Tag, start: Int, end: Int) -> Wrapping<Tag> {
+  Wrapping { range: Range { start, end }, tag }
+}
+
+// Some markup inside these elements, which are outermost first.
+fn nested(levels: [Tag], markup: Str) -> Text {
+  starts = levels.map(tag => "<{tag.name}>").join("")
+  ends = levels.reversed().map(tag => "</{tag.name}>").join("")
+  "{starts}{markup}{ends}"
+}
+
+fn times(count: Int, levels: [Tag]) -> List<Tag> {
+  List.filled_by(count * levels.size, at => levels[at % levels.size])
+}
+
+// This and `markup_of` don't recurse, so that only the package can run out of stack.
+fn parse(markup: Str) -> List<Node<Tag>> {
+  var tokens = html.tokenizer(markup), nodes = List<Node<Tag>>(), outer = List<List<Node<Tag>>>()
+  while tokens.next() is some(token) {
+    match token {
+      :text(text) => nodes.push(:text(text))
+      :start(_) => outer.push(replace(edit nodes, []))
+      :end(name) => {
+        children = replace(edit nodes, outer.pop() else panic("each end has a start"))
+        nodes.push(:element(Tag.from_name(name) else panic("the tag is known"), children))
+      }
+      :comment(_) => {}
+    }
+  }
+
+  nodes
+}
+
+fn markup_of(take nodes: List<Node<Tag>>) -> Text {
+  var markup = ""
+  nodes.reverse()
+  while nodes.pop() is some(node) {
+    match take node {
+      :text(text) => markup.add(text)
+      :element(tag, children) => {
+        markup.add("<{tag.name}>")
+        nodes.push(:text("</{tag.name}>"))
+        var rest = children
+        while rest.pop() is some(child) { nodes.push(child) }
+      }
+    }
+  }
+
+  markup
+}
+
+type Checks { failed: Int = 0 }
+
+fn Checks.unwrap(edit self, name: Str, markup: Str, requests: [Wrapping<Tag>], expected: Str) {
+  view = View<Tag>.new(parse(markup), display_of)
+  started = Clock.monotonic()
+  found = tasks.isolated(
+    limits,
+    () => markup_of(view.unwrap(requests)),
+  ) catch tasks.StopReport(report) {
+    return @report("{name}: {report}")
+  }
+
+  if found != expected { return @report("{name}: wrong answer") }
+  Console.print("{name} took {(Clock.monotonic() - started).ms()} ms")
+}
+
+fn Checks.report(edit self, problem: Str) {
+  Console.print("FAILED {problem}")
+  @failed += 1
+}
+
+fn Checks.unwrap_around_blocks(edit self) {
+  for count in [2, 500, 2000] {
+    marks = times(count, [:mark])
+    @unwrap(
+      "{count} quotes",
+      nested(times(count, [:mark, :p]), "abc"),
+      [off(:mark, 1, 2)],
+      nested(times(count, [:p]), "{nested(marks, "a")}b{nested(marks, "c")}"),
+    )
+  }
+
+  marks = times(100, [:mark])
+  blocks = times(1500, [:p])
+  @unwrap(
+    "100 marks around 1,500 blocks",
+    nested(marks + blocks, "abc"),
+    [off(:mark, 1, 2)],
+    nested(blocks, "{nested(marks, "a")}b{nested(marks, "c")}"),
+  )
+}
+
+fn Checks.unwrap_two_tags(edit self) {
+  count = 200_000
+  @unwrap(
+    "one b around 2,000 marks",
+    nested([Tag.b] + times(2000, [:mark]), "ab".repeat(count)),
+    List.filled_by(count, at => off(:b, at * 2, at * 2 + 1)) + [off(:mark, 0, count * 2)],
+    "a<b>b</b>".repeat(count),
+  )
+
+  @unwrap(
+    "one mark around 60,000 bs",
+    nested([Tag.mark] + times(60_000, [:b]), "abc"),
+    [off(:mark, 1, 2), off(:b, 0, 3)],
+    "<mark>a</mark>b<mark>c</mark>",
+  )
+}
+
+fn main() -> u8 {
+  var checks = Checks {}
+  checks.unwrap_around_blocks()
+  checks.unwrap_two_tags()
+  if checks.failed == 0 { 0 } else { 1 }
+}
