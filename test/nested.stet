@@ -11,6 +11,7 @@ fn display_of(tag: Tag) -> Display {
   if tag is :p { :block } else { :inline }
 }
 
+const deepest = 150_000
 const limits = tasks.Limits { cpu: :total(30s), memory: 500_000_000 }
 
 fn off(tag: Tag, start: Int, end: Int) -> Wrapping<Tag> {
@@ -123,9 +124,76 @@ fn Checks.unwrap_two_tags(edit self) {
   )
 }
 
+// Each pair of tags, taking turns or one after the other, down to the depth that README.md gives.
+fn Checks.unwrap_every_nesting(edit self) {
+  half = deepest / 2
+  for outer in Tag.all {
+    for inner in Tag.all {
+      name = "{outer.name} and {inner.name}"
+      @cut_through("{name} in turn", times(half, [outer, inner]))
+      if outer != inner {
+        @cut_through(name, times(half, [outer]) + times(half, [inner]))
+      }
+    }
+  }
+}
+
+// A mark that's around all the levels comes off the middle letter, so each is split or gone into.
+fn Checks.cut_through(edit self, name: Str, inner: [Tag]) {
+  levels = [Tag.mark] + inner
+  for other in [off(:mark, 1, 2), off(:b, 1, 2), off(:b, 0, 3)] {
+    requests = [off(:mark, 1, 2), other]
+    letters = List.filled_by(3, at => {
+      lost = requests.filter(each => each.range.start <= at < each.range.end).map(each => each.tag)
+      nested(levels.filter(tag => tag is not :p and not lost.has(tag)), "abc"[at..at + 1])
+    })
+
+    @unwrap(
+      "{name}, with {other.tag.name} off from {other.range.start}",
+      nested(levels, "abc"),
+      requests,
+      nested(levels.filter(tag => tag is :p), letters.join("")),
+    )
+  }
+}
+
+// Levels that come off, or nearly do, mustn't take memory for each cut that another tag makes.
+fn Checks.unwrap_every_small_answer(edit self) {
+  marks = times(2000, [:mark])
+  for levels in [[Tag.b] + marks, marks + [Tag.b]] {
+    for blocks in [List<Tag>(), [Tag.p]] {
+      for keeps_last in [false, true] { @clear_pairs(levels, blocks, keeps_last) }
+    }
+  }
+}
+
+// Takes `b` off each "a", and `mark` off each "ab", unless the very last letter is to keep it.
+fn Checks.clear_pairs(edit self, levels: [Tag], blocks: [Tag], keeps_last: Bool) {
+  count = 50_000
+  var requests = List<Wrapping<Tag>>()
+  for at in 0..count {
+    start = at * (2 + blocks.size)
+    requests.push(off(:b, start, start + 1))
+    requests.push(
+      off(:mark, start, if keeps_last and at == count - 1 { start + 1 } else { start + 2 })
+    )
+  }
+
+  pair = nested(blocks, "a<b>b</b>")
+  last = if keeps_last { nested(blocks, "a{nested(levels, "b")}") } else { copy pair }
+  @unwrap(
+    "pairs in {blocks.size} blocks, {levels[0].name} outermost, last kept: {keeps_last}",
+    nested(levels, nested(blocks, "ab").repeat(count)),
+    requests,
+    pair.repeat(count - 1) + last,
+  )
+}
+
 fn main() -> u8 {
   var checks = Checks {}
   checks.unwrap_around_blocks()
   checks.unwrap_two_tags()
+  checks.unwrap_every_nesting()
+  checks.unwrap_every_small_answer()
   if checks.failed == 0 { 0 } else { 1 }
 }
