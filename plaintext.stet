@@ -7,7 +7,7 @@ import ./src/items {
   are_in_same_blocks, items, same_blocks_read_the_same, same_items_read_the_same,
 }
 import ./src/layout { Layout, has_addresses }
-import ./src/marks { marks_for, nesting_order }
+import ./src/marks { marks_for, nesting_order, past_unseen }
 import ./src/origins
 import ./src/points
 import ./src/reading { visible_text }
@@ -240,7 +240,8 @@ pub fn View.wrap(self, requests: [Wrapping<Tag>]) -> List<Node<Tag>> fails Refus
 // any order, overlap and cross blocks. If `wrap` would refuse one, nothing is returned.
 //
 // An element that's only partly in the ranges is split, so that the rest keeps its tag, and so are
-// the inline elements inside it. A block isn't split, and the tag goes inside it instead.
+// the inline elements inside it. A block isn't split, and they go inside it instead, in their old
+// order, and on down into its blocks.
 pub fn View.unwrap<Tag: Owned + Copy + Equal>(self, requests: [Wrapping<Tag>]) -> List<Node<Tag>>
     fails Refusal {
   spec before = items(@nodes, @styles, [])
@@ -259,7 +260,7 @@ pub fn View.unwrap<Tag: Owned + Copy + Equal>(self, requests: [Wrapping<Tag>]) -
     }
   }
 
-  // Each visible character keeps all its other elements, with the inline ones in order, and gains none.
+  // Each visible character keeps all its other elements, the inline ones in order, and gains none.
   claim if succeeds and has_sound_tags {
     is_unwrapped(
       items(result, @styles, []),
@@ -281,7 +282,7 @@ pub fn View.unwrap<Tag: Owned + Copy + Equal>(self, requests: [Wrapping<Tag>]) -
   @check_wrappings(requests)
   ranges = requests.map(request => request.range)
   tags = requests.map(request => request.tag)
-  to_unwrap = marks_for(ranges, @layout.runs)
+  to_unwrap = past_unseen(marks_for(ranges, @layout.runs), @layout.runs)
   plan = unwrapping.Plan {
     removals: Removals { marks: to_unwrap, tags },
     runs: @layout.runs,

@@ -77,6 +77,35 @@ pub fn marks_for(ranges: [Range], runs: Runs) -> List<Mark> {
   marks
 }
 
+// Carries each mark on to the next visible character, so that any gap between two has one.
+pub fn past_unseen(marks: [Mark], runs: Runs) -> List<Mark> {
+  proved require are_in_order(marks) and every mark in marks { mark.span.start < mark.span.end }
+  claim are_in_order(result) and every mark in result { mark.span.start < mark.span.end }
+  claim every position: Int {
+    if runs.shows(position) {
+      tag_indexes_at(position, result) == tag_indexes_at(position, marks)
+    }
+  }
+
+  var longer = List<Mark>()
+  for done, mark in marks {
+    invariant longer.size == done and every at, each in longer {
+      each.span.start == marks[at].span.start and marks[at].span.end <= each.span.end
+    }
+
+    invariant every position: Int {
+      if runs.shows(position) {
+        tag_indexes_at(position, longer) == tag_indexes_at(position, marks[..done])
+      }
+    }
+
+    end = runs.next_shown(mark.span.end) else Int.max_value()
+    longer.push(Mark { ..mark, span: Span { start: mark.span.start, end } })
+  }
+
+  longer
+}
+
 // The ranges' indexes, outermost first. Their spans can't decide this, since a span leaves out a
 // boundary at either end of its range.
 pub fn nesting_order(ranges: [Range]) -> List<Int> {

@@ -1,278 +1,349 @@
-// Narrows one inline element to the spans where it keeps its tag.
+// Narrows every inline element in a part to the spans where it keeps its tag, in one walk.
 //
-// Its children are sorted into groups, and each group that keeps the tag gets a copy of the
-// element. An inline child that has some of both is split, so what encloses a character stays in
-// order. A block is never split, so the tag goes inside one that has some of both.
+// Each visible character goes inside a copy of each element that it keeps, in their old order.
+// Neighbors share the copies that are outside the outermost element that only one of them keeps. A
+// block is never split, so the elements that can't stay around it have their copies inside it.
 
 part proofs/narrowing
 
-import ./items { Item, between_edges, inside, is_in_same_blocks, tagged, text_items }
-import ./parts { Part, Shape, are_sound, is_sound, items_in, part_of, shape_items }
+import hint
+import ./copies { Copies, inside_all }
+import ./items {
+  Item, add_inlines, are_in_same_blocks, between_edges, inside, is_in_same_blocks, items, items_of,
+  tagged, text_items,
+}
+import ./nesting { Holder, Layer, Nesting, tags_at }
+import ./parts {
+  Lead, Part, are_sound, has_true_lead, inside_where, is_sound, items_in, shape_items,
+}
 import ./runs { Runs }
-import ./tree { Span, Styles, any_has, are_apart }
+import ./stripping { are_same_elements, move_into_block }
+import ./tree { Node, Span, Styles, any_has }
 
-pub data Narrowing<Tag: Owned + Copy> { tag: read Tag, runs: read Runs, styles: read Styles<Tag> }
+pub data Narrowing<Tag: Owned + Copy> { runs: read Runs, styles: read Styles<Tag> }
 
-// Neighbors that are all inside the narrowed element, or all outside it.
-type Group<Tag: Owned> { parts: List<Part<Tag>>, is_inside: Bool }
+// What's left of a part that no inline element is around.
+pub fn Narrowing.apply(self, take part: Part<Tag>) -> List<Node<Tag>> {
+  proved require is_sound(part.shape, part.span, @runs, @styles) and has_true_lead(part, @runs)
+  claim @is_narrowed(items(result, @styles, []), @in_part(old part), (old part).span.start)
 
-// What's left of the element, which has these children and this span.
-pub fn Narrowing.apply(
-  self,
-  take children: List<Part<Tag>>,
-  span: Span,
-  kept: [Span],
-) -> Shape<Tag> {
-  proved require @can_divide(children, kept) and span.end == span.start + @in_parts(children).size
-  claim is_sound(result, @styles)
-    and @is_narrowed(shape_items(result, @styles), @in_parts(old children), span.start, kept)
-
-  if kept == [span] or not @runs.shows_any(span) { return :inline(@tag, children) }
-  seen = kept.filter(each => @runs.shows_any(each))
-  prove are_alike(seen, kept, span.start, span.end, @runs)
-  :loose(@enclose(children, span.start, seen))
+  var nesting = Nesting<Tag>.new()
+  @content_of([part], part.span.start, 0, edit nesting)
 }
 
-// Puts the tag around what's in the `kept` spans of some parts, which begin at `start`.
-fn Narrowing.enclose(
+// The content of a block that the first `outside` holders stay around. It's inline so that a block
+// takes one frame of the stack.
+inline fn Narrowing.content_of(
   self,
-  take parts: List<Part<Tag>>,
+  parts: [Part<Tag>],
   start: Int,
-  kept: [Span],
-) -> List<Part<Tag>> {
-  proved require @can_divide(parts, kept)
-  claim are_sound(result, @styles)
-    and @is_narrowed(@in_parts(result), @in_parts(old parts), start, kept)
+  outside: Int,
+  edit nesting: Nesting<Tag>,
+) -> List<Node<Tag>> {
+  from parts
+  spec aims = items_in(parts, @styles)
 
-  var enclosed = List<Part<Tag>>()
+  proved require are_sound(parts, start, @runs, @styles)
+    and @can_place(nesting.layers, outside, start, start + aims.size)
+  claim identical(nesting.layers, old nesting.layers)
+  claim @are_placed(items(result, @styles, []), aims, start, nesting.layers, outside)
 
-  // allow(may-not-terminate): it goes down the parts, and proved.stet proves that it ends.
-  groups = @group(parts, start, kept)
-  spec all = groups
-  proof @enclosing_narrows(@in_groups(groups), @in_parts(old parts), start, kept)
-  for at, group in take groups {
-    invariant are_sound(enclosed, @styles)
-      and identical(@in_parts(enclosed), @once_enclosed(@in_groups(all[..at])))
+  var copies = Copies<Tag>.new(outside, nesting.layers.size)
+  @add_parts(parts, start, edit nesting, edit copies)
+  copies.finish()
+}
 
-    enclosed.push(
-      part_of<Tag>(if group.is_inside { :inline(@tag, group.parts) } else { :loose(group.parts) })
+fn Narrowing.add_parts(
+  self,
+  parts: [Part<Tag>],
+  start: Int,
+  edit nesting: Nesting<Tag>,
+  edit copies: Copies<Tag>,
+) {
+  from parts
+  spec aims = items_in(parts, @styles)
+
+  proved require are_sound(parts, start, @runs, @styles)
+    and @can_add(copies, nesting.layers, start, start + aims.size)
+  claim identical(nesting.layers, old nesting.layers)
+  claim @has_added(copies, old copies, aims, start, nesting.layers)
+
+  proof @add_nothing(copies, start, nesting.layers)
+  var done = 0
+  for at, part in parts {
+    invariant identical(nesting.layers, old nesting.layers)
+    invariant 0 <= done <= at and every passed in done..at { parts[passed].lead is none }
+    invariant @has_added(
+      copies,
+      old copies,
+      items_in(parts[..done], @styles),
+      start,
+      nesting.layers,
     )
+
+    lead = part.lead else continue
+    proof @slice_parts(parts, start, done, at)
+    spec first = copies
+    if done < at or part.shape is :inline(_, _, _) {
+      @add_between(parts[done..at], lead, part.has_unseen_block, edit nesting, edit copies)
+    }
+
+    proof @add_unseen_run(copies, first, old copies, parts, start, done, at, nesting.layers)
+    spec second = copies
+    proof @slice_parts(parts, start, at, at + 1)
+    @add_seen(part, lead, edit nesting, edit copies)
+    proof @add_in_two_parts(
+      copies,
+      second,
+      old copies,
+      items_in(parts[..at], @styles),
+      @in_part(part),
+      start,
+      nesting.layers,
+    )
+    done = at + 1
   }
 
-  enclosed
+  spec last = copies
+  @add_unseen(parts[done..], edit copies, proof_only(nesting.layers))
+  proof @add_unseen_run(copies, last, old copies, parts, start, done, parts.size, nesting.layers)
 }
 
-// What can't be seen is inside if a neighbor is, so it never gets a copy of the element to itself.
-fn Narrowing.group(
+fn Narrowing.add_seen(
   self,
-  take parts: List<Part<Tag>>,
-  start: Int,
-  kept: [Span],
-) -> List<Group<Tag>> {
-  proved require @can_divide(parts, kept)
-  claim @are_groups_of(result, @in_parts(old parts), start, kept)
+  part: Part<Tag>,
+  lead: Lead,
+  edit nesting: Nesting<Tag>,
+  edit copies: Copies<Tag>,
+) {
+  from part
 
-  var groups = List<Group<Tag>>(), unseen = List<Part<Tag>>(), position = start
-  for at, part in take parts {
-    invariant position == start + @in_parts((old parts)[..at]).size
-    invariant unseen.size <= at and identical(unseen, (old parts)[at - unseen.size..at])
-    invariant @are_groups_of(groups, @in_parts((old parts)[..at - unseen.size]), start, kept)
-    invariant every passed in position - @in_parts(unseen).size..position {
-      not @runs.shows(passed)
+  proved require is_sound(part.shape, part.span, @runs, @styles)
+    and has_true_lead(part, @runs)
+    and part.lead == lead
+  proved require @can_add(copies, nesting.layers, part.span.start, part.span.end)
+  claim identical(nesting.layers, old nesting.layers)
+  claim @has_added(copies, old copies, @in_part(part), part.span.start, nesting.layers)
+
+  start = part.span.start
+  match part.shape {
+    :text(text) => @add_text(text, start, lead.position, edit nesting, edit copies)
+    :whole(node) => {
+      _ = copies.turn_to(lead, edit nesting)
+      proof @place_bare(copies, @in_part(part), start, lead.position, nesting.layers)
+      copies.add_copy(node)
     }
+    :inline(tag, kept, children) => {
+      // An element that comes off whole isn't a layer, so it costs nothing where others are cut.
+      if not (kept.last() is some(last) and last.end > lead.position) {
+        @add_parts(children, start, edit nesting, edit copies)
+        proof @add_without_layer(
+          copies,
+          old copies,
+          tag,
+          kept,
+          items_in(children, @styles),
+          start,
+          nesting.layers,
+        )
+        return
+      }
 
-    span = Span { start: position, end: position + part.size }
-    position = span.end
-    if @runs.shows_any(span) {
-      divided = @divide(part, span, kept)
-      is_inside = ends_inside(groups) or divided[0].is_inside
-      proof @pass_unseen(
-        @in_groups(groups),
-        (old parts)[..at],
-        at - unseen.size,
-        is_inside,
+      layer = Layer<Tag> { tag, kept }
+      proof @can_add_in_layer(copies, nesting.layers, layer, start, part.span.end)
+      nesting.enter(layer)
+      @add_parts(children, start, edit nesting, edit copies)
+      spec inner = copies
+      nesting.leave()
+      copies.close_layer(nesting.layers.size)
+      proof @add_in_layer(
+        copies,
+        inner,
+        old copies,
+        layer,
+        items_in(children, @styles),
         start,
-        kept,
+        nesting.layers,
       )
-      @add(edit groups, Group { parts: replace(edit unseen, []), is_inside })
-      proof @narrow_in_two_parts(
-        @in_groups(groups),
-        @in_parts((old parts)[..at]),
-        @in_groups(divided),
-        @in_parts([(old parts)[at]]),
-        start,
-        kept,
-      )
-      prove identical(
-        @in_parts((old parts)[..at + 1]),
-        @in_parts((old parts)[..at]) + @in_parts([(old parts)[at]]),
-      )
-      @add_all(edit groups, divided)
-    } else {
-      unseen.push(part)
     }
-  }
-
-  proof @pass_unseen(
-    @in_groups(groups),
-    old parts,
-    (old parts).size - unseen.size,
-    ends_inside(groups),
-    start,
-    kept,
-  )
-  @add(edit groups, Group { parts: unseen, is_inside: ends_inside(groups) })
-  groups
-}
-
-fn ends_inside<Tag: Owned>(groups: [Group<Tag>]) -> Bool {
-  groups.last() is some(last) and last.is_inside
-}
-
-fn Narrowing.add(self, edit groups: List<Group<Tag>>, take next: Group<Tag>) {
-  proved require @are_sound(groups) and are_sound(next.parts, @styles)
-  claim @are_sound(groups)
-    and identical(@in_groups(groups), @in_groups(old groups) + @in_group(old next))
-
-  if next.parts.is_empty() { return }
-  if edit groups.last() is some(last) and last.is_inside == next.is_inside {
-    last.parts.append(next.parts)
-  } else {
-    groups.push(next)
-  }
-}
-
-fn Narrowing.add_all(self, edit groups: List<Group<Tag>>, take more: List<Group<Tag>>) {
-  proved require @are_sound(groups) and @are_sound(more)
-  claim @are_sound(groups)
-    and identical(@in_groups(groups), @in_groups(old groups) + @in_groups(old more))
-
-  for at, next in take more {
-    invariant @are_sound(groups)
-      and identical(@in_groups(groups), @in_groups(old groups) + @in_groups((old more)[..at]))
-
-    @add(edit groups, next)
-  }
-}
-
-// Divides a part that has something visible, if only some of that is kept.
-fn Narrowing.divide(self, take part: Part<Tag>, span: Span, all_kept: [Span]) -> List<Group<Tag>> {
-  proved require @can_divide([part], all_kept) and span.end == span.start + part.size
-  claim @are_groups_of(result, @in_parts([old part]), span.start, all_kept)
-
-  kept = seen_within(span, all_kept, @runs)
-  if kept.is_empty() {
-    proof @narrow_all(@in_parts([part]), false, span.start, all_kept)
-    return [Group { parts: [part], is_inside: false }]
-  }
-
-  if kept[0].within(span) == span {
-    proof @narrow_all(@in_parts([part]), true, span.start, all_kept)
-    return [Group { parts: [part], is_inside: true }]
-  }
-
-  groups = @split(part.shape, span.start, kept)
-  proof @unseen_spans_are_ignored(
-    @in_groups(groups),
-    @in_parts([old part]),
-    span.start,
-    kept,
-    all_kept,
-  )
-  groups
-}
-
-fn Narrowing.split(self, take shape: Shape<Tag>, start: Int, kept: [Span]) -> List<Group<Tag>> {
-  proved require @is_inline() and is_sound(shape, @styles) and are_apart(kept)
-  claim @are_groups_of(result, shape_items(old shape, @styles), start, kept)
-
-  match take shape {
-    :text(text) => @divide_text(text, start, kept)
-    :whole(_) => panic("one position is all kept or not at all")
-    :inline(tag, children) => {
-      spec before = children
-      groups = @group(children, start, kept)
-      proof @narrow_inside(tag, @in_groups(groups), @in_parts(before), start, kept)
-      @each_in(tag, groups)
-    }
-    :loose(children) => @each_in(none, @group(children, start, kept))
     :block(tag, children) => {
-      spec before = children
-      inner = @enclose(children, start + 1, kept)
-      proof @narrow_in_block(tag, @in_parts(inner), @in_parts(before), start, kept)
-      [Group { parts: [part_of<Tag>(:block(tag, inner))], is_inside: false }]
+      outside = copies.turn_to(lead, edit nesting)
+      content = @content_of(children, start + 1, outside, edit nesting)
+      proof @place_block(
+        copies,
+        tag,
+        items(content, @styles, []),
+        items_in(children, @styles),
+        start,
+        nesting.layers,
+      )
+      copies.add_element(tag, content)
     }
   }
 }
 
-// Makes one part of each group's, which is an inline element if there's a tag.
-fn Narrowing.each_in(self, tag: Tag?, take groups: List<Group<Tag>>) -> List<Group<Tag>> {
-  proved require @are_sound(groups) and if tag is some(own) { @styles.display(own) is :inline }
-  claim @are_sound(result)
-    and identical(@in_groups(result), sorted_inside(tag, @in_groups(old groups)))
+// Adds a text whose first visible character is at `first`, and cuts it where its holders change.
+fn Narrowing.add_text(
+  self,
+  text: Str,
+  start: Int,
+  first: Size,
+  edit nesting: Nesting<Tag>,
+  edit copies: Copies<Tag>,
+) {
+  proved require @can_add(copies, nesting.layers, start, start + text.size)
+  proved require first < start + text.size and @runs.hides(start, first)
+  claim identical(nesting.layers, old nesting.layers)
+  claim @has_added(copies, old copies, text_items<Tag>(text), start, nesting.layers)
 
-  var joined = List<Group<Tag>>()
-  for at, group in take groups {
-    invariant @are_sound(joined)
-      and identical(@in_groups(joined), sorted_inside(tag, @in_groups((old groups)[..at])))
-
-    Group { parts, is_inside } = take group
-    part = part_of<Tag>(if tag is some(own) { :inline(own, parts) } else { :loose(parts) })
-    joined.push(Group { parts: [part], is_inside })
-  }
-
-  joined
-}
-
-// The first and last spans may reach beyond the text.
-fn Narrowing.divide_text(self, text: Str, start: Int, kept: [Span]) -> List<Group<Tag>> {
-  proved require are_apart(kept)
-  claim @are_groups_of(result, text_items<Tag>(text), start, kept)
-
-  var groups = List<Group<Tag>>(), done = 0
-  for at, span in kept {
-    invariant 0 <= done <= text.size
-      and every passed in kept[..at] { min(passed.end - start, text.size) <= done }
-    invariant @are_groups_of(groups, text_items<Tag>(text.bytes[..done]), start, kept)
-
-    first = max(span.start - start, 0)
-    end = min(span.end - start, text.size)
-    skipped = text[done..first]
-    taken = text[first..end]
-    proof @pass_text(@in_groups(groups), text, done, first, false, start, kept)
-    @add_text(edit groups, skipped, false)
-    proof @pass_text(@in_groups(groups), text, first, end, true, start, kept)
-    @add_text(edit groups, taken, true)
-    done = end
-  }
-
-  proof @pass_text(@in_groups(groups), text, done, text.size, false, start, kept)
-  @add_text(edit groups, text[done..], false)
-  groups
-}
-
-fn Narrowing.add_text(self, edit groups: List<Group<Tag>>, text: Str, is_inside: Bool) {
-  proved require @are_sound(groups)
-  claim @are_sound(groups)
-    and identical(
-      @in_groups(groups),
-      @in_groups(old groups) + sorted(text_items<Tag>(text), is_inside),
+  hint.no_inline()  // Its caller recurses, and this would add to each level's stack.
+  proof @add_nothing(copies, start, nesting.layers)
+  var done = 0, position = first
+  while done < text.size {
+    decreases start + text.size - position
+    invariant identical(nesting.layers, old nesting.layers)
+    invariant 0 <= done <= text.size and position <= start + text.size
+    invariant done == text.size
+      or (position < start + text.size and @runs.hides(start + done, position))
+    invariant @has_added(
+      copies,
+      old copies,
+      text_items<Tag>(text.bytes[..done]),
+      start,
+      nesting.layers,
     )
 
-  if not text.is_empty() {
-    groups.push(Group { parts: [part_of<Tag>(:text(text))], is_inside })
+    spec before = copies
+    _ = copies.turn_to(Lead { position }, edit nesting)
+    change = min(nesting.move_to(position), start + text.size)
+    end = if change == start + text.size {
+      text.size
+    } else {
+      @cut_before(change, edit nesting, copies) - start
+    }
+
+    piece = text[done..end]
+    proof @place_bare(copies, text_items<Tag>(piece), start + done, position, nesting.layers)
+    copies.add_text(piece)
+    proof @add_in_two_parts(
+      copies,
+      before,
+      old copies,
+      text_items<Tag>(text.bytes[..done]),
+      text_items<Tag>(piece),
+      start,
+      nesting.layers,
+    )
+    prove identical(
+      text_items<Tag>(text.bytes[..end]),
+      text_items<Tag>(text.bytes[..done]) + text_items<Tag>(piece),
+    )
+    done = end
+    position = change
   }
 }
 
-// The spans that have something visible inside `outer`. Each has something visible somewhere, so
-// only those at the ends are in doubt.
-fn seen_within(outer: Span, spans: [Span], runs: Runs) -> [Span] {
-  proved require are_apart(spans)
-  claim are_apart(result) and are_alike(result, spans, outer.start, outer.end, runs)
+// Where to cut a text whose holders change at a position. Collapsed whitespace goes to the side
+// that keeps the innermost of the elements that change.
+fn Narrowing.cut_before(
+  self,
+  position: Size,
+  edit nesting: Nesting<Tag>,
+  copies: Copies<Tag>,
+) -> Int {
+  claim identical(nesting.layers, old nesting.layers)
+  claim result <= position and @runs.hides(result, position)
 
-  var first = spans.partition_point(span => span.end <= outer.start)
-  var end = spans.partition_point(span => span.start < outer.end)
-  if first < end and not runs.shows_any(spans[first].within(outer)) { first += 1 }
-  if first < end and not runs.shows_any(spans[end - 1].within(outer)) { end -= 1 }
-  spans[first..end]
+  _ = nesting.move_to(position)
+  wanted = copies.holders_for(Lead { position }, nesting)
+  if copies.would_add_innermost(wanted, position) { @runs.unseen_start(position) } else { position }
+}
+
+// Adds the unseen parts before a lead, and closes the copies that don't reach that.
+fn Narrowing.add_between(
+  self,
+  unseen: [Part<Tag>],
+  lead: Lead,
+  is_behind_block: Bool,
+  edit nesting: Nesting<Tag>,
+  edit copies: Copies<Tag>,
+) {
+  proved require @are_inline(nesting.layers) and copies.agree_with(nesting.layers)
+  claim identical(nesting.layers, old nesting.layers)
+  claim @has_passed(copies, old copies, items_in(unseen, @styles), nesting.layers)
+
+  hint.no_inline()  // Its caller recurses, and this would add to each level's stack.
+  _ = nesting.move_to(lead.position)
+  wanted = copies.holders_for(lead, nesting)
+  count = count_on_left(unseen, is_behind_block, wanted, lead.position, copies)
+  @add_unseen(unseen[..count], edit copies, proof_only(nesting.layers))
+  spec left = copies
+  if count == unseen.size {
+    copies.close_unshared(wanted, lead.position)
+    proof copies.agree_once_closed(left, nesting.layers)
+    return
+  }
+
+  _ = copies.turn_to(lead, edit nesting)
+  @add_unseen(unseen[count..], edit copies, proof_only(nesting.layers))
+  prove identical(unseen, unseen[..count] + unseen[count..])
+  proof @pass_in_two_parts(
+    copies,
+    left,
+    old copies,
+    items_in(unseen[..count], @styles),
+    items_in(unseen[count..], @styles),
+    nesting.layers,
+  )
+}
+
+// How many unseen parts go with what's before them, and not with the wanted holders. They go to the
+// side that keeps the innermost of the elements that change. But one that has moved can't reach
+// past a block, whether that's among them or between them and the lead.
+fn count_on_left<Tag: Owned + Copy>(
+  unseen: [Part<Tag>],
+  is_behind_block: Bool,
+  wanted: [Holder<Tag>],
+  position: Int,
+  copies: Copies<Tag>,
+) -> Int {
+  var least = 0
+  if copies.any_moved(wanted) {
+    if is_behind_block { return unseen.size }
+    least = (unseen.find_last_where(part => part.has_unseen_block) else -1) + 1
+  }
+
+  if least == unseen.size or copies.would_add_innermost(wanted, position) { return least }
+  if not copies.is_in_moved() { return unseen.size }
+  max(least, unseen.find_where(part => part.has_unseen_block) else unseen.size)
+}
+
+// They go in the copies that are open, except that no block goes in one that has moved.
+fn Narrowing.add_unseen(
+  self,
+  unseen: [Part<Tag>],
+  edit copies: Copies<Tag>,
+  layers: ProofOnly<List<Layer<Tag>>>,
+) {
+  proved require @are_inline(layers) and copies.agree_with(layers)
+  claim @has_passed(copies, old copies, items_in(unseen, @styles), layers)
+
+  for at, part in unseen {
+    invariant @has_passed(copies, old copies, items_in(unseen[..at], @styles), layers)
+
+    spec before = copies
+    if part.has_unseen_block and copies.is_in_moved() { copies.close_to(0) }
+    proof copies.agree_once_closed(before, layers)
+    :whole(node) = part.shape else panic("what can't be seen is whole")
+    proof @pass_inside(copies, @in_part(part), layers)
+    copies.add_copy(node)
+    proof @pass_in_two_parts(
+      copies,
+      before,
+      old copies,
+      items_in(unseen[..at], @styles),
+      @in_part(part),
+      layers,
+    )
+  }
 }

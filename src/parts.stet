@@ -1,116 +1,172 @@
-// A tree that knows its sizes, so that it can be divided without walking what's far from the cut.
+// A tree that knows where its nodes lie, and where each inline element keeps its tag.
 
-import ./items { Item, between_edges, inside, items, items_of, text_items }
-import ./tree { Node, Styles }
+import ./items { Item, between_edges, inside, items_of, tagged, text_items }
+import ./runs { Runs }
+import ./tree { Node, Span, Styles, any_has, are_apart }
 
-// `size` counts positions.
-pub data Part<Tag: Owned> { size: Int, shape: Shape<Tag> }
-
-// A line break, a stand-in or a hidden element is `:whole`. An element that's been taken off leaves
-// its children `:loose`, so that they aren't moved again for each one around it that comes off.
-pub type Shape<Tag: Owned> =
-  | text(Text)
-  | whole(Node<Tag>)
-  | inline(Tag, List<Part<Tag>>)
-  | block(Tag, List<Part<Tag>>)
-  | loose(List<Part<Tag>>)
-
-pub spec fn items_in<Tag: Owned>(parts: [Part<Tag>], styles: Styles<Tag>) -> [Item<Tag>] {
-  parts.flat_map(part => shape_items(part.shape, styles))
+// `lead` is none if nothing in the part can be seen. `has_unseen_block` says whether a block comes
+// before the lead, or anywhere if there's no lead. In an intact part, every element keeps its tag.
+pub data Part<Tag: Owned> {
+  span: Span,
+  lead: Lead?,
+  has_unseen_block: Bool,
+  is_intact: Bool,
+  shape: Shape<Tag>,
 }
 
-pub spec fn shape_items<Tag: Owned>(shape: Shape<Tag>, styles: Styles<Tag>) -> [Item<Tag>] {
+// The first visible character in a part. If it's in any of the part's blocks, `block_end` is where
+// the outermost of those ends.
+pub data Lead { position: Size, block_end: Int? = none }
+
+// A line break, a stand-in or a node with nothing visible is `:whole`. An inline element has the
+// spans where it keeps its tag.
+pub type Shape<Tag: Owned> =
+  | text(Str)
+  | whole(read Node<Tag>)
+  | inline(read Tag, List<Span>, List<Part<Tag>>)
+  | block(read Tag, List<Part<Tag>>)
+
+// What the parts hold, with each inline element around just what keeps it.
+pub spec fn items_in<Tag: Owned>(parts: [Part<Tag>], styles: Styles<Tag>) -> [Item<Tag>] {
+  parts.flat_map(part => shape_items(part.shape, part.span.start, styles))
+}
+
+pub spec fn shape_items<Tag: Owned>(
+  shape: Shape<Tag>,
+  start: Int,
+  styles: Styles<Tag>,
+) -> [Item<Tag>] {
   match shape {
     :text(text) => text_items<Tag>(text)
     :whole(node) => items_of(node, styles, [])
-    :inline(tag, children) => inside(tag, items_in(children, styles))
+    :inline(tag, kept, children) => inside_where(tag, kept, start, items_in(children, styles))
     :block(tag, children) => inside(tag, between_edges(items_in(children, styles)))
-    :loose(children) => items_in(children, styles)
   }
 }
 
-// At every depth, each part has its true size, and the shape that its tag's display calls for.
-pub spec fn are_sound<Tag: Owned>(parts: [Part<Tag>], styles: Styles<Tag>) -> Bool {
-  every part in parts {
-    is_sound(part.shape, styles) and part.size == shape_items(part.shape, styles).size
+pub spec fn inside_where<Tag: Owned>(
+  tag: Tag,
+  kept: [Span],
+  start: Int,
+  inner: [Item<Tag>],
+) -> [Item<Tag>] {
+  claim result.size == inner.size
+  claim every at, item in inner {
+    identical(result[at], if any_has(kept, start + at) { tagged(item, tag) } else { item })
+  }
+
+  last = inner.last() else return []
+  inside_where(tag, kept, start, inner[..inner.size - 1])
+    + [if any_has(kept, start + inner.size - 1) { tagged(last, tag) } else { last }]
+}
+
+// The parts lie one after another from `start`. At every depth, each has its true span and lead,
+// and the shape that its tag's display calls for.
+pub spec fn are_sound<Tag: Owned>(
+  parts: [Part<Tag>],
+  start: Int,
+  runs: Runs,
+  styles: Styles<Tag>,
+) -> Bool {
+  every at, part in parts {
+    part.span.start == start + items_in(parts[..at], styles).size
+      and is_sound(part.shape, part.span, runs, styles)
+      and has_true_lead(part, runs)
   }
 }
 
-pub spec fn is_sound<Tag: Owned>(shape: Shape<Tag>, styles: Styles<Tag>) -> Bool {
+pub spec fn is_sound<Tag: Owned>(
+  shape: Shape<Tag>,
+  span: Span,
+  runs: Runs,
+  styles: Styles<Tag>,
+) -> Bool {
+  span.end == span.start + shape_items(shape, span.start, styles).size and match shape {
+    :text(_) | :whole(_) => true
+    :inline(tag, kept, children) => styles.display(tag) is :inline
+      and are_apart(kept)
+      and are_sound(children, span.start, runs, styles)
+    :block(tag, children) => styles.display(tag) is :block | :preformatted
+      and are_sound(children, span.start + 1, runs, styles)
+  }
+}
+
+pub spec fn has_true_lead<Tag: Owned>(part: Part<Tag>, runs: Runs) -> Bool {
+  span = part.span
+  lead = part.lead else return part.shape is :whole(_) and runs.hides(span.start, span.end)
+  runs.hides(span.start, lead.position) and match part.shape {
+    :text(_) => span.has(lead.position)
+    :whole(_) =>
+      lead.block_end is none and span.start == lead.position and span.end == span.start + 1
+    :inline(_, _, _) => true
+    :block(_, _) => lead.block_end == span.end
+  }
+}
+
+// The part for a node, which has this shape and span.
+pub fn Part.new(
+  node: Node<Tag>,
+  take shape: Shape<Tag>,
+  span: Span,
+  runs: Runs,
+  styles: Styles<Tag>,
+) -> Part<Tag> {
+  from node, shape
+  proved require is_sound(shape, span, runs, styles)
+    and span.end == span.start + items_of(node, styles, []).size
+  proved require if shape is :whole(_) { span.end == span.start + 1 }
+  claim result.span == span
+    and is_sound(result.shape, span, runs, styles)
+    and has_true_lead(result, runs)
+  claim if result.lead is none {
+    identical(shape_items(result.shape, span.start, styles), items_of(node, styles, []))
+  } else {
+    identical(result.shape, old shape)
+  }
+
+  claim result.is_intact == is_intact(old shape, span)
+
+  (lead, has_unseen_block) = lead_of(shape, span, runs, styles)
+  Part {
+    span,
+    lead,
+    has_unseen_block,
+    is_intact: is_intact(shape, span),
+    shape: if lead is none { :whole(node) } else { shape },
+  }
+}
+
+fn lead_of<Tag: Owned>(
+  shape: Shape<Tag>,
+  span: Span,
+  runs: Runs,
+  styles: Styles<Tag>,
+) -> (Lead?, Bool) {
+  proved require is_sound(shape, span, runs, styles)
+  claim runs.hides(span.start, result.0?.position else span.end)
+
+  if shape is :inline(_, _, children) {
+    var has_block = false
+    for at, child in children {
+      invariant runs.hides(span.start, span.start + items_in(children[..at], styles).size)
+
+      has_block = has_block or child.has_unseen_block
+      if child.lead is not none { return (child.lead, has_block) }
+    }
+
+    return (none, has_block)
+  }
+
+  is_block = shape is :block(_, _)
+  position = runs.next_shown(span.start) else return (none, is_block)
+  if position >= span.end { return (none, is_block) }
+  (Lead { position, block_end: if is_block { span.end } else { none } }, false)
+}
+
+pub fn is_intact<Tag: Owned>(shape: Shape<Tag>, span: Span) -> Bool {
   match shape {
-    :text(_) => true
-    :whole(node) => items_of(node, styles, []).size == 1
-    :inline(tag, children) => styles.display(tag) is :inline and are_sound(children, styles)
-    :block(tag, children) =>
-      styles.display(tag) is :block | :preformatted and are_sound(children, styles)
-    :loose(children) => are_sound(children, styles)
-  }
-}
-
-pub fn part_of<Tag: Owned>(take shape: Shape<Tag>) -> Part<Tag> {
-  claim identical(result.shape, old shape)
-  claim every styles: Styles<Tag> {
-    if is_sound(old shape, styles) { result.size == shape_items(old shape, styles).size }
-  }
-
-  size = match shape {
-    :text(text) => text.size
-    :whole(_) => 1
-    :inline(_, children) | :loose(children) => size_of(children)
-    :block(_, children) => size_of(children) + 2
-  }
-
-  Part { size, shape }
-}
-
-pub fn size_of<Tag: Owned>(parts: [Part<Tag>]) -> Int {
-  claim every styles: Styles<Tag> {
-    if are_sound(parts, styles) { result == items_in(parts, styles).size }
-  }
-
-  parts.sum(part => part.size)
-}
-
-pub fn nodes_of<Tag: Owned>(take parts: List<Part<Tag>>) -> List<Node<Tag>> {
-  claim every styles: Styles<Tag> {
-    if are_sound(old parts, styles) {
-      identical(items(result, styles, []), items_in(old parts, styles))
-    }
-  }
-
-  var nodes = List<Node<Tag>>()
-
-  // allow(may-not-terminate): it goes down the parts, and proved.stet proves that it ends.
-  add_nodes(edit nodes, parts)
-  nodes
-}
-
-fn add_nodes<Tag: Owned>(edit nodes: List<Node<Tag>>, take parts: List<Part<Tag>>) {
-  claim every styles: Styles<Tag> {
-    if are_sound(old parts, styles) {
-      identical(
-        items(nodes, styles, []),
-        items(old nodes, styles, []) + items_in(old parts, styles),
-      )
-    }
-  }
-
-  for at, part in take parts {
-    invariant every styles: Styles<Tag> {
-      if are_sound(old parts, styles) {
-        identical(
-          items(nodes, styles, []),
-          items(old nodes, styles, []) + items_in((old parts)[..at], styles),
-        )
-      }
-    }
-
-    match take part.shape {
-      :text(text) => nodes.push(:text(text))
-      :whole(node) => nodes.push(node)
-      :inline(tag, children) | :block(tag, children) =>
-        nodes.push(:element(tag, nodes_of(children)))
-      :loose(children) => add_nodes(edit nodes, children)
-    }
+    :text(_) | :whole(_) => true
+    :inline(_, kept, children) => kept == [span] and children.all(child => child.is_intact)
+    :block(_, children) => children.all(child => child.is_intact)
   }
 }

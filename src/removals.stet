@@ -165,7 +165,7 @@ pub fn Removals.kept_spans(self, tag: Tag, entry: Entry, end: Int) -> List<Span>
     invariant @leave_just(kept, tag, entry.position, reach)
 
     span = @marks[index].span
-    if span.start >= end { break }
+    if max(reach, span.start) >= end { break }
     if @tag_of(index) != tag { continue }
     if reach < span.start { kept.push(Span { start: reach, end: span.start }) }
     reach = max(reach, span.end)

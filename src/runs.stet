@@ -269,6 +269,10 @@ pub spec fn Runs.shows(self, position: Int) -> Bool {
   any source in @sources { source.kind is not :boundary and source.position == position }
 }
 
+pub spec fn Runs.hides(self, start: Int, end: Int) -> Bool {
+  every position in start..end { not @shows(position) }
+}
+
 // Whether any of a span's positions can be seen in the text.
 pub fn Runs.shows_any(self, span: Span) -> Bool {
   claim result or every position in span.start..span.end { not @shows(position) }
@@ -279,4 +283,30 @@ pub fn Runs.shows_any(self, span: Span) -> Bool {
 
   next = @all.get(@all.partition_point(run => run.end_position() <= span.start)) else return false
   max(next.position, span.start) < span.end
+}
+
+// The first position from this one on that can be seen.
+pub fn Runs.next_shown(self, position: Int) -> Int? {
+  claim if result is some(found) { position <= found }
+  claim @hides(position, result else Int.max_value())
+
+  prove every offset, source in @sources {
+    source == @all[@index_of(offset, @all.size)].source_of(offset)
+  }
+
+  next = try @all.get(@all.partition_point(run => run.end_position() <= position))
+  max(next.position, position)
+}
+
+// Where the positions that can't be seen begin, if there are any just before this one.
+pub fn Runs.unseen_start(self, position: Int) -> Int {
+  claim result <= position and @hides(result, position)
+
+  prove every offset, source in @sources {
+    source == @all[@index_of(offset, @all.size)].source_of(offset)
+  }
+
+  last =
+    @all.get(@all.partition_point(run => run.position < position) - 1) else return min(0, position)
+  min(last.end_position(), position)
 }

@@ -63,8 +63,8 @@ pub spec fn is_asked_off<Tag: Owned + Equal>(
   }
 }
 
-// The inline ones are in the same order too. So are all of them, unless one of the wanted elements is
-// inline and has a block inside it. Both lists are innermost first.
+// The inline ones are in the same order too. So are all of them, unless one of the wanted elements
+// is inline and has a block inside it. Both lists are innermost first.
 pub spec fn are_same_elements<Tag: Owned>(
   found: [Tag],
   wanted: [Tag],
@@ -84,6 +84,34 @@ spec fn has_blocks_outermost<Tag: Owned>(tags: [Tag], styles: Styles<Tag>) -> Bo
     if styles.display(outer) is :inline {
       every inner in 0..depth { styles.display(tags[inner]) is :inline }
     }
+  }
+}
+
+// Of the inline elements that are wanted around a block, the `moved` ones are found inside it.
+pub proof fn move_into_block<Tag: Owned>(
+  found: [Tag],
+  own: [Tag],
+  block: Tag,
+  moved: [Tag],
+  around: [Tag],
+  styles: Styles<Tag>,
+) {
+  spec wanted = own + [block] + (moved + around)
+
+  require are_same_elements(found, own + moved, styles), styles.display(block) is not :inline
+  require every tag in moved + around { styles.display(tag) is :inline }
+
+  claim are_same_elements(found + [block] + around, wanted, styles)
+
+  prove is_permutation(found + [block] + around, wanted)
+  prove identical(inlines(found + [block] + around, styles), inlines(wanted, styles))
+  if (moved + around).size > 0 {
+    prove styles.display(wanted[own.size]) is not :inline
+      and styles.display(wanted[own.size + 1]) is :inline
+    prove not has_blocks_outermost(wanted, styles)
+  } else {
+    prove identical(own + moved, own) and identical(wanted, own + [block])
+    prove if has_blocks_outermost(wanted, styles) { has_blocks_outermost(own, styles) }
   }
 }
 

@@ -1,8 +1,25 @@
 // The document tree, and the ways that its elements can appear in the text.
 
+import hint
+
 // A document is a list of nodes. `Tag` is the caller's own type, and holds all that there is to say
 // about an element apart from its children, such as its name and attributes.
 pub type Node<Tag: Owned> = text(Text) | element(Tag, List<Node<Tag>>)
+
+// A node is as large as a tag, so these two keep it off the stack of a caller that recurses.
+pub fn push_copy<Tag: Owned + Copy>(edit nodes: List<Node<Tag>>, node: Node<Tag>) {
+  hint.no_inline()
+  nodes.push(copy node)
+}
+
+pub fn push_element<Tag: Owned + Copy>(
+  edit nodes: List<Node<Tag>>,
+  tag: Tag,
+  take children: List<Node<Tag>>,
+) {
+  hint.no_inline()
+  nodes.push(:element(tag, children))
+}
 
 // How an element appears in the text. The children of the last three cases are never looked at.
 // - `:inline`: its children flow with the text around it, as with bold text or a link.
@@ -34,6 +51,9 @@ fn Styles.ask(self, tag: Tag) -> Display { @display_of(tag) }
 pub data Span { start: Int, end: Int }
 
 pub spec fn Span.has(self, position: Int) -> Bool { @start <= position < @end }
+
+// The same test for code, whose numbers have limits that a proof's don't.
+pub fn Span.includes(self, position: Int) -> Bool { @start <= position < @end }
 
 pub spec fn any_has(spans: [Span], position: Int) -> Bool {
   any span in spans { span.has(position) }

@@ -1,20 +1,22 @@
-// Rebuilds a tree with tags taken off some spans of it, from the innermost elements outward.
+// Rebuilds a tree with tags taken off some spans of it. Each outermost inline element is measured,
+// to find where it and those inside it keep their tags, and then they're all narrowed at once.
 
 part proofs/unwrapping
 
+import hint
 import ./items {
   Item, are_in_same_blocks, between_edges, inside, is_in_same_blocks, items, items_of, tagged,
 }
 import ./marks { ranges_at, stand_for, tag_indexes_at }
 import ./narrowing { Narrowing }
 import ./parts {
-  Part, Shape, are_sound, is_sound, items_in, nodes_of, part_of, shape_items, size_of,
+  Part, Shape, are_sound, has_true_lead, inside_where, is_intact, is_sound, items_in, shape_items,
 }
 import ./removals { Progress, Removals }
 import ./runs { Range, Runs }
 import ./stripping { are_same_elements, compare_soundly, is_unwrapped, tags_left }
 import ./tracing { is_traced, things }
-import ./tree { Node, Span, Styles, any_has, are_apart }
+import ./tree { Node, Span, Styles, any_has, push_copy, push_element }
 
 // Which tags to take off where, and what's known of the document.
 pub data Plan<Tag: Owned + Copy + Equal> {
@@ -27,80 +29,203 @@ pub fn Plan.apply(self, nodes: [Node<Tag>]) -> List<Node<Tag>> {
   proved require @removals.are_sound()
   claim @is_carried_out(@in_nodes(result), @in_nodes(nodes), 0)
 
-  var progress = Progress {}
-  nodes_of(@unwrap_nodes(nodes, 0, edit progress))
+  var position = 0, progress = Progress {}
+  @unwrap_nodes(nodes, edit position, edit progress)
 }
 
+// No inline element is around these nodes, so nothing has to move into them.
 fn Plan.unwrap_nodes(
   self,
   nodes: [Node<Tag>],
-  start: Int,
+  edit position: Int,
   edit progress: Progress,
-) -> List<Part<Tag>> {
-  proved require @removals.can_go_on(progress, start)
-  claim @removals.can_go_on(progress, start + @in_nodes(nodes).size)
-  claim are_sound(result, @styles)
-    and @is_carried_out(items_in(result, @styles), @in_nodes(nodes), start)
+) -> List<Node<Tag>> {
+  proved require @removals.can_go_on(progress, position)
+  claim position == old position + @in_nodes(nodes).size and @removals.can_go_on(progress, position)
+  claim @is_carried_out(@in_nodes(result), @in_nodes(nodes), old position)
 
-  var parts = List<Part<Tag>>(), position = start
+  var unwrapped = List<Node<Tag>>()
+  unwrapped.reserve(nodes.size)
   for at, node in nodes {
-    invariant position == start + @in_nodes(nodes[..at]).size
+    invariant position == old position + @in_nodes(nodes[..at]).size
       and @removals.can_go_on(progress, position)
-    invariant are_sound(parts, @styles)
-      and @is_carried_out(items_in(parts, @styles), @in_nodes(nodes[..at]), start)
+    invariant @is_carried_out(@in_nodes(unwrapped), @in_nodes(nodes[..at]), old position)
 
     // An importer's release needs this step for some types of tag.
     prove identical(
       @in_nodes(nodes[..at + 1]),
       @in_nodes(nodes[..at]) + items_of(node, @styles, []),
     )
-    next = part_of(@unwrap_node(node, position, edit progress))
+    spec done = @in_nodes(unwrapped)
+    @unwrap_node(node, edit position, edit progress, edit unwrapped)
+    prove identical(@in_nodes(unwrapped), done + @in_nodes(unwrapped)[done.size..])
     proof @carry_out_in_two_parts(
-      items_in(parts, @styles),
+      done,
       @in_nodes(nodes[..at]),
-      shape_items(next.shape, @styles),
+      @in_nodes(unwrapped)[done.size..],
       items_of(node, @styles, []),
-      start,
+      old position,
     )
-    position += next.size
-    parts.push(next)
+  }
+
+  unwrapped
+}
+
+fn Plan.unwrap_node(
+  self,
+  node: Node<Tag>,
+  edit position: Int,
+  edit progress: Progress,
+  edit unwrapped: List<Node<Tag>>,
+) {
+  proved require @removals.can_go_on(progress, position)
+  claim position == old position + items_of(node, @styles, []).size
+    and @removals.can_go_on(progress, position)
+  claim @has_added(unwrapped, old unwrapped, items_of(node, @styles, []), old position)
+
+  match node {
+    :text(text) => {
+      proof @leave_bare(items_of(node, @styles, []), position)
+      push_copy(edit unwrapped, node)
+      position += text.size
+    }
+    :element(tag, children) if @styles.display_of(tag) is :block | :preformatted => {
+      position += 1
+      inner = @unwrap_nodes(children, edit position, edit progress)
+      proof @carry_out_in_block(tag, @in_nodes(inner), @in_nodes(children), old position)
+      push_element(edit unwrapped, tag, inner)
+      position += 1
+    }
+    :element(_, _) => @unwrap_inline(node, edit position, edit progress, edit unwrapped)
+  }
+}
+
+// Unwraps an element that isn't a block.
+fn Plan.unwrap_inline(
+  self,
+  node: Node<Tag>,
+  edit position: Int,
+  edit progress: Progress,
+  edit unwrapped: List<Node<Tag>>,
+) {
+  spec before = items_of(node, @styles, [])
+
+  proved require @removals.can_go_on(progress, position)
+  claim position == old position + before.size and @removals.can_go_on(progress, position)
+  claim @has_added(unwrapped, old unwrapped, before, old position)
+
+  hint.no_inline()  // Its caller recurses, and this would add to each level's stack.
+  start = position
+  shape = @shape_of(node, edit position, edit progress)
+  part = @part_of(node, shape, Span { start, end: position })
+  if part.is_intact { return push_copy(edit unwrapped, node) }
+
+  spec aims = shape_items(part.shape, start, @styles)
+  narrowed = @narrowing().apply(part)
+  proof @carry_out_by_narrowing(@in_nodes(narrowed), aims, before, start)
+  unwrapped.append(narrowed)
+}
+
+fn Plan.narrowing(self) -> Narrowing<Tag> { Narrowing { runs: @runs, styles: @styles } }
+
+fn Plan.parts_of(
+  self,
+  nodes: [Node<Tag>],
+  edit position: Int,
+  edit progress: Progress,
+) -> List<Part<Tag>> {
+  from nodes
+  proved require @removals.can_go_on(progress, position)
+  claim position == old position + @in_nodes(nodes).size and @removals.can_go_on(progress, position)
+  claim @are_parts_for(result, @in_nodes(nodes), old position)
+
+  var parts = List<Part<Tag>>()
+  parts.reserve(nodes.size)
+  for at, node in nodes {
+    invariant position == old position + @in_nodes(nodes[..at]).size
+      and @removals.can_go_on(progress, position)
+    invariant @are_parts_for(parts, @in_nodes(nodes[..at]), old position)
+
+    // An importer's release needs this step for some types of tag.
+    prove identical(
+      @in_nodes(nodes[..at + 1]),
+      @in_nodes(nodes[..at]) + items_of(node, @styles, []),
+    )
+    start = position
+    shape = @shape_of(node, edit position, edit progress)
+    spec done = parts
+    @push_part(edit parts, node, shape, Span { start, end: position })
+    proof @one_more_part(
+      done,
+      @in_nodes(nodes[..at]),
+      parts[done.size],
+      items_of(node, @styles, []),
+      old position,
+    )
   }
 
   parts
 }
 
-fn Plan.unwrap_node(self, node: Node<Tag>, start: Int, edit progress: Progress) -> Shape<Tag> {
-  proved require @removals.can_go_on(progress, start)
-  claim @removals.can_go_on(progress, start + items_of(node, @styles, []).size)
-  claim is_sound(result, @styles)
-    and @is_carried_out(shape_items(result, @styles), items_of(node, @styles, []), start)
+fn Plan.push_part(
+  self,
+  edit parts: List<Part<Tag>>,
+  node: Node<Tag>,
+  take shape: Shape<Tag>,
+  span: Span,
+) {
+  from node, shape
+  proved require @is_shape_for(shape, span, items_of(node, @styles, []))
+
+  hint.no_inline()  // Its caller recurses, and this would add to each level's stack.
+  parts.push(@part_of(node, shape, span))
+}
+
+fn Plan.part_of(self, node: Node<Tag>, take shape: Shape<Tag>, span: Span) -> Part<Tag> {
+  from node, shape
+  proved require @is_shape_for(shape, span, items_of(node, @styles, []))
+  claim @is_part_for(result, items_of(node, @styles, []), span.start)
+
+  part = Part<Tag>.new(node, shape, span, @runs, @styles)
+  proof if part.lead is none { @leave_unseen(items_of(node, @styles, []), span.start) }
+  part
+}
+
+fn Plan.shape_of(self, node: Node<Tag>, edit position: Int, edit progress: Progress) -> Shape<Tag> {
+  from node
+  spec before = items_of(node, @styles, [])
+  spec start = old position
+
+  proved require @removals.can_go_on(progress, position)
+  claim @removals.can_go_on(progress, position)
+  claim @is_shape_for(result, Span { start, end: position }, before)
 
   match node {
-    :text(text) => :text(text)
+    :text(text) => {
+      proof @leave_bare(before, start)
+      position += text.size
+      :text(text)
+    }
     :element(tag, children) => match @styles.display_of(tag) {
       :inline => {
-        entry = @removals.enter(tag, start, edit progress)
-        inner = @unwrap_nodes(children, start, edit progress)
-        span = Span { start, end: start + size_of(inner) }
-        kept = @removals.kept_spans(tag, entry, span.end)
-        spec unwrapped = inner
-        shape = Narrowing { tag, runs: @runs, styles: @styles }.apply(inner, span, kept)
-        proof @carry_out_inline(
-          tag,
-          shape_items(shape, @styles),
-          items_in(unwrapped, @styles),
-          @in_nodes(children),
-          start,
-          kept,
-        )
-        shape
+        entry = @removals.enter(tag, position, edit progress)
+        inner = @parts_of(children, edit position, edit progress)
+        kept = @removals.kept_spans(tag, entry, position)
+        proof @carry_out_inline(tag, items_in(inner, @styles), @in_nodes(children), start, kept)
+        :inline(tag, kept, inner)
       }
       :block | :preformatted => {
-        inner = @unwrap_nodes(children, start + 1, edit progress)
+        position += 1
+        inner = @parts_of(children, edit position, edit progress)
         proof @carry_out_in_block(tag, items_in(inner, @styles), @in_nodes(children), start)
+        position += 1
         :block(tag, inner)
       }
-      :line_break | :stand_in(_) | :hidden => :whole(node)
+      :line_break | :stand_in(_) | :hidden => {
+        proof @leave_bare(before, start)
+        position += 1
+        :whole(node)
+      }
     }
   }
 }

@@ -126,6 +126,14 @@ fn Checks.unwrap_two_tags(edit self) {
 
 // Each pair of tags, taking turns or one after the other, down to the depth that README.md gives.
 fn Checks.unwrap_every_nesting(edit self) {
+  blocks = times(deepest, [:p])
+  @unwrap(
+    "blocks around a mark",
+    nested(blocks, "<mark>abc</mark>"),
+    [off(:mark, 1, 2)],
+    nested(blocks, "<mark>a</mark>b<mark>c</mark>"),
+  )
+
   half = deepest / 2
   for outer in Tag.all {
     for inner in Tag.all {

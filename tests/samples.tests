@@ -8,7 +8,12 @@ const texts: List<Text> = ["", "a", "bé", " ", " \n", " c", "d  e ", "\nf g"]
 const all_kinds: List<Kind> = [:bold, :bold, :bold, :bold] + Kind.all
 const nesting_kinds: List<Kind> = [:bold, :bold, :bold, :paragraph, :paragraph, :note]
 
-fn random_nodes(edit rng: random.Rng, edit next_id: Int, kinds: [Kind], depth: Int) -> List<Node<Tag>> {
+fn random_nodes(
+  edit rng: random.Rng,
+  edit next_id: Int,
+  kinds: [Kind],
+  depth: Int,
+) -> List<Node<Tag>> {
   var nodes = List<Node<Tag>>()
   for _ in 0..rng.below(depth + 3) {
     if depth == 0 or rng.below(2) == 0 {

@@ -150,12 +150,28 @@ test "whatever isn't in or beside a tag's ranges keeps it, even if it can't be s
           other => left <= other <= right
             or before[left..=right].any(near => is_edge_around(near, before[other]))
         )
-        if not is_near { expect count_of(tag, after[at]) == count_of(tag, cell) }
+        if is_near or before[left..=right].any(near => trial.moves_past(near, tag)) { continue }
+        expect count_of(tag, after[at]) == count_of(tag, cell)
       }
 
       for tag in after[at].enclosing { expect count_of(tag, after[at]) <= count_of(tag, cell) }
     }
   })
+}
+
+// Whether this is the edge of a block that the tag has moved into, or of one inside such a block.
+fn Trial.moves_past(self, edge: Cell, tag: Tag) -> Bool {
+  if edge.content is not :edge { return false }
+  for depth, block in edge.enclosing {
+    if block.kind is :bold { continue }
+    own = edge.enclosing.find_last_where(other => other == tag) else continue
+    for outer in edge.enclosing[..min(own + 1, depth)] {
+      keeping = @keeping(outer, block)
+      if keeping.has(true) and keeping.has(false) { return true }
+    }
+  }
+
+  false
 }
 
 fn count_of(tag: Tag, cell: Cell) -> Int { cell.enclosing.count(each => each == tag) }

@@ -1,261 +1,454 @@
-// The terms and lemmas for proving that a narrowed element encloses just what it should.
+// The terms and lemmas for proving that each character is inside just the elements that it keeps.
 
 part of narrowing
 
-// Each visible character in the kept spans has gained the tag, and the others have gained nothing.
-pub spec fn Narrowing.is_narrowed(
-  self,
-  after: [Item<Tag>],
-  before: [Item<Tag>],
-  start: Int,
-  kept: [Span],
-) -> Bool {
-  after.size == before.size and every at, item in before {
-    @narrows(after[at], item, start + at, any_has(kept, start + at))
+// The items are the aims, which begin at `start`, except that inline elements may have moved.
+pub spec fn Narrowing.is_narrowed(self, after: [Item<Tag>], aims: [Item<Tag>], start: Int) -> Bool {
+  after.size == aims.size and every at, aim in aims {
+    is_in_same_blocks(after[at], aim, @styles)
+      and if @is_seen(aim, start + at) {
+        are_same_elements(after[at].enclosing, aim.enclosing, @styles)
+      }
   }
 }
 
-pub spec fn Narrowing.narrows(
-  self,
-  after: Item<Tag>,
-  before: Item<Tag>,
-  position: Int,
-  is_kept: Bool,
-) -> Bool {
-  if not is_in_same_blocks(after, before, @styles) { return false }
-  if not @is_seen(before, position) { return true }
-  if not is_kept { return identical(after.enclosing, before.enclosing) }
-  identical(after.enclosing, before.enclosing + [@tag])
-    or @is_tagged_in_block(after.enclosing, before.enclosing)
-}
-
-spec fn Narrowing.is_seen(self, item: Item<Tag>, position: Int) -> Bool {
+pub spec fn Narrowing.is_seen(self, item: Item<Tag>, position: Int) -> Bool {
   item.content is not :block_edge and @runs.shows(position)
 }
 
-pub spec fn Narrowing.is_tagged_in_block(self, after: [Tag], before: [Tag]) -> Bool {
-  is_permutation(after, before + [@tag])
-    and any tag in before { @styles.display(tag) is not :inline }
+pub spec fn Narrowing.in_part(self, part: Part<Tag>) -> [Item<Tag>] {
+  shape_items(part.shape, part.span.start, @styles)
 }
 
-// An item, and which kind of group it's in.
-spec data Sorted<Tag: Owned> { item: Item<Tag>, is_inside: Bool }
-
-spec fn sorted<Tag: Owned>(all: [Item<Tag>], is_inside: Bool) -> [Sorted<Tag>] {
-  all.map(item => Sorted { item, is_inside })
-}
-
-spec fn sorted_inside<Tag: Owned>(tag: Tag?, all: [Sorted<Tag>]) -> [Sorted<Tag>] {
-  own = tag else return all
-  all.map(each => Sorted { item: tagged(each.item, own), is_inside: each.is_inside })
-}
-
-spec fn Narrowing.once_enclosed(self, all: [Sorted<Tag>]) -> [Item<Tag>] {
-  all.map(each => if each.is_inside { tagged(each.item, @tag) } else { each.item })
-}
-
-spec fn Narrowing.is_sorted(
+// The same, but each also has the layers that it keeps, apart from the first `outside`.
+spec fn Narrowing.are_placed(
   self,
-  after: [Sorted<Tag>],
-  before: [Item<Tag>],
+  after: [Item<Tag>],
+  aims: [Item<Tag>],
   start: Int,
-  kept: [Span],
+  layers: [Layer<Tag>],
+  outside: Int,
+) -> Bool {
+  after.size == aims.size
+    and every at, aim in aims { @is_placed(after[at], aim, start + at, layers, outside) }
+}
+
+spec fn Narrowing.is_placed(
+  self,
+  after: Item<Tag>,
+  aim: Item<Tag>,
+  position: Int,
+  layers: [Layer<Tag>],
+  outside: Int,
 ) -> Bool {
   opaque
 
-  after.size == before.size
-    and every at, item in before { @is_placed(after[at], item, start + at, kept) }
-}
-
-// A kept character can only be in an outside group if the tag has already gone inside its block.
-spec fn Narrowing.is_placed(
-  self,
-  after: Sorted<Tag>,
-  before: Item<Tag>,
-  position: Int,
-  kept: [Span],
-) -> Bool {
-  is_in_same_blocks(after.item, before, @styles)
-    and if @is_seen(before, position) {
-      if after.is_inside == any_has(kept, position) {
-        identical(after.item.enclosing, before.enclosing)
-      } else {
-        not after.is_inside and @is_tagged_in_block(after.item.enclosing, before.enclosing)
-      }
+  all = tags_at(layers, position)
+  is_in_same_blocks(after, aim, @styles)
+    and if @is_seen(aim, position) {
+      0 <= outside <= all.size
+        and are_same_elements(after.enclosing, aim.enclosing + all[outside..].reversed(), @styles)
     }
 }
 
-spec fn Narrowing.is_inline(self) -> Bool { @styles.display(@tag) is :inline }
-
-pub spec fn Narrowing.can_divide(self, parts: [Part<Tag>], kept: [Span]) -> Bool {
-  @is_inline() and are_sound(parts, @styles) and are_apart(kept)
+spec fn Narrowing.are_inline(self, layers: [Layer<Tag>]) -> Bool {
+  every layer in layers { @styles.display(layer.tag) is :inline }
 }
 
-pub spec fn Narrowing.in_parts(self, parts: [Part<Tag>]) -> [Item<Tag>] { items_in(parts, @styles) }
-
-spec fn Narrowing.in_group(self, group: Group<Tag>) -> [Sorted<Tag>] {
-  sorted(@in_parts(group.parts), group.is_inside)
-}
-
-spec fn Narrowing.in_groups(self, groups: [Group<Tag>]) -> [Sorted<Tag>] {
-  groups.flat_map(group => @in_group(group))
-}
-
-spec fn Narrowing.are_sound(self, groups: [Group<Tag>]) -> Bool {
-  every group in groups { are_sound(group.parts, @styles) }
-}
-
-spec fn Narrowing.are_groups_of(
+// Each visible character from `start` up to `end` keeps at least `outside` of the layers.
+spec fn Narrowing.can_place(
   self,
-  groups: [Group<Tag>],
-  all: [Item<Tag>],
+  layers: [Layer<Tag>],
+  outside: Int,
   start: Int,
-  kept: [Span],
+  end: Int,
 ) -> Bool {
-  @are_sound(groups) and @is_sorted(@in_groups(groups), all, start, kept)
-}
-
-// Two lists of spans have the same visible positions, from `start` up to `end`.
-spec fn are_alike(left: [Span], right: [Span], start: Int, end: Int, runs: Runs) -> Bool {
-  every position in start..end {
-    if runs.shows(position) { any_has(left, position) == any_has(right, position) }
+  @are_inline(layers) and 0 <= outside and every position in start..end {
+    if @runs.shows(position) { outside <= tags_at(layers, position).size }
   }
 }
 
-proof fn Narrowing.narrow_all(self, all: [Item<Tag>], is_inside: Bool, start: Int, kept: [Span]) {
-  require every position in start..start + all.size {
-    if @runs.shows(position) { any_has(kept, position) == is_inside }
-  }
-
-  claim @is_sorted(sorted(all, is_inside), all, start, kept)
-}
-
-proof fn Narrowing.narrow_in_two_parts(
+spec fn Narrowing.can_add(
   self,
-  done: [Sorted<Tag>],
+  copies: Copies<Tag>,
+  layers: [Layer<Tag>],
+  start: Int,
+  end: Int,
+) -> Bool {
+  @can_place(layers, copies.outside, start, end) and copies.agree_with(layers)
+}
+
+// The copies have all that they had, and are still right for the layers.
+spec fn Narrowing.has_grown(
+  self,
+  after: Copies<Tag>,
+  before: Copies<Tag>,
+  layers: [Layer<Tag>],
+) -> Bool {
+  after.outside == before.outside
+    and after.agree_with(layers)
+    and identical(after.all_items(@styles), before.all_items(@styles) + @added(after, before))
+}
+
+spec fn Narrowing.added(self, after: Copies<Tag>, before: Copies<Tag>) -> [Item<Tag>] {
+  all = after.all_items(@styles)
+  all[min(before.all_items(@styles).size, all.size)..]
+}
+
+spec fn Narrowing.has_added(
+  self,
+  after: Copies<Tag>,
+  before: Copies<Tag>,
+  aims: [Item<Tag>],
+  start: Int,
+  layers: [Layer<Tag>],
+) -> Bool {
+  @has_grown(after, before, layers)
+    and @are_placed(@added(after, before), aims, start, layers, after.outside)
+}
+
+// The same for what can't be seen, which may be inside any of the layers.
+spec fn Narrowing.has_passed(
+  self,
+  after: Copies<Tag>,
+  before: Copies<Tag>,
+  aims: [Item<Tag>],
+  layers: [Layer<Tag>],
+) -> Bool {
+  @has_grown(after, before, layers) and are_in_same_blocks(@added(after, before), aims, @styles)
+}
+
+proof fn Narrowing.add_nothing(self, copies: Copies<Tag>, start: Int, layers: [Layer<Tag>]) {
+  require copies.agree_with(layers)
+  claim @has_added(copies, copies, [], start, layers)
+}
+
+proof fn Narrowing.add_in_two_parts(
+  self,
+  after: Copies<Tag>,
+  middle: Copies<Tag>,
+  before: Copies<Tag>,
   first: [Item<Tag>],
-  more: [Sorted<Tag>],
   second: [Item<Tag>],
   start: Int,
-  kept: [Span],
+  layers: [Layer<Tag>],
 ) {
-  require @is_sorted(done, first, start, kept), @is_sorted(more, second, start + first.size, kept)
-  claim @is_sorted(done + more, first + second, start, kept)
+  require @has_added(middle, before, first, start, layers),
+    @has_added(after, middle, second, start + first.size, layers)
+  claim @has_added(after, before, first + second, start, layers)
+
+  prove identical(@added(after, before), @added(middle, before) + @added(after, middle))
 }
 
-// The parts from `first` on can't be seen, so they may go in either kind of group.
-proof fn Narrowing.pass_unseen(
+proof fn Narrowing.pass_in_two_parts(
   self,
-  done: [Sorted<Tag>],
-  parts: [Part<Tag>],
-  first: Int,
-  is_inside: Bool,
-  start: Int,
-  kept: [Span],
+  after: Copies<Tag>,
+  middle: Copies<Tag>,
+  before: Copies<Tag>,
+  first: [Item<Tag>],
+  second: [Item<Tag>],
+  layers: [Layer<Tag>],
 ) {
-  spec end = start + @in_parts(parts).size
+  require @has_passed(middle, before, first, layers), @has_passed(after, middle, second, layers)
+  claim @has_passed(after, before, first + second, layers)
 
-  require 0 <= first <= parts.size, @is_sorted(done, @in_parts(parts[..first]), start, kept)
-  require every position in end - @in_parts(parts[first..]).size..end { not @runs.shows(position) }
+  prove identical(@added(after, before), @added(middle, before) + @added(after, middle))
+}
 
-  claim @is_sorted(
-    done + sorted(@in_parts(parts[first..]), is_inside),
-    @in_parts(parts),
-    start,
-    kept,
+proof fn Narrowing.slice_parts(self, parts: [Part<Tag>], start: Int, first: Int, end: Int) {
+  require 0 <= first <= end <= parts.size
+  claim identical(
+    items_in(parts[..end], @styles),
+    items_in(parts[..first], @styles) + items_in(parts[first..end], @styles),
   )
+  claim items_in(parts[..end], @styles).size <= items_in(parts, @styles).size
+
+  prove identical(parts[..end], parts[..first] + parts[first..end])
+  prove identical(parts, parts[..end] + parts[end..])
 }
 
-proof fn Narrowing.pass_text(
+proof fn Narrowing.run_is_hidden(self, parts: [Part<Tag>], start: Int, first: Int, end: Int) {
+  require are_sound(parts, start, @runs, @styles), 0 <= first <= end <= parts.size
+  require every at in first..end { parts[at].lead is none }
+  claim @runs.hides(
+    start + items_in(parts[..first], @styles).size,
+    start + items_in(parts[..end], @styles).size,
+  )
+  decreases end - first
+
+  if first < end {
+    @run_is_hidden(parts, start, first, end - 1)
+    prove identical(
+      items_in(parts[..end], @styles),
+      items_in(parts[..end - 1], @styles) + @in_part(parts[end - 1]),
+    )
+  }
+}
+
+// The parts from `first` up to `end` can't be seen.
+proof fn Narrowing.add_unseen_run(
   self,
-  done: [Sorted<Tag>],
-  text: [u8],
+  after: Copies<Tag>,
+  middle: Copies<Tag>,
+  before: Copies<Tag>,
+  parts: [Part<Tag>],
+  start: Int,
   first: Int,
   end: Int,
-  is_inside: Bool,
-  start: Int,
-  kept: [Span],
+  layers: [Layer<Tag>],
 ) {
-  require 0 <= first <= end <= text.size,
-    @is_sorted(done, text_items<Tag>(text[..first]), start, kept)
-  require every position in start + first..start + end { any_has(kept, position) == is_inside }
-  claim @is_sorted(
-    done + sorted(text_items<Tag>(text[first..end]), is_inside),
-    text_items<Tag>(text[..end]),
-    start,
-    kept,
-  )
+  spec done = items_in(parts[..first], @styles)
+  spec unseen = items_in(parts[first..end], @styles)
+
+  require are_sound(parts, start, @runs, @styles), 0 <= first <= end <= parts.size
+  require every at in first..end { parts[at].lead is none }
+  require @has_added(middle, before, done, start, layers),
+    @has_passed(after, middle, unseen, layers)
+
+  claim @has_added(after, before, items_in(parts[..end], @styles), start, layers)
+
+  @slice_parts(parts, start, first, end)
+  @run_is_hidden(parts, start, first, end)
+  @place_unseen(@added(after, middle), unseen, start + done.size, layers, after.outside)
+  @add_in_two_parts(after, middle, before, done, unseen, start, layers)
 }
 
-proof fn Narrowing.unseen_spans_are_ignored(
+proof fn Narrowing.place_unseen(
   self,
-  after: [Sorted<Tag>],
-  before: [Item<Tag>],
-  start: Int,
-  kept: [Span],
-  all_kept: [Span],
-) {
-  require @is_sorted(after, before, start, kept),
-    are_alike(kept, all_kept, start, start + before.size, @runs)
-  claim @is_sorted(after, before, start, all_kept)
-}
-
-proof fn Narrowing.narrow_inside(
-  self,
-  tag: Tag,
-  after: [Sorted<Tag>],
-  before: [Item<Tag>],
-  start: Int,
-  kept: [Span],
-) {
-  require @is_sorted(after, before, start, kept)
-  claim @is_sorted(sorted_inside(tag, after), inside(tag, before), start, kept)
-
-  // A tag that has gone inside a block is inside this element too.
-  prove every at, item in before {
-    @is_placed(sorted_inside(tag, after)[at], inside(tag, before)[at], start + at, kept)
-  } by {
-    prove @is_placed(after[at], item, start + at, kept)
-    @swap_outermost(after[at].item.enclosing, item.enclosing, tag)
-  }
-}
-
-proof fn Narrowing.swap_outermost(self, after: [Tag], before: [Tag], tag: Tag) {
-  claim if is_permutation(after, before + [@tag]) {
-    is_permutation(after + [tag], before + [tag] + [@tag])
-  }
-}
-
-proof fn Narrowing.narrow_in_block(
-  self,
-  tag: Tag,
   after: [Item<Tag>],
-  before: [Item<Tag>],
+  aims: [Item<Tag>],
   start: Int,
-  kept: [Span],
+  layers: [Layer<Tag>],
+  outside: Int,
 ) {
-  spec now = sorted(inside(tag, between_edges(after)), false)
-  spec was = inside(tag, between_edges(before))
+  require are_in_same_blocks(after, aims, @styles), @runs.hides(start, start + aims.size)
+  claim @are_placed(after, aims, start, layers, outside)
+}
 
-  require @is_narrowed(after, before, start + 1, kept), @styles.display(tag) is not :inline
+proof fn Narrowing.pass_inside(self, copies: Copies<Tag>, aims: [Item<Tag>], layers: [Layer<Tag>]) {
+  require @are_inline(layers), copies.agree_with(layers)
+  claim are_in_same_blocks(inside_all(copies.tags(), aims), aims, @styles)
 
-  claim @is_sorted(now, was, start, kept)
+  prove every tag in copies.tags().reversed() { @styles.display(tag) is :inline }
 
-  // This is where a tag trades places with a block.
-  prove every at in 1..=before.size { @is_placed(now[at], was[at], start + at, kept) } by {
-    prove identical(now[at].item, tagged(after[at - 1], tag))
-      and identical(was[at], tagged(before[at - 1], tag))
-    @swap_outermost(after[at - 1].enclosing, before[at - 1].enclosing, tag)
+  add_inlines(aims, copies.tags().reversed(), @styles)
+}
+
+// The copies have all the holders at `position`, and so at each of the aims that's visible.
+proof fn Narrowing.place_bare(
+  self,
+  copies: Copies<Tag>,
+  aims: [Item<Tag>],
+  start: Int,
+  position: Int,
+  layers: [Layer<Tag>],
+) {
+  require @are_inline(layers), copies.agree_with(layers), copies.are_kept_at(position, layers)
+  require copies.outside + copies.tags().size == tags_at(layers, position).size
+  require every other in start..start + aims.size {
+    if @runs.shows(other) { identical(tags_at(layers, other), tags_at(layers, position)) }
+  }
+
+  claim @are_placed(inside_all(copies.tags(), aims), aims, start, layers, copies.outside)
+
+  @pass_inside(copies, aims, layers)
+  prove identical(tags_at(layers, position)[copies.outside..], copies.tags())
+}
+
+// `content` is the block's children, with the layers that the copies don't stand for.
+proof fn Narrowing.place_block(
+  self,
+  copies: Copies<Tag>,
+  tag: Tag,
+  content: [Item<Tag>],
+  aims: [Item<Tag>],
+  start: Int,
+  layers: [Layer<Tag>],
+) {
+  spec inner = copies.outside + copies.tags().size
+  spec block = inside(tag, between_edges(content))
+  spec now = inside_all(copies.tags(), block)
+  spec was = inside(tag, between_edges(aims))
+
+  require @are_inline(layers), copies.agree_with(layers), @styles.display(tag) is not :inline
+  require @are_placed(content, aims, start + 1, layers, inner)
+  require every position in start + 1..start + 1 + aims.size {
+    if @runs.shows(position) { copies.are_kept_at(position, layers) }
+  }
+
+  claim @are_placed(now, was, start, layers, copies.outside)
+
+  @pass_inside(copies, block, layers)
+  prove every at in 1..=aims.size {
+    @is_placed(now[at], was[at], start + at, layers, copies.outside)
+  } by {
+    prove identical(block[at], tagged(content[at - 1], tag))
+      and identical(was[at], tagged(aims[at - 1], tag))
+    @place_in_block(
+      now[at],
+      content[at - 1],
+      aims[at - 1],
+      tag,
+      copies.tags(),
+      start + at,
+      layers,
+      copies.outside,
+    )
   }
 }
 
-proof fn Narrowing.enclosing_narrows(
+// This is where inline elements trade places with a block.
+proof fn Narrowing.place_in_block(
   self,
-  after: [Sorted<Tag>],
-  before: [Item<Tag>],
-  start: Int,
-  kept: [Span],
+  after: Item<Tag>,
+  inner: Item<Tag>,
+  aim: Item<Tag>,
+  tag: Tag,
+  around: [Tag],
+  position: Int,
+  layers: [Layer<Tag>],
+  outside: Int,
 ) {
-  require @is_inline(), @is_sorted(after, before, start, kept)
-  claim @is_narrowed(@once_enclosed(after), before, start, kept)
+  spec all = tags_at(layers, position)
+  spec count = outside + around.size
+
+  require @are_inline(layers), @styles.display(tag) is not :inline, 0 <= outside
+  require @is_placed(inner, aim, position, layers, count),
+    is_in_same_blocks(after, tagged(inner, tag), @styles)
+  require identical(after.enclosing, inner.enclosing + [tag] + around.reversed())
+  require if @runs.shows(position) { count <= all.size and identical(all[outside..count], around) }
+
+  claim @is_placed(after, tagged(aim, tag), position, layers, outside)
+
+  prove is_in_same_blocks(after, tagged(aim, tag), @styles)
+  if @is_seen(aim, position) {
+    prove identical(all[outside..], around + all[count..])
+    prove identical(all[outside..].reversed(), all[count..].reversed() + around.reversed())
+    prove every each in all { @styles.display(each) is :inline }
+    move_into_block(
+      inner.enclosing,
+      aim.enclosing,
+      tag,
+      all[count..].reversed(),
+      around.reversed(),
+      @styles,
+    )
+  }
+}
+
+proof fn Narrowing.add_without_layer(
+  self,
+  after: Copies<Tag>,
+  before: Copies<Tag>,
+  tag: Tag,
+  kept: [Span],
+  aims: [Item<Tag>],
+  start: Int,
+  layers: [Layer<Tag>],
+) {
+  require @has_added(after, before, aims, start, layers), @styles.display(tag) is :inline
+  require every position in start..start + aims.size {
+    if @runs.shows(position) { not any_has(kept, position) }
+  }
+
+  claim @has_added(after, before, inside_where(tag, kept, start, aims), start, layers)
+
+  prove every at, aim in aims {
+    @is_placed(
+      @added(after, before)[at],
+      inside_where(tag, kept, start, aims)[at],
+      start + at,
+      layers,
+      after.outside,
+    )
+  } by {
+    prove @is_placed(@added(after, before)[at], aim, start + at, layers, after.outside)
+    prove is_in_same_blocks(aim, tagged(aim, tag), @styles)
+  }
+}
+
+proof fn Narrowing.can_add_in_layer(
+  self,
+  copies: Copies<Tag>,
+  layers: [Layer<Tag>],
+  layer: Layer<Tag>,
+  start: Int,
+  end: Int,
+) {
+  require @can_add(copies, layers, start, end), @styles.display(layer.tag) is :inline
+  claim @can_add(copies, layers + [layer], start, end)
+
+  copies.agree_alike(layers, layers + [layer], layers.size)
+}
+
+// `inner` is the copies before the layer's own was closed.
+proof fn Narrowing.add_in_layer(
+  self,
+  after: Copies<Tag>,
+  inner: Copies<Tag>,
+  before: Copies<Tag>,
+  layer: Layer<Tag>,
+  aims: [Item<Tag>],
+  start: Int,
+  layers: [Layer<Tag>],
+) {
+  spec whole = inside_where(layer.tag, layer.kept, start, aims)
+
+  require @can_place(layers, before.outside, start, start + aims.size),
+    @styles.display(layer.tag) is :inline
+  require @has_added(inner, before, aims, start, layers + [layer])
+  require after.has_only_closed(inner), after.are_outside(layers.size)
+
+  claim @has_added(after, before, whole, start, layers)
+
+  after.agree_once_closed(inner, layers + [layer])
+  after.agree_alike(layers + [layer], layers, layers.size)
+  prove inner.are_inline(@styles)
+  prove identical(@added(after, before), @added(inner, before))
+  prove every at, aim in aims {
+    @is_placed(@added(inner, before)[at], whole[at], start + at, layers, before.outside)
+  } by {
+    @place_in_layer(@added(inner, before)[at], aim, layer, start + at, layers, before.outside)
+  }
+}
+
+proof fn Narrowing.place_in_layer(
+  self,
+  after: Item<Tag>,
+  aim: Item<Tag>,
+  layer: Layer<Tag>,
+  position: Int,
+  layers: [Layer<Tag>],
+  outside: Int,
+) {
+  spec is_kept = any_has(layer.kept, position)
+  spec all = tags_at(layers, position)
+
+  require @is_placed(after, aim, position, layers + [layer], outside),
+    @styles.display(layer.tag) is :inline
+  require if @runs.shows(position) { outside <= all.size }
+
+  claim @is_placed(
+    after,
+    if is_kept { tagged(aim, layer.tag) } else { aim },
+    position,
+    layers,
+    outside,
+  )
+
+  prove identical(
+    tags_at(layers + [layer], position),
+    if is_kept { all + [layer.tag] } else { all },
+  )
+  prove is_in_same_blocks(aim, tagged(aim, layer.tag), @styles)
+  if is_kept and @is_seen(aim, position) {
+    prove identical(
+      (all + [layer.tag])[outside..].reversed(),
+      [layer.tag] + all[outside..].reversed(),
+    )
+    prove identical(
+      aim.enclosing + ([layer.tag] + all[outside..].reversed()),
+      aim.enclosing + [layer.tag] + all[outside..].reversed(),
+    )
+  }
 }

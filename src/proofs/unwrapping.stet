@@ -28,6 +28,65 @@ spec fn Plan.tags_kept(self, own: [Tag], position: Int) -> [Tag] {
   own.filter(tag => not (@styles.display(tag) is :inline and @removals.take_off(tag, position)))
 }
 
+// The nodes that have been added are what's left of these items.
+spec fn Plan.has_added(
+  self,
+  nodes: [Node<Tag>],
+  earlier: [Node<Tag>],
+  before: [Item<Tag>],
+  start: Int,
+) -> Bool {
+  all = @in_nodes(nodes)
+  done = @in_nodes(earlier)
+  done.size <= all.size
+    and identical(all[..done.size], done)
+    and @is_carried_out(all[done.size..], before, start)
+}
+
+spec fn Plan.are_parts_for(self, parts: [Part<Tag>], before: [Item<Tag>], start: Int) -> Bool {
+  are_sound(parts, start, @runs, @styles)
+    and @is_carried_out(items_in(parts, @styles), before, start)
+    and if parts.all(part => part.is_intact) { identical(items_in(parts, @styles), before) }
+}
+
+spec fn Plan.is_part_for(self, part: Part<Tag>, before: [Item<Tag>], start: Int) -> Bool {
+  aims = shape_items(part.shape, start, @styles)
+  part.span.start == start
+    and is_sound(part.shape, part.span, @runs, @styles)
+    and has_true_lead(part, @runs)
+    and @is_carried_out(aims, before, start)
+    and if part.is_intact { identical(aims, before) }
+}
+
+spec fn Plan.is_shape_for(self, shape: Shape<Tag>, span: Span, before: [Item<Tag>]) -> Bool {
+  aims = shape_items(shape, span.start, @styles)
+  is_sound(shape, span, @runs, @styles)
+    and @is_carried_out(aims, before, span.start)
+    and (if is_intact(shape, span) { identical(aims, before) })
+    and if shape is :whole(_) { before.size == 1 }
+}
+
+proof fn Plan.one_more_part(
+  self,
+  parts: [Part<Tag>],
+  first: [Item<Tag>],
+  next: Part<Tag>,
+  second: [Item<Tag>],
+  start: Int,
+) {
+  require @are_parts_for(parts, first, start), @is_part_for(next, second, start + first.size)
+  claim @are_parts_for(parts + [next], first + second, start)
+
+  @carry_out_in_two_parts(
+    items_in(parts, @styles),
+    first,
+    shape_items(next.shape, next.span.start, @styles),
+    second,
+    start,
+  )
+  prove every at in 0..=parts.size { identical((parts + [next])[..at], parts[..at]) }
+}
+
 proof fn Plan.carry_out_in_two_parts(
   self,
   done: [Item<Tag>],
@@ -44,14 +103,6 @@ proof fn Plan.add_outermost(self, found: [Tag], wanted: [Tag], tag: Tag) {
   claim if are_same_elements(found, wanted, @styles) {
     are_same_elements(found + [tag], wanted + [tag], @styles)
   }
-}
-
-// An inline tag may go anywhere among elements that include a block.
-proof fn Plan.add_in_block(self, moved: [Tag], found: [Tag], wanted: [Tag], tag: Tag) {
-  require @styles.display(tag) is :inline, is_permutation(found, wanted)
-  require is_permutation(moved, found + [tag]),
-    any each in found { @styles.display(each) is not :inline }
-  claim are_same_elements(moved, wanted + [tag], @styles)
 }
 
 proof fn Plan.carry_out_in_block(
@@ -73,16 +124,14 @@ proof fn Plan.carry_out_in_block(
 proof fn Plan.carry_out_inline(
   self,
   tag: Tag,
-  after: [Item<Tag>],
   inner: [Item<Tag>],
   before: [Item<Tag>],
   start: Int,
   kept: [Span],
 ) {
-  spec narrowing = Narrowing { tag, runs: @runs, styles: @styles }
+  spec after = inside_where(tag, kept, start, inner)
 
   require @styles.display(tag) is :inline, @is_carried_out(inner, before, start)
-  require narrowing.is_narrowed(after, inner, start, kept)
   require @removals.leave_just(kept, tag, start, start + before.size)
 
   claim @is_carried_out(after, inside(tag, before), start)
@@ -90,23 +139,21 @@ proof fn Plan.carry_out_inline(
   prove every at, item in before {
     @is_stripped(after[at], inside(tag, before)[at], start + at)
   } by {
-    @strip_inline(tag, after[at], inner[at], item, start + at, any_has(kept, start + at))
+    @strip_inline(tag, inner[at], item, start + at, any_has(kept, start + at))
   }
 }
 
 proof fn Plan.strip_inline(
   self,
   tag: Tag,
-  after: Item<Tag>,
   inner: Item<Tag>,
   before: Item<Tag>,
   position: Int,
   is_kept: Bool,
 ) {
-  spec narrowing = Narrowing { tag, runs: @runs, styles: @styles }
+  spec after = if is_kept { tagged(inner, tag) } else { inner }
 
   require @styles.display(tag) is :inline, @is_stripped(inner, before, position)
-  require narrowing.narrows(after, inner, position, is_kept)
   require if compare_soundly(@removals.tags) { is_kept != @removals.take_off(tag, position) }
 
   claim @is_stripped(after, tagged(before, tag), position)
@@ -118,12 +165,29 @@ proof fn Plan.strip_inline(
       @tags_kept(before.enclosing + [tag], position),
       if is_kept { wanted + [tag] } else { wanted },
     )
-    if is_kept and identical(after.enclosing, inner.enclosing + [tag]) {
-      @add_outermost(inner.enclosing, wanted, tag)
-    } else if is_kept {
-      @add_in_block(after.enclosing, inner.enclosing, wanted, tag)
-    }
+    @add_outermost(inner.enclosing, wanted, tag)
   }
+}
+
+proof fn Plan.leave_unseen(self, all: [Item<Tag>], start: Int) {
+  require every position in start..start + all.size { not @runs.shows(position) }
+  claim @is_carried_out(all, all, start)
+}
+
+proof fn Plan.leave_bare(self, all: [Item<Tag>], start: Int) {
+  require every item in all { item.enclosing.size == 0 }
+  claim @is_carried_out(all, all, start)
+}
+
+proof fn Plan.carry_out_by_narrowing(
+  self,
+  after: [Item<Tag>],
+  aims: [Item<Tag>],
+  before: [Item<Tag>],
+  start: Int,
+) {
+  require @narrowing().is_narrowed(after, aims, start), @is_carried_out(aims, before, start)
+  claim @is_carried_out(after, before, start)
 }
 
 // Restates what's carried out, which is about positions and marks, in terms of offsets and ranges.

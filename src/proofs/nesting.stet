@@ -1,0 +1,186 @@
+// The terms and lemmas for proving that the holders are just the layers that keep their tags.
+
+part of nesting
+
+// The tags that are kept at a position, outermost first.
+pub spec fn tags_at<Tag: Owned>(layers: [Layer<Tag>], position: Int) -> [Tag] {
+  layers.filter(layer => any_has(layer.kept, position)).map(layer => layer.tag)
+}
+
+pub spec fn tags_of<Tag: Owned>(holders: [Holder<Tag>]) -> [Tag] {
+  holders.map(holder => holder.tag)
+}
+
+// Throughout the span, these are the tags that the layers keep down to this depth, apart from the
+// first `outside`.
+pub spec fn are_kept<Tag: Owned>(
+  tags: [Tag],
+  layers: [Layer<Tag>],
+  outside: Int,
+  depth: Int,
+  span: Span,
+) -> Bool {
+  0 <= depth < layers.size and every position in span.start..span.end {
+    all = tags_at(layers[..depth + 1], position)
+    0 <= outside <= all.size and identical(all[outside..], tags)
+  }
+}
+
+// These are the holders at a position that come next after the first `outside`.
+pub spec fn are_outermost<Tag: Owned>(
+  holders: [Holder<Tag>],
+  layers: [Layer<Tag>],
+  outside: Int,
+  position: Int,
+) -> Bool {
+  every at, holder in holders {
+    holder.span.has(position)
+      and are_kept(tags_of(holders[..at + 1]), layers, outside, holder.depth, holder.span)
+      and identical(holder.tag, layers[holder.depth].tag)
+  }
+}
+
+spec fn are_stretches<Tag: Owned>(
+  stretches: [Stretch],
+  holders: [Holder<Tag>],
+  layers: [Layer<Tag>],
+) -> Bool {
+  stretches.size <= layers.size
+    and holders.size == (if stretches.size == 0 { 0 } else { stretches[stretches.size - 1].count })
+    and (every depth, stretch in stretches {
+      0 <= stretch.count <= holders.size
+        and are_kept(tags_of(holders[..stretch.count]), layers, 0, depth, stretch.span)
+    })
+    and (every depth, inner in stretches {
+      every outer in 0..depth {
+        stretches[outer].count <= inner.count
+          and stretches[outer].span.start <= inner.span.start
+          and inner.span.end <= stretches[outer].span.end
+      }
+    })
+    and every at, holder in holders {
+      0 <= holder.depth < stretches.size
+        and stretches[holder.depth] == Stretch { span: holder.span, count: at + 1 }
+        and (holder.depth == 0 or stretches[holder.depth - 1].count == at)
+        and identical(holder.tag, layers[holder.depth].tag)
+    }
+}
+
+proof fn same_layers_stretch_alike<Tag: Owned>(
+  stretches: [Stretch],
+  holders: [Holder<Tag>],
+  before: [Layer<Tag>],
+  after: [Layer<Tag>],
+) {
+  require are_stretches(stretches, holders, before), stretches.size <= after.size
+  require identical(after[..stretches.size], before[..stretches.size])
+  claim are_stretches(stretches, holders, after)
+
+  prove every depth in 0..stretches.size { identical(after[..depth + 1], before[..depth + 1]) }
+}
+
+proof fn stretch_further<Tag: Owned>(
+  stretches: [Stretch],
+  holders: [Holder<Tag>],
+  layers: [Layer<Tag>],
+  span: Span,
+  is_kept: Bool,
+) {
+  spec depth = stretches.size
+  spec more = if is_kept {
+    holders + [Holder { tag: layers[depth].tag, depth, span }]
+  } else {
+    holders
+  }
+
+  require are_stretches(stretches, holders, layers), stretches.size < layers.size
+  require if stretches.last() is some(last) {
+    last.span.start <= span.start and span.end <= last.span.end
+  }
+
+  require every position in span.start..span.end {
+    any_has(layers[depth].kept, position) == is_kept
+  }
+
+  claim are_stretches(stretches + [Stretch { span, count: more.size }], more, layers)
+
+  prove every position in span.start..span.end {
+    identical(tags_at(layers[..depth], position), tags_of(holders))
+  }
+
+  prove identical(layers[..depth + 1], layers[..depth] + [layers[depth]])
+  prove are_kept(tags_of(more), layers, 0, depth, span)
+  prove every stretch in stretches { identical(more[..stretch.count], holders[..stretch.count]) }
+}
+
+proof fn stretches_find_holders<Tag: Owned>(
+  stretches: [Stretch],
+  holders: [Holder<Tag>],
+  layers: [Layer<Tag>],
+  position: Int,
+) {
+  require are_stretches(stretches, holders, layers), stretches.size == layers.size
+  require if stretches.last() is some(last) { last.span.has(position) }
+  claim are_outermost(holders, layers, 0, position)
+}
+
+// What the outer layers keep comes first among what they all keep.
+pub proof fn kept_tags_come_first<Tag: Owned>(
+  tags: [Tag],
+  layers: [Layer<Tag>],
+  outside: Int,
+  depth: Int,
+  span: Span,
+  position: Int,
+) {
+  spec all = tags_at(layers, position)
+
+  require are_kept(tags, layers, outside, depth, span), span.has(position)
+
+  claim 0 <= outside
+    and outside + tags.size <= all.size
+    and identical(all[outside..outside + tags.size], tags)
+
+  prove identical(layers, layers[..depth + 1] + layers[depth + 1..])
+  prove identical(
+    all,
+    tags_at(layers[..depth + 1], position) + tags_at(layers[depth + 1..], position),
+  )
+}
+
+// It takes more layers to keep more tags.
+pub proof fn more_tags_are_deeper<Tag: Owned>(
+  layers: [Layer<Tag>],
+  outer: Int,
+  inner: Int,
+  position: Int,
+) {
+  require 0 <= outer <= layers.size, 0 <= inner <= layers.size
+  claim if tags_at(layers[..outer], position).size < tags_at(layers[..inner], position).size {
+    outer < inner
+  }
+
+  if inner <= outer {
+    prove identical(layers[..outer], layers[..inner] + layers[inner..outer])
+  }
+}
+
+pub proof fn some_are_outermost<Tag: Owned>(
+  holders: [Holder<Tag>],
+  layers: [Layer<Tag>],
+  outside: Int,
+  position: Int,
+  count: Int,
+) {
+  spec chosen = holders[outside..][..count]
+
+  require are_outermost(holders, layers, 0, position),
+    0 <= outside,
+    0 <= count <= holders.size - outside
+
+  claim are_outermost(chosen, layers, outside, position)
+
+  prove every at in 0..count {
+    identical(tags_of(chosen[..at + 1]), tags_of(holders[..outside + at + 1])[outside..])
+  }
+}
