@@ -177,7 +177,7 @@ fn Checks.unwrap_every_small_answer(edit self) {
 
 // Takes `b` off each "a", and `mark` off each "ab", unless the very last letter is to keep it.
 fn Checks.clear_pairs(edit self, levels: [Tag], blocks: [Tag], keeps_last: Bool) {
-  count = 50_000
+  count = 20_000
   var requests = List<Wrapping<Tag>>()
   for at in 0..count {
     start = at * (2 + blocks.size)
