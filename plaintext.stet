@@ -9,6 +9,7 @@ import ./src/items {
 import ./src/layout { Layout, has_addresses }
 import ./src/marks { marks_for, nesting_order, past_unseen }
 import ./src/origins
+import ./src/parentage { adds_none_between }
 import ./src/points
 import ./src/reading { visible_text }
 import ./src/refusals
@@ -251,6 +252,11 @@ pub fn View.unwrap<Tag: Owned + Copy + Equal>(self, requests: [Wrapping<Tag>]) -
   claim if succeeds { visible_text(result, @styles) == @text() }
   claim if succeeds {
     are_in_same_blocks(items(result, @styles, []), before, @styles)
+  }
+
+  // No element comes to be between two nested blocks.
+  claim if succeeds {
+    adds_none_between(items(result, @styles, []), before, [], @styles)
   }
 
   // No visible character in a range is left inside an element with that range's tag.

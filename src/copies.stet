@@ -8,6 +8,7 @@ import ./nesting {
   Holder, Layer, are_kept, are_outermost, Nesting, more_tags_are_deeper, some_are_outermost,
   kept_tags_come_first, tags_at, tags_of,
 }
+import ./parentage { count_in }
 import ./parts { Lead }
 import ./tree { Node, Span, Styles, push_copy, push_element }
 
@@ -19,7 +20,7 @@ data Open<Tag: Owned> { tag: Tag, depth: Int, span: Span, earlier: List<Node<Tag
 // have moved into it.
 pub type Copies<Tag: Owned + Copy> {
   pub readonly outside: Int,
-  depth: Int,
+  pub readonly depth: Int,
   open: List<Open<Tag>>,
   nodes: List<Node<Tag>>,
 }
@@ -119,8 +120,9 @@ pub fn Copies.turn_to(edit self, lead: Lead, edit nesting: Nesting<Tag>) -> Int 
   claim identical(nesting.layers, old nesting.layers) and @agree_with(nesting.layers)
   claim @has_same_items(old self) and result == @outside + @tags().size
   claim if lead.block_end is some(end) {
-    @tags().size == 0
-      or every position in lead.position..end { @are_kept_at(position, nesting.layers) }
+    not @is_in_moved()
+      and (@tags().size == 0
+        or every position in lead.position..end { @are_kept_at(position, nesting.layers) })
   } else {
     @are_kept_at(lead.position, nesting.layers)
       and result == tags_at(nesting.layers, lead.position).size

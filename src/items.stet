@@ -76,7 +76,7 @@ pub spec fn are_in_same_blocks<Tag: Owned>(
     and every at in 0..right.size { is_in_same_blocks(left[at], right[at], styles) }
 }
 
-spec fn blocks<Tag: Owned>(tags: [Tag], styles: Styles<Tag>) -> [Tag] {
+pub spec fn blocks<Tag: Owned>(tags: [Tag], styles: Styles<Tag>) -> [Tag] {
   tags.filter(tag => styles.display(tag) is not :inline)
 }
 

@@ -9,10 +9,13 @@ part proofs/narrowing
 import hint
 import ./copies { Copies, inside_all }
 import ./items {
-  Item, add_inlines, are_in_same_blocks, between_edges, inside, is_in_same_blocks, items, items_of,
-  tagged, text_items,
+  Item, add_inlines, are_in_same_blocks, between_edges, has_no_block, inside, is_in_same_blocks,
+  items, items_of, tagged, text_items,
 }
 import ./nesting { Holder, Layer, Nesting, tags_at }
+import ./parentage {
+  adds_none_between, count_in, enclose_both, give_back_spare, has_no_more_between, use_spare,
+}
 import ./parts {
   Lead, Part, are_sound, has_true_lead, inside_where, is_sound, items_in, shape_items,
 }
@@ -24,7 +27,8 @@ pub data Narrowing<Tag: Owned + Copy> { runs: read Runs, styles: read Styles<Tag
 
 // What's left of a part that no inline element is around.
 pub fn Narrowing.apply(self, take part: Part<Tag>) -> List<Node<Tag>> {
-  proved require is_sound(part.shape, part.span, @runs, @styles) and has_true_lead(part, @runs)
+  proved require is_sound(part.shape, part.span, @runs, @styles)
+    and has_true_lead(part, @runs, @styles)
   claim @is_narrowed(items(result, @styles, []), @in_part(old part), (old part).span.start)
 
   var nesting = Nesting<Tag>.new()
@@ -47,6 +51,7 @@ inline fn Narrowing.content_of(
     and @can_place(nesting.layers, outside, start, start + aims.size)
   claim identical(nesting.layers, old nesting.layers)
   claim @are_placed(items(result, @styles, []), aims, start, nesting.layers, outside)
+  claim adds_none_between(items(result, @styles, []), aims, [], @styles)
 
   var copies = Copies<Tag>.new(outside, nesting.layers.size)
   @add_parts(parts, start, edit nesting, edit copies)
@@ -119,7 +124,7 @@ fn Narrowing.add_seen(
   from part
 
   proved require is_sound(part.shape, part.span, @runs, @styles)
-    and has_true_lead(part, @runs)
+    and has_true_lead(part, @runs, @styles)
     and part.lead == lead
   proved require @can_add(copies, nesting.layers, part.span.start, part.span.end)
   claim identical(nesting.layers, old nesting.layers)
@@ -269,6 +274,7 @@ fn Narrowing.add_between(
   edit copies: Copies<Tag>,
 ) {
   proved require @are_inline(nesting.layers) and copies.agree_with(nesting.layers)
+  proved require every part in unseen { has_true_lead(part, @runs, @styles) }
   claim identical(nesting.layers, old nesting.layers)
   claim @has_passed(copies, old copies, items_in(unseen, @styles), nesting.layers)
 
@@ -326,6 +332,7 @@ fn Narrowing.add_unseen(
   layers: ProofOnly<List<Layer<Tag>>>,
 ) {
   proved require @are_inline(layers) and copies.agree_with(layers)
+  proved require every part in unseen { has_true_lead(part, @runs, @styles) }
   claim @has_passed(copies, old copies, items_in(unseen, @styles), layers)
 
   for at, part in unseen {
@@ -335,7 +342,7 @@ fn Narrowing.add_unseen(
     if part.has_unseen_block and copies.is_in_moved() { copies.close_to(0) }
     proof copies.agree_once_closed(before, layers)
     :whole(node) = part.shape else panic("what can't be seen is whole")
-    proof @pass_inside(copies, @in_part(part), layers)
+    proof @pass_inside(copies, @in_part(part), @in_part(part), layers)
     copies.add_copy(node)
     proof @pass_in_two_parts(
       copies,

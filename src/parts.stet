@@ -1,6 +1,8 @@
 // A tree that knows where its nodes lie, and where each inline element keeps its tag.
 
-import ./items { Item, between_edges, inside, items_of, tagged, text_items }
+import ./items {
+  Item, are_in_same_blocks, between_edges, has_no_block, inside, items_of, tagged, text_items,
+}
 import ./runs { Runs }
 import ./tree { Node, Span, Styles, any_has, are_apart }
 
@@ -52,12 +54,17 @@ pub spec fn inside_where<Tag: Owned>(
 ) -> [Item<Tag>] {
   claim result.size == inner.size
   claim every at, item in inner {
-    identical(result[at], if any_has(kept, start + at) { tagged(item, tag) } else { item })
+    identical(result[at], if is_kept(item, start + at, kept) { tagged(item, tag) } else { item })
   }
 
   last = inner.last() else return []
   inside_where(tag, kept, start, inner[..inner.size - 1])
-    + [if any_has(kept, start + inner.size - 1) { tagged(last, tag) } else { last }]
+    + [if is_kept(last, start + inner.size - 1, kept) { tagged(last, tag) } else { last }]
+}
+
+// A block's edges count as keeping every element, since any that was around it may stay there.
+pub spec fn is_kept<Tag: Owned>(item: Item<Tag>, position: Int, kept: [Span]) -> Bool {
+  item.content is :block_edge or any_has(kept, position)
 }
 
 // The parts lie one after another from `start`. At every depth, each has its true span and lead,
@@ -71,7 +78,7 @@ pub spec fn are_sound<Tag: Owned>(
   every at, part in parts {
     part.span.start == start + items_in(parts[..at], styles).size
       and is_sound(part.shape, part.span, runs, styles)
-      and has_true_lead(part, runs)
+      and has_true_lead(part, runs, styles)
   }
 }
 
@@ -91,13 +98,19 @@ pub spec fn is_sound<Tag: Owned>(
   }
 }
 
-pub spec fn has_true_lead<Tag: Owned>(part: Part<Tag>, runs: Runs) -> Bool {
+pub spec fn has_true_lead<Tag: Owned>(part: Part<Tag>, runs: Runs, styles: Styles<Tag>) -> Bool {
   span = part.span
-  lead = part.lead else return part.shape is :whole(_) and runs.hides(span.start, span.end)
+  is_blockless = has_no_block(shape_items(part.shape, span.start, styles))
+  lead = part.lead
+    else return part.shape is :whole(_)
+      and runs.hides(span.start, span.end)
+      and (part.has_unseen_block or is_blockless)
   runs.hides(span.start, lead.position) and match part.shape {
     :text(_) => span.has(lead.position)
-    :whole(_) =>
-      lead.block_end is none and span.start == lead.position and span.end == span.start + 1
+    :whole(_) => is_blockless
+      and lead.block_end is none
+      and span.start == lead.position
+      and span.end == span.start + 1
     :inline(_, _, _) => true
     :block(_, _) => lead.block_end == span.end
   }
@@ -113,11 +126,18 @@ pub fn Part.new(
 ) -> Part<Tag> {
   from node, shape
   proved require is_sound(shape, span, runs, styles)
-    and span.end == span.start + items_of(node, styles, []).size
-  proved require if shape is :whole(_) { span.end == span.start + 1 }
+    and are_in_same_blocks(
+      shape_items(shape, span.start, styles),
+      items_of(node, styles, []),
+      styles,
+    )
+  proved require if shape is :whole(_) {
+    span.end == span.start + 1 and has_no_block(items_of(node, styles, []))
+  }
+
   claim result.span == span
     and is_sound(result.shape, span, runs, styles)
-    and has_true_lead(result, runs)
+    and has_true_lead(result, runs, styles)
   claim if result.lead is none {
     identical(shape_items(result.shape, span.start, styles), items_of(node, styles, []))
   } else {
@@ -144,11 +164,16 @@ fn lead_of<Tag: Owned>(
 ) -> (Lead?, Bool) {
   proved require is_sound(shape, span, runs, styles)
   claim runs.hides(span.start, result.0?.position else span.end)
+  claim result.0 is not none
+    or result.1
+    or shape is :whole(_)
+    or has_no_block(shape_items(shape, span.start, styles))
 
   if shape is :inline(_, _, children) {
     var has_block = false
     for at, child in children {
       invariant runs.hides(span.start, span.start + items_in(children[..at], styles).size)
+      invariant has_block or has_no_block(items_in(children[..at], styles))
 
       has_block = has_block or child.has_unseen_block
       if child.lead is not none { return (child.lead, has_block) }

@@ -5,10 +5,12 @@ part proofs/unwrapping
 
 import hint
 import ./items {
-  Item, are_in_same_blocks, between_edges, inside, is_in_same_blocks, items, items_of, tagged,
+  Item, are_in_same_blocks, between_edges, has_no_block, inside, is_in_same_blocks, items, items_of,
+  tagged,
 }
 import ./marks { ranges_at, stand_for, tag_indexes_at }
 import ./narrowing { Narrowing }
+import ./parentage { adds_none_between, enclose_both, has_no_more_between }
 import ./parts {
   Part, Shape, are_sound, has_true_lead, inside_where, is_intact, is_sound, items_in, shape_items,
 }

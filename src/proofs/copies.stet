@@ -29,11 +29,19 @@ pub spec fn Copies.are_inline(self, styles: Styles<Tag>) -> Bool {
 
 // Each open copy is of a layer, and is right for as long as its span lasts.
 pub spec fn Copies.agree_with(self, layers: [Layer<Tag>]) -> Bool {
-  0 <= @outside and every at, each in @open {
+  0 <= @outside and 0 <= @depth <= layers.size and every at, each in @open {
     are_kept(@tags()[..at + 1], layers, @outside, each.depth, each.span)
       and identical(each.tag, layers[each.depth].tag)
-      and every outer in 0..at { @open[outer].depth < each.depth }
+      and (every outer in 0..at { @open[outer].depth < each.depth })
+      and if @is_in_moved() {
+        every position in each.span.start..each.span.end { @keeps_moved_at(position, layers) }
+      }
   }
+}
+
+// Some layer that has moved into the block is kept at this position.
+spec fn Copies.keeps_moved_at(self, position: Int, layers: [Layer<Tag>]) -> Bool {
+  0 <= @depth <= layers.size and @outside < tags_at(layers[..@depth], position).size
 }
 
 // The open copies' tags come next, after those outside the block, among the tags at a position.
@@ -44,8 +52,50 @@ pub spec fn Copies.are_kept_at(self, position: Int, layers: [Layer<Tag>]) -> Boo
     and identical(all[@outside..@outside + @open.size], @tags())
 }
 
+pub spec fn Copies.is_same_block(self, before: Copies<Tag>) -> Bool {
+  @outside == before.outside and @depth == before.depth
+}
+
+// The tags of the layers that stood in this block, and haven't moved into it.
+pub spec fn Copies.standing(self, layers: [Layer<Tag>]) -> [Tag] {
+  if 0 <= @depth <= layers.size { layers[@depth..].map(layer => layer.tag) } else { [] }
+}
+
+pub proof fn Copies.are_all_standing(self, layers: [Layer<Tag>]) {
+  require @agree_with(layers), not @is_in_moved()
+  claim every tag: Tag { count_in(@tags(), tag) <= count_in(@standing(layers), tag) }
+
+  @first_are_standing(@open.size, layers, layers.size)
+  prove identical(@tags()[..@open.size], @tags()) and identical(layers[..layers.size], layers)
+}
+
+proof fn Copies.first_are_standing(self, count: Int, layers: [Layer<Tag>], end: Int) {
+  require @agree_with(layers),
+    not @is_in_moved(),
+    0 <= count <= @open.size,
+    @depth <= end <= layers.size
+  require count == 0 or @open[count - 1].depth < end
+  claim every tag: Tag {
+    count_in(@tags()[..count], tag) <= count_in(@standing(layers[..end]), tag)
+  }
+
+  decreases count
+
+  if count > 0 {
+    last = @open[count - 1]
+    @first_are_standing(count - 1, layers, last.depth)
+    prove identical(@tags()[..count], @tags()[..count - 1] + [last.tag])
+    prove identical(
+      @standing(layers[..end]),
+      @standing(layers[..last.depth])
+        + [last.tag]
+        + layers[last.depth + 1..end].map(layer => layer.tag),
+    )
+  }
+}
+
 pub spec fn Copies.has_added(self, before: Copies<Tag>, node: Node<Tag>) -> Bool {
-  identical(@open, before.open) and @outside == before.outside and every styles: Styles<Tag> {
+  identical(@open, before.open) and @is_same_block(before) and every styles: Styles<Tag> {
     identical(
       @all_items(styles),
       before.all_items(styles) + inside_all(@tags(), items_of(node, styles, [])),
@@ -54,7 +104,7 @@ pub spec fn Copies.has_added(self, before: Copies<Tag>, node: Node<Tag>) -> Bool
 }
 
 pub spec fn Copies.has_same_items(self, before: Copies<Tag>) -> Bool {
-  @outside == before.outside and every styles: Styles<Tag> {
+  @is_same_block(before) and every styles: Styles<Tag> {
     if before.are_inline(styles) { identical(@all_items(styles), before.all_items(styles)) }
   }
 }
@@ -68,7 +118,7 @@ pub spec fn Copies.has_only_closed(self, before: Copies<Tag>) -> Bool {
 spec fn Copies.has_opened(self, before: Copies<Tag>, holder: Holder<Tag>) -> Bool {
   @open.last() is some(last)
     and identical(@open, before.open + [last])
-    and @outside == before.outside
+    and @is_same_block(before)
     and identical(last.tag, holder.tag)
     and last.depth == holder.depth
     and last.span == holder.span
@@ -84,11 +134,12 @@ pub proof fn Copies.agree_once_closed(self, before: Copies<Tag>, layers: [Layer<
 // Only the layers that are open matter.
 pub proof fn Copies.agree_alike(self, before: [Layer<Tag>], after: [Layer<Tag>], count: Int) {
   require @agree_with(before),
-    0 <= count <= min(before.size, after.size),
+    @depth <= count <= min(before.size, after.size),
     identical(before[..count], after[..count])
   require count == before.size or @are_outside(count)
   claim @agree_with(after)
 
+  prove identical(after[..@depth], before[..@depth])
   prove every each in @open {
     each.depth < count and identical(after[..each.depth + 1], before[..each.depth + 1])
   }
@@ -105,9 +156,11 @@ proof fn Copies.match_holders(self, wanted: [Holder<Tag>], layers: [Layer<Tag>],
     @open.size <= wanted.size
   require if @open.last() is some(last) { last.span.has(position) }
   claim identical(@tags(), tags_of(wanted[..@open.size]))
+  claim if @is_in_moved() { wanted.size > 0 and wanted[0].depth < @depth }
 
   if @open.last() is some(last) {
     holder = wanted[@open.size - 1]
+    more_tags_are_deeper(layers, wanted[0].depth, @depth, position)
     prove identical(@tags()[..@open.size], @tags())
     kept_tags_come_first(@tags(), layers, @outside, last.depth, last.span, position)
     kept_tags_come_first(
@@ -137,6 +190,16 @@ proof fn Copies.agree_once_opened(
 
   holder = wanted[before.open.size]
   before.match_holders(wanted, layers, position)
+  prove if @is_in_moved() {
+    every later in holder.span.start..holder.span.end { @keeps_moved_at(later, layers) }
+  } by {
+    prove every later in holder.span.start..holder.span.end { @keeps_moved_at(later, layers) } by {
+      prove wanted[0].span.has(later)
+        and tags_at(layers[..wanted[0].depth + 1], later).size == @outside + 1
+      more_tags_are_deeper(layers, @depth, wanted[0].depth + 1, later)
+    }
+  }
+
   prove identical(@tags()[..before.open.size + 1], tags_of(wanted[..before.open.size + 1]))
   prove every at in 0..before.open.size { identical(@tags()[..at + 1], before.tags()[..at + 1]) }
   if before.open.last() is some(last) {
@@ -155,6 +218,8 @@ proof fn Copies.stand_for(self, wanted: [Holder<Tag>], layers: [Layer<Tag>], pos
   claim if wanted.last() is some(holder) {
     every later in position..holder.span.end { @are_kept_at(later, layers) }
   }
+
+  claim if @is_in_moved() { wanted.size > 0 and wanted[0].depth < @depth }
 
   @match_holders(wanted, layers, position)
   if wanted.last() is some(holder) {

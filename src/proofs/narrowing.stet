@@ -4,7 +4,7 @@ part of narrowing
 
 // The items are the aims, which begin at `start`, except that inline elements may have moved.
 pub spec fn Narrowing.is_narrowed(self, after: [Item<Tag>], aims: [Item<Tag>], start: Int) -> Bool {
-  after.size == aims.size and every at, aim in aims {
+  adds_none_between(after, aims, [], @styles) and every at, aim in aims {
     is_in_same_blocks(after[at], aim, @styles)
       and if @is_seen(aim, start + at) {
         are_same_elements(after[at].enclosing, aim.enclosing, @styles)
@@ -78,14 +78,17 @@ spec fn Narrowing.can_add(
   @can_place(layers, copies.outside, start, end) and copies.agree_with(layers)
 }
 
-// The copies have all that they had, and are still right for the layers.
+// The copies have all that they had, are still right for the layers, and hold no block that they
+// mustn't.
 spec fn Narrowing.has_grown(
   self,
   after: Copies<Tag>,
   before: Copies<Tag>,
+  aims: [Item<Tag>],
   layers: [Layer<Tag>],
 ) -> Bool {
-  after.outside == before.outside
+  after.is_same_block(before)
+    and adds_none_between(@added(after, before), aims, after.standing(layers), @styles)
     and after.agree_with(layers)
     and identical(after.all_items(@styles), before.all_items(@styles) + @added(after, before))
 }
@@ -103,7 +106,7 @@ spec fn Narrowing.has_added(
   start: Int,
   layers: [Layer<Tag>],
 ) -> Bool {
-  @has_grown(after, before, layers)
+  @has_grown(after, before, aims, layers)
     and @are_placed(@added(after, before), aims, start, layers, after.outside)
 }
 
@@ -115,7 +118,8 @@ spec fn Narrowing.has_passed(
   aims: [Item<Tag>],
   layers: [Layer<Tag>],
 ) -> Bool {
-  @has_grown(after, before, layers) and are_in_same_blocks(@added(after, before), aims, @styles)
+  @has_grown(after, before, aims, layers)
+    and are_in_same_blocks(@added(after, before), aims, @styles)
 }
 
 proof fn Narrowing.add_nothing(self, copies: Copies<Tag>, start: Int, layers: [Layer<Tag>]) {
@@ -225,13 +229,45 @@ proof fn Narrowing.place_unseen(
   claim @are_placed(after, aims, start, layers, outside)
 }
 
-proof fn Narrowing.pass_inside(self, copies: Copies<Tag>, aims: [Item<Tag>], layers: [Layer<Tag>]) {
-  require @are_inline(layers), copies.agree_with(layers)
-  claim are_in_same_blocks(inside_all(copies.tags(), aims), aims, @styles)
+proof fn Narrowing.pass_inside(
+  self,
+  copies: Copies<Tag>,
+  inner: [Item<Tag>],
+  aims: [Item<Tag>],
+  layers: [Layer<Tag>],
+) {
+  spec after = inside_all(copies.tags(), inner)
+
+  require @are_inline(layers),
+    copies.agree_with(layers),
+    has_no_block(aims) or not copies.is_in_moved()
+  require are_in_same_blocks(inner, aims, @styles), adds_none_between(inner, aims, [], @styles)
+
+  claim are_in_same_blocks(after, aims, @styles)
+  claim adds_none_between(after, aims, copies.standing(layers), @styles)
 
   prove every tag in copies.tags().reversed() { @styles.display(tag) is :inline }
 
-  add_inlines(aims, copies.tags().reversed(), @styles)
+  add_inlines(inner, copies.tags().reversed(), @styles)
+  if not copies.is_in_moved() {
+    copies.are_all_standing(layers)
+    prove every tag: Tag {
+      count_in(copies.tags().reversed(), tag) == count_in(copies.tags(), tag)
+    }
+
+    prove every at, aim in aims {
+      has_no_more_between(after[at], aim, copies.standing(layers), @styles)
+    } by {
+      use_spare(
+        after[at],
+        inner[at],
+        aim,
+        copies.tags().reversed(),
+        copies.standing(layers),
+        @styles,
+      )
+    }
+  }
 }
 
 // The copies have all the holders at `position`, and so at each of the aims that's visible.
@@ -244,14 +280,15 @@ proof fn Narrowing.place_bare(
   layers: [Layer<Tag>],
 ) {
   require @are_inline(layers), copies.agree_with(layers), copies.are_kept_at(position, layers)
-  require copies.outside + copies.tags().size == tags_at(layers, position).size
+  require copies.outside + copies.tags().size == tags_at(layers, position).size, has_no_block(aims)
   require every other in start..start + aims.size {
     if @runs.shows(other) { identical(tags_at(layers, other), tags_at(layers, position)) }
   }
 
   claim @are_placed(inside_all(copies.tags(), aims), aims, start, layers, copies.outside)
+  claim adds_none_between(inside_all(copies.tags(), aims), aims, copies.standing(layers), @styles)
 
-  @pass_inside(copies, aims, layers)
+  @pass_inside(copies, aims, aims, layers)
   prove identical(tags_at(layers, position)[copies.outside..], copies.tags())
 }
 
@@ -272,13 +309,24 @@ proof fn Narrowing.place_block(
 
   require @are_inline(layers), copies.agree_with(layers), @styles.display(tag) is not :inline
   require @are_placed(content, aims, start + 1, layers, inner)
+  require adds_none_between(content, aims, [], @styles), not copies.is_in_moved()
   require every position in start + 1..start + 1 + aims.size {
     if @runs.shows(position) { copies.are_kept_at(position, layers) }
   }
 
   claim @are_placed(now, was, start, layers, copies.outside)
+  claim adds_none_between(now, was, copies.standing(layers), @styles)
 
-  @pass_inside(copies, block, layers)
+  prove every at, aim in aims { is_in_same_blocks(content[at], aim, @styles) } by {
+    prove @is_placed(content[at], aim, start + 1 + at, layers, inner)
+  }
+
+  prove every at in 1..=aims.size { has_no_more_between(block[at], was[at], [], @styles) } by {
+    enclose_both(content[at - 1], aims[at - 1], tag, @styles)
+  }
+
+  @pass_inside(copies, block, was, layers)
+  prove are_in_same_blocks(now, block, @styles)
   prove every at in 1..=aims.size {
     @is_placed(now[at], was[at], start + at, layers, copies.outside)
   } by {
@@ -353,6 +401,7 @@ proof fn Narrowing.add_without_layer(
 
   claim @has_added(after, before, inside_where(tag, kept, start, aims), start, layers)
 
+  @nest_in_element(@added(after, before), aims, tag, kept, start, after.standing(layers))
   prove every at, aim in aims {
     @is_placed(
       @added(after, before)[at],
@@ -364,6 +413,28 @@ proof fn Narrowing.add_without_layer(
   } by {
     prove @is_placed(@added(after, before)[at], aim, start + at, layers, after.outside)
     prove is_in_same_blocks(aim, tagged(aim, tag), @styles)
+  }
+}
+
+proof fn Narrowing.nest_in_element(
+  self,
+  after: [Item<Tag>],
+  aims: [Item<Tag>],
+  tag: Tag,
+  kept: [Span],
+  start: Int,
+  spare: [Tag],
+) {
+  spec whole = inside_where(tag, kept, start, aims)
+
+  require @styles.display(tag) is :inline
+  require adds_none_between(after, aims, spare + [tag], @styles)
+    or adds_none_between(after, aims, spare, @styles)
+
+  claim adds_none_between(after, whole, spare, @styles)
+
+  prove every at, aim in aims { has_no_more_between(after[at], whole[at], spare, @styles) } by {
+    give_back_spare(after[at], aim, tag, spare, @styles)
   }
 }
 
@@ -394,8 +465,7 @@ proof fn Narrowing.add_in_layer(
 ) {
   spec whole = inside_where(layer.tag, layer.kept, start, aims)
 
-  require @can_place(layers, before.outside, start, start + aims.size),
-    @styles.display(layer.tag) is :inline
+  require @can_add(before, layers, start, start + aims.size), @styles.display(layer.tag) is :inline
   require @has_added(inner, before, aims, start, layers + [layer])
   require after.has_only_closed(inner), after.are_outside(layers.size)
 
@@ -405,6 +475,15 @@ proof fn Narrowing.add_in_layer(
   after.agree_alike(layers + [layer], layers, layers.size)
   prove inner.are_inline(@styles)
   prove identical(@added(after, before), @added(inner, before))
+  prove identical(inner.standing(layers + [layer]), after.standing(layers) + [layer.tag])
+  @nest_in_element(
+    @added(after, before),
+    aims,
+    layer.tag,
+    layer.kept,
+    start,
+    after.standing(layers),
+  )
   prove every at, aim in aims {
     @is_placed(@added(inner, before)[at], whole[at], start + at, layers, before.outside)
   } by {
@@ -430,7 +509,7 @@ proof fn Narrowing.place_in_layer(
 
   claim @is_placed(
     after,
-    if is_kept { tagged(aim, layer.tag) } else { aim },
+    if is_kept or aim.content is :block_edge { tagged(aim, layer.tag) } else { aim },
     position,
     layers,
     outside,

@@ -37,6 +37,11 @@ pub spec fn are_outermost<Tag: Owned>(
     holder.span.has(position)
       and are_kept(tags_of(holders[..at + 1]), layers, outside, holder.depth, holder.span)
       and identical(holder.tag, layers[holder.depth].tag)
+      and tags_at(layers[..holder.depth], position).size == outside + at
+      and every outer in 0..at {
+        holders[outer].span.start <= holder.span.start
+          and holder.span.end <= holders[outer].span.end
+      }
   }
 }
 
@@ -122,6 +127,14 @@ proof fn stretches_find_holders<Tag: Owned>(
   require are_stretches(stretches, holders, layers), stretches.size == layers.size
   require if stretches.last() is some(last) { last.span.has(position) }
   claim are_outermost(holders, layers, 0, position)
+
+  prove every at, holder in holders { tags_at(layers[..holder.depth], position).size == at } by {
+    if holder.depth > 0 { prove stretches[holder.depth - 1].span.has(position) }
+  }
+
+  prove every at, holder in holders {
+    every outer in 0..at { holders[outer].depth < holder.depth }
+  }
 }
 
 // What the outer layers keep comes first among what they all keep.

@@ -14,6 +14,7 @@ spec fn Plan.is_stripped(self, after: Item<Tag>, before: Item<Tag>, position: In
   opaque
 
   is_in_same_blocks(after, before, @styles)
+    and has_no_more_between(after, before, [], @styles)
     and if @is_judged(before, position) {
       are_same_elements(after.enclosing, @tags_kept(before.enclosing, position), @styles)
     }
@@ -53,7 +54,7 @@ spec fn Plan.is_part_for(self, part: Part<Tag>, before: [Item<Tag>], start: Int)
   aims = shape_items(part.shape, start, @styles)
   part.span.start == start
     and is_sound(part.shape, part.span, @runs, @styles)
-    and has_true_lead(part, @runs)
+    and has_true_lead(part, @runs, @styles)
     and @is_carried_out(aims, before, start)
     and if part.is_intact { identical(aims, before) }
 }
@@ -63,7 +64,7 @@ spec fn Plan.is_shape_for(self, shape: Shape<Tag>, span: Span, before: [Item<Tag
   is_sound(shape, span, @runs, @styles)
     and @is_carried_out(aims, before, span.start)
     and (if is_intact(shape, span) { identical(aims, before) })
-    and if shape is :whole(_) { before.size == 1 }
+    and if shape is :whole(_) { before.size == 1 and has_no_block(before) }
 }
 
 proof fn Plan.one_more_part(
@@ -118,6 +119,13 @@ proof fn Plan.carry_out_in_block(
   require @is_carried_out(after, before, start + 1), @styles.display(tag) is not :inline
 
   claim @is_carried_out(now, was, start)
+
+  prove every at, item in before {
+    has_no_more_between(tagged(after[at], tag), tagged(item, tag), [], @styles)
+  } by {
+    prove @is_stripped(after[at], item, start + 1 + at)
+    enclose_both(after[at], item, tag, @styles)
+  }
 }
 
 // `inner` is the element's children once they're unwrapped, and `before` is what they were.
@@ -151,7 +159,7 @@ proof fn Plan.strip_inline(
   position: Int,
   is_kept: Bool,
 ) {
-  spec after = if is_kept { tagged(inner, tag) } else { inner }
+  spec after = if is_kept or inner.content is :block_edge { tagged(inner, tag) } else { inner }
 
   require @styles.display(tag) is :inline, @is_stripped(inner, before, position)
   require if compare_soundly(@removals.tags) { is_kept != @removals.take_off(tag, position) }
@@ -159,6 +167,7 @@ proof fn Plan.strip_inline(
   claim @is_stripped(after, tagged(before, tag), position)
 
   prove is_in_same_blocks(after, tagged(before, tag), @styles)
+  enclose_both(inner, before, tag, @styles)
   if @is_judged(before, position) {
     wanted = @tags_kept(before.enclosing, position)
     prove identical(
@@ -206,7 +215,7 @@ pub proof fn Plan.unwraps_ranges(
     is_unwrapped(after, before, ranges, @removals.tags, @runs, @styles)
   }
 
-  claim are_in_same_blocks(after, before, @styles)
+  claim are_in_same_blocks(after, before, @styles) and adds_none_between(after, before, [], @styles)
 
   prove every offset, source in @runs.sources {
     if compare_soundly(@removals.tags) and source.kind is not :boundary {
