@@ -143,3 +143,13 @@ test "what can't be seen stays in the element beside a sibling that does" {
     == "<m>a<i></i></m>b<note>n</note>c<m><note>o</note>d</m>"
   expect unwrapped("<m>a   b</m>", [off("m", 1, 2)]) == "<m>a</m> <m>  b</m>"
 }
+
+test "what can't be seen goes to the side that keeps the innermost element that changes" {
+  inner_on_right = [off("b", 0, 1), off("m", 1, 2)]
+  inner_on_left = [off("m", 0, 1), off("b", 1, 2)]
+  markup = "<m><b>x<note>n</note>y</b></m>"
+  expect unwrapped(markup, inner_on_right) == "<m>x</m><b><note>n</note>y</b>"
+  expect unwrapped(markup, inner_on_left) == "<b>x<note>n</note></b><m>y</m>"
+  expect unwrapped("<m><b>x   y</b></m>", [off("b", 0, 2), off("m", 2, 3)]) == "<m>x </m><b>  y</b>"
+  expect unwrapped("<m><b>x   y</b></m>", [off("m", 0, 2), off("b", 2, 3)]) == "<b>x   </b><m>y</m>"
+}
