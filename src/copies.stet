@@ -5,8 +5,8 @@ part proofs/copies
 import hint
 import ./items { Item, inside, items, items_of }
 import ./nesting {
-  Holder, Layer, are_kept, are_outermost, Nesting, more_tags_are_deeper, some_are_outermost,
-  kept_tags_come_first, tags_at, tags_of,
+  Holder, Layer, Nesting, are_kept, are_outermost, kept_tags_come_first, more_tags_are_deeper,
+  some_are_outermost, tags_at, tags_of,
 }
 import ./parentage { count_in }
 import ./parts { Lead }

@@ -80,15 +80,6 @@ pub spec fn blocks<Tag: Owned>(tags: [Tag], styles: Styles<Tag>) -> [Tag] {
   tags.filter(tag => styles.display(tag) is not :inline)
 }
 
-pub proof fn add_inlines<Tag: Owned>(all: [Item<Tag>], tags: [Tag], styles: Styles<Tag>) {
-  require every tag in tags { styles.display(tag) is :inline }
-  claim every item in all {
-    identical(blocks(item.enclosing + tags, styles), blocks(item.enclosing, styles))
-  }
-
-  prove blocks(tags, styles).size == 0
-}
-
 // Inline elements have no say in the visible text.
 pub proof fn same_items_read_the_same<Tag: Owned>(
   left: [Node<Tag>],

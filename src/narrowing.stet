@@ -9,12 +9,12 @@ part proofs/narrowing
 import hint
 import ./copies { Copies, inside_all }
 import ./items {
-  Item, add_inlines, are_in_same_blocks, between_edges, has_no_block, inside, is_in_same_blocks,
-  items, items_of, tagged, text_items,
+  Item, are_in_same_blocks, between_edges, has_no_block, inside, is_in_same_blocks, items, tagged,
+  text_items,
 }
 import ./nesting { Holder, Layer, Nesting, tags_at }
 import ./parentage {
-  adds_none_between, count_in, enclose_both, give_back_spare, has_no_more_between, use_spare,
+  adds_none_between, enclose_both, give_back_spare, has_no_more_between, use_spare,
 }
 import ./parts {
   Lead, Part, are_sound, has_true_lead, inside_where, is_sound, items_in, shape_items,

@@ -1,7 +1,7 @@
 // Defines which inline elements are between two nested blocks, for claims to refer to. None of this
 // is compiled.
 
-import ./items { Item, blocks, inside, is_in_same_blocks, are_in_same_blocks, tagged }
+import ./items { Item, blocks, is_in_same_blocks, tagged }
 import ./tree { Styles }
 
 // No block has more of any tag between it and its parent block than it had. A block with no parent
@@ -59,8 +59,6 @@ proof fn count_inlines<Tag: Owned>(own: [Tag], more: [Tag], styles: Styles<Tag>)
   if more.last() is some(last) {
     rest = more[..more.size - 1]
     count_inlines(own, rest, styles)
-    prove identical(more, rest + [last])
-      and identical((own + more)[..(own + more).size - 1], own + rest)
   }
 }
 
@@ -94,8 +92,6 @@ pub proof fn give_back_spare<Tag: Owned>(
   require has_no_more_between(after, before, spare + [tag], styles)
     or has_no_more_between(after, before, spare, styles)
   claim has_no_more_between(after, tagged(before, tag), spare, styles)
-
-  count_inlines(before.enclosing, [tag], styles)
 }
 
 pub proof fn enclose_both<Tag: Owned>(
@@ -106,7 +102,4 @@ pub proof fn enclose_both<Tag: Owned>(
 ) {
   require is_in_same_blocks(after, before, styles), has_no_more_between(after, before, [], styles)
   claim has_no_more_between(tagged(after, tag), tagged(before, tag), [], styles)
-
-  prove identical((after.enclosing + [tag])[..after.enclosing.size], after.enclosing)
-  prove identical((before.enclosing + [tag])[..before.enclosing.size], before.enclosing)
 }

@@ -108,10 +108,6 @@ pub proof fn move_into_block<Tag: Owned>(
   if (moved + around).size > 0 {
     prove styles.display(wanted[own.size]) is not :inline
       and styles.display(wanted[own.size + 1]) is :inline
-    prove not has_blocks_outermost(wanted, styles)
-  } else {
-    prove identical(own + moved, own) and identical(wanted, own + [block])
-    prove if has_blocks_outermost(wanted, styles) { has_blocks_outermost(own, styles) }
   }
 }
 

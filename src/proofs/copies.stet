@@ -66,7 +66,6 @@ pub proof fn Copies.are_all_standing(self, layers: [Layer<Tag>]) {
   claim every tag: Tag { count_in(@tags(), tag) <= count_in(@standing(layers), tag) }
 
   @first_are_standing(@open.size, layers, layers.size)
-  prove identical(@tags()[..@open.size], @tags()) and identical(layers[..layers.size], layers)
 }
 
 proof fn Copies.first_are_standing(self, count: Int, layers: [Layer<Tag>], end: Int) {
@@ -84,13 +83,6 @@ proof fn Copies.first_are_standing(self, count: Int, layers: [Layer<Tag>], end: 
   if count > 0 {
     last = @open[count - 1]
     @first_are_standing(count - 1, layers, last.depth)
-    prove identical(@tags()[..count], @tags()[..count - 1] + [last.tag])
-    prove identical(
-      @standing(layers[..end]),
-      @standing(layers[..last.depth])
-        + [last.tag]
-        + layers[last.depth + 1..end].map(layer => layer.tag),
-    )
   }
 }
 
@@ -127,8 +119,6 @@ spec fn Copies.has_opened(self, before: Copies<Tag>, holder: Holder<Tag>) -> Boo
 pub proof fn Copies.agree_once_closed(self, before: Copies<Tag>, layers: [Layer<Tag>]) {
   require before.agree_with(layers), @has_only_closed(before)
   claim @agree_with(layers)
-
-  prove every at in 0..@open.size { identical(@tags()[..at + 1], before.tags()[..at + 1]) }
 }
 
 // Only the layers that are open matter.
@@ -138,11 +128,6 @@ pub proof fn Copies.agree_alike(self, before: [Layer<Tag>], after: [Layer<Tag>],
     identical(before[..count], after[..count])
   require count == before.size or @are_outside(count)
   claim @agree_with(after)
-
-  prove identical(after[..@depth], before[..@depth])
-  prove every each in @open {
-    each.depth < count and identical(after[..each.depth + 1], before[..each.depth + 1])
-  }
 }
 
 pub spec fn Copies.are_outside(self, depth: Int) -> Bool {
@@ -160,8 +145,6 @@ proof fn Copies.match_holders(self, wanted: [Holder<Tag>], layers: [Layer<Tag>],
 
   if @open.last() is some(last) {
     holder = wanted[@open.size - 1]
-    more_tags_are_deeper(layers, wanted[0].depth, @depth, position)
-    prove identical(@tags()[..@open.size], @tags())
     kept_tags_come_first(@tags(), layers, @outside, last.depth, last.span, position)
     kept_tags_come_first(
       tags_of(wanted[..@open.size]),
@@ -190,23 +173,9 @@ proof fn Copies.agree_once_opened(
 
   holder = wanted[before.open.size]
   before.match_holders(wanted, layers, position)
-  prove if @is_in_moved() {
-    every later in holder.span.start..holder.span.end { @keeps_moved_at(later, layers) }
-  } by {
-    prove every later in holder.span.start..holder.span.end { @keeps_moved_at(later, layers) } by {
-      prove wanted[0].span.has(later)
-        and tags_at(layers[..wanted[0].depth + 1], later).size == @outside + 1
-      more_tags_are_deeper(layers, @depth, wanted[0].depth + 1, later)
-    }
-  }
 
-  prove identical(@tags()[..before.open.size + 1], tags_of(wanted[..before.open.size + 1]))
-  prove every at in 0..before.open.size { identical(@tags()[..at + 1], before.tags()[..at + 1]) }
   if before.open.last() is some(last) {
     more_tags_are_deeper(layers, last.depth + 1, holder.depth + 1, position)
-    prove tags_at(layers[..last.depth + 1], position).size == before.outside + before.open.size
-    prove tags_at(layers[..holder.depth + 1], position).size
-      == before.outside + before.open.size + 1
   }
 }
 
@@ -222,18 +191,6 @@ proof fn Copies.stand_for(self, wanted: [Holder<Tag>], layers: [Layer<Tag>], pos
   claim if @is_in_moved() { wanted.size > 0 and wanted[0].depth < @depth }
 
   @match_holders(wanted, layers, position)
-  if wanted.last() is some(holder) {
-    prove every later in position..holder.span.end { @are_kept_at(later, layers) } by {
-      kept_tags_come_first(
-        tags_of(wanted[..wanted.size]),
-        layers,
-        @outside,
-        holder.depth,
-        holder.span,
-        later,
-      )
-    }
-  }
 }
 
 proof fn Copies.add_inside_copies(self, before: Copies<Tag>, node: Node<Tag>) {

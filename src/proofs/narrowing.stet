@@ -140,8 +140,6 @@ proof fn Narrowing.add_in_two_parts(
   require @has_added(middle, before, first, start, layers),
     @has_added(after, middle, second, start + first.size, layers)
   claim @has_added(after, before, first + second, start, layers)
-
-  prove identical(@added(after, before), @added(middle, before) + @added(after, middle))
 }
 
 proof fn Narrowing.pass_in_two_parts(
@@ -155,8 +153,6 @@ proof fn Narrowing.pass_in_two_parts(
 ) {
   require @has_passed(middle, before, first, layers), @has_passed(after, middle, second, layers)
   claim @has_passed(after, before, first + second, layers)
-
-  prove identical(@added(after, before), @added(middle, before) + @added(after, middle))
 }
 
 proof fn Narrowing.slice_parts(self, parts: [Part<Tag>], start: Int, first: Int, end: Int) {
@@ -167,7 +163,6 @@ proof fn Narrowing.slice_parts(self, parts: [Part<Tag>], start: Int, first: Int,
   )
   claim items_in(parts[..end], @styles).size <= items_in(parts, @styles).size
 
-  prove identical(parts[..end], parts[..first] + parts[first..end])
   prove identical(parts, parts[..end] + parts[end..])
 }
 
@@ -211,22 +206,7 @@ proof fn Narrowing.add_unseen_run(
 
   claim @has_added(after, before, items_in(parts[..end], @styles), start, layers)
 
-  @slice_parts(parts, start, first, end)
   @run_is_hidden(parts, start, first, end)
-  @place_unseen(@added(after, middle), unseen, start + done.size, layers, after.outside)
-  @add_in_two_parts(after, middle, before, done, unseen, start, layers)
-}
-
-proof fn Narrowing.place_unseen(
-  self,
-  after: [Item<Tag>],
-  aims: [Item<Tag>],
-  start: Int,
-  layers: [Layer<Tag>],
-  outside: Int,
-) {
-  require are_in_same_blocks(after, aims, @styles), @runs.hides(start, start + aims.size)
-  claim @are_placed(after, aims, start, layers, outside)
 }
 
 proof fn Narrowing.pass_inside(
@@ -248,12 +228,8 @@ proof fn Narrowing.pass_inside(
 
   prove every tag in copies.tags().reversed() { @styles.display(tag) is :inline }
 
-  add_inlines(inner, copies.tags().reversed(), @styles)
   if not copies.is_in_moved() {
     copies.are_all_standing(layers)
-    prove every tag: Tag {
-      count_in(copies.tags().reversed(), tag) == count_in(copies.tags(), tag)
-    }
 
     prove every at, aim in aims {
       has_no_more_between(after[at], aim, copies.standing(layers), @styles)
@@ -289,7 +265,6 @@ proof fn Narrowing.place_bare(
   claim adds_none_between(inside_all(copies.tags(), aims), aims, copies.standing(layers), @styles)
 
   @pass_inside(copies, aims, aims, layers)
-  prove identical(tags_at(layers, position)[copies.outside..], copies.tags())
 }
 
 // `content` is the block's children, with the layers that the copies don't stand for.
@@ -412,7 +387,6 @@ proof fn Narrowing.add_without_layer(
     )
   } by {
     prove @is_placed(@added(after, before)[at], aim, start + at, layers, after.outside)
-    prove is_in_same_blocks(aim, tagged(aim, tag), @styles)
   }
 }
 
@@ -448,8 +422,6 @@ proof fn Narrowing.can_add_in_layer(
 ) {
   require @can_add(copies, layers, start, end), @styles.display(layer.tag) is :inline
   claim @can_add(copies, layers + [layer], start, end)
-
-  copies.agree_alike(layers, layers + [layer], layers.size)
 }
 
 // `inner` is the copies before the layer's own was closed.
@@ -471,11 +443,7 @@ proof fn Narrowing.add_in_layer(
 
   claim @has_added(after, before, whole, start, layers)
 
-  after.agree_once_closed(inner, layers + [layer])
   after.agree_alike(layers + [layer], layers, layers.size)
-  prove inner.are_inline(@styles)
-  prove identical(@added(after, before), @added(inner, before))
-  prove identical(inner.standing(layers + [layer]), after.standing(layers) + [layer.tag])
   @nest_in_element(
     @added(after, before),
     aims,
@@ -519,15 +487,10 @@ proof fn Narrowing.place_in_layer(
     tags_at(layers + [layer], position),
     if is_kept { all + [layer.tag] } else { all },
   )
-  prove is_in_same_blocks(aim, tagged(aim, layer.tag), @styles)
   if is_kept and @is_seen(aim, position) {
     prove identical(
       (all + [layer.tag])[outside..].reversed(),
       [layer.tag] + all[outside..].reversed(),
-    )
-    prove identical(
-      aim.enclosing + ([layer.tag] + all[outside..].reversed()),
-      aim.enclosing + [layer.tag] + all[outside..].reversed(),
     )
   }
 }

@@ -80,8 +80,6 @@ proof fn same_layers_stretch_alike<Tag: Owned>(
   require are_stretches(stretches, holders, before), stretches.size <= after.size
   require identical(after[..stretches.size], before[..stretches.size])
   claim are_stretches(stretches, holders, after)
-
-  prove every depth in 0..stretches.size { identical(after[..depth + 1], before[..depth + 1]) }
 }
 
 proof fn stretch_further<Tag: Owned>(
@@ -109,11 +107,6 @@ proof fn stretch_further<Tag: Owned>(
 
   claim are_stretches(stretches + [Stretch { span, count: more.size }], more, layers)
 
-  prove every position in span.start..span.end {
-    identical(tags_at(layers[..depth], position), tags_of(holders))
-  }
-
-  prove identical(layers[..depth + 1], layers[..depth] + [layers[depth]])
   prove are_kept(tags_of(more), layers, 0, depth, span)
   prove every stretch in stretches { identical(more[..stretch.count], holders[..stretch.count]) }
 }
@@ -127,14 +120,6 @@ proof fn stretches_find_holders<Tag: Owned>(
   require are_stretches(stretches, holders, layers), stretches.size == layers.size
   require if stretches.last() is some(last) { last.span.has(position) }
   claim are_outermost(holders, layers, 0, position)
-
-  prove every at, holder in holders { tags_at(layers[..holder.depth], position).size == at } by {
-    if holder.depth > 0 { prove stretches[holder.depth - 1].span.has(position) }
-  }
-
-  prove every at, holder in holders {
-    every outer in 0..at { holders[outer].depth < holder.depth }
-  }
 }
 
 // What the outer layers keep comes first among what they all keep.
@@ -153,12 +138,6 @@ pub proof fn kept_tags_come_first<Tag: Owned>(
   claim 0 <= outside
     and outside + tags.size <= all.size
     and identical(all[outside..outside + tags.size], tags)
-
-  prove identical(layers, layers[..depth + 1] + layers[depth + 1..])
-  prove identical(
-    all,
-    tags_at(layers[..depth + 1], position) + tags_at(layers[depth + 1..], position),
-  )
 }
 
 // It takes more layers to keep more tags.
@@ -171,10 +150,6 @@ pub proof fn more_tags_are_deeper<Tag: Owned>(
   require 0 <= outer <= layers.size, 0 <= inner <= layers.size
   claim if tags_at(layers[..outer], position).size < tags_at(layers[..inner], position).size {
     outer < inner
-  }
-
-  if inner <= outer {
-    prove identical(layers[..outer], layers[..inner] + layers[inner..outer])
   }
 }
 
@@ -192,8 +167,4 @@ pub proof fn some_are_outermost<Tag: Owned>(
     0 <= count <= holders.size - outside
 
   claim are_outermost(chosen, layers, outside, position)
-
-  prove every at in 0..count {
-    identical(tags_of(chosen[..at + 1]), tags_of(holders[..outside + at + 1])[outside..])
-  }
 }

@@ -77,15 +77,6 @@ proof fn Plan.one_more_part(
 ) {
   require @are_parts_for(parts, first, start), @is_part_for(next, second, start + first.size)
   claim @are_parts_for(parts + [next], first + second, start)
-
-  @carry_out_in_two_parts(
-    items_in(parts, @styles),
-    first,
-    shape_items(next.shape, next.span.start, @styles),
-    second,
-    start,
-  )
-  prove every at in 0..=parts.size { identical((parts + [next])[..at], parts[..at]) }
 }
 
 proof fn Plan.carry_out_in_two_parts(
