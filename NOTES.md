@@ -1,23 +1,14 @@
 # Notes
 
 ## Open questions
-- **What if a range to unwrap has only part of an element?** The ticket doesn't say. Taking it all off
-  would break rule 3, and leaving it would break rule 10. So here it's split, along with the inline
-  elements inside it, which repeats any id in their tags. It could be refused instead.
-- **May the tag move inside a block?** Rule 9 forbids splitting one, so here `<a><p>xy</p></a>` with `a`
-  off "y" gives `<p><a>x</a>y</p>`. The "x" has the same elements, but in another order.
-- **Is what can't be seen at the edge of an unwrapped range outside it?** Here it goes with the rest of
-  its node, so `<a> x </a>` with `a` off "x" gives ` x `. Holding it to rule 3 would leave two links
-  with nothing visible in them, which no later call could take off.
-- **Should tags that are unwrapped have to be keys?** Here they only need `==`, so they may hold a Map
-  or a float. The price is that many thousands of different tags over the same elements are slow
-  (README.md has the sizes).
+None.
 
 ## Rules that must always hold
 1. The text is what a reader sees: spaces are collapsed, blocks are apart, and images have stand-ins.
 2. Each character of the text leads back to the node that it came from.
-3. Characters outside my ranges keep their text and their enclosing elements. The one exception can't
-   be seen: it's the collapsed whitespace that an insertion would bring into view.
+3. Characters outside my ranges keep their text and their enclosing elements. The two exceptions can't
+   be seen. Collapsed whitespace is removed if an insertion would bring it into view, and what can't be
+   seen may lose an inline element that's taken off beside it, split or moved.
 4. Wrapping and unwrapping never change the visible text.
 5. A replacement takes the formatting at its first character.
 6. A replacement that crosses a block boundary is refused, so my blocks are never merged or lost.
@@ -26,6 +17,9 @@
    or its point's neighbor.
 9. No edit adds, splits, merges or loses a block of the text.
 10. No visible character in a range that's unwrapped is left inside an element with that tag.
+11. After unwrapping, each visible character's remaining inline elements nest in the same order as before.
+12. Unwrapping never puts an element between two nested blocks unless it was already between them.
+13. Unwrapping doesn't panic within the sizes that README.md gives.
 
 ## Other rules
 - A line break isn't a block boundary, so a replacement may cross one, and removes it.
@@ -76,9 +70,11 @@
 - An element with nothing visible in it stays. Unwrapping just the newline between two blocks changes
   nothing.
 - Ranges with the same tag act as one where they overlap or touch, and their order doesn't matter.
-- A node is split only if it has visible characters that lose the tag and others that keep it, and each
-  part has something visible. Neighbors that keep the tag share one copy of the element.
-- A block whose visible characters all keep the tag stays inside the element. If only some do, the block
-  comes out, and the tag goes around those inside it.
+- A node is split only if it has visible characters that lose a tag and others that keep it, or if it has
+  a block that it can't hold. Each part has something visible, and neighbors share one copy of an element.
+- An element moves inside a block if only some of the block's visible characters keep it. Where it first
+  stood, it still holds the blocks that wholly keep it, unless an element around it moves into them.
+- A block that can't be seen, such as a rule or an empty cell, isn't held by an element that has moved
+  either. It cuts that element in two, along with those inside it.
 - Where an element is split, what can't be seen stays in it if it's beside a sibling that does. Otherwise
-  it counts as part of the range.
+  it counts as part of the range. Where several elements change at once, the innermost decides.

@@ -63,6 +63,9 @@ A range counts bytes of the view's text, and leaves out its end. It has to have 
 characters, and only `origins` lets it split a stand-in. Ranges may come in any order. If one can't be
 used, the whole call fails with a `Refusal { range, reason }`.
 
+**A character is a code point.** Keeping an accent with its letter, or a joined emoji whole, is up to
+your search. If "café" has a combining accent, replacing "cafe" with "bar" puts the accent on the "r".
+
 Don't make a view inside `display_of`, since Stet can't then release your program. If a stand-in needs
 a view's text, work that out first and keep it in the tag.
 
@@ -134,7 +137,8 @@ fn show(nodes: [Node<Tag>]) -> Text {
 ## Taking a tag off
 
 `unwrap` takes the same list as `wrap`, and needs tags that can be compared with `==`. An element matches
-if its tag equals yours, at any level, whether or not it came from wrapping.
+if its tag equals yours, at any level, whether or not it came from wrapping. An equality with a wildcard
+or a tolerance isn't supported.
 
 ```stet
 import markup/plaintext { Display, Node, Range, View, Wrapping }
@@ -171,6 +175,14 @@ fn show(nodes: [Node<Tag>]) -> Text {
   inline element inside it that the range's edge falls in. Each part has the whole tag, with any id.
 - A block is never split. If it partly keeps a tag that was around it, the tag goes inside it:
   `<a><p>xy</p></a>`, with `a` off "y", gives `<p><a>x</a>y</p>`.
+- **An element that has moved inside a block holds no block there,** so tables and lists stay valid. It
+  goes on down, around the inline content that keeps it: `<a><ul><li>x</li><li>y</li></ul></a>` gives
+  `<ul><li><a>x</a></li><li>y</li></ul>`.
+- The inline elements between it and the block move in too, in their old order, and those around it stay.
+  `<red><blue><p>xy</p></blue></red>`, with `red` off "y", gives
+  `<p><red><blue>x</blue></red><blue>y</blue></p>`.
+- What can't be seen, such as collapsed whitespace or a hidden element, may lose an inline element that's
+  taken off beside it, split or moved.
 
 ## The text
 
@@ -204,8 +216,9 @@ proved for a tag type that can have any display (proved.stet).
 - Unwrapping never changes the visible text. All text, blocks, line breaks, stand-ins and hidden elements
   are kept, in order and in the same blocks, and no block is split.
 - After unwrapping, no visible character in a range is inside an element with that range's tag. Each
-  visible character keeps all its other elements, and gains none. They nest in the same order, unless
-  one of them is an inline element around a block.
+  visible character keeps all its other elements, and gains none. Its inline elements nest in the same
+  order as before. So do all its elements, unless one of them is an inline element around a block.
+- Unwrapping never puts an element between two nested blocks: no tag is there more often than it was.
 - `replace` and `apply` remove the visible characters in their ranges. Every other visible character
   stays in the tree, inside the same elements. Every block and hidden element is kept, unless it's inside
   a stand-in or a line break that's replaced. No block of the text is added, split or merged.
@@ -227,8 +240,8 @@ proved for a tag type that can have any display (proved.stet).
 The proofs leave out three things.
 - **How the text reads after `replace` or `apply`.** The new tree is proved, and its text is only tested.
   A space that stays in the tree may collapse: deleting "b" from "a b c" reads "a c".
-- **Tags with a loose `==`.** Which tags `unwrap` takes off is proved only if tags that equal each other
-  match the same elements. If your own `equals` has a wildcard or a tolerance, a tag may be left on.
+- **Tags with a loose `==`.** Which tags `unwrap` leaves, and their order, is proved only if tags that equal
+  each other match the same elements. With a wildcard or a tolerance, a tag may be left on.
 - **Exactly which bytes of the text belong to a stand-in, a line break or a newline between blocks.** The
   rules about ranges rely on the view's own record of that. It's only tested that a stand-in doesn't
   take in the space before it, say.
@@ -246,8 +259,8 @@ These are tested by examples, and most also against a plain model on 3,000 rando
 - Wrapping splits text only where a wrapper begins or ends, joins none, and keeps empty nodes.
 - Unwrapping splits a node only where it has to, joins none, and keeps empty nodes and elements with
   nothing visible.
-- Where a tag goes among the blocks that it was around, and which inline elements are left around what
-  can't be seen.
+- Which blocks an element stays around and which it moves into, and which inline elements are left
+  around what can't be seen.
 - Inserting words that have no whitespace gives exactly the old text, with each word at its point.
 - Which whitespace an insertion removes, and the order of content at one offset.
 - `apply` keeps content's empty nodes, splits text only where content goes in, and splits no element.
@@ -256,7 +269,8 @@ These are tested by examples, and most also against a plain model on 3,000 rando
   documents, each call is tried with every range and point in or just outside the text.
 - The answers of `tags_along`.
 - Calls don't panic, within the sizes below.
-- A program that imports the package can be released, even if its `display_of` might panic.
+- A program that imports the package can be released, even if its `display_of` might panic. One that
+  unwraps may fail to, if its type of tag holds both itself and a Set.
 
 That the spans to remove are in order in the tree is checked on every call, and for `replace`, so is
 that they don't overlap.
@@ -270,10 +284,26 @@ If they come from outside, limit them yourself.
   number of nodes and ends of ranges that they cover. 10,000 ranges take 0.8 GB if each is inside the
   last, and 3 GB and 5 s if each crosses all the others. 1,000 over the same 200,000 nodes take 1.6 GB.
 - **Many different tags to unwrap in one place.** Each inline element is compared with every different tag
-  whose range reaches it. 200,000 ranges over 200,000 elements take 0.3 s if they share 100 tags, and less
+  whose range reaches it. 200,000 ranges over 200,000 elements take 0.4 s if they share 100 tags, and less
   if each has just its own element. But 20,000 different tags, each over the same 20,000 elements, take
-  2 s, and ten times as many of both would take minutes.
-- **Depth.** A native program handled 150,000 levels, and `replace` and `apply` run out of stack and
-  panic at about 200,000. Each origin has its whole path, so `origins` takes 2 GB for text on each of
-  20,000 levels. `unwrap` compares each inline element with the ranges inside it, so 200,000 ranges under
-  2,000 inline levels take 1.5 s. Splitting each of those levels in 2,000 places takes 4 s and 1 GB.
+  3 s. Unwrapping what `wrap` made of ranges that all cross, each with its own tag, takes 10 s for 1,500
+  of them and nearly 3 minutes for 4,000.
+- **Depth.** In a native program, each call handles 150,000 levels, and runs out of stack and panics at
+  about 200,000. For `unwrap`, that's any mix of blocks and inline elements, if the answer fits in
+  memory. The other calls handle fewer if a tag takes hundreds of bytes in place. In JavaScript or Wasm
+  under Node, the limit is about 1,800 levels. Each origin has its whole path, so `origins` takes 2 GB for
+  text on each of 20,000 levels.
+
+`unwrap` needs memory for the document and the answer. The answer can be far larger than the document,
+since each level that's split or moved gets a copy for each piece or block that keeps it. The time can
+also grow with the number of ranges times the inline levels around them. Cutting one word through 150,000
+levels takes 0.2 s, and these have 2,000 inline levels:
+
+| What's taken off | Time | Memory |
+|-|-|-|
+| Every level by one range, and an element around them in 200,000 places | 0.1 s | 70 MB |
+| The same, but the last character keeps every level | 7 s | 70 MB |
+| An element inside them, in 200,000 places | 1.2 s | 55 MB |
+| Every level, by a range for each of 200,000 paragraphs | 1.7 s | 140 MB |
+| Every level in 2,000 places, which makes 4 million elements | 1.8 s | 260 MB |
+| Every level off one letter, so that they move into 2,000 paragraphs | 0.2 s | 200 MB |
