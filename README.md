@@ -290,9 +290,9 @@ If they come from outside, limit them yourself.
   of them and nearly 3 minutes for 4,000.
 - **Depth.** In a native program, each call handles 150,000 levels, and runs out of stack and panics at
   about 200,000. For `unwrap`, that's any mix of blocks and inline elements, if the answer fits in
-  memory. The other calls handle fewer if a tag takes hundreds of bytes in place. In JavaScript or Wasm
-  under Node, the limit is about 1,800 levels. Each origin has its whole path, so `origins` takes 2 GB for
-  text on each of 20,000 levels.
+  memory. Calls handle fewer levels if a tag takes hundreds of bytes in place. In JavaScript or Wasm
+  under Node, the limit is about 1,800 levels. Each origin has its whole path, so `origins` takes 2 GB
+  for text on each of 20,000 levels.
 
 `unwrap` needs memory for the document and the answer. The answer can be far larger than the document,
 since each level that's split or moved gets a copy for each piece or block that keeps it. The time can
@@ -303,7 +303,7 @@ levels takes 0.2 s, and these have 2,000 inline levels:
 |-|-|-|
 | Every level by one range, and an element around them in 200,000 places | 0.1 s | 70 MB |
 | The same, but the last character keeps every level | 7 s | 70 MB |
-| An element inside them, in 200,000 places | 1.2 s | 55 MB |
-| Every level, by a range for each of 200,000 paragraphs | 1.7 s | 140 MB |
-| Every level in 2,000 places, which makes 4 million elements | 1.8 s | 260 MB |
+| An element inside them, in 200,000 places | 1.3 s | 55 MB |
+| Every level, by a range for each of 200,000 paragraphs | 2 s | 140 MB |
+| Every level in 2,000 places, which makes 4 million elements | 1.5 s | 260 MB |
 | Every level off one letter, so that they move into 2,000 paragraphs | 0.2 s | 200 MB |

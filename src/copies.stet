@@ -2,7 +2,6 @@
 
 part proofs/copies
 
-import hint
 import ./items { Item, inside, items, items_of }
 import ./nesting {
   Holder, Layer, Nesting, are_kept, are_outermost, kept_tags_come_first, more_tags_are_deeper,
@@ -10,7 +9,7 @@ import ./nesting {
 }
 import ./parentage { count_in }
 import ./parts { Lead }
-import ./tree { Node, Span, Styles, push_copy, push_element }
+import ./tree { Node, Span, Styles }
 
 // A copy of a holder that's being filled, and the siblings that come before it.
 data Open<Tag: Owned> { tag: Tag, depth: Int, span: Span, earlier: List<Node<Tag>> }
@@ -32,7 +31,7 @@ pub fn Copies.new(outside: Int, depth: Int) -> Copies<Tag> {
 pub fn Copies.add_copy(edit self, node: Node<Tag>) {
   claim @has_added(old self, node)
 
-  push_copy(edit @nodes, node)
+  @nodes.push(copy node)
   proof @add_inside_copies(old self, node)
 }
 
@@ -46,7 +45,7 @@ pub fn Copies.add_text(edit self, text: Str) {
 pub fn Copies.add_element(edit self, tag: Tag, take children: List<Node<Tag>>) {
   claim @has_added(old self, :element(tag, old children))
 
-  push_element(edit @nodes, tag, children)
+  @nodes.push(:element(tag, children))
   proof @add_inside_copies(old self, :element(tag, old children))
 }
 
@@ -93,7 +92,6 @@ pub fn Copies.close_layer(edit self, depth: Int) {
 fn Copies.close(edit self) {
   claim @open.size == old @open.size - 1 and @has_only_closed(old self)
 
-  hint.no_inline()  // Its caller recurses, and this would add to each level's stack.
   Open { tag, earlier, .. } = @open.pop() else panic("a copy is open")
   children = replace(edit @nodes, earlier)
   @nodes.push(:element(tag, children))
@@ -152,7 +150,6 @@ pub fn Copies.turn_to(edit self, lead: Lead, edit nesting: Nesting<Tag>) -> Int 
 fn Copies.open_copy(edit self, holder: Holder<Tag>) {
   claim @has_opened(old self, holder) and @has_same_items(old self)
 
-  hint.no_inline()  // Its caller recurses, and this would add to each level's stack.
   Holder { tag, depth, span } = holder
   @open.push(Open { tag, depth, span, earlier: replace(edit @nodes, []) })
 }

@@ -6,7 +6,6 @@
 
 part proofs/narrowing
 
-import hint
 import ./copies { Copies, inside_all }
 import ./items {
   Item, are_in_same_blocks, between_edges, has_no_block, inside, is_in_same_blocks, items, tagged,
@@ -123,21 +122,15 @@ fn Narrowing.add_seen(
 ) {
   from part
 
-  proved require is_sound(part.shape, part.span, @runs, @styles)
-    and has_true_lead(part, @runs, @styles)
-    and part.lead == lead
-  proved require @can_add(copies, nesting.layers, part.span.start, part.span.end)
+  proved require @is_ready(part, lead, copies, nesting.layers)
   claim identical(nesting.layers, old nesting.layers)
   claim @has_added(copies, old copies, @in_part(part), part.span.start, nesting.layers)
 
   start = part.span.start
   match part.shape {
-    :text(text) => @add_text(text, start, lead.position, edit nesting, edit copies)
-    :whole(node) => {
-      _ = copies.turn_to(lead, edit nesting)
-      proof @place_bare(copies, @in_part(part), start, lead.position, nesting.layers)
-      copies.add_copy(node)
-    }
+    // These are two calls so that the compiler keeps their work out of this recursion's frames.
+    :text(_) => @add_leaf(part, lead, edit nesting, edit copies)
+    :whole(_) => @add_leaf(part, lead, edit nesting, edit copies)
     :inline(tag, kept, children) => {
       // An element that comes off whole isn't a layer, so it costs nothing where others are cut.
       if not (kept.last() is some(last) and last.end > lead.position) {
@@ -187,6 +180,27 @@ fn Narrowing.add_seen(
   }
 }
 
+fn Narrowing.add_leaf(
+  self,
+  part: Part<Tag>,
+  lead: Lead,
+  edit nesting: Nesting<Tag>,
+  edit copies: Copies<Tag>,
+) {
+  proved require @is_ready(part, lead, copies, nesting.layers)
+    and part.shape is :text(_) | :whole(_)
+  claim identical(nesting.layers, old nesting.layers)
+  claim @has_added(copies, old copies, @in_part(part), part.span.start, nesting.layers)
+
+  if part.shape is :whole(node) {
+    _ = copies.turn_to(lead, edit nesting)
+    proof @place_bare(copies, @in_part(part), part.span.start, lead.position, nesting.layers)
+    copies.add_copy(node)
+  } else if part.shape is :text(text) {
+    @add_text(text, part.span.start, lead.position, edit nesting, edit copies)
+  }
+}
+
 // Adds a text whose first visible character is at `first`, and cuts it where its holders change.
 fn Narrowing.add_text(
   self,
@@ -201,7 +215,6 @@ fn Narrowing.add_text(
   claim identical(nesting.layers, old nesting.layers)
   claim @has_added(copies, old copies, text_items<Tag>(text), start, nesting.layers)
 
-  hint.no_inline()  // Its caller recurses, and this would add to each level's stack.
   proof @add_nothing(copies, start, nesting.layers)
   var done = 0, position = first
   while done < text.size {
@@ -278,7 +291,6 @@ fn Narrowing.add_between(
   claim identical(nesting.layers, old nesting.layers)
   claim @has_passed(copies, old copies, items_in(unseen, @styles), nesting.layers)
 
-  hint.no_inline()  // Its caller recurses, and this would add to each level's stack.
   _ = nesting.move_to(lead.position)
   wanted = copies.holders_for(lead, nesting)
   count = count_on_left(unseen, is_behind_block, wanted, lead.position, copies)

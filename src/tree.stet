@@ -1,25 +1,8 @@
 // The document tree, and the ways that its elements can appear in the text.
 
-import hint
-
 // A document is a list of nodes. `Tag` is the caller's own type, and holds all that there is to say
 // about an element apart from its children, such as its name and attributes.
 pub type Node<Tag: Owned> = text(Text) | element(Tag, List<Node<Tag>>)
-
-// A node is as large as a tag, so these two keep it off the stack of a caller that recurses.
-pub fn push_copy<Tag: Owned + Copy>(edit nodes: List<Node<Tag>>, node: Node<Tag>) {
-  hint.no_inline()
-  nodes.push(copy node)
-}
-
-pub fn push_element<Tag: Owned + Copy>(
-  edit nodes: List<Node<Tag>>,
-  tag: Tag,
-  take children: List<Node<Tag>>,
-) {
-  hint.no_inline()
-  nodes.push(:element(tag, children))
-}
 
 // How an element appears in the text. The children of the last three cases are never looked at.
 // - `:inline`: its children flow with the text around it, as with bold text or a link.

@@ -3,7 +3,6 @@
 
 part proofs/unwrapping
 
-import hint
 import ./items {
   Item, are_in_same_blocks, between_edges, has_no_block, inside, is_in_same_blocks, items, items_of,
   tagged,
@@ -18,7 +17,7 @@ import ./removals { Progress, Removals }
 import ./runs { Range, Runs }
 import ./stripping { are_same_elements, compare_soundly, is_unwrapped, tags_left }
 import ./tracing { is_traced, things }
-import ./tree { Node, Span, Styles, any_has, push_copy, push_element }
+import ./tree { Node, Span, Styles, any_has }
 
 // Which tags to take off where, and what's known of the document.
 pub data Plan<Tag: Owned + Copy + Equal> {
@@ -32,13 +31,18 @@ pub fn Plan.apply(self, nodes: [Node<Tag>]) -> List<Node<Tag>> {
   claim @is_carried_out(@in_nodes(result), @in_nodes(nodes), 0)
 
   var position = 0, progress = Progress {}
-  @unwrap_nodes(nodes, edit position, edit progress)
+  @unwrap_nodes(nodes, 0, edit position, edit progress)
 }
 
-// No inline element is around these nodes, so nothing has to move into them.
+// Nothing can move into a block that no inline element is around, so it needn't be measured.
+// Skipping that is faster, but takes more stack for each level, so it stops at this depth.
+const direct_depth = 100
+
+// These nodes are inside `depth` blocks, and no inline element.
 fn Plan.unwrap_nodes(
   self,
   nodes: [Node<Tag>],
+  depth: Int,
   edit position: Int,
   edit progress: Progress,
 ) -> List<Node<Tag>> {
@@ -59,7 +63,7 @@ fn Plan.unwrap_nodes(
       @in_nodes(nodes[..at]) + items_of(node, @styles, []),
     )
     spec done = @in_nodes(unwrapped)
-    @unwrap_node(node, edit position, edit progress, edit unwrapped)
+    @unwrap_node(node, depth, edit position, edit progress, edit unwrapped)
     prove identical(@in_nodes(unwrapped), done + @in_nodes(unwrapped)[done.size..])
     proof @carry_out_in_two_parts(
       done,
@@ -76,6 +80,7 @@ fn Plan.unwrap_nodes(
 fn Plan.unwrap_node(
   self,
   node: Node<Tag>,
+  depth: Int,
   edit position: Int,
   edit progress: Progress,
   edit unwrapped: List<Node<Tag>>,
@@ -88,22 +93,23 @@ fn Plan.unwrap_node(
   match node {
     :text(text) => {
       proof @leave_bare(items_of(node, @styles, []), position)
-      push_copy(edit unwrapped, node)
+      unwrapped.push(:text(text))
       position += text.size
     }
-    :element(tag, children) if @styles.display_of(tag) is :block | :preformatted => {
+    :element(tag, children)
+        if depth < direct_depth and @styles.display_of(tag) is :block | :preformatted => {
       position += 1
-      inner = @unwrap_nodes(children, edit position, edit progress)
+      inner = @unwrap_nodes(children, depth + 1, edit position, edit progress)
       proof @carry_out_in_block(tag, @in_nodes(inner), @in_nodes(children), old position)
-      push_element(edit unwrapped, tag, inner)
+      unwrapped.push(:element(tag, inner))
       position += 1
     }
-    :element(_, _) => @unwrap_inline(node, edit position, edit progress, edit unwrapped)
+    :element(_, _) => @narrow(node, edit position, edit progress, edit unwrapped)
   }
 }
 
-// Unwraps an element that isn't a block.
-fn Plan.unwrap_inline(
+// Measures an element, and narrows all the inline elements in it at once.
+fn Plan.narrow(
   self,
   node: Node<Tag>,
   edit position: Int,
@@ -116,11 +122,10 @@ fn Plan.unwrap_inline(
   claim position == old position + before.size and @removals.can_go_on(progress, position)
   claim @has_added(unwrapped, old unwrapped, before, old position)
 
-  hint.no_inline()  // Its caller recurses, and this would add to each level's stack.
   start = position
   shape = @shape_of(node, edit position, edit progress)
   part = @part_of(node, shape, Span { start, end: position })
-  if part.is_intact { return push_copy(edit unwrapped, node) }
+  if part.is_intact { return unwrapped.push(copy node) }
 
   spec aims = shape_items(part.shape, start, @styles)
   narrowed = @narrowing().apply(part)
@@ -169,6 +174,7 @@ fn Plan.parts_of(
   parts
 }
 
+// This keeps the new part out of `parts_of`'s frame, in a build that isn't optimized.
 fn Plan.push_part(
   self,
   edit parts: List<Part<Tag>>,
@@ -179,7 +185,6 @@ fn Plan.push_part(
   from node, shape
   proved require @is_shape_for(shape, span, items_of(node, @styles, []))
 
-  hint.no_inline()  // Its caller recurses, and this would add to each level's stack.
   parts.push(@part_of(node, shape, span))
 }
 

@@ -78,6 +78,19 @@ spec fn Narrowing.can_add(
   @can_place(layers, copies.outside, start, end) and copies.agree_with(layers)
 }
 
+spec fn Narrowing.is_ready(
+  self,
+  part: Part<Tag>,
+  lead: Lead,
+  copies: Copies<Tag>,
+  layers: [Layer<Tag>],
+) -> Bool {
+  is_sound(part.shape, part.span, @runs, @styles)
+    and has_true_lead(part, @runs, @styles)
+    and part.lead == lead
+    and @can_add(copies, layers, part.span.start, part.span.end)
+}
+
 // The copies have all that they had, are still right for the layers, and hold no block that they
 // mustn't.
 spec fn Narrowing.has_grown(
