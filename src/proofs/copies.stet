@@ -145,6 +145,8 @@ proof fn Copies.match_holders(self, wanted: [Holder<Tag>], layers: [Layer<Tag>],
 
   if @open.last() is some(last) {
     holder = wanted[@open.size - 1]
+
+    // Both lists of tags come next after those outside the block, so they are the same.
     kept_tags_come_first(@tags(), layers, @outside, last.depth, last.span, position)
     kept_tags_come_first(
       tags_of(wanted[..@open.size]),

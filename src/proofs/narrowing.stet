@@ -500,10 +500,4 @@ proof fn Narrowing.place_in_layer(
     tags_at(layers + [layer], position),
     if is_kept { all + [layer.tag] } else { all },
   )
-  if is_kept and @is_seen(aim, position) {
-    prove identical(
-      (all + [layer.tag])[outside..].reversed(),
-      [layer.tag] + all[outside..].reversed(),
-    )
-  }
 }

@@ -108,7 +108,6 @@ proof fn stretch_further<Tag: Owned>(
   claim are_stretches(stretches + [Stretch { span, count: more.size }], more, layers)
 
   prove are_kept(tags_of(more), layers, 0, depth, span)
-  prove every stretch in stretches { identical(more[..stretch.count], holders[..stretch.count]) }
 }
 
 proof fn stretches_find_holders<Tag: Owned>(
