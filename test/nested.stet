@@ -1,8 +1,8 @@
-// Takes tags off documents that are deeply nested, and checks each whole answer. Each call has a
+// Runs each call on documents that are deeply nested, and checks its answer. Each unwrapping has a
 // limit on its time and memory.
 
 import html
-import plaintext { Display, Node, Range, View, Wrapping }
+import plaintext { Display, Edit, Node, Range, Replacement, View, Wrapping }
 import tasks
 
 type Tag = mark | b | p
@@ -84,6 +84,27 @@ fn Checks.unwrap(edit self, name: Str, markup: Str, requests: [Wrapping<Tag>], e
 fn Checks.report(edit self, problem: Str) {
   Console.print("FAILED {problem}")
   @failed += 1
+}
+
+fn Checks.expect_text(edit self, name: Str, take nodes: List<Node<Tag>>, expected: Str) {
+  if View<Tag>.new(nodes, display_of).text() != expected { @report("{name}: wrong text") }
+}
+
+// The calls other than `unwrap`, on one word at the depth that README.md gives.
+fn Checks.edit_deepest_word(edit self, tag: Tag) {
+  levels = times(deepest, [tag])
+  view = View<Tag>.new(parse(nested(levels, "abc")), display_of)
+  range = Range { start: 1, end: 2 }
+  if not (view.origins(range) is [origin]
+      and origin.path.size == deepest + 1
+      and origin.offset == 1) {
+    @report("origins in {tag.name}: wrong answer")
+  }
+
+  @expect_text("replace in {tag.name}", view.replace([Replacement { range, text: "x" }]), "axc")
+  @expect_text("wrap in {tag.name}", view.wrap([Wrapping { range, tag: Tag.mark }]), "abc")
+  insertion = Edit<Tag> { target: :point(1, :left), content: [:text("x")] }
+  @expect_text("apply in {tag.name}", view.apply([insertion]), "axbc")
 }
 
 fn Checks.unwrap_around_blocks(edit self) {
@@ -199,6 +220,8 @@ fn Checks.clear_pairs(edit self, levels: [Tag], blocks: [Tag], keeps_last: Bool)
 
 fn main() -> u8 {
   var checks = Checks {}
+  checks.edit_deepest_word(:b)
+  checks.edit_deepest_word(:p)
   checks.unwrap_around_blocks()
   checks.unwrap_two_tags()
   checks.unwrap_every_nesting()

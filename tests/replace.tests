@@ -40,6 +40,26 @@ test "the whitespace that collapsed into a space or a line break goes with it" {
   expect replaced("a <b><br></b>\n b", "\n", "-") == "a<b>-</b>b"
 }
 
+test "a carriage return and a newline collapse together, unless they're preformatted" {
+  bold = Node<Text>.element("b", [:text("\r\nb")])
+  view = View<Text>.new([:element("p", [:text("a\r\n"), bold])], display_of)
+  expect view.text() == "a b"
+  expect view.replace([replacement(1, 2, "-")]) == parse("<p>a-<b>b</b></p>")
+  expect View<Text>.new([:element("pre", [:text("a\r\nb")])], display_of).text() == "a\r\nb"
+}
+
+test "a combining accent is a character of its own" {
+  view = view_of("<p>cafe\u{301}</p>")
+  expect view.replace([replacement(0, 4, "bar")]) == parse("<p>bar\u{301}</p>")
+  expect view.replace([replacement(0, 5, "bar")]) fails Refusal { reason: :splits_character, .. }
+}
+
+test "deleting a link's text leaves the link around whitespace that can't be seen" {
+  nodes = view_of("<p><a> y </a></p>").replace([replacement(0, 1, "")])
+  expect nodes == parse("<p><a>  </a></p>")
+  expect View<Text>.new(nodes, display_of).text() == ""
+}
+
 test "preformatted whitespace is replaced a character at a time" {
   expect replaced("<pre>a \n  b</pre>", "\n ", "-") == "<pre>a - b</pre>"
 }

@@ -37,6 +37,13 @@ test "a tag comes off at every level, however often it's listed" {
   expect view_of(markup).unwrap([mark, off("b", 0, 2)]) == parse("a") + parse("b")
 }
 
+test "a wrapper may go inside an element with its own tag, and unwrapping takes off both" {
+  link = Wrapping<Text> { range: Range { start: 0, end: 2 }, tag: "a" }
+  wrapped = view_of("<p>x<a>yz</a></p>").wrap([link])
+  expect markup_of(wrapped) == "<p><a>x</a><a><a>y</a>z</a></p>"
+  expect markup_of(View<Text>.new(wrapped, display_of).unwrap([link])) == "<p>xy<a>z</a></p>"
+}
+
 test "an element with nothing visible stays, and so do the children that aren't looked at" {
   expect unwrapped("<mark>a<note><mark>x</mark></note>b</mark><mark></mark>c", [off("mark", 0, 3)])
     == "a<note><mark>x</mark></note>b<mark></mark>c"
@@ -152,4 +159,13 @@ test "what can't be seen goes to the side that keeps the innermost element that 
   expect unwrapped(markup, inner_on_left) == "<b>x<note>n</note></b><m>y</m>"
   expect unwrapped("<m><b>x   y</b></m>", [off("b", 0, 2), off("m", 2, 3)]) == "<m>x </m><b>  y</b>"
   expect unwrapped("<m><b>x   y</b></m>", [off("m", 0, 2), off("b", 2, 3)]) == "<b>x   </b><m>y</m>"
+}
+
+// Unwrapping takes a shortcut through the outermost 100 blocks.
+test "the answer is the same on both sides of the depth where the shortcut stops" {
+  depth = each(99, 100, 101)
+  starts = "<div>".repeat(depth)
+  ends = "</div>".repeat(depth)
+  expect unwrapped("{starts}<a>w<p>xy</p></a> <b></b><hr>{ends}", [off("a", 3, 4)])
+    == "{starts}<a>w</a><p><a>x</a>y</p> <b></b><hr>{ends}"
 }

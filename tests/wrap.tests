@@ -59,6 +59,12 @@ test "what can't be seen gets no wrapper of its own" {
   expect wrapped("a <br> b", "\n") == "a <m><br></m> b"
 }
 
+test "whitespace that collapsed into a space before the range stays outside the wrapper" {
+  view = view_of("<p>The <b> quick</b> fox</p>")
+  expect markup_of(view.wrap([Wrapping<Text> { range: Range { start: 4, end: 13 }, tag: "a" }]))
+    == "<p>The <b> <a>quick</a></b><a> fox</a></p>"
+}
+
 test "ranges may nest, overlap and touch" {
   expect wrapped_in("abcd", [("b", "y"), ("bc", "x")]) == "a<x><y>b</y>c</x>d"
   expect wrapped_in("abcd", [("bcd", "y"), ("abc", "x")]) == "<x>a<y>bc</y></x><y>d</y>"
