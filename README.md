@@ -205,7 +205,7 @@ elements. It's dropped beside a block's edge or a line break, and at each end of
 
 These hold for every call that returns, so they don't rule out running out of stack or memory. They're
 proved for a tag type that can have any display (proved.stet).
-- The view's text follows the rules above, as src/reading.stet defines them.
+- The view's text follows the rules above, as src/proofs/terms/reading.stet defines them.
 - `origins` covers each byte of its range once and in order, apart from the newlines between blocks.
   An origin's path and offset lead to that byte in a text node, or to whitespace if it's a space. With no
   offset, the path leads to a line break or a stand-in. Editing that byte changes that same place.

@@ -3,27 +3,28 @@
 pub module
 
 import ./src/editing
-import ./src/items {
-  are_in_same_blocks, items, same_blocks_read_the_same, same_items_read_the_same,
-}
 import ./src/layout { Layout, has_addresses }
 import ./src/marks { marks_for, nesting_order, past_unseen }
 import ./src/origins
-import ./src/parentage { adds_none_between }
 import ./src/points
-import ./src/reading { visible_text }
 import ./src/refusals
 import ./src/removals { Removals }
 import ./src/replacing { splices_for }
 import ./src/runs
 import ./src/splicing { all_arrive, block_edges, in_order, skeleton, spliced }
-import ./src/stripping { compare_soundly, is_free_of, is_unwrapped, unwrapping_frees }
-import ./src/tracing { has_edge, is_traced, stays_in_block, things }
 import ./src/tree { Styles }
 import ./src/unwrapping
-import ./src/weaving { is_wrapped }
 import ./src/wrapping
-import ./src/paths
+
+import ./src/proofs/terms/between_blocks { adds_none_between }
+import ./src/proofs/terms/items {
+  are_in_same_blocks, items, same_blocks_read_the_same, same_items_read_the_same,
+}
+import ./src/proofs/terms/paths
+import ./src/proofs/terms/reading { visible_text }
+import ./src/proofs/terms/tracing { has_edge, is_traced, stays_in_block, things }
+import ./src/proofs/terms/unwrapped { compare_soundly, is_free_of, is_unwrapped, unwrapping_frees }
+import ./src/proofs/terms/wrapped { is_wrapped }
 
 pub type Address = paths.Address
 

@@ -3,9 +3,10 @@
 // since an importer's `display_of` may panic, and their release has to prove the package with it.
 
 import ./plaintext { Display, Edit, Node, Origin, Range, Reason, Replacement, View, Wrapping }
-import ./src/reading { visible_text }
-import ./src/stripping { compare_soundly }
 import ./src/tree { Styles }
+
+import ./src/proofs/terms/reading { visible_text }
+import ./src/proofs/terms/unwrapped { compare_soundly }
 
 pub data AnyTag { id: Int, display: Display? }
 

@@ -2,14 +2,15 @@
 
 part proofs/copies
 
-import ./items { Item, inside, items, items_of }
 import ./nesting {
   Holder, Layer, Nesting, are_kept, are_outermost, kept_tags_come_first, more_tags_are_deeper,
   some_are_outermost, tags_at, tags_of,
 }
-import ./parentage { count_in }
 import ./parts { Lead }
 import ./tree { Node, Span, Styles }
+
+import ./proofs/terms/between_blocks { count_in }
+import ./proofs/terms/items { Item, inside, items, items_of }
 
 // A copy of a holder that's being filled, and the siblings that come before it.
 data Open<Tag: Owned> { tag: Tag, depth: Int, span: Span, earlier: List<Node<Tag>> }

@@ -1,6 +1,5 @@
 // Turns edits, which refer to the text, into splices, which refer to the tree.
 
-import ./items { has_no_block, items }
 import ./layout { Layout }
 import ./points { Side }
 import ./refusals { Reason, Refusal }
@@ -8,6 +7,8 @@ import ./replacing
 import ./runs { Range }
 import ./splicing { Splice }
 import ./tree { Node, Styles }
+
+import ./proofs/terms/items { has_no_block, items }
 
 // A range to replace, or an offset to insert at.
 pub type Target = range(Range) | point(Int, Side)

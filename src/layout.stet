@@ -1,15 +1,16 @@
 // Flattens a tree into the text that a reader sees, and records where each part of it came from.
 
-import ./items { items, items_of, text_items }
-import ./paths { Address, leads_into, leads_to }
 import ./places { Places }
-import ./reading {
+import ./runs { Kind, Range, Run, Runs }
+import ./tree { Node, Span, Styles }
+
+import ./proofs/terms/items { items, items_of, text_items }
+import ./proofs/terms/paths { Address, leads_into, leads_to }
+import ./proofs/terms/reading {
   Pause, Reading, Sign, after_sign, after_signs, read_in_two_parts, signs, signs_of, text_signs,
   visible_text,
 }
-import ./runs { Kind, Range, Run, Runs }
-import ./tracing { Thing, has_edge, is_traced, is_whitespace, things }
-import ./tree { Node, Span, Styles }
+import ./proofs/terms/tracing { Thing, has_edge, is_traced, is_whitespace, things }
 
 pub type Layout { pub readonly text: Text, pub readonly runs: Runs, pub readonly places: Places }
   claim @runs.sources.size == @text.size

@@ -7,20 +7,21 @@
 part proofs/narrowing
 
 import ./copies { Copies, inside_all }
-import ./items {
-  Item, are_in_same_blocks, between_edges, has_no_block, inside, is_in_same_blocks, items, tagged,
-  text_items,
-}
 import ./nesting { Holder, Layer, Nesting, tags_at }
-import ./parentage {
-  adds_none_between, enclose_both, give_back_spare, has_no_more_between, use_spare,
-}
 import ./parts {
   Lead, Part, are_sound, has_true_lead, inside_where, is_sound, items_in, shape_items,
 }
 import ./runs { Runs }
-import ./stripping { are_same_elements, move_into_block }
 import ./tree { Node, Span, Styles, any_has }
+
+import ./proofs/terms/between_blocks {
+  adds_none_between, enclose_both, give_back_spare, has_no_more_between, use_spare,
+}
+import ./proofs/terms/items {
+  Item, are_in_same_blocks, between_edges, has_no_block, inside, is_in_same_blocks, items, tagged,
+  text_items,
+}
+import ./proofs/terms/unwrapped { are_same_elements, move_into_block }
 
 pub data Narrowing<Tag: Owned + Copy> { runs: read Runs, styles: read Styles<Tag> }
 

@@ -1,11 +1,12 @@
 // Leads from the visible text back to the nodes.
 
-import ./items { items }
 import ./layout { Layout, has_addresses }
-import ./paths { Address, address_finds_thing, is_shown_whole, leads_to, node_at }
 import ./runs { Range }
-import ./tracing { is_traced, is_whitespace, things }
 import ./tree { Node, Styles }
+
+import ./proofs/terms/items { items }
+import ./proofs/terms/paths { Address, address_finds_thing, is_shown_whole, leads_to, node_at }
+import ./proofs/terms/tracing { is_traced, is_whitespace, things }
 
 // Says that a range of the view's text came from one node.
 // - `path`: the index of a node of the document, then of one of its children, and so on.

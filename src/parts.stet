@@ -1,10 +1,11 @@
 // A tree that knows where its nodes lie, and where each inline element keeps its tag.
 
-import ./items {
-  Item, are_in_same_blocks, between_edges, has_no_block, inside, items_of, tagged, text_items,
-}
 import ./runs { Runs }
 import ./tree { Node, Span, Styles, any_has, are_apart }
+
+import ./proofs/terms/items {
+  Item, are_in_same_blocks, between_edges, has_no_block, inside, items_of, tagged, text_items,
+}
 
 // `lead` is none if nothing in the part can be seen. `has_unseen_block` says whether a block comes
 // before the lead, or anywhere if there's no lead. In an intact part, every element keeps its tag.

@@ -1,6 +1,6 @@
 // The map from positions in the tree to its nodes.
 
-import ./paths { Address }
+import ./proofs/terms/paths { Address }
 
 type PlaceId = index of Places.all
 

@@ -1,10 +1,11 @@
 // The rules for which ranges, points and content a caller may use. Each `to_` function returns the
 // reason to refuse one, or none if there isn't any.
 
-import ./items { has_no_block, items, items_of }
 import ./layout { Layout }
 import ./runs { Range }
 import ./tree { Node, Styles }
+
+import ./proofs/terms/items { has_no_block, items, items_of }
 
 pub table Reason     | explanation: Str {
   out_of_bounds      | "isn't inside the text"

@@ -4,8 +4,9 @@
 // element, and the element is compared with just those.
 
 import ./marks { Mark, are_in_order }
-import ./stripping { compare_soundly }
 import ./tree { Span, any_has, are_apart }
+
+import ./proofs/terms/unwrapped { compare_soundly }
 
 // Each mark takes its tag off its span. They're in order of their starts.
 pub data Removals<Tag: Owned + Equal> { marks: [Mark], tags: [Tag] }

@@ -1,7 +1,8 @@
 // Builds a list of sibling nodes from what's kept of the old ones, and what's put among them.
 
-import ./items { Item, items, text_items }
 import ./tree { Node, Styles }
+
+import ./proofs/terms/items { Item, items, text_items }
 
 // Text becomes part of the text node that it's put in. Nodes split that one, and stay as they are.
 pub type Filling<Tag: Owned> = text(Text) | nodes(List<Node<Tag>>)

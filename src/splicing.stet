@@ -2,9 +2,12 @@
 
 part proofs/splicing
 
-import ./items { Item, bare, between_edges, has_no_block, inside, items, items_of, text_items }
 import ./siblings { Filling, Siblings }
 import ./tree { Node, Span, Styles }
+
+import ./proofs/terms/items {
+  Item, bare, between_edges, has_no_block, inside, items, items_of, text_items,
+}
 
 // Removes a span, which may be empty, and puts a filling before, after or instead of what's at the
 // position `at`, inside the same elements. A span may begin before `at`, if it has the whitespace

@@ -3,21 +3,22 @@
 
 part proofs/unwrapping
 
-import ./items {
-  Item, are_in_same_blocks, between_edges, has_no_block, inside, is_in_same_blocks, items, items_of,
-  tagged,
-}
 import ./marks { ranges_at, stand_for, tag_indexes_at }
 import ./narrowing { Narrowing }
-import ./parentage { adds_none_between, enclose_both, has_no_more_between }
 import ./parts {
   Part, Shape, are_sound, has_true_lead, inside_where, is_intact, is_sound, items_in, shape_items,
 }
 import ./removals { Progress, Removals }
 import ./runs { Range, Runs }
-import ./stripping { are_same_elements, compare_soundly, is_unwrapped, tags_left }
-import ./tracing { is_traced, things }
 import ./tree { Node, Span, Styles, any_has }
+
+import ./proofs/terms/between_blocks { adds_none_between, enclose_both, has_no_more_between }
+import ./proofs/terms/items {
+  Item, are_in_same_blocks, between_edges, has_no_block, inside, is_in_same_blocks, items, items_of,
+  tagged,
+}
+import ./proofs/terms/tracing { is_traced, things }
+import ./proofs/terms/unwrapped { are_same_elements, compare_soundly, is_unwrapped, tags_left }
 
 // Which tags to take off where, and what's known of the document.
 pub data Plan<Tag: Owned + Copy + Equal> {

@@ -6,14 +6,15 @@
 
 part proofs/wrapping
 
-import ./items { Item, bare, between_edges, inside, items, items_of, text_items }
 import ./marks {
   Mark, Sweep, are_in_order, indexes_match_marks, marks_at, ranges_at, stand_for, tag_indexes,
 }
 import ./runs { Range, Runs }
-import ./tracing { is_traced, things }
 import ./tree { Node, Span, Styles }
-import ./weaving { is_woven, is_wrapped }
+
+import ./proofs/terms/items { Item, bare, between_edges, inside, items, items_of, text_items }
+import ./proofs/terms/tracing { is_traced, things }
+import ./proofs/terms/wrapped { is_woven, is_wrapped }
 
 // What to wrap in which tags, and what's known of the document.
 pub data Plan<Tag: Owned + Copy> {

@@ -1,8 +1,8 @@
 // Defines a document as a flat list of what it holds and what encloses each part, for claims to
 // refer to. None of this is compiled.
 
+import ../../tree { Node, Styles }
 import ./reading { Sign, signs, signs_of, text_signs, visible_text }
-import ./tree { Node, Styles }
 
 // There's one item for each position. `enclosing` is innermost first, and a block encloses its
 // edges.

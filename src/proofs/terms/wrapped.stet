@@ -1,9 +1,9 @@
 // Defines what encloses a character once it's wrapped, for claims to refer to. None of this is
 // compiled.
 
+import ../../marks { ranges_at }
+import ../../runs { Range, Runs }
 import ./items { Item }
-import ./marks { ranges_at }
-import ./runs { Range, Runs }
 
 // Each visible character has gained one wrapper for each range that it's in, and no other. They
 // nest as `order` says, which has the ranges' indexes, outermost first.

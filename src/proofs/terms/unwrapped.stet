@@ -1,9 +1,9 @@
 // Defines what encloses a character once tags are taken off it, for claims to refer to. None of
 // this is compiled.
 
+import ../../runs { Range, Runs }
+import ../../tree { Styles }
 import ./items { Item }
-import ./runs { Range, Runs }
-import ./tree { Styles }
 
 // Two of these tags that equal each other match the same elements. The claims that need this say
 // so, since an importer's release proves them again for its own tags, and can't show it for a type

@@ -1,8 +1,8 @@
 // Defines what it means for a text to map back to a document, for claims to refer to. None of this
 // is compiled.
 
+import ../../runs { Source }
 import ./items { Item }
-import ./runs { Source }
 
 // An item without its tags.
 pub type Thing = byte(u8) | block_edge | shown | hidden

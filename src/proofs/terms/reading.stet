@@ -1,6 +1,6 @@
 // Defines a document's visible text, for claims to refer to. None of this is compiled.
 
-import ./tree { Node, Styles }
+import ../../tree { Node, Styles }
 
 // The things in a document that affect its text. A stand-in counts as its letters, and so does
 // preformatted whitespace.

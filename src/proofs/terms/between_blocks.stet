@@ -1,8 +1,8 @@
 // Defines which inline elements are between two nested blocks, for claims to refer to. None of this
 // is compiled.
 
+import ../../tree { Styles }
 import ./items { Item, blocks, is_in_same_blocks, tagged }
-import ./tree { Styles }
 
 // No block has more of any tag between it and its parent block than it had. A block with no parent
 // among these items may also have the `spare` tags around it.

@@ -1,8 +1,8 @@
 // Defines where a path leads in a document, for claims to refer to. None of this is compiled.
 
+import ../../tree { Node, Styles }
 import ./items { bare, items, items_of }
 import ./tracing { Thing, things }
-import ./tree { Node, Styles }
 
 // A node's path, and an offset in its text. An element that's kept whole has just the offset 0.
 pub spec data Address { path: List<Int>, offset: Int }
