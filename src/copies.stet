@@ -2,6 +2,7 @@
 
 part proofs/copies
 
+import ./lists { count_through_last }
 import ./nesting {
   Holder, Layer, Nesting, are_kept, are_outermost, kept_tags_come_first, more_tags_are_deeper,
   some_are_outermost, tags_at, tags_of,
@@ -87,7 +88,7 @@ pub fn Copies.close_to(edit self, count: Int) {
 pub fn Copies.close_layer(edit self, depth: Int) {
   claim @has_only_closed(old self) and @are_outside(depth)
 
-  @close_to((@open.find_last_where(each => each.depth < depth) else -1) + 1)
+  @close_to(count_through_last(@open, each => each.depth < depth))
 }
 
 fn Copies.close(edit self) {
@@ -164,8 +165,7 @@ pub fn Copies.close_unshared(edit self, wanted: [Holder<Tag>], position: Int) {
 }
 
 fn Copies.shared_count(self, wanted: [Holder<Tag>], position: Int) -> Int {
-  candidates = @open.first_items(wanted.size)
-  (candidates.find_last_where(each => each.span.includes(position)) else -1) + 1
+  count_through_last(@open.first_items(wanted.size), each => each.span.includes(position))
 }
 
 // Of the layers that turning to these holders would add or drop, whether the innermost is added.

@@ -7,6 +7,7 @@
 part proofs/narrowing
 
 import ./copies { Copies, inside_all }
+import ./lists { count_through_last }
 import ./nesting { Holder, Layer, Nesting, tags_at }
 import ./parts {
   Lead, Part, are_sound, has_true_lead, inside_where, is_sound, items_in, shape_items,
@@ -329,7 +330,7 @@ fn count_on_left<Tag: Owned + Copy>(
   var least = 0
   if copies.any_moved(wanted) {
     if is_behind_block { return unseen.size }
-    least = (unseen.find_last_where(part => part.has_unseen_block) else -1) + 1
+    least = count_through_last(unseen, part => part.has_unseen_block)
   }
 
   if least == unseen.size or copies.would_add_innermost(wanted, position) { return least }

@@ -2,6 +2,7 @@
 
 part proofs/nesting
 
+import ./lists { count_through_last }
 import ./tree { Span, any_has, are_apart }
 
 // An inline element, and the spans where it keeps its tag.
@@ -12,27 +13,27 @@ pub data Layer<Tag: Owned> { tag: read Tag, kept: [Span] }
 pub data Holder<Tag: Owned> { tag: read Tag, depth: Int, span: Span }
 
 // Throughout `span`, a layer and those around it don't change, and `count` of them keep their tags.
-data Stretch { span: Span, count: Int }
+data SteadySpan { span: Span, count: Int }
 
 const everywhere = Span { start: 0, end: Int.max_value() }
 
-// The lists are outermost first. Each layer that's been looked at has a stretch, so that a move can
-// begin at the outermost layer that changes, however many are around that.
+// The lists are outermost first. Each layer that's been looked at has a steady span, so that a move
+// can begin at the outermost layer that changes, however many are around that.
 pub type Nesting<Tag: Owned> {
   pub readonly layers: List<Layer<Tag>>,
   pub readonly holders: List<Holder<Tag>>,
-  stretches: List<Stretch>,
+  steady: List<SteadySpan>,
 }
   claim every layer in @layers { are_apart(layer.kept) }
-  claim are_stretches(@stretches, @holders, @layers)
+  claim are_steady(@steady, @holders, @layers)
 
-pub fn Nesting.new() -> Nesting<Tag> { Nesting { layers: [], holders: [], stretches: [] } }
+pub fn Nesting.new() -> Nesting<Tag> { Nesting { layers: [], holders: [], steady: [] } }
 
 pub fn Nesting.enter(edit self, take layer: Layer<Tag>) {
   proved require are_apart(layer.kept)
   claim identical(@layers, old @layers + [old layer])
 
-  proof same_layers_stretch_alike(@stretches, @holders, @layers, @layers + [layer])
+  proof same_layers_are_steady(@steady, @holders, @layers, @layers + [layer])
   @layers.push(layer)
 }
 
@@ -41,8 +42,8 @@ pub fn Nesting.leave(edit self) {
   claim identical(@layers, (old @layers)[..old @layers.size - 1])
 
   depth = @layers.size - 1
-  @forget_from(min(depth, @stretches.size))
-  proof same_layers_stretch_alike(@stretches, @holders, @layers, @layers[..depth])
+  @forget_from(min(depth, @steady.size))
+  proof same_layers_are_steady(@steady, @holders, @layers, @layers[..depth])
   @layers.truncate(depth)
 }
 
@@ -52,35 +53,35 @@ pub fn Nesting.move_to(edit self, position: Size) -> Int {
   claim are_outermost(@holders, @layers, 0, position)
   claim every later in position..result { identical(tags_at(@layers, later), tags_of(@holders)) }
 
-  @forget_from((@stretches.find_last_where(stretch => stretch.span.includes(position)) else -1) + 1)
-  var span = last_of(@stretches).span
-  for depth in @stretches.size..@layers.size {
-    invariant identical(@layers, old @layers) and @stretches.size == depth
-    invariant span == last_of(@stretches).span and span.has(position)
-    invariant are_stretches(@stretches, @holders, @layers)
+  @forget_from(count_through_last(@steady, each => each.span.includes(position)))
+  var span = last_of(@steady).span
+  for depth in @steady.size..@layers.size {
+    invariant identical(@layers, old @layers) and @steady.size == depth
+    invariant span == last_of(@steady).span and span.has(position)
+    invariant are_steady(@steady, @holders, @layers)
 
     layer = @layers[depth]
     (end, is_kept) = next_change(position, layer.kept)
     span = Span { start: position, end: min(end, span.end) }
-    proof stretch_further(@stretches, @holders, @layers, span, is_kept)
+    proof add_steady_span(@steady, @holders, @layers, span, is_kept)
     if is_kept { @holders.push(Holder { tag: layer.tag, depth, span }) }
-    @stretches.push(Stretch { span, count: @holders.size })
+    @steady.push(SteadySpan { span, count: @holders.size })
   }
 
-  proof stretches_find_holders(@stretches, @holders, @layers, position)
+  proof steady_spans_find_holders(@steady, @holders, @layers, position)
   span.end
 }
 
 fn Nesting.forget_from(edit self, depth: Int) {
-  proved require 0 <= depth <= @stretches.size
-  claim @stretches == (old @stretches)[..depth]
+  proved require 0 <= depth <= @steady.size
+  claim @steady == (old @steady)[..depth]
 
-  @stretches.truncate(depth)
-  @holders.truncate(last_of(@stretches).count)
+  @steady.truncate(depth)
+  @holders.truncate(last_of(@steady).count)
 }
 
-fn last_of(stretches: [Stretch]) -> Stretch {
-  stretches.last() else Stretch { span: everywhere, count: 0 }
+fn last_of(steady: [SteadySpan]) -> SteadySpan {
+  steady.last() else SteadySpan { span: everywhere, count: 0 }
 }
 
 // Where the next span begins or ends after a position, and whether the position is in one.

@@ -147,7 +147,7 @@ pub fn Part.new(
 
   claim result.is_intact == is_intact(old shape, span)
 
-  (lead, has_unseen_block) = lead_of(shape, span, runs, styles)
+  Opening { lead, has_unseen_block } = opening_of(shape, span, runs, styles)
   Part {
     span,
     lead,
@@ -157,36 +157,42 @@ pub fn Part.new(
   }
 }
 
-fn lead_of<Tag: Owned>(
+// How a part begins, as `Part` records it.
+data Opening { lead: Lead?, has_unseen_block: Bool }
+
+fn opening_of<Tag: Owned>(
   shape: Shape<Tag>,
   span: Span,
   runs: Runs,
   styles: Styles<Tag>,
-) -> (Lead?, Bool) {
+) -> Opening {
   proved require is_sound(shape, span, runs, styles)
-  claim runs.hides(span.start, result.0?.position else span.end)
-  claim result.0 is not none
-    or result.1
+  claim runs.hides(span.start, result.lead?.position else span.end)
+  claim result.lead is not none
+    or result.has_unseen_block
     or shape is :whole(_)
     or has_no_block(shape_items(shape, span.start, styles))
 
   if shape is :inline(_, _, children) {
-    var has_block = false
+    var has_unseen_block = false
     for at, child in children {
       invariant runs.hides(span.start, span.start + items_in(children[..at], styles).size)
-      invariant has_block or has_no_block(items_in(children[..at], styles))
+      invariant has_unseen_block or has_no_block(items_in(children[..at], styles))
 
-      has_block = has_block or child.has_unseen_block
-      if child.lead is not none { return (child.lead, has_block) }
+      has_unseen_block = has_unseen_block or child.has_unseen_block
+      if child.lead is not none { return Opening { lead: child.lead, has_unseen_block } }
     }
 
-    return (none, has_block)
+    return Opening { lead: none, has_unseen_block }
   }
 
   is_block = shape is :block(_, _)
-  position = runs.next_shown(span.start) else return (none, is_block)
-  if position >= span.end { return (none, is_block) }
-  (Lead { position, block_end: if is_block { span.end } else { none } }, false)
+  if runs.next_shown(span.start) is some(position) and position < span.end {
+    lead = Lead { position, block_end: if is_block { span.end } else { none } }
+    Opening { lead, has_unseen_block: false }
+  } else {
+    Opening { lead: none, has_unseen_block: is_block }
+  }
 }
 
 pub fn is_intact<Tag: Owned>(shape: Shape<Tag>, span: Span) -> Bool {

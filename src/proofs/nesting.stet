@@ -45,59 +45,59 @@ pub spec fn are_outermost<Tag: Owned>(
   }
 }
 
-spec fn are_stretches<Tag: Owned>(
-  stretches: [Stretch],
+spec fn are_steady<Tag: Owned>(
+  steady: [SteadySpan],
   holders: [Holder<Tag>],
   layers: [Layer<Tag>],
 ) -> Bool {
-  stretches.size <= layers.size
-    and holders.size == (if stretches.size == 0 { 0 } else { stretches[stretches.size - 1].count })
-    and (every depth, stretch in stretches {
-      0 <= stretch.count <= holders.size
-        and are_kept(tags_of(holders[..stretch.count]), layers, 0, depth, stretch.span)
+  steady.size <= layers.size
+    and holders.size == (if steady.size == 0 { 0 } else { steady[steady.size - 1].count })
+    and (every depth, each in steady {
+      0 <= each.count <= holders.size
+        and are_kept(tags_of(holders[..each.count]), layers, 0, depth, each.span)
     })
-    and (every depth, inner in stretches {
+    and (every depth, inner in steady {
       every outer in 0..depth {
-        stretches[outer].count <= inner.count
-          and stretches[outer].span.start <= inner.span.start
-          and inner.span.end <= stretches[outer].span.end
+        steady[outer].count <= inner.count
+          and steady[outer].span.start <= inner.span.start
+          and inner.span.end <= steady[outer].span.end
       }
     })
     and every at, holder in holders {
-      0 <= holder.depth < stretches.size
-        and stretches[holder.depth] == Stretch { span: holder.span, count: at + 1 }
-        and (holder.depth == 0 or stretches[holder.depth - 1].count == at)
+      0 <= holder.depth < steady.size
+        and steady[holder.depth] == SteadySpan { span: holder.span, count: at + 1 }
+        and (holder.depth == 0 or steady[holder.depth - 1].count == at)
         and identical(holder.tag, layers[holder.depth].tag)
     }
 }
 
-proof fn same_layers_stretch_alike<Tag: Owned>(
-  stretches: [Stretch],
+proof fn same_layers_are_steady<Tag: Owned>(
+  steady: [SteadySpan],
   holders: [Holder<Tag>],
   before: [Layer<Tag>],
   after: [Layer<Tag>],
 ) {
-  require are_stretches(stretches, holders, before), stretches.size <= after.size
-  require identical(after[..stretches.size], before[..stretches.size])
-  claim are_stretches(stretches, holders, after)
+  require are_steady(steady, holders, before), steady.size <= after.size
+  require identical(after[..steady.size], before[..steady.size])
+  claim are_steady(steady, holders, after)
 }
 
-proof fn stretch_further<Tag: Owned>(
-  stretches: [Stretch],
+proof fn add_steady_span<Tag: Owned>(
+  steady: [SteadySpan],
   holders: [Holder<Tag>],
   layers: [Layer<Tag>],
   span: Span,
   is_kept: Bool,
 ) {
-  spec depth = stretches.size
+  spec depth = steady.size
   spec more = if is_kept {
     holders + [Holder { tag: layers[depth].tag, depth, span }]
   } else {
     holders
   }
 
-  require are_stretches(stretches, holders, layers), stretches.size < layers.size
-  require if stretches.last() is some(last) {
+  require are_steady(steady, holders, layers), steady.size < layers.size
+  require if steady.last() is some(last) {
     last.span.start <= span.start and span.end <= last.span.end
   }
 
@@ -105,19 +105,19 @@ proof fn stretch_further<Tag: Owned>(
     any_has(layers[depth].kept, position) == is_kept
   }
 
-  claim are_stretches(stretches + [Stretch { span, count: more.size }], more, layers)
+  claim are_steady(steady + [SteadySpan { span, count: more.size }], more, layers)
 
   prove are_kept(tags_of(more), layers, 0, depth, span)
 }
 
-proof fn stretches_find_holders<Tag: Owned>(
-  stretches: [Stretch],
+proof fn steady_spans_find_holders<Tag: Owned>(
+  steady: [SteadySpan],
   holders: [Holder<Tag>],
   layers: [Layer<Tag>],
   position: Int,
 ) {
-  require are_stretches(stretches, holders, layers), stretches.size == layers.size
-  require if stretches.last() is some(last) { last.span.has(position) }
+  require are_steady(steady, holders, layers), steady.size == layers.size
+  require if steady.last() is some(last) { last.span.has(position) }
   claim are_outermost(holders, layers, 0, position)
 }
 
