@@ -62,11 +62,6 @@ pub fn Copies.finish(take self) -> List<Node<Tag>> {
   @nodes
 }
 
-// Whether any of these holders has moved into the block.
-pub fn Copies.any_moved(self, holders: [Holder<Tag>]) -> Bool {
-  holders.first() is some(outermost) and outermost.depth < @depth
-}
-
 // Whether any of the open copies has moved into the block.
 pub fn Copies.is_in_moved(self) -> Bool {
   @open.first() is some(outermost) and outermost.depth < @depth
@@ -99,18 +94,40 @@ fn Copies.close(edit self) {
   @nodes.push(:element(tag, children))
 }
 
-// The holders that go around a lead, or around its block, in this block. The nesting has to be
-// there.
+// A lead needs `wanted_count` copies in this block, and the first `shared_count` are open already.
+data Turn { wanted_count: Int, shared_count: Int }
+
+// Moves the nesting to a lead, and compares its holders there with the open copies.
+inline fn Copies.turn_for(self, lead: Lead, edit nesting: Nesting<Tag>) -> Turn {
+  _ = nesting.move_to(lead.position)
+  wanted_count = @count_wanted(nesting.holders[@outside..], lead)
+  candidates = @open.first_items(wanted_count)
+  Turn {
+    wanted_count,
+    shared_count: count_through_last(candidates, each => each.span.includes(lead.position)),
+  }
+}
+
+// How many of a lead's holders go around it, or around its block, in this block.
 //
 // An element moves into a block that only partly keeps it, and one that has moved goes on into
 // every block. Either takes along all the elements between it and the block.
-pub fn Copies.holders_for(self, lead: Lead, nesting: Nesting<Tag>) -> [Holder<Tag>] {
-  from nesting
+fn Copies.count_wanted(self, holders: [Holder<Tag>], lead: Lead) -> Int {
+  end = lead.block_end else return holders.size
+  if @any_moved(holders) { return 0 }
+  holders.partition_point(holder => holder.span.end >= end)
+}
 
-  holders = nesting.holders[@outside..]
-  end = lead.block_end else return holders
-  if @any_moved(holders) { return [] }
-  holders[..holders.partition_point(holder => holder.span.end >= end)]
+// Whether any of these holders has moved into the block.
+fn Copies.any_moved(self, holders: [Holder<Tag>]) -> Bool {
+  holders.first() is some(outermost) and outermost.depth < @depth
+}
+
+// Closes the copies that don't reach a lead, and opens none.
+pub fn Copies.close_for(edit self, lead: Lead, edit nesting: Nesting<Tag>) {
+  claim identical(nesting.layers, old nesting.layers) and @has_only_closed(old self)
+
+  @close_to(@turn_for(lead, edit nesting).shared_count)
 }
 
 // Leaves a copy of each of a lead's holders open, and no other. Returns how many holders are then
@@ -128,10 +145,10 @@ pub fn Copies.turn_to(edit self, lead: Lead, edit nesting: Nesting<Tag>) -> Int 
       and result == tags_at(nesting.layers, lead.position).size
   }
 
-  _ = nesting.move_to(lead.position)
-  wanted = @holders_for(lead, nesting)
+  turn = @turn_for(lead, edit nesting)
+  wanted = nesting.holders[@outside..][..turn.wanted_count]
   proof some_are_outermost(nesting.holders, nesting.layers, @outside, lead.position, wanted.size)
-  @close_unshared(wanted, lead.position)
+  @close_to(turn.shared_count)
   proof @agree_once_closed(old self, nesting.layers)
   while wanted.get(@open.size) is some(holder) {
     decreases wanted.size - @open.size
@@ -156,26 +173,29 @@ fn Copies.open_copy(edit self, holder: Holder<Tag>) {
   @open.push(Open { tag, depth, span, earlier: replace(edit @nodes, []) })
 }
 
-// Closes the copies that can't go on to stand for the wanted holders at a position.
-pub fn Copies.close_unshared(edit self, wanted: [Holder<Tag>], position: Int) {
-  claim @has_only_closed(old self) and @open.size <= wanted.size
-  claim if @open.last() is some(last) { last.span.has(position) }
+// How the open copies, on the left, differ from those that the next lead needs, on the right.
+pub data Sides { has_left_moved: Bool, has_right_moved: Bool, is_innermost_on_right: Bool }
 
-  @close_to(@shared_count(wanted, position))
+// Without `inline`, the compiler merges narrowing's functions into frames that are far larger.
+pub inline fn Copies.sides_before(self, lead: Lead, edit nesting: Nesting<Tag>) -> Sides {
+  claim identical(nesting.layers, old nesting.layers)
+
+  Turn { wanted_count, shared_count } = @turn_for(lead, edit nesting)
+  wanted = nesting.holders[@outside..][..wanted_count]
+  Sides {
+    has_left_moved: @is_in_moved(),
+    has_right_moved: @any_moved(wanted),
+    is_innermost_on_right: is_innermost_on_right(@open[shared_count..], wanted[shared_count..]),
+  }
 }
 
-fn Copies.shared_count(self, wanted: [Holder<Tag>], position: Int) -> Int {
-  count_through_last(@open.first_items(wanted.size), each => each.span.includes(position))
-}
-
-// Of the layers that turning to these holders would add or drop, whether the innermost is added.
-pub fn Copies.would_add_innermost(self, wanted: [Holder<Tag>], position: Int) -> Bool {
-  shared = @shared_count(wanted, position)
-  for step in 1..=wanted.size - shared {
-    if step > @open.size - shared { return true }
-    had = @open[@open.size - step].depth
-    depth = wanted[wanted.size - step].depth
-    if depth != had { return depth > had }
+// Of the layers that only one side has, whether the innermost is the right's.
+fn is_innermost_on_right<Tag: Owned>(left: [Open<Tag>], right: [Holder<Tag>]) -> Bool {
+  for step in 1..=right.size {
+    if step > left.size { return true }
+    left_depth = left[left.size - step].depth
+    right_depth = right[right.size - step].depth
+    if right_depth != left_depth { return right_depth > left_depth }
   }
 
   false

@@ -3,17 +3,20 @@
 // Each visible character goes inside a copy of each element that it keeps, in their old order.
 // Neighbors share the copies that are outside the outermost element that only one of them keeps. A
 // block is never split, so the elements that can't stay around it have their copies inside it.
+//
+// The walk recurses, so the size of its stack frames decides how deep a document can be. That's why
+// some functions here are `inline`. After changing any, run test/optimized.sh.
 
 part proofs/narrowing
 
-import ./copies { Copies, inside_all }
+import ./copies { Copies, Sides, inside_all }
 import ./lists { count_through_last }
-import ./nesting { Holder, Layer, Nesting, tags_at }
+import ./nesting { Layer, Nesting, tags_at }
 import ./parts {
   Lead, Part, are_sound, has_true_lead, inside_where, is_sound, items_in, shape_items,
 }
 import ./runs { Runs }
-import ./tree { Node, Span, Styles, any_has }
+import ./tree { Node, Span, Styles, any_has, are_apart }
 
 import ./proofs/terms/between_blocks {
   adds_none_between, enclose_both, give_back_spare, has_no_more_between, use_spare,
@@ -36,8 +39,7 @@ pub fn Narrowing.apply(self, take part: Part<Tag>) -> List<Node<Tag>> {
   @content_of([part], part.span.start, 0, edit nesting)
 }
 
-// The content of a block that the first `outside` holders stay around. It's inline so that a block
-// takes one frame of the stack.
+// The content of a block that the first `outside` holders stay around.
 inline fn Narrowing.content_of(
   self,
   parts: [Part<Tag>],
@@ -90,7 +92,7 @@ fn Narrowing.add_parts(
     lead = part.lead else continue
     proof @slice_parts(parts, start, done, at)
     spec first = copies
-    if done < at or part.shape is :inline(_, _, _) {
+    if done < at {
       @add_between(parts[done..at], lead, part.has_unseen_block, edit nesting, edit copies)
     }
 
@@ -128,58 +130,92 @@ fn Narrowing.add_seen(
   claim identical(nesting.layers, old nesting.layers)
   claim @has_added(copies, old copies, @in_part(part), part.span.start, nesting.layers)
 
-  start = part.span.start
   match part.shape {
     // These are two calls so that the compiler keeps their work out of this recursion's frames.
     :text(_) => @add_leaf(part, lead, edit nesting, edit copies)
     :whole(_) => @add_leaf(part, lead, edit nesting, edit copies)
     :inline(tag, kept, children) => {
-      // An element that comes off whole isn't a layer, so it costs nothing where others are cut.
-      if not (kept.last() is some(last) and last.end > lead.position) {
-        @add_parts(children, start, edit nesting, edit copies)
-        proof @add_without_layer(
-          copies,
-          old copies,
-          tag,
-          kept,
-          items_in(children, @styles),
-          start,
-          nesting.layers,
-        )
-        return
-      }
-
       layer = Layer<Tag> { tag, kept }
-      proof @can_add_in_layer(copies, nesting.layers, layer, start, part.span.end)
-      nesting.enter(layer)
-      @add_parts(children, start, edit nesting, edit copies)
-      spec inner = copies
-      nesting.leave()
-      copies.close_layer(nesting.layers.size)
-      proof @add_in_layer(
-        copies,
-        inner,
-        old copies,
-        layer,
-        items_in(children, @styles),
-        start,
-        nesting.layers,
-      )
+      @add_inline(layer, children, part.span.start, lead, edit nesting, edit copies)
     }
-    :block(tag, children) => {
-      outside = copies.turn_to(lead, edit nesting)
-      content = @content_of(children, start + 1, outside, edit nesting)
-      proof @place_block(
-        copies,
-        tag,
-        items(content, @styles, []),
-        items_in(children, @styles),
-        start,
-        nesting.layers,
-      )
-      copies.add_element(tag, content)
-    }
+    :block(tag, children) =>
+      @add_block(tag, children, part.span.start, lead, edit nesting, edit copies)
   }
+}
+
+// Adds an inline element's children. It gets its copies as they turn out to need them.
+inline fn Narrowing.add_inline(
+  self,
+  layer: Layer<Tag>,
+  children: [Part<Tag>],
+  start: Int,
+  lead: Lead,
+  edit nesting: Nesting<Tag>,
+  edit copies: Copies<Tag>,
+) {
+  from layer, children
+  spec aims = items_in(children, @styles)
+
+  proved require are_sound(children, start, @runs, @styles)
+    and @can_add(copies, nesting.layers, start, start + aims.size)
+  proved require @styles.display(layer.tag) is :inline
+    and are_apart(layer.kept)
+    and @runs.hides(start, lead.position)
+  claim identical(nesting.layers, old nesting.layers)
+  claim @has_added(
+    copies,
+    old copies,
+    inside_where(layer.tag, layer.kept, start, aims),
+    start,
+    nesting.layers,
+  )
+
+  copies.close_for(lead, edit nesting)
+  proof copies.agree_once_closed(old copies, nesting.layers)
+  spec closed = copies
+
+  // An element that comes off whole isn't a layer, so it costs nothing where others are cut.
+  if not (layer.kept.last() is some(last) and last.end > lead.position) {
+    @add_parts(children, start, edit nesting, edit copies)
+    proof @add_without_layer(copies, closed, layer.tag, layer.kept, aims, start, nesting.layers)
+    return
+  }
+
+  proof @can_add_in_layer(copies, nesting.layers, layer, start, start + aims.size)
+  nesting.enter(layer)
+  @add_parts(children, start, edit nesting, edit copies)
+  spec inner = copies
+  nesting.leave()
+  copies.close_layer(nesting.layers.size)
+  proof @add_in_layer(copies, inner, closed, layer, aims, start, nesting.layers)
+}
+
+// Adds a block inside the copies that can stay around it. The other holders move into it.
+inline fn Narrowing.add_block(
+  self,
+  tag: Tag,
+  children: [Part<Tag>],
+  start: Int,
+  lead: Lead,
+  edit nesting: Nesting<Tag>,
+  edit copies: Copies<Tag>,
+) {
+  from children
+  spec aims = items_in(children, @styles)
+  spec end = start + aims.size + 2
+
+  proved require are_sound(children, start + 1, @runs, @styles)
+    and @can_add(copies, nesting.layers, start, end)
+  proved require @styles.display(tag) is not :inline
+    and lead.block_end == end
+    and @runs.hides(start, lead.position)
+  claim identical(nesting.layers, old nesting.layers)
+  claim @has_added(copies, old copies, inside(tag, between_edges(aims)), start, nesting.layers)
+
+  outside = copies.turn_to(lead, edit nesting)
+  content = @content_of(children, start + 1, outside, edit nesting)
+  proof @place_block(copies, tag, items(content, @styles, []), aims, start, nesting.layers)
+  copies.add_element(tag, content)
 }
 
 fn Narrowing.add_leaf(
@@ -274,12 +310,11 @@ fn Narrowing.cut_before(
   claim identical(nesting.layers, old nesting.layers)
   claim result <= position and @runs.hides(result, position)
 
-  _ = nesting.move_to(position)
-  wanted = copies.holders_for(Lead { position }, nesting)
-  if copies.would_add_innermost(wanted, position) { @runs.unseen_start(position) } else { position }
+  sides = copies.sides_before(Lead { position }, edit nesting)
+  if sides.is_innermost_on_right { @runs.unseen_start(position) } else { position }
 }
 
-// Adds the unseen parts before a lead, and closes the copies that don't reach that.
+// Adds the unseen parts before a lead, each in the copies of the side that gets it.
 fn Narrowing.add_between(
   self,
   unseen: [Part<Tag>],
@@ -293,17 +328,11 @@ fn Narrowing.add_between(
   claim identical(nesting.layers, old nesting.layers)
   claim @has_passed(copies, old copies, items_in(unseen, @styles), nesting.layers)
 
-  _ = nesting.move_to(lead.position)
-  wanted = copies.holders_for(lead, nesting)
-  count = count_on_left(unseen, is_behind_block, wanted, lead.position, copies)
+  count = count_on_left(unseen, is_behind_block, copies.sides_before(lead, edit nesting))
   @add_unseen(unseen[..count], edit copies, proof_only(nesting.layers))
-  spec left = copies
-  if count == unseen.size {
-    copies.close_unshared(wanted, lead.position)
-    proof copies.agree_once_closed(left, nesting.layers)
-    return
-  }
+  if count == unseen.size { return }
 
+  spec left = copies
   _ = copies.turn_to(lead, edit nesting)
   @add_unseen(unseen[count..], edit copies, proof_only(nesting.layers))
   prove identical(unseen, unseen[..count] + unseen[count..])
@@ -320,21 +349,15 @@ fn Narrowing.add_between(
 // How many unseen parts go with what's before them, and not with the wanted holders. They go to the
 // side that keeps the innermost of the elements that change. But one that has moved can't reach
 // past a block, whether that's among them or between them and the lead.
-fn count_on_left<Tag: Owned + Copy>(
-  unseen: [Part<Tag>],
-  is_behind_block: Bool,
-  wanted: [Holder<Tag>],
-  position: Int,
-  copies: Copies<Tag>,
-) -> Int {
+fn count_on_left<Tag: Owned>(unseen: [Part<Tag>], is_behind_block: Bool, sides: Sides) -> Int {
   var least = 0
-  if copies.any_moved(wanted) {
+  if sides.has_right_moved {
     if is_behind_block { return unseen.size }
     least = count_through_last(unseen, part => part.has_unseen_block)
   }
 
-  if least == unseen.size or copies.would_add_innermost(wanted, position) { return least }
-  if not copies.is_in_moved() { return unseen.size }
+  if least == unseen.size or sides.is_innermost_on_right { return least }
+  if not sides.has_left_moved { return unseen.size }
   max(least, unseen.find_where(part => part.has_unseen_block) else unseen.size)
 }
 
