@@ -9,14 +9,14 @@
 
 part proofs/narrowing
 
-import ./copies { Copies, Sides, inside_all }
-import ./lists { count_through_last }
+import ./copies { Copies, inside_all }
 import ./nesting { Layer, Nesting, tags_at }
 import ./parts {
   Lead, Part, are_sound, has_true_lead, inside_where, is_sound, items_in, shape_items,
 }
 import ./runs { Runs }
 import ./tree { Node, Span, Styles, any_has, are_apart }
+import ./unseen
 
 import ./proofs/terms/between_blocks {
   adds_none_between, enclose_both, give_back_spare, has_no_more_between, use_spare,
@@ -93,7 +93,7 @@ fn Narrowing.add_parts(
     proof @slice_parts(parts, start, done, at)
     spec first = copies
     if done < at {
-      @add_between(parts[done..at], lead, part.has_unseen_block, edit nesting, edit copies)
+      @add_between(parts[done..at], part, lead, edit nesting, edit copies)
     }
 
     proof @add_unseen_run(copies, first, old copies, parts, start, done, at, nesting.layers)
@@ -275,7 +275,8 @@ fn Narrowing.add_text(
     end = if change == start + text.size {
       text.size
     } else {
-      @cut_before(change, edit nesting, copies) - start
+      sides = copies.sides_before(Lead { position: change }, edit nesting)
+      unseen.cut_before(change, sides, @runs) - start
     }
 
     piece = text[done..end]
@@ -299,84 +300,54 @@ fn Narrowing.add_text(
   }
 }
 
-// Where to cut a text whose holders change at a position. Collapsed whitespace goes to the side
-// that keeps the innermost of the elements that change.
-fn Narrowing.cut_before(
-  self,
-  position: Size,
-  edit nesting: Nesting<Tag>,
-  copies: Copies<Tag>,
-) -> Int {
-  claim identical(nesting.layers, old nesting.layers)
-  claim result <= position and @runs.hides(result, position)
-
-  sides = copies.sides_before(Lead { position }, edit nesting)
-  if sides.is_innermost_on_right { @runs.unseen_start(position) } else { position }
-}
-
-// Adds the unseen parts before a lead, each in the copies of the side that gets it.
+// Adds the unseen parts before the next one that's seen, each on the side that gets it.
 fn Narrowing.add_between(
   self,
-  unseen: [Part<Tag>],
+  parts: [Part<Tag>],
+  next: Part<Tag>,
   lead: Lead,
-  is_behind_block: Bool,
   edit nesting: Nesting<Tag>,
   edit copies: Copies<Tag>,
 ) {
   proved require @are_inline(nesting.layers) and copies.agree_with(nesting.layers)
-  proved require every part in unseen { has_true_lead(part, @runs, @styles) }
+  proved require every part in parts { has_true_lead(part, @runs, @styles) }
   claim identical(nesting.layers, old nesting.layers)
-  claim @has_passed(copies, old copies, items_in(unseen, @styles), nesting.layers)
+  claim @has_passed(copies, old copies, items_in(parts, @styles), nesting.layers)
 
-  count = count_on_left(unseen, is_behind_block, copies.sides_before(lead, edit nesting))
-  @add_unseen(unseen[..count], edit copies, proof_only(nesting.layers))
-  if count == unseen.size { return }
+  count = unseen.count_on_left(parts, next, copies.sides_before(lead, edit nesting))
+  @add_unseen(parts[..count], edit copies, proof_only(nesting.layers))
+  if count == parts.size { return }
 
   spec left = copies
   _ = copies.turn_to(lead, edit nesting)
-  @add_unseen(unseen[count..], edit copies, proof_only(nesting.layers))
-  prove identical(unseen, unseen[..count] + unseen[count..])
+  @add_unseen(parts[count..], edit copies, proof_only(nesting.layers))
+  prove identical(parts, parts[..count] + parts[count..])
   proof @pass_in_two_parts(
     copies,
     left,
     old copies,
-    items_in(unseen[..count], @styles),
-    items_in(unseen[count..], @styles),
+    items_in(parts[..count], @styles),
+    items_in(parts[count..], @styles),
     nesting.layers,
   )
 }
 
-// How many unseen parts go with what's before them, and not with the wanted holders. They go to the
-// side that keeps the innermost of the elements that change. But one that has moved can't reach
-// past a block, whether that's among them or between them and the lead.
-fn count_on_left<Tag: Owned>(unseen: [Part<Tag>], is_behind_block: Bool, sides: Sides) -> Int {
-  var least = 0
-  if sides.has_right_moved {
-    if is_behind_block { return unseen.size }
-    least = count_through_last(unseen, part => part.has_unseen_block)
-  }
-
-  if least == unseen.size or sides.is_innermost_on_right { return least }
-  if not sides.has_left_moved { return unseen.size }
-  max(least, unseen.find_where(part => part.has_unseen_block) else unseen.size)
-}
-
-// They go in the copies that are open, except that no block goes in one that has moved.
+// Adds unseen parts to the copies that are open, or else outside them all.
 fn Narrowing.add_unseen(
   self,
-  unseen: [Part<Tag>],
+  parts: [Part<Tag>],
   edit copies: Copies<Tag>,
   layers: ProofOnly<List<Layer<Tag>>>,
 ) {
   proved require @are_inline(layers) and copies.agree_with(layers)
-  proved require every part in unseen { has_true_lead(part, @runs, @styles) }
-  claim @has_passed(copies, old copies, items_in(unseen, @styles), layers)
+  proved require every part in parts { has_true_lead(part, @runs, @styles) }
+  claim @has_passed(copies, old copies, items_in(parts, @styles), layers)
 
-  for at, part in unseen {
-    invariant @has_passed(copies, old copies, items_in(unseen[..at], @styles), layers)
+  for at, part in parts {
+    invariant @has_passed(copies, old copies, items_in(parts[..at], @styles), layers)
 
     spec before = copies
-    if part.has_unseen_block and copies.is_in_moved() { copies.close_to(0) }
+    if unseen.goes_outside(part, copies) { copies.close_to(0) }
     proof copies.agree_once_closed(before, layers)
     :whole(node) = part.shape else panic("what can't be seen is whole")
     proof @pass_inside(copies, @in_part(part), @in_part(part), layers)
@@ -385,7 +356,7 @@ fn Narrowing.add_unseen(
       copies,
       before,
       old copies,
-      items_in(unseen[..at], @styles),
+      items_in(parts[..at], @styles),
       @in_part(part),
       layers,
     )
