@@ -1,4 +1,5 @@
-// Narrows every inline element in a part to the spans where it keeps its tag, in one walk.
+// Narrows every inline element in a part to the spans where it keeps its tag, in one walk. The top
+// of unwrapping.stet explains the terms.
 //
 // Each visible character goes inside a copy of each element that it keeps, in their old order.
 // Neighbors share the copies that are outside the outermost element that only one of them keeps. A

@@ -1,5 +1,25 @@
 // Rebuilds a tree with tags taken off some spans of it. Each outermost inline element is measured,
-// to find where it and those inside it keep their tags, and then they're all narrowed at once.
+// and then narrowed. Here is how that goes for `<a><b>x</b><p>yz</p></a>`, with `a` off "z".
+//
+// Measuring finds where each inline element keeps its tag. This file does it.
+// - removals.stet gives an element its *kept* spans. `a` is kept up to "z", and `b` is kept whole.
+// - parts.stet has the result, which is a *part* for each node. A part's *shape* says what kind of
+//   node it is, and holds its kept spans and its children. Its *lead* is its first visible
+//   character, such as "y" for the `p`.
+//
+// Narrowing walks the parts in order, and builds the new nodes. narrowing.stet does it.
+// - nesting.stet has the *layers*, which are the inline elements that the walk is inside. Those
+//   that are kept at a position are its *holders*: `a` and `b` at "x", `a` at "y", and none at "z".
+// - copies.stet writes one block's content, or the top level's. At each lead, and wherever the
+//   holders change in a text, it closes and opens *copies* of elements, until there's one for each
+//   holder. A holder that doesn't last through a block *moves* into it, as `a` does into the `p`.
+// - unseen.stet decides which side of such a change gets what can't be seen.
+//
+// That gives `<a><b>x</b></a><p><a>y</a>z</p>`.
+//
+// The proof has the same two halves, which meet at the *aims*. Those are the document's items, each
+// inside just the elements that it keeps. Measuring is proved to find the right aims, and narrowing
+// to build them, except that an inline element may trade places with a block.
 
 part proofs/unwrapping
 

@@ -83,6 +83,8 @@ test "an inline element is split only if the tag around it comes off part of it"
 
 test "a block is never split, so the tag goes inside one that partly keeps it" {
   expect unwrapped("<m><p>abc</p></m>", [off("m", 1, 2)]) == "<p><m>a</m>b<m>c</m></p>"
+  expect unwrapped("<a><b>x</b><p>yz</p></a>", [off("a", 3, 4)])
+    == "<a><b>x</b></a><p><a>y</a>z</p>"
   expect unwrapped("<m><p>a</p><p>b</p></m>", [off("m", 2, 3)]) == "<m><p>a</p></m><p>b</p>"
   expect unwrapped("<m><ul><li>a</li><li>b</li></ul></m>", [off("m", 2, 3)])
     == "<ul><li><m>a</m></li><li>b</li></ul>"
