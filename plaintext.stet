@@ -2,16 +2,17 @@
 
 pub module
 
-import ./src/editing
+import ./src/editing {
+  are_good, carry_out, change_for_edit, change_for_replacement, in_text_order, is_fair, splices_for,
+}
 import ./src/layout { Layout, has_addresses }
 import ./src/marks { marks_for, nesting_order, past_unseen }
 import ./src/origins
 import ./src/points
 import ./src/refusals
 import ./src/removals { Removals }
-import ./src/replacing { splices_for }
 import ./src/runs
-import ./src/splicing { all_arrive, block_edges, in_order, skeleton, spliced }
+import ./src/splicing { all_arrive, block_edges, in_tree_order, skeleton, spliced }
 import ./src/tree { Styles }
 import ./src/unwrapping
 import ./src/wrapping
@@ -32,7 +33,7 @@ pub type Node<Tag: Owned> = tree.Node<Tag>
 pub type Display = tree.Display
 pub type Range = runs.Range
 pub type Origin = origins.Origin
-pub type Replacement = replacing.Replacement
+pub type Replacement = editing.Replacement
 pub type Edit<Tag: Owned> = editing.Edit<Tag>
 pub type Target = editing.Target
 pub type Side = points.Side
@@ -123,8 +124,13 @@ spec fn View.is_in_one_block(self, range: Range) -> Bool {
 // element that's left with no children is removed. Hidden elements are kept, but a stand-in or a
 // line break is removed with all that it holds.
 pub fn View.replace(self, replacements: [Replacement]) -> List<Node<Tag>> fails Refusal {
-  claim if succeeds and splices_for<Tag>(@layout, replacements) returns splices {
-    identical(items(result, @styles, []), spliced(items(@nodes, @styles, []), 0, splices, @styles))
+  spec changes = in_text_order(replacements.map(each => change_for_replacement<Tag>(each)))
+  spec before = items(@nodes, @styles, [])
+
+  // Each text goes where its range's first character was, and nothing else that's seen changes.
+  claim if succeeds and splices_for(@layout, changes, @styles) returns splices {
+    carry_out(splices, changes, @layout)
+      and identical(items(result, @styles, []), spliced(before, 0, in_tree_order(splices), @styles))
   }
 
   // No block is merged, lost or moved, and nor is a hidden element.
@@ -136,21 +142,21 @@ pub fn View.replace(self, replacements: [Replacement]) -> List<Node<Tag>> fails 
     every replacement in replacements { @refusal_to_replace(replacement.range) is none }
   }
 
-  // A good batch is accepted, and a refusal names a range that's at fault.
-  claim succeeds == replacing.is_good_batch(@layout, replacements)
-  claim if fails refusal { replacing.is_fair(refusal, @layout, replacements) }
+  // A good batch is accepted, and a refusal names the first range that's at fault.
+  claim succeeds == are_good(changes, @layout, @styles)
+  claim if fails refusal { is_fair(refusal, changes, @layout, @styles) }
   claim if fails refusal {
     refusal.reason is :overlaps or refusal.reason == @refusal_to_replace(refusal.range)
   }
 
-  splicing.apply(@nodes, splices_for<Tag>(@layout, replacements), @styles)
+  @make_changes(in_text_order(replacements.map(each => change_for_replacement<Tag>(each))))
 }
 
 // Why `apply` would refuse this edit on its own, or none if it wouldn't.
 pub fn View.refusal_to_apply(self, request: Edit<Tag>) -> Reason? {
-  claim (result is none) == editing.is_good_alone(request, @layout, @styles)
+  claim (result is none) == editing.is_good_alone(change_for_edit(request), @layout, @styles)
 
-  editing.own_fault(@layout, request, @styles)
+  editing.own_fault(@layout, change_for_edit(request), @styles)
 }
 
 // Returns the document with each edit's content put in, exactly as it's given. The edits may come
@@ -160,14 +166,14 @@ pub fn View.refusal_to_apply(self, request: Edit<Tag>) -> Reason? {
 // was, inside the same elements. A point's content goes directly beside its neighbor, inside the
 // elements that enclose that. A point may be at either end of a range, but not inside one.
 pub fn View.apply(self, edits: [Edit<Tag>]) -> List<Node<Tag>> fails Refusal {
+  spec changes = in_text_order(edits.map(each => change_for_edit(each)))
+  spec before = items(@nodes, @styles, [])
+
   // Each edit's content arrives whole and once, where it was asked for.
-  claim if succeeds and editing.splices_for(@layout, edits, @styles) returns splices {
-    editing.carry_out(splices, edits, @layout)
-      and all_arrive(splices, items(@nodes, @styles, []))
-      and identical(
-        items(result, @styles, []),
-        spliced(items(@nodes, @styles, []), 0, in_order(splices), @styles),
-      )
+  claim if succeeds and splices_for(@layout, changes, @styles) returns splices {
+    carry_out(splices, changes, @layout)
+      and all_arrive(splices, before)
+      and identical(items(result, @styles, []), spliced(before, 0, in_tree_order(splices), @styles))
   }
 
   // No block is added, split, merged or lost.
@@ -176,10 +182,16 @@ pub fn View.apply(self, edits: [Edit<Tag>]) -> List<Node<Tag>> fails Refusal {
   }
 
   // A good batch is accepted, and a refusal names the first edit that's at fault.
-  claim succeeds == every index in 0..edits.size { editing.is_good(index, edits, @layout, @styles) }
-  claim if fails refusal { editing.is_fair(refusal, edits, @layout, @styles) }
+  claim succeeds == are_good(changes, @layout, @styles)
+  claim if fails refusal { is_fair(refusal, changes, @layout, @styles) }
 
-  splicing.apply(@nodes, in_order(editing.splices_for(@layout, edits, @styles)), @styles)
+  @make_changes(in_text_order(edits.map(each => change_for_edit(each))))
+}
+
+fn View.make_changes(self, changes: [editing.Change<Tag>]) -> List<Node<Tag>> fails Refusal {
+  proved require editing.are_in_text_order(changes)
+
+  splicing.apply(@nodes, in_tree_order(splices_for(@layout, changes, @styles)), @styles)
 }
 
 // Why `wrap` or `unwrap` would refuse this wrapping, or none if they wouldn't.

@@ -1,14 +1,22 @@
-// Turns edits, which refer to the text, into splices, which refer to the tree.
+// Turns what `replace` and `apply` are asked for, which refers to the text, into splices, which
+// refer to the tree.
+//
+// Both calls make a batch of changes, and from there on they're the same. They differ only in the
+// changes that they can ask for. A replacement's target is always a range, and its text becomes
+// part of the text node there. An edit's target may be a point, and its content stays whole nodes.
 
 import ./layout { Layout }
 import ./points { Side }
 import ./refusals { Reason, Refusal }
-import ./replacing
 import ./runs { Range }
+import ./siblings { Filling }
 import ./splicing { Splice }
 import ./tree { Node, Styles }
 
-import ./proofs/terms/items { has_no_block, items }
+import ./proofs/terms/items { has_no_block }
+
+// Asks for a range to be replaced with a text. An empty text deletes it.
+pub data Replacement { range: Range, text: Text }
 
 // A range to replace, or an offset to insert at.
 pub type Target = range(Range) | point(Int, Side)
@@ -16,10 +24,44 @@ pub type Target = range(Range) | point(Int, Side)
 // Asks for some nodes to be put in the document. They can't be or hold a block.
 pub data Edit<Tag: Owned> { target: Target, content: List<Node<Tag>> }
 
+// A replacement or an edit, whose text or content it borrows.
+pub data Change<Tag: Owned> { target: Target, filling: Filling<Tag> }
+
+pub fn change_for_replacement<Tag: Owned>(request: Replacement) -> Change<Tag> {
+  claim result.target == :range(request.range)
+  claim result.filling is :text(text) and text == request.text
+
+  Change { target: :range(request.range), filling: :text(request.text) }
+}
+
+pub fn change_for_edit<Tag: Owned>(request: Edit<Tag>) -> Change<Tag> {
+  claim result.target == request.target
+  claim result.filling is :nodes(nodes) and identical(nodes, request.content)
+
+  Change { target: request.target, filling: :nodes(request.content) }
+}
+
 fn Target.as_range(self) -> Range {
   match self {
     :range(range) => range
     :point(offset, _) => Range { start: offset, end: offset }
+  }
+}
+
+fn Change.start(self) -> Int { @target.as_range().start }
+
+// Sorts the changes by where they start. Those that start together stay as they were listed.
+pub fn in_text_order<Tag: Owned>(take changes: List<Change<Tag>>) -> List<Change<Tag>> {
+  claim is_permutation(result, old changes) and are_in_text_order(result)
+  claim keeps_ties(result, old changes, (first, second) => first.start() < second.start())
+
+  changes.sort_by_int(change => change.start())
+  changes
+}
+
+pub spec fn are_in_text_order<Tag: Owned>(changes: [Change<Tag>]) -> Bool {
+  every later, change in changes {
+    every earlier in 0..later { changes[earlier].start() <= change.start() }
   }
 }
 
@@ -31,156 +73,164 @@ spec fn is_usable(target: Target, layout: Layout) -> Bool {
 }
 
 pub spec fn is_good_alone<Tag: Owned>(
-  request: Edit<Tag>,
+  change: Change<Tag>,
   layout: Layout,
   styles: Styles<Tag>,
 ) -> Bool {
-  is_usable(request.target, layout) and has_no_block(items(request.content, styles, []))
+  is_usable(change.target, layout) and has_no_block(change.filling.all_items(styles))
 }
 
-// The edit at this index begins strictly inside a range, or is a range that begins where one that's
-// listed earlier does.
-spec fn overlaps<Tag: Owned>(index: Int, edits: [Edit<Tag>]) -> Bool {
-  require 0 <= index < edits.size
+// The change at this index begins strictly inside a range, or is a range that begins where an
+// earlier one does.
+spec fn overlaps<Tag: Owned>(index: Int, changes: [Change<Tag>]) -> Bool {
+  require 0 <= index < changes.size
 
-  start = edits[index].target.as_range().start
-  any at, other in edits {
+  start = changes[index].start()
+  any at, other in changes {
     other.target is :range(range)
       and (range.start < start < range.end
-        or (range.start == start and at < index and edits[index].target is :range(_)))
+        or (range.start == start and at < index and changes[index].target is :range(_)))
   }
 }
 
-pub spec fn is_good<Tag: Owned>(
+spec fn is_good<Tag: Owned>(
   index: Int,
-  edits: [Edit<Tag>],
+  changes: [Change<Tag>],
   layout: Layout,
   styles: Styles<Tag>,
 ) -> Bool {
-  0 <= index < edits.size
-    and is_good_alone(edits[index], layout, styles)
-    and not overlaps(index, edits)
+  0 <= index < changes.size
+    and is_good_alone(changes[index], layout, styles)
+    and not overlaps(index, changes)
 }
 
-// The edit that starts first, and then the one that's listed first.
-spec fn comes_first<Tag: Owned>(first: Int, second: Int, edits: [Edit<Tag>]) -> Bool {
-  require 0 <= first < edits.size and 0 <= second < edits.size
-
-  lead = edits[second].target.as_range().start - edits[first].target.as_range().start
-  lead > 0 or (lead == 0 and first < second)
+pub spec fn are_good<Tag: Owned>(
+  changes: [Change<Tag>],
+  layout: Layout,
+  styles: Styles<Tag>,
+) -> Bool {
+  every index in 0..changes.size { is_good(index, changes, layout, styles) }
 }
 
-// The refusal names the first bad edit, and blames an overlap just if that's its only fault.
+// The refusal names the first bad change, and blames an overlap just if that's its only fault.
 pub spec fn is_fair<Tag: Owned>(
   refusal: Refusal,
-  edits: [Edit<Tag>],
+  changes: [Change<Tag>],
   layout: Layout,
   styles: Styles<Tag>,
 ) -> Bool {
-  any index, named in edits {
+  any index, named in changes {
     refusal.range == named.target.as_range()
-      and not is_good(index, edits, layout, styles)
+      and not is_good(index, changes, layout, styles)
       and (refusal.reason is :overlaps) == is_good_alone(named, layout, styles)
-      and every other in 0..edits.size {
-        if comes_first(other, index, edits) { is_good(other, edits, layout, styles) }
-      }
+      and every earlier in 0..index { is_good(earlier, changes, layout, styles) }
   }
 }
 
-// Why the edit would be refused if it were the only one.
-pub fn own_fault<Tag: Owned>(layout: Layout, request: Edit<Tag>, styles: Styles<Tag>) -> Reason? {
-  claim (result is none) == is_good_alone(request, layout, styles)
-
-  reason = match request.target {
-    :range(range) => refusals.to_replace(layout, range)
-    :point(offset, _) => refusals.to_insert_at(layout, offset)
-  }
-
-  reason else refusals.to_put_in(request.content, styles)
-}
-
-// The splices are in the order that the edits are listed.
-pub fn splices_for<Tag: Owned + Copy>(
-  layout: Layout,
-  edits: [Edit<Tag>],
-  styles: Styles<Tag>,
-) -> List<Splice<Tag>> fails Refusal {
-  claim if succeeds { carry_out(result, edits, layout) }
-  claim succeeds == every index in 0..edits.size { is_good(index, edits, layout, styles) }
-  claim if fails refusal { is_fair(refusal, edits, layout, styles) }
-
-  check_batch(layout, edits, styles)
-  edits.map(each => splice_for(layout, each))
-}
-
-// Each edit has one splice, which has its content, and removes no visible character but its
-// range's.
+// Each change has one splice.
 pub spec fn carry_out<Tag: Owned>(
   splices: [Splice<Tag>],
-  edits: [Edit<Tag>],
+  changes: [Change<Tag>],
   layout: Layout,
 ) -> Bool {
-  splices.size == edits.size
-    and every index, splice in splices { carries_out(splice, edits[index], layout) }
+  splices.size == changes.size
+    and every index, splice in splices { carries_out(splice, changes[index], layout) }
 }
 
-spec fn carries_out<Tag: Owned>(splice: Splice<Tag>, request: Edit<Tag>, layout: Layout) -> Bool {
-  splice.filling is :nodes(nodes) and identical(nodes, request.content) and match request.target {
-    :range(range) => replacing.is_over(splice, range, layout)
+// The splice has the change's filling, and removes no visible character but its range's.
+spec fn carries_out<Tag: Owned>(splice: Splice<Tag>, change: Change<Tag>, layout: Layout) -> Bool {
+  identical(splice.filling, change.filling) and match change.target {
+    :range(range) => is_over(splice, range, layout)
     :point(offset, side) => points.is_at(splice, offset, side, layout.runs)
   }
 }
 
-// Refuses the bad edit that starts first, and then the one that's listed first.
-fn check_batch<Tag: Owned>(layout: Layout, edits: [Edit<Tag>], styles: Styles<Tag>) fails Refusal {
-  claim succeeds == every index in 0..edits.size { is_good(index, edits, layout, styles) }
-  claim if fails refusal { is_fair(refusal, edits, layout, styles) }
+// The splice's filling goes at the range's first character. It removes the visible characters that
+// are in the range, and no others.
+spec fn is_over<Tag: Owned>(splice: Splice<Tag>, range: Range, layout: Layout) -> Bool {
+  layout.runs.is_in_one_block(range)
+    and splice.placement is :instead
+    and splice.at == layout.runs.sources[range.start].position
+    and every offset, source in layout.runs.sources {
+      source.kind is :boundary
+        or (splice.span.start <= source.position < splice.span.end)
+          == (range.start <= offset < range.end)
+    }
+}
 
-  // Of the ranges so far, only the last can reach as far as the next edit.
+// A splice for each change, unless one of them is refused.
+pub fn splices_for<Tag: Owned>(
+  layout: Layout,
+  changes: [Change<Tag>],
+  styles: Styles<Tag>,
+) -> List<Splice<Tag>> fails Refusal {
+  from changes
+  proved require are_in_text_order(changes)
+  claim if succeeds { carry_out(result, changes, layout) }
+  claim succeeds == are_good(changes, layout, styles)
+  claim if fails refusal { is_fair(refusal, changes, layout, styles) }
+
+  check_batch(layout, changes, styles)
+  changes.map(change => splice_for(layout, change))
+}
+
+// Refuses the first bad change.
+fn check_batch<Tag: Owned>(layout: Layout, changes: [Change<Tag>], styles: Styles<Tag>)
+    fails Refusal {
+  proved require are_in_text_order(changes)
+  claim succeeds == are_good(changes, layout, styles)
+  claim if fails refusal { is_fair(refusal, changes, layout, styles) }
+
+  // Of the ranges so far, only the last can reach as far as the next change.
   var replaced = Range { start: 0, end: 0 }
-  order = checking_order(edits)
-  for done, index in order {
-    invariant every passed in order[..done] { is_good(passed, edits, layout, styles) }
+  for done, change in changes {
+    invariant every passed in 0..done { is_good(passed, changes, layout, styles) }
     invariant replaced == Range { start: 0, end: 0 }
-      or any passed in order[..done] { edits[passed].target == :range(replaced) }
-    invariant every passed in order[..done] {
-      if edits[passed].target is :range(earlier) {
+      or any passed in 0..done { changes[passed].target == :range(replaced) }
+    invariant every passed in 0..done {
+      if changes[passed].target is :range(earlier) {
         earlier == replaced or earlier.end <= replaced.start
       }
     }
 
-    prove every other in 0..edits.size {
-      comes_first(other, index, edits) == order[..done].has(other)
-    }
-
-    range = edits[index].target.as_range()
-    if own_fault(layout, edits[index], styles) is some(reason) { fail Refusal { range, reason } }
-    is_point = edits[index].target is :point(_, _)
+    range = change.target.as_range()
+    if own_fault(layout, change, styles) is some(reason) { fail Refusal { range, reason } }
+    is_point = change.target is :point(_, _)
     if is_point and range.start == replaced.start { continue }
     if range.start < replaced.end { fail Refusal { range, reason: :overlaps } }
     if not is_point { replaced = range }
   }
 }
 
-fn checking_order<Tag: Owned>(edits: [Edit<Tag>]) -> List<Int> {
-  claim is_permutation(result, range_list(0, edits.size))
-  claim every index in result { 0 <= index < edits.size }
-  claim every index in 0..edits.size { result.has(index) }
-  claim every at, later in result {
-    every before in 0..at { comes_first(result[before], later, edits) }
+// Why the change would be refused if it were the only one.
+pub inline fn own_fault<Tag: Owned>(
+  layout: Layout,
+  change: Change<Tag>,
+  styles: Styles<Tag>,
+) -> Reason? {
+  claim (result is none) == is_good_alone(change, layout, styles)
+
+  reason = match change.target {
+    :range(range) => refusals.to_replace(layout, range)
+    :point(offset, _) => refusals.to_insert_at(layout, offset)
   }
 
-  var order = List<Int>.filled_by(edits.size, index => index)
-  order.sort_by(index => edits[index].target.as_range().start)
-  order
+  :nodes(content) = change.filling else return reason
+  reason else refusals.to_put_in(content, styles)
 }
 
-fn splice_for<Tag: Owned + Copy>(layout: Layout, request: Edit<Tag>) -> Splice<Tag> {
-  proved require is_usable(request.target, layout)
-  claim carries_out(result, request, layout)
+fn splice_for<Tag: Owned>(layout: Layout, change: Change<Tag>) -> Splice<Tag> {
+  from change
+  proved require is_usable(change.target, layout)
+  claim carries_out(result, change, layout)
 
-  match request.target {
-    :range(range) => replacing.splice_over<Tag>(layout, range, :nodes(request.content))
-    :point(offset, side) => points.splice_at(layout.runs, offset, side, request.content)
+  match change.target {
+    :range(range) => Splice {
+      span: layout.runs.extent_of(range),
+      at: layout.runs.span_of(range).start,
+      placement: :instead,
+      filling: change.filling,
+    }
+    :point(offset, side) => points.splice_at(layout.runs, offset, side, change.filling)
   }
 }

@@ -1,8 +1,8 @@
 // Finds where in the tree a point of the text is.
 
 import ./runs { Range, Runs }
+import ./siblings { Filling }
 import ./splicing { Splice }
-import ./tree { Node, Span }
 
 // Picks a point's neighbor: the character, line break or stand-in just before it, or just after it.
 // If that side has an end of the text or the newline between blocks, the other side is used.
@@ -26,19 +26,20 @@ pub fn splice_at<Tag: Owned>(
   runs: Runs,
   offset: Int,
   side: Side,
-  take content: List<Node<Tag>>,
+  filling: Filling<Tag>,
 ) -> Splice<Tag> {
+  from filling
   proved require runs.has_point(offset) and runs.has_lone_boundaries()
   claim is_at(result, offset, side, runs)
-  claim result.filling is :nodes(nodes) and identical(nodes, old content)
+  claim identical(result.filling, filling)
 
   is_left = uses_left(runs, offset, side)
   neighbor = runs.unit_at(if is_left { offset - 1 } else { offset })
   at = runs.span_of(neighbor).start
   var span = runs.extent_of(neighbor)
   if is_left { span.start = at + 1 } else { span.end = at }
-  if content.is_empty() { span.end = span.start }
-  Splice { span, at, placement: if is_left { :after } else { :before }, filling: :nodes(content) }
+  if filling is :nodes([]) { span.end = span.start }
+  Splice { span, at, placement: if is_left { :after } else { :before }, filling }
 }
 
 fn uses_left(runs: Runs, offset: Int, side: Side) -> Bool {

@@ -5,7 +5,7 @@ import ./tree { Node, Styles }
 import ./proofs/terms/items { Item, items, text_items }
 
 // Text becomes part of the text node that it's put in. Nodes split that one, and stay as they are.
-pub type Filling<Tag: Owned> = text(Text) | nodes(List<Node<Tag>>)
+pub type Filling<Tag: Owned> = text(Str) | nodes([Node<Tag>])
 
 pub spec fn Filling.all_items(self, styles: Styles<Tag>) -> [Item<Tag>] {
   match self {

@@ -86,7 +86,7 @@ pub spec fn all_arrive<Tag: Owned>(splices: [Splice<Tag>], all: [Item<Tag>]) -> 
 }
 
 // The order that fillings go in. The sort is stable, so those that tie stay as they were listed.
-pub fn in_order<Tag: Owned>(take splices: List<Splice<Tag>>) -> List<Splice<Tag>> {
+pub fn in_tree_order<Tag: Owned>(take splices: List<Splice<Tag>>) -> List<Splice<Tag>> {
   claim is_permutation(result, old splices)
 
   splices.sort_by(splice => (splice.at, Int(splice.placement)))
