@@ -1,4 +1,6 @@
 // A plain text view of a marked-up tree, which maps back to the tree's nodes.
+//
+// Each call's claims are its promises, and src/proofs/terms defines the terms that they use.
 
 pub module
 
@@ -6,11 +8,10 @@ import ./src/editing {
   are_good, carry_out, change_for_edit, change_for_replacement, in_text_order, is_fair, splices_for,
 }
 import ./src/layout { Layout, has_addresses }
-import ./src/marks { marks_for, nesting_order, past_unseen }
+import ./src/marks { nesting_order }
 import ./src/origins
 import ./src/points
 import ./src/refusals
-import ./src/removals { Removals }
 import ./src/runs
 import ./src/splicing { all_arrive, block_edges, in_tree_order, skeleton, spliced }
 import ./src/tree { Styles }
@@ -18,13 +19,11 @@ import ./src/unwrapping
 import ./src/wrapping
 
 import ./src/proofs/terms/between_blocks { adds_none_between }
-import ./src/proofs/terms/items {
-  are_in_same_blocks, items, same_blocks_read_the_same, same_items_read_the_same,
-}
+import ./src/proofs/terms/items { Item, are_in_same_blocks, items }
 import ./src/proofs/terms/paths
 import ./src/proofs/terms/reading { visible_text }
 import ./src/proofs/terms/tracing { has_edge, is_traced, stays_in_block, things }
-import ./src/proofs/terms/unwrapped { compare_soundly, is_free_of, is_unwrapped, unwrapping_frees }
+import ./src/proofs/terms/unwrapped { compare_soundly, is_free_of, is_unwrapped }
 import ./src/proofs/terms/wrapped { is_wrapped }
 
 pub type Address = paths.Address
@@ -96,25 +95,13 @@ pub fn View.refusal_to_replace(self, range: Range) -> Reason? {
     stays_in_block(
       @layout.text,
       @layout.runs.sources,
-      things(items(@nodes, @styles, [])),
+      things(@items(@nodes)),
       range.start,
       range.end - 1,
     )
   }
 
   refusals.to_replace(@layout, range)
-}
-
-// The range has no boundary, and in the tree, no block begins or ends between its first character
-// and its last.
-spec fn View.is_in_one_block(self, range: Range) -> Bool {
-  sources = @layout.runs.sources
-  @layout.runs.is_in_one_block(range)
-    and not has_edge(
-      things(items(@nodes, @styles, [])),
-      sources[range.start].position,
-      sources[range.end - 1].position,
-    )
 }
 
 // Returns the document with each range replaced. The ranges may come in any order, and may touch
@@ -125,17 +112,16 @@ spec fn View.is_in_one_block(self, range: Range) -> Bool {
 // line break is removed with all that it holds.
 pub fn View.replace(self, replacements: [Replacement]) -> List<Node<Tag>> fails Refusal {
   spec changes = in_text_order(replacements.map(each => change_for_replacement<Tag>(each)))
-  spec before = items(@nodes, @styles, [])
 
   // Each text goes where its range's first character was, and nothing else that's seen changes.
   claim if succeeds and splices_for(@layout, changes, @styles) returns splices {
     carry_out(splices, changes, @layout)
-      and identical(items(result, @styles, []), spliced(before, 0, in_tree_order(splices), @styles))
+      and identical(@items(result), spliced(@items(@nodes), 0, in_tree_order(splices), @styles))
   }
 
   // No block is merged, lost or moved, and nor is a hidden element.
   claim if succeeds {
-    identical(skeleton(items(result, @styles, [])), skeleton(items(@nodes, @styles, [])))
+    identical(skeleton(@items(result)), skeleton(@items(@nodes)))
   }
 
   claim if succeeds {
@@ -167,18 +153,17 @@ pub fn View.refusal_to_apply(self, request: Edit<Tag>) -> Reason? {
 // elements that enclose that. A point may be at either end of a range, but not inside one.
 pub fn View.apply(self, edits: [Edit<Tag>]) -> List<Node<Tag>> fails Refusal {
   spec changes = in_text_order(edits.map(each => change_for_edit(each)))
-  spec before = items(@nodes, @styles, [])
 
   // Each edit's content arrives whole and once, where it was asked for.
   claim if succeeds and splices_for(@layout, changes, @styles) returns splices {
     carry_out(splices, changes, @layout)
-      and all_arrive(splices, before)
-      and identical(items(result, @styles, []), spliced(before, 0, in_tree_order(splices), @styles))
+      and all_arrive(splices, @items(@nodes))
+      and identical(@items(result), spliced(@items(@nodes), 0, in_tree_order(splices), @styles))
   }
 
   // No block is added, split, merged or lost.
   claim if succeeds {
-    identical(block_edges(items(result, @styles, [])), block_edges(items(@nodes, @styles, [])))
+    identical(block_edges(@items(result)), block_edges(@items(@nodes)))
   }
 
   // A good batch is accepted, and a refusal names the first edit that's at fault.
@@ -186,12 +171,6 @@ pub fn View.apply(self, edits: [Edit<Tag>]) -> List<Node<Tag>> fails Refusal {
   claim if fails refusal { is_fair(refusal, changes, @layout, @styles) }
 
   @make_changes(in_text_order(edits.map(each => change_for_edit(each))))
-}
-
-fn View.make_changes(self, changes: [editing.Change<Tag>]) -> List<Node<Tag>> fails Refusal {
-  proved require editing.are_in_text_order(changes)
-
-  splicing.apply(@nodes, in_tree_order(splices_for(@layout, changes, @styles)), @styles)
 }
 
 // Why `wrap` or `unwrap` would refuse this wrapping, or none if they wouldn't.
@@ -211,43 +190,25 @@ pub fn View.refusal_to_wrap(self, request: Wrapping<Tag>) -> Reason? {
 // side of its edge. Where wrappers nest, the range that starts first is outermost, then the longer
 // one, then the one that's listed first.
 pub fn View.wrap(self, requests: [Wrapping<Tag>]) -> List<Node<Tag>> fails Refusal {
+  spec ranges = ranges_of(requests)
+  spec tags = tags_of(requests)
+
   // The visible text never changes, and apart from the wrappers, nor does what encloses anything.
   claim if succeeds { visible_text(result, @styles) == @text() }
   claim if succeeds {
-    identical(
-      items(result, @styles, requests.map(request => request.tag)),
-      items(@nodes, @styles, requests.map(request => request.tag)),
-    )
+    identical(items(result, @styles, tags), items(@nodes, @styles, tags))
   }
 
   // Each visible character gets a wrapper for each range that it's in, in order, and no other.
   claim if succeeds {
-    is_wrapped(
-      items(result, @styles, []),
-      items(@nodes, @styles, []),
-      nesting_order(requests.map(request => request.range)),
-      requests.map(request => request.range),
-      requests.map(request => request.tag),
-      @layout.runs,
-    )
+    is_wrapped(@items(result), @items(@nodes), nesting_order(ranges), ranges, tags, @layout.runs)
   }
 
-  claim fails == requests.any(request => @refusal_to_wrap(request) is not none)
-  claim if fails refusal {
-    requests.first_where(request => @refusal_to_wrap(request) is not none) is some(first)
-      and refusal.range == first.range
-      and refusal.reason == @refusal_to_wrap(first)
-  }
+  // It fails just if a request is bad, and names the first.
+  claim @first_refusal(requests) == if fails refusal { refusal } else { none }
 
-  @check_wrappings(requests)
-  ranges = requests.map(request => request.range)
-  tags = requests.map(request => request.tag)
-  to_wrap = marks_for(ranges, @layout.runs)
-  plan = wrapping.Plan { marks: to_wrap, tags, runs: @layout.runs, styles: @styles }
-  wrapped = plan.apply(@nodes)
-  proof plan.wraps_ranges(wrapped, @nodes, nesting_order(ranges), ranges, @layout.text)
-  proof same_items_read_the_same(wrapped, @nodes, @styles, tags)
-  wrapped
+  if @first_refusal(requests) is some(refusal) { fail refusal }
+  wrapping.wrap(@nodes, ranges_of(requests), tags_of(requests), @layout, @styles)
 }
 
 // Returns the document with each tag taken off its range, at every level. The ranges may come in
@@ -258,74 +219,83 @@ pub fn View.wrap(self, requests: [Wrapping<Tag>]) -> List<Node<Tag>> fails Refus
 // order, and on down into its blocks.
 pub fn View.unwrap<Tag: Owned + Copy + Equal>(self, requests: [Wrapping<Tag>]) -> List<Node<Tag>>
     fails Refusal {
-  spec before = items(@nodes, @styles, [])
-  spec has_sound_tags = compare_soundly(requests.map(request => request.tag))
+  spec ranges = ranges_of(requests)
+  spec tags = tags_of(requests)
 
   // The visible text never changes, and nothing is lost or leaves its blocks.
   claim if succeeds { visible_text(result, @styles) == @text() }
-  claim if succeeds {
-    are_in_same_blocks(items(result, @styles, []), before, @styles)
-  }
+  claim if succeeds { are_in_same_blocks(@items(result), @items(@nodes), @styles) }
 
   // No element comes to be between two nested blocks.
   claim if succeeds {
-    adds_none_between(items(result, @styles, []), before, [], @styles)
+    adds_none_between(@items(result), @items(@nodes), [], @styles)
   }
 
   // No visible character in a range is left inside an element with that range's tag.
-  claim if succeeds and has_sound_tags {
+  claim if succeeds and compare_soundly(tags) {
     every request in requests {
-      is_free_of(request.tag, request.range, items(result, @styles, []), @layout.runs, @styles)
+      is_free_of(request.tag, request.range, @items(result), @layout.runs, @styles)
     }
   }
 
   // Each visible character keeps all its other elements, the inline ones in order, and gains none.
-  claim if succeeds and has_sound_tags {
-    is_unwrapped(
-      items(result, @styles, []),
-      before,
-      requests.map(request => request.range),
-      requests.map(request => request.tag),
-      @layout.runs,
-      @styles,
-    )
+  claim if succeeds and compare_soundly(tags) {
+    is_unwrapped(@items(result), @items(@nodes), ranges, tags, @layout.runs, @styles)
   }
 
-  claim fails == requests.any(request => @refusal_to_wrap(request) is not none)
-  claim if fails refusal {
+  // It fails just if a request is bad, and names the first.
+  claim @first_refusal(requests) == if fails refusal { refusal } else { none }
+
+  if @first_refusal(requests) is some(refusal) { fail refusal }
+  unwrapping.unwrap(@nodes, ranges_of(requests), tags_of(requests), @layout, @styles)
+}
+
+fn View.make_changes(self, changes: [editing.Change<Tag>]) -> List<Node<Tag>> fails Refusal {
+  proved require editing.are_in_text_order(changes)
+
+  splicing.apply(@nodes, in_tree_order(splices_for(@layout, changes, @styles)), @styles)
+}
+
+fn View.first_refusal(self, requests: [Wrapping<Tag>]) -> Refusal? {
+  claim (result is not none) == requests.any(request => @refusal_to_wrap(request) is not none)
+  claim if result is some(refusal) {
     requests.first_where(request => @refusal_to_wrap(request) is not none) is some(first)
       and refusal.range == first.range
       and refusal.reason == @refusal_to_wrap(first)
   }
 
-  @check_wrappings(requests)
-  ranges = requests.map(request => request.range)
-  tags = requests.map(request => request.tag)
-  to_unwrap = past_unseen(marks_for(ranges, @layout.runs), @layout.runs)
-  plan = unwrapping.Plan {
-    removals: Removals { marks: to_unwrap, tags },
-    runs: @layout.runs,
-    styles: @styles,
+  for request in requests {
+    if @refusal_to_wrap(request) is some(reason) { return Refusal { range: request.range, reason } }
   }
 
-  unwrapped = plan.apply(@nodes)
-  spec after = items(unwrapped, @styles, [])
-  proof plan.unwraps_ranges(after, before, nesting_order(ranges), ranges, @layout.text)
-  proof same_blocks_read_the_same(unwrapped, @nodes, @styles)
-  prove every index, request in requests {
-    if has_sound_tags {
-      is_free_of(request.tag, request.range, after, @layout.runs, @styles)
-    }
-  } by {
-    prove identical(tags[index], request.tag) and ranges[index] == request.range
-    unwrapping_frees(index, after, before, ranges, tags, @layout.runs, @styles)
-  }
-
-  unwrapped
+  none
 }
 
-fn View.check_wrappings(self, requests: [Wrapping<Tag>]) fails Refusal {
-  for request in requests {
-    if @refusal_to_wrap(request) is some(reason) { fail Refusal { range: request.range, reason } }
-  }
+fn ranges_of<Tag: Owned>(requests: [Wrapping<Tag>]) -> List<Range> {
+  claim result.size == requests.size
+  claim every index, request in requests { result[index] == request.range }
+
+  requests.map(request => request.range)
+}
+
+fn tags_of<Tag: Owned + Copy>(requests: [Wrapping<Tag>]) -> List<Tag> {
+  claim result.size == requests.size
+  claim every index, request in requests { identical(result[index], request.tag) }
+
+  requests.map(request => request.tag)
+}
+
+// All that some nodes hold, in order, each with the elements that enclose it.
+spec fn View.items(self, nodes: [Node<Tag>]) -> [Item<Tag>] { items(nodes, @styles, []) }
+
+// The range has no boundary, and in the tree, no block begins or ends between its first character
+// and its last.
+spec fn View.is_in_one_block(self, range: Range) -> Bool {
+  sources = @layout.runs.sources
+  @layout.runs.is_in_one_block(range)
+    and not has_edge(
+      things(@items(@nodes)),
+      sources[range.start].position,
+      sources[range.end - 1].position,
+    )
 }

@@ -23,7 +23,8 @@
 
 part proofs/unwrapping
 
-import ./marks { ranges_at, stand_for, tag_indexes_at }
+import ./layout { Layout }
+import ./marks { marks_for, nesting_order, past_unseen, ranges_at, stand_for, tag_indexes_at }
 import ./narrowing { Narrowing }
 import ./parts {
   Part, Shape, are_sound, has_true_lead, inside_where, is_intact, is_sound, items_in, shape_items,
@@ -35,19 +36,58 @@ import ./tree { Node, Span, Styles, any_has }
 import ./proofs/terms/between_blocks { adds_none_between, enclose_both, has_no_more_between }
 import ./proofs/terms/items {
   Item, are_in_same_blocks, between_edges, has_no_block, inside, is_in_same_blocks, items, items_of,
-  tagged,
+  same_blocks_read_the_same, tagged,
 }
+import ./proofs/terms/reading { visible_text }
 import ./proofs/terms/tracing { is_traced, things }
-import ./proofs/terms/unwrapped { are_same_elements, compare_soundly, is_unwrapped, tags_left }
+import ./proofs/terms/unwrapped {
+  are_same_elements, compare_soundly, is_free_of, is_unwrapped, tags_left, unwrapping_frees,
+}
+
+// Takes each tag off the range that has the same index. `layout` is that of the nodes.
+pub fn unwrap<Tag: Owned + Copy + Equal>(
+  nodes: [Node<Tag>],
+  ranges: [Range],
+  tags: [Tag],
+  layout: Layout,
+  styles: Styles<Tag>,
+) -> List<Node<Tag>> {
+  spec before = items(nodes, styles, [])
+
+  proved require is_traced(layout.text, layout.runs.sources, things(before))
+  proved require tags.size == ranges.size and every range in ranges { layout.runs.is_whole(range) }
+  claim visible_text(result, styles) == visible_text(nodes, styles)
+  claim are_in_same_blocks(items(result, styles, []), before, styles)
+  claim adds_none_between(items(result, styles, []), before, [], styles)
+  claim if compare_soundly(tags) {
+    is_unwrapped(items(result, styles, []), before, ranges, tags, layout.runs, styles)
+  }
+
+  claim every index, range in ranges {
+    if compare_soundly(tags) {
+      is_free_of(tags[index], range, items(result, styles, []), layout.runs, styles)
+    }
+  } by {
+    unwrapping_frees(index, items(result, styles, []), before, ranges, tags, layout.runs, styles)
+  }
+
+  marks = past_unseen(marks_for(ranges, layout.runs), layout.runs)
+  plan = Plan { removals: Removals { marks, tags }, runs: layout.runs, styles }
+  unwrapped = plan.apply(nodes)
+  spec after = items(unwrapped, styles, [])
+  proof plan.unwraps_ranges(after, before, nesting_order(ranges), ranges, layout.text)
+  proof same_blocks_read_the_same(unwrapped, nodes, styles)
+  unwrapped
+}
 
 // Which tags to take off where, and what's known of the document.
-pub data Plan<Tag: Owned + Copy + Equal> {
+data Plan<Tag: Owned + Copy + Equal> {
   removals: Removals<Tag>,
   runs: read Runs,
   styles: read Styles<Tag>,
 }
 
-pub fn Plan.apply(self, nodes: [Node<Tag>]) -> List<Node<Tag>> {
+fn Plan.apply(self, nodes: [Node<Tag>]) -> List<Node<Tag>> {
   proved require @removals.are_sound()
   claim @is_carried_out(@in_nodes(result), @in_nodes(nodes), 0)
 

@@ -6,25 +6,62 @@
 
 part proofs/wrapping
 
+import ./layout { Layout }
 import ./marks {
-  Mark, Sweep, are_in_order, indexes_match_marks, marks_at, ranges_at, stand_for, tag_indexes,
+  Mark, Sweep, are_in_order, indexes_match_marks, marks_at, marks_for, nesting_order, ranges_at,
+  stand_for, tag_indexes,
 }
 import ./runs { Range, Runs }
 import ./tree { Node, Span, Styles }
 
-import ./proofs/terms/items { Item, bare, between_edges, inside, items, items_of, text_items }
+import ./proofs/terms/items {
+  Item, bare, between_edges, inside, items, items_of, same_items_read_the_same, text_items,
+}
+import ./proofs/terms/reading { visible_text }
 import ./proofs/terms/tracing { is_traced, things }
 import ./proofs/terms/wrapped { is_woven, is_wrapped }
 
+// Puts each range in the tag that has the same index. `layout` is that of the nodes.
+pub fn wrap<Tag: Owned + Copy>(
+  nodes: [Node<Tag>],
+  ranges: [Range],
+  tags: [Tag],
+  layout: Layout,
+  styles: Styles<Tag>,
+) -> List<Node<Tag>> {
+  spec before = items(nodes, styles, [])
+
+  proved require is_traced(layout.text, layout.runs.sources, things(before))
+  proved require every range in ranges { layout.runs.is_whole(range) }
+  proved require every tag in tags { styles.display(tag) is :inline }
+  claim visible_text(result, styles) == visible_text(nodes, styles)
+  claim identical(items(result, styles, tags), items(nodes, styles, tags))
+  claim is_wrapped(
+    items(result, styles, []),
+    before,
+    nesting_order(ranges),
+    ranges,
+    tags,
+    layout.runs,
+  )
+
+  marks = marks_for(ranges, layout.runs)
+  plan = Plan { marks, tags, runs: layout.runs, styles }
+  wrapped = plan.apply(nodes)
+  proof plan.wraps_ranges(wrapped, nodes, nesting_order(ranges), ranges, layout.text)
+  proof same_items_read_the_same(wrapped, nodes, styles, tags)
+  wrapped
+}
+
 // What to wrap in which tags, and what's known of the document.
-pub data Plan<Tag: Owned + Copy> {
+data Plan<Tag: Owned + Copy> {
   marks: [Mark],
   tags: [Tag],
   runs: read Runs,
   styles: read Styles<Tag>,
 }
 
-pub fn Plan.apply(self, nodes: [Node<Tag>]) -> List<Node<Tag>> {
+fn Plan.apply(self, nodes: [Node<Tag>]) -> List<Node<Tag>> {
   proved require @has_inline_tags() and are_in_order(@marks)
   claim identical(@in_nodes(result), @in_nodes(nodes))
   claim @is_carried_out(result, nodes)

@@ -2,10 +2,10 @@
 
 part of unwrapping
 
-pub spec fn Plan.in_nodes(self, nodes: [Node<Tag>]) -> [Item<Tag>] { items(nodes, @styles, []) }
+spec fn Plan.in_nodes(self, nodes: [Node<Tag>]) -> [Item<Tag>] { items(nodes, @styles, []) }
 
 // The items begin at the position `start`.
-pub spec fn Plan.is_carried_out(self, after: [Item<Tag>], before: [Item<Tag>], start: Int) -> Bool {
+spec fn Plan.is_carried_out(self, after: [Item<Tag>], before: [Item<Tag>], start: Int) -> Bool {
   after.size == before.size
     and every at, item in before { @is_stripped(after[at], item, start + at) }
 }
@@ -191,7 +191,7 @@ proof fn Plan.carry_out_by_narrowing(
 }
 
 // Restates what's carried out, which is about positions and marks, in terms of offsets and ranges.
-pub proof fn Plan.unwraps_ranges(
+proof fn Plan.unwraps_ranges(
   self,
   after: [Item<Tag>],
   before: [Item<Tag>],

@@ -45,7 +45,7 @@ spec fn leaf_items<Tag: Owned>(node: Node<Tag>, is_seen: Bool) -> [Item<Tag>] {
 spec fn Plan.all_in(self, nodes: [Node<Tag>]) -> [Item<Tag>] { items(nodes, @styles, []) }
 spec fn Plan.all_of(self, node: Node<Tag>) -> [Item<Tag>] { items_of(node, @styles, []) }
 
-pub spec fn Plan.is_carried_out(self, after: [Node<Tag>], before: [Node<Tag>]) -> Bool {
+spec fn Plan.is_carried_out(self, after: [Node<Tag>], before: [Node<Tag>]) -> Bool {
   @meet(@all_in(after), @goals(@all_in(before), 0), 0)
 }
 
@@ -217,7 +217,7 @@ proof fn Plan.pieces_begin_with(self, pieces: [Piece<Tag>], outer: [Int]) {
 }
 
 // Restates the goals, which are about positions and marks, in terms of offsets and ranges.
-pub proof fn Plan.wraps_ranges(
+proof fn Plan.wraps_ranges(
   self,
   after: [Node<Tag>],
   before: [Node<Tag>],
