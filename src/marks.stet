@@ -1,9 +1,11 @@
-// The spans that are to be wrapped, and a sweep that knows which of them cover each position.
+// Turns the ranges that are given to `wrap` or `unwrap` into marks, which are spans of the tree.
+// Wrapping also has a sweep here, which knows the marks that cover each position.
 
 import ./runs { Range, Runs }
 import ./tree { Span }
 
-// Marks are kept in the order that they nest in, outermost first.
+// Where to put a tag on, or take it off. Marks are kept in the order that wrappers nest in,
+// outermost first, which is also in order of their starts.
 pub data Mark { span: Span, tag_index: Int }
 
 pub spec fn are_in_order(marks: [Mark]) -> Bool {
@@ -46,7 +48,8 @@ pub proof fn indexes_match_marks(position: Int, marks: [Mark], count: Int) {
   if count > 0 { indexes_match_marks(position, marks, count - 1) }
 }
 
-// A range that's just a boundary has nothing to wrap. It gets no mark, since text is cut at each.
+// A range that's just a boundary has no character to change. It gets no mark, since text is cut at
+// each.
 pub fn marks_for(ranges: [Range], runs: Runs) -> List<Mark> {
   proved require every range in ranges { runs.is_whole(range) }
   claim are_in_order(result) and stand_for(result, nesting_order(ranges), ranges, runs)
@@ -75,35 +78,6 @@ pub fn marks_for(ranges: [Range], runs: Runs) -> List<Mark> {
   }
 
   marks
-}
-
-// Carries each mark on to the next visible character, so that any gap between two has one.
-pub fn past_unseen(marks: [Mark], runs: Runs) -> List<Mark> {
-  proved require are_in_order(marks) and every mark in marks { mark.span.start < mark.span.end }
-  claim are_in_order(result) and every mark in result { mark.span.start < mark.span.end }
-  claim every position: Int {
-    if runs.shows(position) {
-      tag_indexes_at(position, result) == tag_indexes_at(position, marks)
-    }
-  }
-
-  var longer = List<Mark>()
-  for done, mark in marks {
-    invariant longer.size == done and every at, each in longer {
-      each.span.start == marks[at].span.start and marks[at].span.end <= each.span.end
-    }
-
-    invariant every position: Int {
-      if runs.shows(position) {
-        tag_indexes_at(position, longer) == tag_indexes_at(position, marks[..done])
-      }
-    }
-
-    end = runs.next_shown(mark.span.end) else Int.max_value()
-    longer.push(Mark { ..mark, span: Span { start: mark.span.start, end } })
-  }
-
-  longer
 }
 
 // The ranges' indexes, outermost first. Their spans can't decide this, since a span leaves out a

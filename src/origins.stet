@@ -50,9 +50,9 @@ pub spec fn agrees(origin: Origin, layout: Layout) -> Bool {
   }
 }
 
-// The origin's path and offset are those of the positions that `replace` and `wrap` take its bytes
-// to have. Following them through the tree finds those bytes, or the whitespace that collapsed to
-// them, or else a line break or a stand-in.
+// The origin's path and offset are those of the positions that every call which edits the tree
+// takes its bytes to have. Following them through the tree finds those bytes, or the whitespace
+// that collapsed to them, or else a line break or a stand-in.
 pub spec fn leads_back<Tag: Owned>(
   origin: Origin,
   layout: Layout,

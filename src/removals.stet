@@ -3,10 +3,40 @@
 // Tags can only be compared, and not hashed or sorted. So a sweep keeps the marks that reach each
 // element, and the element is compared with just those.
 
-import ./marks { Mark, are_in_order }
+import ./marks { Mark, are_in_order, tag_indexes_at }
+import ./runs { Runs }
 import ./tree { Span, any_has, are_apart }
 
 import ./proofs/terms/unwrapped { compare_soundly }
+
+// Carries each mark on to the next visible character, so that any gap between two has one.
+pub fn past_unseen(marks: [Mark], runs: Runs) -> List<Mark> {
+  proved require are_in_order(marks) and every mark in marks { mark.span.start < mark.span.end }
+  claim are_in_order(result) and every mark in result { mark.span.start < mark.span.end }
+  claim every position: Int {
+    if runs.shows(position) {
+      tag_indexes_at(position, result) == tag_indexes_at(position, marks)
+    }
+  }
+
+  var longer = List<Mark>()
+  for done, mark in marks {
+    invariant longer.size == done and every at, each in longer {
+      each.span.start == marks[at].span.start and marks[at].span.end <= each.span.end
+    }
+
+    invariant every position: Int {
+      if runs.shows(position) {
+        tag_indexes_at(position, longer) == tag_indexes_at(position, marks[..done])
+      }
+    }
+
+    end = runs.next_shown(mark.span.end) else Int.max_value()
+    longer.push(Mark { ..mark, span: Span { start: mark.span.start, end } })
+  }
+
+  longer
+}
 
 // Each mark takes its tag off its span. They're in order of their starts.
 pub data Removals<Tag: Owned + Equal> { marks: [Mark], tags: [Tag] }

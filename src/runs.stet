@@ -111,6 +111,14 @@ spec fn Runs.index_of(self, offset: Int, count: Int) -> Int {
   if offset >= @all[count - 1].range.start { count - 1 } else { @index_of(offset, count - 1) }
 }
 
+// The type's claims go from each run to its bytes. A claim about every byte needs the way back,
+// which the prover doesn't find by itself.
+proof fn Runs.sources_come_from_runs(self) {
+  claim every offset, source in @sources {
+    source == @all[@index_of(offset, @all.size)].source_of(offset)
+  }
+}
+
 // The runs that share a byte with the range.
 pub fn Runs.overlapping(self, range: Range) -> [Run] {
   claim if @covers(range) {
@@ -232,10 +240,7 @@ pub fn Runs.span_of(self, range: Range) -> Span {
   claim if @is_whole(range) { @is_span_of(result, range) }
 
   runs = @overlapping(range)
-  prove every offset, source in @sources {
-    source == @all[@index_of(offset, @all.size)].source_of(offset)
-  }
-
+  proof @sources_come_from_runs()
   start = runs[0].position_of(range.start)
   last = runs.last_where(run => run.kind is not :boundary) else return Span { start, end: start }
   Span { start, end: last.position_of(min(range.end, last.range.end) - 1) + 1 }
@@ -258,10 +263,7 @@ pub fn Runs.extent_of(self, range: Range) -> Span {
   var extent = Span { start: first.extent.start, end: last.extent.end }
   if range.start > first.range.start { extent.start = first.position_of(range.start) }
   if range.end < last.range.end { extent.end = last.position_of(range.end) }
-  prove every offset, source in @sources {
-    source == @all[@index_of(offset, @all.size)].source_of(offset)
-  }
-
+  proof @sources_come_from_runs()
   extent
 }
 
@@ -275,14 +277,9 @@ pub spec fn Runs.hides(self, start: Int, end: Int) -> Bool {
 
 // Whether any of a span's positions can be seen in the text.
 pub fn Runs.shows_any(self, span: Span) -> Bool {
-  claim result or every position in span.start..span.end { not @shows(position) }
+  claim result or @hides(span.start, span.end)
 
-  prove every offset, source in @sources {
-    source == @all[@index_of(offset, @all.size)].source_of(offset)
-  }
-
-  next = @all.get(@all.partition_point(run => run.end_position() <= span.start)) else return false
-  max(next.position, span.start) < span.end
+  @next_shown(span.start) is some(position) and position < span.end
 }
 
 // The first position from this one on that can be seen.
@@ -290,10 +287,7 @@ pub fn Runs.next_shown(self, position: Int) -> Int? {
   claim if result is some(found) { position <= found }
   claim @hides(position, result else Int.max_value())
 
-  prove every offset, source in @sources {
-    source == @all[@index_of(offset, @all.size)].source_of(offset)
-  }
-
+  proof @sources_come_from_runs()
   next = try @all.get(@all.partition_point(run => run.end_position() <= position))
   max(next.position, position)
 }
@@ -302,10 +296,7 @@ pub fn Runs.next_shown(self, position: Int) -> Int? {
 pub fn Runs.unseen_start(self, position: Int) -> Int {
   claim result <= position and @hides(result, position)
 
-  prove every offset, source in @sources {
-    source == @all[@index_of(offset, @all.size)].source_of(offset)
-  }
-
+  proof @sources_come_from_runs()
   last =
     @all.get(@all.partition_point(run => run.position < position) - 1) else return min(0, position)
   min(last.end_position(), position)

@@ -49,11 +49,6 @@ pub spec fn are_apart(spans: [Span]) -> Bool {
   }
 }
 
-// The positions that two spans share, if they overlap.
-pub fn Span.within(self, outer: Span) -> Span {
-  Span { start: max(@start, outer.start), end: min(@end, outer.end) }
-}
-
 // Whether this span has all of the other, and more.
 pub fn Span.surrounds(self, other: Span) -> Bool {
   @start <= other.start and other.end <= @end and self != other

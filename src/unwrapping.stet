@@ -24,12 +24,12 @@
 part proofs/unwrapping
 
 import ./layout { Layout }
-import ./marks { marks_for, nesting_order, past_unseen, ranges_at, stand_for, tag_indexes_at }
+import ./marks { marks_for, nesting_order, ranges_at, stand_for, tag_indexes_at }
 import ./narrowing { Narrowing }
 import ./parts {
   Part, Shape, are_sound, has_true_lead, inside_where, is_intact, is_sound, items_in, shape_items,
 }
-import ./removals { Progress, Removals }
+import ./removals { Progress, Removals, past_unseen }
 import ./runs { Range, Runs }
 import ./tree { Node, Span, Styles, any_has }
 

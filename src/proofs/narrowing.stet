@@ -20,7 +20,8 @@ pub spec fn Narrowing.in_part(self, part: Part<Tag>) -> [Item<Tag>] {
   shape_items(part.shape, part.span.start, @styles)
 }
 
-// The same, but each also has the layers that it keeps, apart from the first `outside`.
+// The items are the aims, which begin at `start`, in the same blocks. Each that's visible is inside
+// its aim's elements, and then the layers that it keeps, apart from the first `outside`.
 spec fn Narrowing.are_placed(
   self,
   after: [Item<Tag>],
@@ -123,7 +124,7 @@ spec fn Narrowing.has_added(
     and @are_placed(@added(after, before), aims, start, layers, after.outside)
 }
 
-// The same for what can't be seen, which may be inside any of the layers.
+// The copies have grown by aims that can't be seen, which may be inside any of the layers.
 spec fn Narrowing.has_passed(
   self,
   after: Copies<Tag>,

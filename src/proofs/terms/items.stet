@@ -46,7 +46,7 @@ pub spec fn between_edges<Tag: Owned>(inner: [Item<Tag>]) -> [Item<Tag>] {
 }
 
 pub spec fn inside<Tag: Owned>(tag: Tag, inner: [Item<Tag>]) -> [Item<Tag>] {
-  inner.map(item => Item { content: item.content, enclosing: item.enclosing + [tag] })
+  inner.map(item => tagged(item, tag))
 }
 
 pub spec fn tagged<Tag: Owned>(item: Item<Tag>, tag: Tag) -> Item<Tag> {
