@@ -116,6 +116,7 @@ pub fn View.replace(self, replacements: [Replacement]) -> List<Node<Tag>> fails 
   // Each text goes where its range's first character was, and nothing else that's seen changes.
   claim if succeeds and splices_for(@layout, changes, @styles) returns splices {
     carry_out(splices, changes, @layout)
+      and all_arrive(splices, @items(@nodes))
       and identical(@items(result), spliced(@items(@nodes), 0, in_tree_order(splices), @styles))
   }
 
@@ -253,7 +254,9 @@ pub fn View.unwrap<Tag: Owned + Copy + Equal>(self, requests: [Wrapping<Tag>]) -
 fn View.make_changes(self, changes: [editing.Change<Tag>]) -> List<Node<Tag>> fails Refusal {
   proved require editing.are_in_text_order(changes)
 
-  splicing.apply(@nodes, in_tree_order(splices_for(@layout, changes, @styles)), @styles)
+  splices = splices_for(@layout, changes, @styles)
+  proof editing.splices_arrive(splices, changes, @layout, @items(@nodes))
+  splicing.apply(@nodes, in_tree_order(splices), @styles)
 }
 
 fn View.first_refusal(self, requests: [Wrapping<Tag>]) -> Refusal? {

@@ -10,10 +10,11 @@ import ./points { Side }
 import ./refusals { Reason, Refusal }
 import ./runs { Range }
 import ./siblings { Filling }
-import ./splicing { Splice }
+import ./splicing { Splice, all_arrive }
 import ./tree { Node, Styles }
 
-import ./proofs/terms/items { has_no_block }
+import ./proofs/terms/items { Item, has_no_block }
+import ./proofs/terms/tracing { is_traced, things }
 
 // Asks for a range to be replaced with a text. An empty text deletes it.
 pub data Replacement { range: Range, text: Text }
@@ -156,6 +157,18 @@ spec fn is_over<Tag: Owned>(splice: Splice<Tag>, range: Range, layout: Layout) -
         or (splice.span.start <= source.position < splice.span.end)
           == (range.start <= offset < range.end)
     }
+}
+
+// Each splice is at a character of the text, and so at an item that takes its filling.
+pub proof fn splices_arrive<Tag: Owned>(
+  splices: [Splice<Tag>],
+  changes: [Change<Tag>],
+  layout: Layout,
+  all: [Item<Tag>],
+) {
+  require carry_out(splices, changes, layout),
+    is_traced(layout.text, layout.runs.sources, things(all))
+  claim all_arrive(splices, all)
 }
 
 // A splice for each change, unless one of them is refused.

@@ -207,7 +207,7 @@ inline fn Narrowing.add_block(
 
   proved require are_sound(children, start + 1, @runs, @styles)
     and @can_add(copies, nesting.layers, start, end)
-  proved require @styles.display(tag) is not :inline
+  proved require @styles.display(tag) is :block | :preformatted
     and lead.block_end == end
     and @runs.hides(start, lead.position)
   claim identical(nesting.layers, old nesting.layers)
