@@ -1,5 +1,5 @@
 import plaintext { Edit, Node, Range, Reason, Refusal, Side, View }
-import ./markup { display_of, markup_of, parse, view_of }
+import ./helpers/markup { display_of, markup_of, parse, view_of }
 
 fn over(start: Int, end: Int, content: Str) -> Edit<Text> {
   Edit { target: :range(Range { start, end }), content: parse(content) }

@@ -1,5 +1,5 @@
 import plaintext { Origin, Range, Refusal }
-import ./markup { range_of, view_of }
+import ./helpers/markup { range_of, view_of }
 
 fn origin(start: Int, end: Int, path: [Int], offset: Int?) -> Origin {
   Origin { range: Range { start, end }, path, offset }

@@ -2,9 +2,9 @@
 
 import plaintext { Edit, Node, Range, Reason, Refusal, Replacement, Side, Target, View, Wrapping }
 import random
-import ./markup { view_of }
-import ./model { Glyph, Tag }
-import ./samples { each_sample, first_samples }
+import ./helpers/markup { view_of }
+import ./helpers/model { Glyph, Tag }
+import ./helpers/samples { each_sample, first_samples }
 
 fn range(start: Int, end: Int) -> Range { Range { start, end } }
 

@@ -1,5 +1,5 @@
 import plaintext { Node, Range, Refusal, Replacement, View }
-import ./markup { display_of, markup_of, parse, range_of, view_of }
+import ./helpers/markup { display_of, markup_of, parse, range_of, view_of }
 
 fn replaced(markup: Str, phrase: Str, text: Str) -> Text {
   view = view_of(markup)

@@ -1,4 +1,4 @@
-import ./markup { view_of }
+import ./helpers/markup { view_of }
 
 fn text_of(markup: Str) -> Text { view_of(markup).text() }
 

@@ -1,5 +1,5 @@
 import plaintext { Node, Range, Refusal, View, Wrapping }
-import ./markup { display_of, markup_of, parse, view_of }
+import ./helpers/markup { display_of, markup_of, parse, view_of }
 
 fn off(tag: Str, start: Int, end: Int) -> Wrapping<Text> {
   Wrapping<Text> { range: Range { start, end }, tag }

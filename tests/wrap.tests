@@ -1,5 +1,5 @@
 import plaintext { Node, Range, Refusal, View, Wrapping }
-import ./markup { display_of, markup_of, range_of, view_of }
+import ./helpers/markup { display_of, markup_of, range_of, view_of }
 
 // Wraps each phrase in the tag that's paired with it.
 fn wrapped_in(markup: Str, phrases: [(Str, Str)]) -> Text {

@@ -1,9 +1,9 @@
-// Compares unwrapping with the model, on random documents.
+// Compares `unwrap` with the model, on random documents.
 
 import plaintext { Node, Range, View, Wrapping }
 import random
-import ./model { Cell, Tag, cells_of, display_of, glyphs_of, text_of }
-import ./samples { Pick, Sample, each_nested_sample, each_sample }
+import ./helpers/model { Cell, Tag, cells_of, display_of, formatted, glyphs_of, text_of }
+import ./helpers/samples { Pick, Sample, each_nested_sample, each_sample }
 
 // A document, and the tags to take off its picks.
 data Trial { sample: Sample, asked: List<(Pick, Tag)> }
@@ -265,7 +265,6 @@ test "unwrapping undoes wrapping, apart from where text was split" {
     })
 
     nodes = View<Tag>.new(sample.view.wrap(requests), display_of).unwrap(requests)
-    expect cells_of(nodes).map(cell => (cell.content, cell.enclosing))
-      == sample.cells.map(cell => (cell.content, cell.enclosing))
+    expect formatted(cells_of(nodes)) == formatted(sample.cells)
   })
 }

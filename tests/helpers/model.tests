@@ -97,3 +97,8 @@ pub fn glyphs_of(cells: [Cell]) -> List<Glyph> {
 }
 
 pub fn text_of(glyphs: [Glyph]) -> Text { glyphs.map(glyph => glyph.text).join("") }
+
+// What each cell holds and what encloses it, whichever node it's in.
+pub fn formatted(cells: [Cell]) -> List<(Content, List<Tag>)> {
+  cells.map(cell => (cell.content, cell.enclosing))
+}

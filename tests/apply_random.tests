@@ -2,8 +2,8 @@
 
 import plaintext { Edit, Node, Range, Replacement, Side, Target }
 import random
-import ./model { Cell, Glyph, Tag, cells_of, glyphs_of, text_of }
-import ./samples { Pick, Sample, each_sample, first_samples }
+import ./helpers/model { Cell, Glyph, Tag, cells_of, glyphs_of, text_of }
+import ./helpers/samples { Pick, Sample, each_sample, first_samples }
 
 fn Sample.offset_of(self, glyph: Int) -> Int { text_of(@glyphs[..glyph]).size }
 
