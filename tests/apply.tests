@@ -1,5 +1,6 @@
 import plaintext { Edit, Node, Range, Reason, Refusal, Side, View }
 import ./helpers/markup { display_of, markup_of, parse, view_of }
+import ./helpers/refusing { refusal_of }
 
 fn over(start: Int, end: Int, content: Str) -> Edit<Text> {
   Edit { target: :range(Range { start, end }), content: parse(content) }
@@ -20,11 +21,6 @@ fn with_seams(nodes: [Node<Text>]) -> List<Node<Text>> {
     :text(text) => Node<Text>.text(text)
     :element(name, children) => Node<Text>.element(name, with_seams(children))
   })
-}
-
-fn refusal_of(markup: Str, edits: [Edit<Text>]) -> Refusal? {
-  _ = view_of(markup).apply(edits) catch refusal { return refusal }
-  none
 }
 
 fn refused(start: Int, end: Int, reason: Reason) -> Refusal {
@@ -53,7 +49,7 @@ test "content arrives as it's given, even its empty nodes" {
 
 test "content with a block is refused, at any depth" {
   request = over(0, 1, each("<b><p>x</p></b>", "<hr>", "x<b>y</b><i><b><pre></pre></b></i>"))
-  expect refusal_of("<p>ab</p>", [request]) == refused(0, 1, :block_in_content)
+  expect refusal_of(() => applied("<p>ab</p>", [request])) == refused(0, 1, :block_in_content)
   expect view_of("<p>ab</p>").refusal_to_apply(request) == :block_in_content
   expect "{refused(0, 1, :block_in_content)}"
     == "the range 0..1 can't take content that has a block"
@@ -66,10 +62,14 @@ test "content may have a block among children that aren't looked at" {
 
 test "within one edit, a bad range comes first, then bad content, then an overlap" {
   first = over(0, 2, "x")
-  expect refusal_of("ab<p>c</p>", [first, over(1, 4, "<hr>")]) == refused(1, 4, :crosses_block)
-  expect refusal_of("ab<p>c</p>", [first, over(1, 1, "<hr>")]) == refused(1, 1, :empty)
-  expect refusal_of("ab<p>c</p>", [first, over(1, 2, "<hr>")]) == refused(1, 2, :block_in_content)
-  expect refusal_of("ab<p>c</p>", [over(1, 2, "y"), first]) == refused(1, 2, :overlaps)
+  expect refusal_of(() => applied("ab<p>c</p>", [first, over(1, 4, "<hr>")]))
+    == refused(1, 4, :crosses_block)
+  expect refusal_of(() => applied("ab<p>c</p>", [first, over(1, 1, "<hr>")]))
+    == refused(1, 1, :empty)
+  expect refusal_of(() => applied("ab<p>c</p>", [first, over(1, 2, "<hr>")]))
+    == refused(1, 2, :block_in_content)
+  expect refusal_of(() => applied("ab<p>c</p>", [over(1, 2, "y"), first]))
+    == refused(1, 2, :overlaps)
 }
 
 test "with no edits, the document comes back as it was" {
@@ -114,15 +114,17 @@ test "a word reads the same on either side of a point" {
 test "a point with no content changes nothing, but can still be refused" {
   view = view_of("ab  c <br> d")
   expect view.apply([point(each(0..=6), each(Side.all), "")]) == view.nodes
-  expect refusal_of("ab", [point(3, :left, "")]) == refused(3, 3, :out_of_bounds)
-  expect refusal_of("ab", [point(1, :left, ""), over(0, 2, "")]) == refused(1, 1, :overlaps)
+  expect refusal_of(() => applied("ab", [point(3, :left, "")])) == refused(3, 3, :out_of_bounds)
+  expect refusal_of(() => applied("ab", [point(1, :left, ""), over(0, 2, "")]))
+    == refused(1, 1, :overlaps)
 }
 
 test "a point may be at either end of a range, but not inside it" {
   markup = "<b>a</b><i>b</i>c"
   others = [over(0, 2, "Y"), point(0, :right, "X")]
   expect applied(markup, [point(2, :left, "Z")] + others) == "<b>X|Y</b><i>Z</i>c"
-  expect refusal_of(markup, [point(1, :left, "Z")] + others) == refused(1, 1, :overlaps)
+  expect refusal_of(() => applied(markup, [point(1, :left, "Z")] + others))
+    == refused(1, 1, :overlaps)
 }
 
 test "at one offset come the range that ends, the left, the right and the range that starts" {
@@ -133,18 +135,21 @@ test "at one offset come the range that ends, the left, the right and the range 
 test "a point has to be in the text, and not inside a character or a stand-in" {
   markup = "<p>é<img></p>"
   side = each(Side.all)
-  expect refusal_of(markup, [point(1, side, "x")]) == refused(1, 1, :splits_character)
-  expect refusal_of(markup, [point(4, side, "x")]) == refused(4, 4, :splits_stand_in)
+  expect refusal_of(() => applied(markup, [point(1, side, "x")]))
+    == refused(1, 1, :splits_character)
+  expect refusal_of(() => applied(markup, [point(4, side, "x")])) == refused(4, 4, :splits_stand_in)
   outside = each(8, -1, Int.min_value(), Int.max_value())
-  expect refusal_of(markup, [point(outside, side, "x")])
+  expect refusal_of(() => applied(markup, [point(outside, side, "x")]))
     == refused(outside, outside, :out_of_bounds)
   expect applied(markup, [point(7, side, "x")]) == "<p>é<img>x</p>"
-  expect refusal_of("<p></p>", [point(0, side, "x")]) == refused(0, 0, :empty)
-  expect refusal_of("<p></p>", [point(1, side, "x")]) == refused(1, 1, :out_of_bounds)
+  expect refusal_of(() => applied("<p></p>", [point(0, side, "x")])) == refused(0, 0, :empty)
+  expect refusal_of(() => applied("<p></p>", [point(1, side, "x")]))
+    == refused(1, 1, :out_of_bounds)
 }
 
 test "a hidden element may be inserted with blocks inside it, but not a block" {
   expect applied("<p>ab</p>", [point(2, :left, "<note><p>x</p></note>")])
     == "<p>ab<note><p>x</p></note></p>"
-  expect refusal_of("<p>ab</p>", [point(2, :left, "<p>x</p>")]) == refused(2, 2, :block_in_content)
+  expect refusal_of(() => applied("<p>ab</p>", [point(2, :left, "<p>x</p>")]))
+    == refused(2, 2, :block_in_content)
 }
