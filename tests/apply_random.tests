@@ -2,18 +2,12 @@
 
 import plaintext { Edit, Node, Range, Replacement, Side, Target }
 import random
-import ./helpers/model { Cell, Glyph, Tag, cells_of, glyphs_of, text_of }
+import ./helpers/model { Cell, Glyph, Tag, cells_of, glyphs_of, offset_of, text_of }
 import ./helpers/samples { Pick, Sample, each_sample, first_samples }
 
-fn Sample.offset_of(self, glyph: Int) -> Int { text_of(@glyphs[..glyph]).size }
-
 fn Sample.glyph_at(self, offset: Int) -> Int {
-  var glyph = 0, passed = 0
-  while passed < offset {
-    passed += @glyphs[glyph].text.size
-    glyph += 1
-  }
-
+  var glyph = 0
+  while offset_of(@glyphs, glyph) < offset { glyph += 1 }
   glyph
 }
 
@@ -35,7 +29,7 @@ fn Sample.random_targets(self, picks: [Pick], edit rng: random.Rng) -> List<Targ
   for glyph in 0..=@glyphs.size {
     if picks.any(pick => pick.first < glyph < pick.end) { continue }
     while rng.below(3) == 0 {
-      targets.push(:point(@offset_of(glyph), Side.all[rng.below(2)]))
+      targets.push(:point(offset_of(@glyphs, glyph), Side.all[rng.below(2)]))
     }
   }
 
@@ -195,7 +189,9 @@ test "a word at any point, on either side, reads as the old text with that word 
   first_samples(300, sample => {
     if sample.glyphs.is_empty() { return }
     for glyph in 0..=sample.glyphs.size {
-      for side in Side.all { sample.expect_words([:point(sample.offset_of(glyph), side)]) }
+      for side in Side.all {
+        sample.expect_words([:point(offset_of(sample.glyphs, glyph), side)])
+      }
     }
   })
 }

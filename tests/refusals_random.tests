@@ -2,7 +2,7 @@
 
 import plaintext { Edit, Node, Range, Reason, Refusal, Side, Target, Wrapping }
 import random
-import ./helpers/model { Glyph, Tag }
+import ./helpers/model { Glyph, Tag, offset_of, text_of }
 import ./helpers/refusing { range, refusal_of, replacements }
 import ./helpers/samples { each_sample, first_samples }
 
@@ -10,18 +10,19 @@ import ./helpers/samples { each_sample, first_samples }
 data Offsets { size: Int, characters: List<Int>, glyphs: List<Int>, boundaries: List<Int> }
 
 fn offsets_of(glyphs: [Glyph]) -> Offsets {
-  var offsets = Offsets { size: 0, characters: [0], glyphs: [0], boundaries: [] }
-  for glyph in glyphs {
-    if glyph.cell is none { offsets.boundaries.push(offsets.size) }
-    for letter in glyph.text.chars {
-      offsets.size += letter.utf8_size()
-      offsets.characters.push(offsets.size)
-    }
-
-    offsets.glyphs.push(offsets.size)
+  var characters: List<Int> = [0], size = 0
+  for letter in text_of(glyphs).chars {
+    size += letter.utf8_size()
+    characters.push(size)
   }
 
-  offsets
+  edges = List.filled_by(glyphs.size + 1, index => offset_of(glyphs, index))
+  var boundaries = List<Int>()
+  for index, glyph in glyphs {
+    if glyph.cell is none { boundaries.push(edges[index]) }
+  }
+
+  Offsets { size, characters, glyphs: edges, boundaries }
 }
 
 type Call = origins | wrap | replace

@@ -2,7 +2,9 @@
 
 import plaintext { Node, Range, View, Wrapping }
 import random
-import ./helpers/model { Cell, Tag, cells_of, display_of, formatted, glyphs_of, text_of }
+import ./helpers/model {
+  Cell, Tag, any_goes_through, cells_of, display_of, formatted, glyphs_of, seen_cells, text_of,
+}
 import ./helpers/samples { Pick, Sample, each_nested_sample, each_sample }
 
 // A document, and the tags to take off its picks.
@@ -50,14 +52,13 @@ fn Trial.unwrapped(self) -> List<Node<Tag>> {
 fn Trial.losing(self, tag: Tag) -> List<Int> {
   @asked
     .filter(request => request.1 == tag)
-    .flat_map(request => @sample.glyphs_in(request.0).filter_map(glyph => glyph.cell))
+    .flat_map(request => seen_cells(@sample.glyphs_in(request.0)))
 }
 
 // Whether each visible cell in a block keeps a tag.
 fn Trial.keeping(self, tag: Tag, block: Tag) -> List<Bool> {
   losing = @losing(tag)
-  @sample.glyphs
-    .filter_map(glyph => glyph.cell)
+  seen_cells(@sample.glyphs)
     .filter(at => @sample.cells[at].enclosing.has(block))
     .map(at => not losing.has(at))
 }
@@ -94,7 +95,7 @@ test "each visible character loses the tags of its ranges, and keeps the others"
   each_trial(each(2, all_different), trial => {
     after = cells_of(trial.unwrapped())
     expect text_of(glyphs_of(after)) == text_of(trial.sample.glyphs)
-    for at in trial.sample.glyphs.filter_map(glyph => glyph.cell) {
+    for at in seen_cells(trial.sample.glyphs) {
       tags = after[at].enclosing
       expect tags == trial.expected_tags(at)
       if tags != trial.sample.cells[at].enclosing.filter(tag => tags.has(tag)) { moved += 1 }
@@ -107,7 +108,7 @@ test "each visible character loses the tags of its ranges, and keeps the others"
 test "each visible character's remaining inline elements nest in the same order" {
   each_trial(each(2, all_different), trial => {
     after = cells_of(trial.unwrapped())
-    for at in trial.sample.glyphs.filter_map(glyph => glyph.cell) {
+    for at in seen_cells(trial.sample.glyphs) {
       now = after[at].enclosing.filter(tag => tag.kind is :bold)
       expect now == trial.sample.cells[at].enclosing.filter(tag => now.has(tag))
     }
@@ -140,7 +141,7 @@ test "whatever isn't in or beside a tag's ranges keeps it, even if it can't be s
     after = cells_of(trial.unwrapped())
     expect after.map(cell => cell.content) == before.map(cell => cell.content)
 
-    seen = trial.sample.glyphs.filter_map(glyph => glyph.cell)
+    seen = seen_cells(trial.sample.glyphs)
     for at, cell in before {
       left = seen.last_where(other => other <= at) else 0
       right = seen.first_where(other => other >= at) else before.size - 1
@@ -177,18 +178,12 @@ fn Trial.moves_past(self, edge: Cell, tag: Tag) -> Bool {
 fn count_of(tag: Tag, cell: Cell) -> Int { cell.enclosing.count(each => each == tag) }
 
 fn is_edge_around(edge: Cell, cell: Cell) -> Bool {
-  edge.content is :edge and cell.path.first_items(edge.path.size) == edge.path
+  edge.content is :edge and cell.path.starts_with(edge.path)
 }
 
 test "unwrapping splits text only where what encloses it changes, and joins none" {
   each_trial(each(2, all_different), trial => {
-    before = trial.sample.cells
-    after = cells_of(trial.unwrapped())
-    for at in 1..before.size {
-      was_one_node = before[at - 1].path == before[at].path
-      is_one_node = after[at - 1].path == after[at].path
-      expect is_one_node == (was_one_node and after[at - 1].enclosing == after[at].enclosing)
-    }
+    trial.sample.expect_only_needed_splits(trial.unwrapped())
   })
 }
 
@@ -199,7 +194,7 @@ fn blanks(nodes: [Node<Tag>], seen: [List<Int>], parent: [Int] = []) -> List<Tag
     path = parent + [index]
     if node is :text("") { found.push(none) }
     :element(tag, children) = node else continue
-    if not seen.any(each => each.first_items(path.size) == path) { found.push(tag) }
+    if not any_goes_through(seen, path) { found.push(tag) }
     found.append(blanks(children, seen, path))
   }
 
@@ -208,7 +203,7 @@ fn blanks(nodes: [Node<Tag>], seen: [List<Int>], parent: [Int] = []) -> List<Tag
 
 fn blanks_in(nodes: [Node<Tag>]) -> List<Tag?> {
   cells = cells_of(nodes)
-  blanks(nodes, glyphs_of(cells).filter_map(glyph => glyph.cell).map(at => cells[at].path))
+  blanks(nodes, seen_cells(glyphs_of(cells)).map(at => cells[at].path))
 }
 
 test "unwrapping neither makes nor drops an empty text, or an element with nothing visible" {

@@ -1,7 +1,9 @@
 // Compares `wrap` with the model, on random documents.
 
 import plaintext { Node, Wrapping }
-import ./helpers/model { Tag, cells_of, formatted, glyphs_of, text_of }
+import ./helpers/model {
+  Tag, any_goes_through, cells_of, formatted, glyphs_of, seen_cells, text_of,
+}
 import ./helpers/samples { Sample, each_sample }
 
 fn wrapper(pick_index: Int) -> Tag { Tag { kind: :bold, id: -1 - pick_index } }
@@ -23,7 +25,7 @@ test "a wrapper goes around all that's seen of its range, and nothing else chang
   each_sample(sample => {
     var cells = cells_of(sample.wrapped())
     for index, pick in sample.picks {
-      seen = sample.glyphs_in(pick).filter_map(glyph => glyph.cell)
+      seen = seen_cells(sample.glyphs_in(pick))
       for at, cell in cells {
         count = cell.enclosing.count(tag => tag == wrapper(index))
         is_between = seen.any(each => each < at) and seen.any(each => each > at)
@@ -41,15 +43,7 @@ test "a wrapper goes around all that's seen of its range, and nothing else chang
 }
 
 test "wrapping splits text only where a wrapper begins or ends, and joins none" {
-  each_sample(sample => {
-    before = sample.cells
-    after = cells_of(sample.wrapped())
-    for at in 1..before.size {
-      was_one_node = before[at - 1].path == before[at].path
-      is_one_node = after[at - 1].path == after[at].path
-      expect is_one_node == (was_one_node and after[at - 1].enclosing == after[at].enclosing)
-    }
-  })
+  each_sample(sample => sample.expect_only_needed_splits(sample.wrapped()))
 }
 
 fn elements_of(nodes: [Node<Tag>]) -> List<Tag> {
@@ -107,25 +101,22 @@ fn expect_tight_wrappers(nodes: [Node<Tag>], parent: [Int], seen: [List<Int>], e
     if node is :element(tag, children) {
       expect_tight_wrappers(children, path, seen, edges)
       if tag.id < 0 {
-        expect leads_to_any(path + [0], seen) and leads_to_any(path + [children.size - 1], seen)
+        expect any_goes_through(seen, path + [0])
+          and any_goes_through(seen, path + [children.size - 1])
         expect previous != tag
         this = tag
       }
     }
 
-    if leads_to_any(path, seen) or leads_to_any(path, edges) { previous = this }
+    if any_goes_through(seen, path) or any_goes_through(edges, path) { previous = this }
   }
-}
-
-fn leads_to_any(start: [Int], paths: [List<Int>]) -> Bool {
-  paths.any(path => path.first_items(start.size) == start)
 }
 
 test "a wrapper begins and ends with something seen, and what's unseen doesn't cut it in two" {
   each_sample(sample => {
     nodes = sample.wrapped()
     cells = cells_of(nodes)
-    seen = sample.glyphs.filter_map(glyph => glyph.cell).map(at => cells[at].path)
+    seen = seen_cells(sample.glyphs).map(at => cells[at].path)
     edges = cells.filter(cell => cell.content is :edge).map(cell => cell.path)
     expect_tight_wrappers(nodes, [], seen, edges)
   })

@@ -102,3 +102,14 @@ pub fn text_of(glyphs: [Glyph]) -> Text { glyphs.map(glyph => glyph.text).join("
 pub fn formatted(cells: [Cell]) -> List<(Content, List<Tag>)> {
   cells.map(cell => (cell.content, cell.enclosing))
 }
+
+// The offset where a glyph begins. The index after the last gives the text's size.
+pub fn offset_of(glyphs: [Glyph], index: Int) -> Int { text_of(glyphs[..index]).size }
+
+// The indexes of the cells that these glyphs show.
+pub fn seen_cells(glyphs: [Glyph]) -> List<Int> { glyphs.filter_map(glyph => glyph.cell) }
+
+// Whether any of the paths leads to the node at `start`, or on into it.
+pub fn any_goes_through(paths: [List<Int>], start: [Int]) -> Bool {
+  paths.any(path => path.starts_with(start))
+}

@@ -2,7 +2,7 @@
 
 import plaintext { Node, Range, View }
 import random
-import ./model { Cell, Glyph, Kind, Tag, cells_of, display_of, glyphs_of, text_of }
+import ./model { Cell, Glyph, Kind, Tag, cells_of, display_of, glyphs_of, offset_of }
 
 const texts: List<Text> = ["", "a", "bé", " ", " \n", " c", "d  e ", "\nf g"]
 const all_kinds: List<Kind> = [:bold, :bold, :bold, :bold] + Kind.all
@@ -53,7 +53,7 @@ fn draw_samples<E>(count: Int, kinds: [Kind], depth: Int, examine: fn(Sample) fa
     for _ in 0..min(glyphs.size, 1 + rng.below(3)) {
       first = rng.below(glyphs.size)
       end = first + 1 + rng.below(min(glyphs.size - first, 8))
-      range = Range { start: text_of(glyphs[..first]).size, end: text_of(glyphs[..end]).size }
+      range = Range { start: offset_of(glyphs, first), end: offset_of(glyphs, end) }
       picks.push(Pick { first, end, range })
     }
 
@@ -62,3 +62,13 @@ fn draw_samples<E>(count: Int, kinds: [Kind], depth: Int, examine: fn(Sample) fa
 }
 
 pub fn Sample.glyphs_in(self, pick: Pick) -> [Glyph] { @glyphs[pick.first..pick.end] }
+
+// Neighbors are in one node just if they were before, and still have the same elements around them.
+pub fn Sample.expect_only_needed_splits(self, changed: [Node<Tag>]) {
+  after = cells_of(changed)
+  for at in 1..@cells.size {
+    was_one_node = @cells[at - 1].path == @cells[at].path
+    is_one_node = after[at - 1].path == after[at].path
+    expect is_one_node == (was_one_node and after[at - 1].enclosing == after[at].enclosing)
+  }
+}
