@@ -1,6 +1,6 @@
-// Runs each call on documents that are long, wide or deep, with an edit in every part of them. Work
-// that grew with the square of the size wouldn't finish. Then wraps and unwraps ranges that all
-// overlap.
+// Runs each call on documents that are long or wide, with an edit in every part of them. Work that
+// grew with the square of the size wouldn't finish. Then wraps and unwraps ranges that all overlap.
+// The tests of depth are in deep.stet.
 
 import plaintext { Display, Edit, Node, Range, Replacement, Side, View, Wrapping }
 import tasks
@@ -15,7 +15,7 @@ fn display_of(tag: Tag) -> Display {
 
 const sentence = "The quick brown fox jumps over the lazy dog."
 const sentence_count = 200_000
-const deepest = 2000
+const nested_sentence_count = 2000  // Each origin has its whole path, so these cost far more.
 const overlap_limits = tasks.Limits { memory: 500_000_000 }
 
 fn scattered_sentence() -> List<Node<Tag>> {
@@ -26,54 +26,75 @@ fn scattered_sentence() -> List<Node<Tag>> {
   ]
 }
 
-// The document's text has to be `count` sentences, with one byte between each and the next.
-fn exercise(document: Str, take nodes: List<Node<Tag>>, count: Int, link_count: Int = 0) {
+// A document whose text is sentences, with one byte between each and the next. `ranges` has the
+// "quick brown" of each. `link_count` is how many of its elements are links.
+data Document { name: Text, view: View<Tag>, ranges: List<Range>, link_count: Int }
+
+fn Document.new(
+  name: Str,
+  take nodes: List<Node<Tag>>,
+  count: Int,
+  link_count: Int = 0,
+) -> Document {
   ranges = List.filled_by(count, index => {
     start = index * (sentence.size + 1) + "The ".size
     Range { start, end: start + "quick brown".size }
   })
 
-  view = timed("{document}: view", () => View<Tag>.new(nodes, display_of))
-  found = timed("{document}: origins", () => ranges.flat_map(range => view.origins(range)))
-  if found.sum(origin => origin.range.end - origin.range.start) != count * "quick brown".size {
-    fail WrongAnswer { document, call: "origins" }
+  view = timed("{name}: view", () => View<Tag>.new(nodes, display_of))
+  Document { name, view, ranges, link_count }
+}
+
+fn Document.check_each_call(self) {
+  @check_origins()
+  @check_replace()
+  @check_wrap()
+  @check_unwrap()
+  @check_apply()
+}
+
+fn Document.check_origins(self) {
+  found = timed("{@name}: origins", () => @ranges.flat_map(range => @view.origins(range)))
+  if found.sum(origin => origin.range.end - origin.range.start)
+      != @ranges.size * "quick brown".size {
+    fail WrongAnswer { document: @name, call: "origins" }
   }
+}
 
-  replaced = timed("{document}: replace", () => view.replace(ranges.map(range => Replacement {
-    range,
-    text: "red",
-  })))
+fn Document.check_replace(self) {
+  replacements = @ranges.map(range => Replacement { range, text: "red" })
+  replaced = timed("{@name}: replace", () => @view.replace(replacements))
+  check_text(@name, "replace", replaced, @view.text().replace("quick brown", "red"))
+}
 
-  if View<Tag>.new(replaced, display_of).text() != view.text().replace("quick brown", "red") {
-    fail WrongAnswer { document, call: "replace" }
-  }
+fn Document.bold_phrases(self) -> List<Wrapping<Tag>> {
+  @ranges.map(range => Wrapping { range, tag: Tag.bold })
+}
 
-  wrapped = timed("{document}: wrap", () => view.wrap(ranges.map(range => Wrapping {
-    range,
-    tag: Tag.bold,
-  })))
+fn Document.check_wrap(self) {
+  wrapped = timed("{@name}: wrap", () => @view.wrap(@bold_phrases()))
+  check_text(@name, "wrap", wrapped, @view.text())
+}
 
-  if View<Tag>.new(wrapped, display_of).text() != view.text() {
-    fail WrongAnswer { document, call: "wrap" }
-  }
+// This takes off the wrappers, and the bold elements that were there before.
+fn Document.check_unwrap(self) {
+  unwrap_leaving(@link_count, @name, @view.wrap(@bold_phrases()), @bold_phrases())
+}
 
-  // This takes off the wrappers, and the bold elements that were there before.
-  unwrap_leaving(link_count, document, wrapped, ranges.map(range => Wrapping {
-    range,
-    tag: Tag.bold,
-  }))
-
-  edits = ranges.reversed().flat_map(
+fn Document.check_apply(self) {
+  edits = @ranges.reversed().flat_map(
     range => [
       Edit<Tag> { target: :point(range.end + 1, :left), content: [:text("old ")] },
       Edit<Tag> { target: :range(range), content: [:element(:bold, [:text("red")])] },
     ].list()
   )
 
-  applied = timed("{document}: apply", () => view.apply(edits))
-  if View<Tag>.new(applied, display_of).text() != view.text().replace("quick brown", "red old") {
-    fail WrongAnswer { document, call: "apply" }
-  }
+  applied = timed("{@name}: apply", () => @view.apply(edits))
+  check_text(@name, "apply", applied, @view.text().replace("quick brown", "red old"))
+}
+
+fn check_text(document: Str, call: Str, take nodes: List<Node<Tag>>, expected: Str) {
+  if View<Tag>.new(nodes, display_of).text() != expected { fail WrongAnswer { document, call } }
 }
 
 // Every point on the left removes the same long run of whitespace.
@@ -85,10 +106,7 @@ fn insert_at_one_point(count: Int) {
   })
 
   applied = timed("one point: apply", () => view.apply(edits))
-  expected = "a {"0".repeat(count / 2)}{"1".repeat(count / 2)}b"
-  if View<Tag>.new(applied, display_of).text() != expected {
-    fail WrongAnswer { document: "one point", call: "apply" }
-  }
+  check_text("one point", "apply", applied, "a {"0".repeat(count / 2)}{"1".repeat(count / 2)}b")
 }
 
 // Each range has to lie inside the one before it, so that each gets just one wrapper.
@@ -112,10 +130,8 @@ fn unwrap_leaving(
 ) {
   view = View<Tag>.new(nodes, display_of)
   unwrapped = timed("{document}: unwrap", () => view.unwrap(requests))
-  if View<Tag>.new(unwrapped, display_of).text() != view.text()
-      or inline_count(unwrapped) != count {
-    fail WrongAnswer { document, call: "unwrap" }
-  }
+  check_text(document, "unwrap", unwrapped, view.text())
+  if inline_count(unwrapped) != count { fail WrongAnswer { document, call: "unwrap" } }
 }
 
 fn off(tag: Tag, start: Int, end: Int) -> Wrapping<Tag> {
@@ -139,28 +155,6 @@ fn unwrap_wide(count: Int) {
   halves = List.filled_by(count, at => off(:bold, at * 2, at * 2 + 1))
   unwrap_leaving(count * 3, "half of each link", [:element(:bold, links)], halves)
   unwrap_leaving(count, "half of one node", [:element(:bold, [:text("ab".repeat(count))])], halves)
-
-  var blocks = links
-  for _ in 0..deepest { blocks = [:element(:paragraph, blocks)] }
-  unwrap_leaving(count * 3, "deep in blocks", [:element(:bold, blocks)], halves)
-}
-
-// Each level has a letter, and then the next level.
-fn unwrap_deep(depth: Int) {
-  var nested = List<Node<Tag>>()
-  for _ in 0..depth {
-    nested.insert(0, :text("a"))
-    nested = [:element(:bold, nested)]
-  }
-
-  unwrap_leaving(0, "every level", nested, [off(:bold, 0, depth)])
-  unwrap_leaving(depth, "part of every level", nested, [off(:bold, 0, depth - 1)])
-  unwrap_leaving(
-    depth * 2,
-    "through every level",
-    [:element(:link(0), nested)],
-    [off(:link(0), 0, depth - 1)],
-  )
 }
 
 // This doesn't recurse, since the tree is as deep as there are ranges.
@@ -188,27 +182,30 @@ fn timed<T: Owned, E>(name: Str, work: fn() -> T fails E) -> T fails E {
   answer
 }
 
-fn main() {
-  sentences = List.filled(sentence_count, scattered_sentence())
-  exercise(
-    "many blocks",
-    sentences.map(nodes => Node<Tag>.element(:paragraph, nodes)),
-    sentence_count,
-  )
-  exercise("one block", sentences.flat_map(nodes => nodes), sentence_count)
-  exercise("one node", [:text("{sentence}  ".repeat(sentence_count))], sentence_count)
-
+// Each sentence ends with a link that holds the rest.
+fn nested_sentences(count: Int) -> List<Node<Tag>> {
   var nested = List<Node<Tag>>()
-  for _ in 0..deepest {
+  for _ in 0..count {
     var outer = scattered_sentence()
     outer.push(:element(:link(0), nested))
     nested = outer
   }
 
-  exercise("deep", nested, deepest, link_count: deepest)
+  nested
+}
+
+fn main() {
+  sentences = List.filled(sentence_count, scattered_sentence())
+  blocks = sentences.map(nodes => Node<Tag>.element(:paragraph, nodes))
+  Document.new("many blocks", blocks, sentence_count).check_each_call()
+  Document.new("one block", sentences.flat_map(nodes => nodes), sentence_count).check_each_call()
+  one_node = Node<Tag>.text("{sentence}  ".repeat(sentence_count))
+  Document.new("one node", [one_node], sentence_count).check_each_call()
+  count = nested_sentence_count
+  Document.new("nested links", nested_sentences(count), count, link_count: count).check_each_call()
+
   insert_at_one_point(200_000)
   unwrap_wide(200_000)
-  unwrap_deep(50_000)
 
   letters: List<Node<Tag>> = [:text("a".repeat(10_000))]
   wrap_nested("same middle", letters, shrinking(5000, 10_000, 1, 1))

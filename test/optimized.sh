@@ -1,9 +1,9 @@
 #!/bin/sh
-# Runs nested.stet in an optimized build. The compiler inlines more there, so each level of a document
+# Runs deep.stet in an optimized build. The compiler inlines more there, so each level of a document
 # takes a different amount of stack than in the build that scripts get.
 set -eu
 
 folder=$(mktemp -d)
 trap 'rm -rf "$folder"' EXIT
-stet build test/nested.stet -o "$folder/nested"
-"$folder/nested"
+stet build test/deep.stet -o "$folder/deep"
+"$folder/deep"

@@ -11,7 +11,7 @@ fn display_of(tag: Tag) -> Display {
   if tag is :p { :block } else { :inline }
 }
 
-const deepest = 150_000
+const deepest = 150_000  // This is the depth that README.md gives.
 const limits = tasks.Limits { cpu: :total(30s), memory: 500_000_000 }
 
 fn off(tag: Tag, start: Int, end: Int) -> Wrapping<Tag> {
@@ -128,6 +128,7 @@ fn Checks.unwrap_around_blocks(edit self) {
   )
 }
 
+// The marks come off whole, so they mustn't take memory for each cut in the `b`.
 fn Checks.unwrap_two_tags(edit self) {
   count = 200_000
   @unwrap(
@@ -136,12 +137,41 @@ fn Checks.unwrap_two_tags(edit self) {
     List.filled_by(count, at => off(:b, at * 2, at * 2 + 1)) + [off(:mark, 0, count * 2)],
     "a<b>b</b>".repeat(count),
   )
+}
 
+fn Checks.cut_around_levels_that_come_off(edit self) {
   @unwrap(
     "one mark around 60,000 bs",
     nested([Tag.mark] + times(60_000, [:b]), "abc"),
     [off(:mark, 1, 2), off(:b, 0, 3)],
     "<mark>a</mark>b<mark>c</mark>",
+  )
+}
+
+// A mark moves down through the blocks, and is then cut in each of the elements there.
+fn Checks.unwrap_many_under_blocks(edit self) {
+  count = 200_000
+  blocks = times(2000, [:p])
+  @unwrap(
+    "200,000 cuts under 2,000 blocks",
+    nested([Tag.mark] + blocks, "<b>ab</b>".repeat(count)),
+    List.filled_by(count, at => off(:mark, at * 2, at * 2 + 1)),
+    nested(blocks, "<b>a</b><mark><b>b</b></mark>".repeat(count)),
+  )
+}
+
+// Each level has a letter, and then the next level.
+fn Checks.unwrap_text_on_every_level(edit self) {
+  depth = 50_000
+  markup = "<b>a".repeat(depth) + "</b>".repeat(depth)
+  last = nested(times(depth, [:b]), "a")
+  @unwrap("every level", markup, [off(:b, 0, depth)], "a".repeat(depth))
+  @unwrap("part of every level", markup, [off(:b, 0, depth - 1)], "a".repeat(depth - 1) + last)
+  @unwrap(
+    "through every level",
+    nested([:mark], markup),
+    [off(:mark, 0, depth - 1)],
+    "<b>a".repeat(depth - 1) + "</b>".repeat(depth - 1) + nested([:mark], last),
   )
 }
 
@@ -224,6 +254,9 @@ fn main() -> u8 {
   checks.edit_deepest_word(:p)
   checks.unwrap_around_blocks()
   checks.unwrap_two_tags()
+  checks.cut_around_levels_that_come_off()
+  checks.unwrap_many_under_blocks()
+  checks.unwrap_text_on_every_level()
   checks.unwrap_every_nesting()
   checks.unwrap_every_small_answer()
   if checks.failed == 0 { 0 } else { 1 }
