@@ -97,6 +97,7 @@ proof fn add_steady_span<Tag: Owned>(
   }
 
   require are_steady(steady, holders, layers), steady.size < layers.size
+  require holders.size < Int.max_value()  // An importer's release needs this for some types of tag.
   require if steady.last() is some(last) {
     last.span.start <= span.start and span.end <= last.span.end
   }
