@@ -36,7 +36,6 @@ None.
   right, the range that starts there. That's the side used, not the side asked for. Ties go as listed.
 
 ### Refusals
-- If several ranges are bad, `replace` names the one that starts first, then the one that's listed first.
 - Of two ranges that overlap, the bad one is the one that starts later, or else is listed later. A point
   overlaps a range if it's strictly inside it.
 - Within one edit, a bad range or point is named before bad content.

@@ -1,10 +1,16 @@
 # plaintext
 
-A Stet package that gives a marked-up tree a plain text view, so that you can replace, wrap or unwrap a
-phrase even if it's scattered across bold, link and plain nodes. You search the text however you like,
-hand back ranges, or points to insert at, and get a new tree.
+This Stet package lets you find a phrase in a marked-up document, and replace or wrap each match, even
+if the phrase is scattered across bold, link and plain nodes. It gives your tree a view of the plain text
+that a reader sees. You search that text however you like, and hand back the ranges that you found. The
+package edits the nodes that they came from, and returns a new tree. It can also insert markup, and take
+a tag off again.
 
-Add it with `stet add DIR markup/plaintext`, where DIR is this folder. It uses no ports.
+## Replacing or wrapping each match
+
+In your own project, which `stet new FOLDER tool empty` creates, run `stet add DIR markup/plaintext`,
+where DIR is this folder. The package uses no ports. Save this program as src/main.stet, and run it with
+`stet run src/main.stet`. It prints what the comments on its print lines say.
 
 ```stet
 import markup/plaintext { Display, Node, Range, Replacement, View, Wrapping }
@@ -15,22 +21,34 @@ type Tag = p | b | mark
 fn display_of(tag: Tag) -> Display { if tag is :p { :block } else { :inline } }
 
 fn main() {
-  // <p>The <b>quick br</b>own   fox</p>
+  // <p>A <b>big br</b>own   fox met a brown fox.</p>
   document: List<Node<Tag>> = [
-    :element(:p, [:text("The "), :element(:b, [:text("quick br")]), :text("own   fox")]),
+    :element(:p, [:text("A "), :element(:b, [:text("big br")]), :text("own   fox met a brown fox.")]),
   ]
 
   view = View<Tag>.new(document, display_of)
-  Console.print(view.text())  // The quick brown fox
+  Console.print(view.text())  // A big brown fox met a brown fox.
 
-  start = view.text().find_bytes("brown") else return
-  range = Range { start, end: start + "brown".size }
+  matches = find_all(view.text(), "brown fox")
+  replaced = view.replace(matches.map(range => Replacement { range, text: "cat" }))
+  Console.print(show(replaced))  // <p>A <b>big cat</b> met a cat.</p>
 
-  replaced = view.replace([Replacement { range, text: "red" }])
-  Console.print(show(replaced))  // <p>The <b>quick red</b>   fox</p>
+  wrapped = view.wrap(matches.map(range => Wrapping { range, tag: Tag.mark }))
+  Console.print(show(wrapped))  // <p>A <b>big <mark>br</mark></b><mark>own   fox</mark> met a <mark>brown fox</mark>.</p>
+}
 
-  wrapped = view.wrap([Wrapping { range, tag: Tag.mark }])
-  Console.print(show(wrapped))  // <p>The <b>quick <mark>br</mark></b><mark>own</mark>   fox</p>
+// Any search will do, as long as it gives byte offsets.
+fn find_all(text: Str, phrase: Str) -> List<Range> {
+  require not phrase.is_empty()
+
+  var ranges = List<Range>(), searched = 0
+  while text[searched..].find_bytes(phrase) is some(skipped) {
+    start = searched + skipped
+    searched = start + phrase.size
+    ranges.push(Range { start, end: searched })
+  }
+
+  ranges
 }
 
 // This is only for looking at a tree. The demo writes HTML, with its text escaped.
@@ -42,8 +60,9 @@ fn show(nodes: [Node<Tag>]) -> Text {
 }
 ```
 
-[demo/main.stet](demo/main.stet) is a longer program to start from. It replaces every match of a
-phrase, passes over those that cross blocks, and prints HTML.
+A replacement takes the formatting at its first character, which is why the first "cat" is bold. One
+that crosses from one block into another is refused. [demo/main.stet](demo/main.stet) is a longer
+program to start from, which passes over such matches and prints HTML.
 
 ## Calls
 
@@ -65,6 +84,12 @@ used, the whole call fails with a `Refusal { range, reason }`.
 
 **A character is a code point.** Keeping an accent with its letter, or a joined emoji whole, is up to
 your search. If "café" has a combining accent, replacing "cafe" with "bar" puts the accent on the "r".
+
+**Replacing a stand-in deletes its children,** such as an image's caption, though no search could have
+seen them. The same goes for a line break.
+
+**Deleting a link's text can leave the link** around whitespace that can't be seen. Deleting "y" from
+`<p><a> y </a></p>` gives `<p><a>  </a></p>`, whose text is empty, so no range can reach that link.
 
 Don't make a view inside `display_of`, since Stet can't then release your program. If a stand-in needs
 a view's text, work that out first and keep it in the tag.
@@ -231,9 +256,9 @@ proved for a tag type that can have any display (proved.stet).
   `origins` refuse one that splits a stand-in. `replace` and `apply` also refuse ranges that overlap or
   have a newline between blocks, and `wrap` and `unwrap` a tag that isn't inline. `apply` refuses the
   points and content that are ruled out above. Nothing else is refused.
-- A refusal names one of the ranges that are at fault. For `wrap` and `unwrap`, that's the first in the
-  list. For `apply`, it's the bad edit that starts first, then the one that's listed first, and the
-  reason is `:overlaps` only when nothing else is wrong with that edit.
+- A refusal names the first range that's at fault. For `wrap` and `unwrap`, that's the first in the
+  list. For `replace` and `apply`, it's the one that starts first, then the one that's listed first, and
+  the reason is `:overlaps` only when nothing else is wrong with it.
 
 `View.new`, `origins`, `replace`, `wrap`, `unwrap` and `apply` are also proved to end, if `display_of` does.
 
@@ -265,8 +290,8 @@ These are tested by examples, and most also against a plain model on 3,000 rando
 - Which whitespace an insertion removes, and the order of content at one offset.
 - `apply` keeps content's empty nodes, splits text only where content goes in, and splits no element.
   With no content, a range gives the tree that `replace` does, and a point changes nothing.
-- Which reason a refusal gives, and which of several bad ranges `replace` names. On 200 of the
-  documents, each call is tried with every range and point in or just outside the text.
+- Which reason a refusal gives. On 200 of the documents, each call is tried with every range and point
+  in or just outside the text.
 - The answers of `tags_along`.
 - Calls don't panic, within the sizes below.
 - A program that imports the package can be released, even if its `display_of` might panic. One that
@@ -277,33 +302,42 @@ that they don't overlap.
 
 ## Size
 
-On 9 MB of text in a million nodes, with 200,000 ranges, each call takes about half a second or less. So
-does `apply` with 200,000 points as well. Three things cost far more, and the package limits none of them.
-If they come from outside, limit them yourself.
-- **Ranges that overlap.** The time and memory of `wrap` grow with how many ranges overlap, times the
+The package sets no limits. If documents or ranges come from outside, limit these five things yourself.
+- **Limit the depth of a document.** In a native program, each call handles 150,000 levels, and runs out
+  of stack and panics at about 200,000. For `unwrap`, that's any mix of blocks and inline elements, if the
+  answer fits in memory. Calls handle fewer levels if a tag takes hundreds of bytes in place. In
+  JavaScript or Wasm under Node, the limit is about 1,800 levels, or 1,000 in a development build of Wasm.
+  Each origin has its whole path, so `origins` takes 2 GB for text on each of 20,000 levels.
+- **Limit how many ranges overlap in `wrap`.** Its time and memory grow with that number, times the
   number of nodes and ends of ranges that they cover. 10,000 ranges take 0.8 GB if each is inside the
   last, and 3 GB and 5 s if each crosses all the others. 1,000 over the same 200,000 nodes take 1.6 GB.
-- **Many different tags to unwrap in one place.** Each inline element is compared with every different tag
-  whose range reaches it. 200,000 ranges over 200,000 elements take 0.4 s if they share 100 tags, and less
-  if each has just its own element. But 20,000 different tags, each over the same 20,000 elements, take
-  3 s. Unwrapping what `wrap` made of ranges that all cross, each with its own tag, takes 10 s for 1,500
-  of them and nearly 3 minutes for 4,000.
-- **Depth.** In a native program, each call handles 150,000 levels, and runs out of stack and panics at
-  about 200,000. For `unwrap`, that's any mix of blocks and inline elements, if the answer fits in
-  memory. Calls handle fewer levels if a tag takes hundreds of bytes in place. In JavaScript or Wasm
-  under Node, the limit is about 1,800 levels. Each origin has its whole path, so `origins` takes 2 GB
-  for text on each of 20,000 levels.
+  Each overlap also adds a level, so `wrap` can return a tree that's too deep to view, as it does for a
+  million copies of one range.
+- **Limit how many different tags `unwrap` takes off in one place.** Each inline element is compared with
+  every different tag whose range reaches it. 200,000 ranges over 200,000 elements take 0.4 s if they
+  share 100 tags, but 20,000 different tags over the same 20,000 elements take 3 s. Unwrapping what
+  `wrap` made of ranges that all cross, each with its own tag, takes 10 s for 1,500 of them and nearly
+  3 minutes for 4,000.
+- **Limit the ranges that you unwrap inside many inline levels.** The time can grow with the number of
+  ranges times the levels around them. `unwrap` needs memory for the document and the answer, and the
+  answer can be far larger, since each level that's split or moved gets a copy for each piece or block
+  that keeps it. Under 2,000 levels, 200,000 ranges with a small answer take up to 2 s and 140 MB, or 7 s
+  if every level comes off all but the last character. Splitting all of those levels in 2,000 places, or
+  moving them into 2,000 paragraphs, makes 4 million elements, in up to 1.5 s and 260 MB.
+- **Limit how many long ranges you ask about.** `refusal_to_replace` is slower for a longer range.
+  50,000 long ones in one block of double-spaced words take about 3 s.
 
-`unwrap` needs memory for the document and the answer. The answer can be far larger than the document,
-since each level that's split or moved gets a copy for each piece or block that keeps it. The time can
-also grow with the number of ranges times the inline levels around them. Cutting one word through 150,000
-levels takes 0.2 s, and these have 2,000 inline levels:
+Otherwise, large documents are fast. On 9 MB of text in a million nodes, with 200,000 ranges, each call
+takes about half a second or less. So does `apply` with 200,000 points as well. Unwrapping one word
+through 150,000 levels takes 0.2 s.
 
-| What's taken off | Time | Memory |
-|-|-|-|
-| Every level by one range, and an element around them in 200,000 places | 0.1 s | 70 MB |
-| The same, but the last character keeps every level | 7 s | 70 MB |
-| An element inside them, in 200,000 places | 1.3 s | 55 MB |
-| Every level, by a range for each of 200,000 paragraphs | 2 s | 140 MB |
-| Every level in 2,000 places, which makes 4 million elements | 1.5 s | 260 MB |
-| Every level off one letter, so that they move into 2,000 paragraphs | 0.2 s | 200 MB |
+## Working on the package
+
+plaintext.stet has the calls, and the claims that each makes. The code that runs is directly in src/:
+layout.stet makes the text, editing.stet serves `replace` and `apply`, and wrapping.stet and
+unwrapping.stet serve the other two. src/proofs/ has the lemmas, and src/proofs/terms/ defines the terms
+that claims use.
+
+In tests/, a call's examples are in a file such as wrap.tests, and its random tests are in
+wrap_random.tests. The scripts in test/ try large and deep documents, an importer's release, and the
+examples on this page. Run `stet prove --thorough`, and then `stet test --thorough --scripts`.
