@@ -128,7 +128,6 @@ pub fn of_range(layout: Layout, range: Range) -> List<Origin> {
 
     prove max(range.start, run.range.start)
       == if done == 0 { range.start } else { min(range.end, runs[done - 1].range.end) }
-    prove max(range.start, run.range.start) < min(range.end, run.range.end)
     prove every at in run.range.start..run.range.end {
       layout.runs.sources[at] == run.source_of(at)
     }
