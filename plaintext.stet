@@ -125,6 +125,7 @@ pub fn View.replace(self, replacements: [Replacement]) -> List<Node<Tag>> fails 
     identical(skeleton(@items(result)), skeleton(@items(@nodes)))
   }
 
+  // No range crosses a block boundary, or is bad in any other way.
   claim if succeeds {
     every replacement in replacements { @refusal_to_replace(replacement.range) is none }
   }
@@ -251,6 +252,7 @@ pub fn View.unwrap<Tag: Owned + Copy + Equal>(self, requests: [Wrapping<Tag>]) -
   unwrapping.unwrap(@nodes, ranges_of(requests), tags_of(requests), @layout, @styles)
 }
 
+// The work of both `replace` and `apply`.
 fn View.make_changes(self, changes: [editing.Change<Tag>]) -> List<Node<Tag>> fails Refusal {
   proved require editing.are_in_text_order(changes)
 
@@ -259,6 +261,7 @@ fn View.make_changes(self, changes: [editing.Change<Tag>]) -> List<Node<Tag>> fa
   splicing.apply(@nodes, in_tree_order(splices), @styles)
 }
 
+// What `wrap` and `unwrap` fail with: the first request that `refusal_to_wrap` refuses, and why.
 fn View.first_refusal(self, requests: [Wrapping<Tag>]) -> Refusal? {
   claim (result is not none) == requests.any(request => @refusal_to_wrap(request) is not none)
   claim if result is some(refusal) {
