@@ -51,6 +51,8 @@ fn Target.as_range(self) -> Range {
 
 fn Change.start(self) -> Int { @target.as_range().start }
 
+spec fn Change.is_replacement(self) -> Bool { @target is :range(_) and @filling is :text(_) }
+
 // Sorts the changes by where they start. Those that start together stay as they were listed.
 pub fn in_text_order<Tag: Owned>(take changes: List<Change<Tag>>) -> List<Change<Tag>> {
   claim is_permutation(result, old changes) and are_in_text_order(result)
@@ -193,6 +195,9 @@ fn check_batch<Tag: Owned>(layout: Layout, changes: [Change<Tag>], styles: Style
   proved require are_in_text_order(changes)
   claim succeeds == are_good(changes, layout, styles)
   claim if fails refusal { is_fair(refusal, changes, layout, styles) }
+  claim if fails refusal and changes.all(change => change.is_replacement()) {
+    refusal.reason is :overlaps or refusal.reason == refusals.to_replace(layout, refusal.range)
+  }
 
   // Of the ranges so far, only the last can reach as far as the next change.
   var replaced = Range { start: 0, end: 0 }

@@ -67,8 +67,6 @@ pub fn unwrap<Tag: Owned + Copy + Equal>(
     if compare_soundly(tags) {
       is_free_of(tags[index], range, items(result, styles, []), layout.runs, styles)
     }
-  } by {
-    unwrapping_frees(index, items(result, styles, []), before, ranges, tags, layout.runs, styles)
   }
 
   marks = past_unseen(marks_for(ranges, layout.runs), layout.runs)
@@ -77,6 +75,12 @@ pub fn unwrap<Tag: Owned + Copy + Equal>(
   spec after = items(unwrapped, styles, [])
   proof plan.unwraps_ranges(after, before, nesting_order(ranges), ranges, layout.text)
   proof same_blocks_read_the_same(unwrapped, nodes, styles)
+  prove every index, range in ranges {
+    if compare_soundly(tags) { is_free_of(tags[index], range, after, layout.runs, styles) }
+  } by {
+    unwrapping_frees(index, after, before, ranges, tags, layout.runs, styles)
+  }
+
   unwrapped
 }
 
